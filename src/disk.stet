@@ -1,0 +1,99 @@
+// A simulated disk of equal blocks, and the record of which ones are free.
+//
+// The disk only changes by a whole Batch. Filling a batch only reads the disk, so an edit can go on
+// reading the blocks that it's replacing, and one that runs out of room has changed nothing.
+
+// The smallest block holds a tree node of three children. With the largest, the bytes of a whole
+// disk can still be counted in a Size.
+pub type BlockSize = Int where 40 <= it <= 1 << 24
+
+// A block's number is stored in four bytes.
+pub type BlockCount = Int where 0 <= it <= 1 << 32
+pub type Block = distinct u32
+
+pub type Disk {
+  pub readonly block_size: BlockSize,
+  pub readonly block_count: BlockCount,
+  pub readonly data_writes: Int = 0,
+  pub readonly node_writes: Int = 0,
+
+  // The blocks that have ever been written. The rest take no memory.
+  blocks: List<List<u8>> = [],
+
+  // Those of them that are free again. The last is the next to be used.
+  freed: List<Block> = [],
+}
+
+// The writes and releases of one edit.
+pub type Batch {
+  writes: List<Write> = [],
+  released: List<Block> = [],
+
+  // How many of the disk's free blocks the writes use.
+  taken: Size = 0,
+}
+
+pub type Content = data_block | tree_node
+type Write { block: Block, content: Content, bytes: List<u8> }
+
+pub data DiskFull {}
+
+pub fn Disk.new(block_count: BlockCount, block_size: BlockSize) -> Disk {
+  Disk { block_size, block_count }
+}
+
+pub fn Disk.used_blocks(self) -> Int { @blocks.size - @freed.size }
+
+pub fn Disk.bytes_of(self, block: Block) -> [u8] { @blocks[u32(block)] }
+
+// Returns an empty list with room for one block, which a Batch can store without copying it.
+pub fn Disk.new_buffer(self) -> List<u8> {
+  var buffer = List<u8>()
+  buffer.reserve_exact(@block_size)
+  buffer
+}
+
+// Returns the free block that's next in line once `skipped` others have been taken.
+fn Disk.free_block(self, skipped: Size) -> Block? {
+  if skipped < @freed.size { return @freed[@freed.size - 1 - skipped] }
+  unused = @blocks.size + skipped - @freed.size
+  if unused < @block_count { Block(u32(unused)) } else { none }
+}
+
+// Carries out a batch, which must have been filled since the disk last changed.
+pub fn Disk.apply(edit self, take batch: Batch) {
+  Batch { writes, released, taken } = take batch
+  reused = min(taken, @freed.size)
+  @freed.truncate(@freed.size - reused)
+  @freed.append(released)
+  @blocks.grow_by(taken - reused, [])
+
+  for write in take writes {
+    Write { block, content, bytes } = take write
+    @blocks[u32(block)] = bytes
+    match content {
+      :data_block => @data_writes += 1
+      :tree_node => @node_writes += 1
+    }
+  }
+}
+
+pub fn Batch.new() -> Batch { Batch {} }
+
+pub fn Batch.release(edit self, block: Block) { @released.push(block) }
+
+// Chooses a block for some bytes, which are padded with zeros. Blocks that this batch has released
+// come first, which is what lets an edit work on a full disk.
+pub fn Batch.write(edit self, disk: Disk, content: Content, take bytes: List<u8>) -> Block {
+  require bytes.size <= disk.block_size
+
+  block = @released.pop() else {
+    free = disk.free_block(@taken) else fail DiskFull {}
+    @taken += 1
+    free
+  }
+
+  bytes.grow_to(disk.block_size, 0)
+  @writes.push(Write { block, content, bytes })
+  block
+}
