@@ -1,0 +1,43 @@
+// Checks what's on the disk, for other tests. It reads the nodes by itself, from their documented
+// layout, so that it shares no mistake with the code.
+import ./disk { Block, Disk }
+import ./tree { Tree }
+
+// What one tree holds: its bytes, the size of each data block, and all of its blocks.
+pub data Contents { bytes: List<u8> = [], sizes: List<Int> = [], blocks: List<Block> = [] }
+
+// Expects true counts, and nodes that are at least half full, apart from the root.
+pub fn contents_of(disk: Disk, tree: Tree) -> Contents {
+  var contents = Contents {}
+  if tree.root is some(root) {
+    gather(disk, root.block, root.size, tree.height, 2, edit contents)
+  }
+
+  contents
+}
+
+fn gather(disk: Disk, block: Block, size: Int, height: Int, fewest: Int, edit into: Contents) {
+  bytes = disk.bytes_of(block)
+  expect bytes.size == disk.block_size and size > 0
+  into.blocks.push(block)
+  if height == 0 {
+    into.sizes.push(size)
+    return into.bytes.extend(bytes[..size])
+  }
+
+  size_before = into.bytes.size
+  half = ((disk.block_size - 4) / 12).ceil_div(2)
+  expect bytes.load_le32(0) >= fewest
+  for at in 4..4 + 12 * Int(bytes.load_le32(0)) by 12 {
+    child = Block(bytes.load_le32(at))
+    gather(disk, child, Int(bytes.load_le64(at + 4)), height - 1, half, edit into)
+  }
+
+  expect into.bytes.size - size_before == size
+}
+
+// Expects that these are the disk's used blocks, and that none is used twice.
+pub fn expect_only_used(disk: Disk, blocks: [Block]) {
+  expect Set.of(blocks).size == blocks.size
+  expect disk.used_blocks() == blocks.size
+}
