@@ -32,6 +32,11 @@ pub fn Run.split_off(edit self, index: Int) -> Run {
   rest
 }
 
+pub fn Run.push(edit self, entry: Entry) {
+  @entries.push(entry)
+  @size += entry.size
+}
+
 pub fn Run.pop(edit self) -> Entry {
   last = @entries.pop() else panic("the run has a subtree")
   @size -= last.size
