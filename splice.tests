@@ -1,0 +1,113 @@
+// Runs the package beside plain arrays, and checks the rules of NOTES.md after every step.
+import random { Rng }
+import ./src/audit
+import ./tests/model { Model, Step }
+
+fn Volume.apply(edit self, step: Step) {
+  match step {
+    :create(name) => @create(name)
+    :insert(name, at, bytes) => @insert(name, at, bytes)
+  }
+}
+
+fn most_data_writes(step: Step, block_size: Int) -> Int {
+  match step {
+    :create(_) => 0
+    :insert(_, _, bytes) => bytes.size.ceil_div(block_size) + 2
+  }
+}
+
+// A generous count of the free blocks that a step could need, for data and nodes together.
+fn most_new_blocks(step: Step, block_size: Int) -> Int {
+  match step {
+    :create(_) => 0
+    :insert(_, _, bytes) => 2 * bytes.size.ceil_div(block_size) + 8
+  }
+}
+
+fn refusal_of(action: fn() fails Refusal) -> Refusal? {
+  action() catch refusal { return refusal }
+  none
+}
+
+fn take_step(edit volume: Volume, edit plain: Model, step: Step) {
+  before = copy volume
+  block_size = volume.disk.block_size
+  refusal = refusal_of(() => volume.apply(step))
+  if refusal is not none { expect volume == before }
+  if refusal == :disk_full {
+    expect volume.usage().free_blocks < most_new_blocks(step, block_size)
+    return
+  }
+
+  expect refusal == refusal_of(() => plain.apply(step))
+  expect volume.disk.data_writes - before.disk.data_writes <= most_data_writes(step, block_size)
+  expect_same_recordings(volume, plain)
+}
+
+fn expect_same_recordings(volume: Volume, plain: Model) {
+  expect volume.names() == plain.recordings.keys().sorted()
+  var blocks = List<disk.Block>()
+  for name, stored in volume.trees {
+    bytes = plain.bytes(name)
+    contents = audit.contents_of(volume.disk, stored)
+    expect contents.bytes == bytes
+    expect volume.size(name) == bytes.size and volume.read(name, 0, bytes.size) == bytes
+    expect volume.block_sizes(name) == contents.sizes
+    for n in 1..contents.sizes.size {
+      expect contents.sizes[n - 1] + contents.sizes[n] > volume.disk.block_size
+    }
+
+    blocks.extend(contents.blocks)
+  }
+
+  audit.expect_only_used(volume.disk, blocks)
+}
+
+// Nearly always a position in the recording, and often one at an end or close to `near`.
+fn some_position(edit rng: Rng, size: Int, near: Int) -> Int {
+  match rng.below(40) {
+    0 => -1
+    1 => size + 1
+    2..=3 => 0
+    4..=6 => size
+    7..=19 => (near + rng.below(90) - 30).clamp(0, size)
+    else => rng.below(size + 1)
+  }
+}
+
+fn some_name(edit rng: Rng) -> Text { ["a", "a", "a", "b", "c"][rng.below(5)] }
+
+fn some_step(edit rng: Rng, plain: Model) -> Step {
+  name = some_name(edit rng)
+  if not plain.recordings.has(name) and rng.chance(0.7) { return :create(name) }
+  size = plain.recordings.get(name)?.size else 0
+  at = some_position(edit rng, size, size)
+  match rng.below(6) {
+    0 => :create(name)
+    else => {
+      most = [3, 50, 130, 900][rng.below(4)]
+      count = rng.below(most)
+      :insert(name, at, rng.bytes(count))
+    }
+  }
+}
+
+fn run_steps(seed: Int, steps: Int, block_count: BlockCount, block_size: BlockSize) {
+  var rng = random.new(seed), volume = Volume.new(block_count, block_size), plain = Model {}
+  for _ in 0..steps {
+    step = some_step(edit rng, plain)
+    take_step(edit volume, edit plain, step)
+  }
+}
+
+// These give nodes of 3, 4 and 5 children, so that a few thousand bytes make a tall tree.
+type SmallBlock = Int where it == 40 or it == 53 or it == 64
+
+test "edits keep every rule" (seed: Int, block_size: SmallBlock) {
+  run_steps(seed, 60, 100_000, block_size)
+}
+
+test "edits keep every rule on a disk that fills up" (seed: Int, block_count: u8) {
+  run_steps(seed, 60, Int(block_count) % 64, 40)
+}

@@ -1,0 +1,32 @@
+// The plain version: each recording is an array. It's written from the spec, and uses none of the
+// package's code.
+import ../splice { Refusal }
+
+pub type Step = create(Text) | insert(Text, Int, List<u8>)
+
+// Each byte that's ever inserted gets its own identity.
+pub data Cell { byte: u8, identity: Int }
+
+pub data Model { recordings: Map<Text, List<Cell>> = Map(), inserted: Int = 0 }
+
+pub fn Model.bytes(self, name: Str) -> List<u8> { @cells(name).map(cell => cell.byte) }
+
+fn Model.cells(self, name: Str) -> List<Cell> fails Refusal {
+  @recordings.get(name) else fail :no_such_recording(name)
+}
+
+pub fn Model.apply(edit self, step: Step) fails Refusal {
+  match step {
+    :create(name) => {
+      if @recordings.has(name) { fail :name_taken(name) }
+      @recordings[name] = []
+    }
+    :insert(name, at, bytes) => {
+      cells = @cells(name)
+      if at < 0 or at > cells.size { fail :out_of_range }
+      added = List.filled_by(bytes.size, n => Cell { byte: bytes[n], identity: @inserted + n })
+      @recordings[name] = cells[..at] + added + cells[at..]
+      @inserted += bytes.size
+    }
+  }
+}
