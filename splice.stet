@@ -42,6 +42,12 @@ pub fn Volume.create(edit self, name: Str) fails Refusal {
   @trees[name] = Tree {}
 }
 
+// Removes a recording, and frees its blocks.
+pub fn Volume.delete(edit self, name: Str) fails Refusal {
+  @cut(name, 0, @size(name))
+  _ = @trees.swap_remove(name)
+}
+
 // Returns the names of the recordings, sorted.
 pub fn Volume.names(self) -> List<Text> { @trees.keys().sorted() }
 
@@ -66,6 +72,15 @@ pub fn Volume.insert(edit self, name: Str, at: Int, bytes: [u8]) fails Refusal {
 
 pub fn Volume.append(edit self, name: Str, bytes: [u8]) fails Refusal {
   @insert(name, @size(name), bytes)
+}
+
+// Removes a range, and closes the gap. It works even if the disk is full.
+pub fn Volume.cut(edit self, name: Str, start: Int, end: Int) fails Refusal {
+  before = @tree(name)
+  check_range(before, start, end)
+  if start == end { return }
+
+  @trees[name] = edits.cut(edit @disk, before, start, end)
 }
 
 pub fn Volume.usage(self) -> Usage {

@@ -6,21 +6,24 @@ import ./tests/model { Model, Step }
 fn Volume.apply(edit self, step: Step) {
   match step {
     :create(name) => @create(name)
+    :delete(name) => @delete(name)
     :insert(name, at, bytes) => @insert(name, at, bytes)
+    :cut(name, start, end) => @cut(name, start, end)
   }
 }
 
 fn most_data_writes(step: Step, block_size: Int) -> Int {
   match step {
-    :create(_) => 0
+    :create(_) | :delete(_) => 0
     :insert(_, _, bytes) => bytes.size.ceil_div(block_size) + 2
+    :cut(_, _, _) => 2
   }
 }
 
 // A generous count of the free blocks that a step could need, for data and nodes together.
 fn most_new_blocks(step: Step, block_size: Int) -> Int {
   match step {
-    :create(_) => 0
+    :create(_) | :delete(_) | :cut(_, _, _) => 0
     :insert(_, _, bytes) => 2 * bytes.size.ceil_div(block_size) + 8
   }
 }
@@ -83,8 +86,12 @@ fn some_step(edit rng: Rng, plain: Model) -> Step {
   if not plain.recordings.has(name) and rng.chance(0.7) { return :create(name) }
   size = plain.recordings.get(name)?.size else 0
   at = some_position(edit rng, size, size)
-  match rng.below(6) {
+  near = some_position(edit rng, size, at)
+  (start, end) = if rng.chance(0.95) { (min(at, near), max(at, near)) } else { (at, near) }
+  match rng.below(30) {
     0 => :create(name)
+    1 => :delete(name)
+    2..=10 => :cut(name, start, end)
     else => {
       most = [3, 50, 130, 900][rng.below(4)]
       count = rng.below(most)
@@ -110,4 +117,28 @@ test "edits keep every rule" (seed: Int, block_size: SmallBlock) {
 
 test "edits keep every rule on a disk that fills up" (seed: Int, block_count: u8) {
   run_steps(seed, 60, Int(block_count) % 64, 40)
+}
+
+test "every cut works on a full disk" (seed: Int, block_size: SmallBlock) {
+  var rng = random.new(seed), volume = Volume.new(90, block_size), plain = Model {}
+  take_step(edit volume, edit plain, :create("a"))
+  for _ in 0..25 {
+    at = rng.below(volume.size("a") + 1)
+    take_step(edit volume, edit plain, :insert("a", at, rng.bytes(150)))
+
+    // A recording of one byte takes exactly one block.
+    var full = copy volume, full_plain = copy plain
+    for n in 0..volume.usage().free_blocks {
+      for step in [Step.create("{n}"), :insert("{n}", 0, [1])] {
+        full.apply(step)
+        full_plain.apply(step)
+      }
+    }
+
+    start = rng.below(volume.size("a") + 1)
+    cut = Step.cut("a", start, min(start + rng.below(100), volume.size("a")))
+    expect full.usage().free_blocks == 0
+    take_step(edit full, edit full_plain, cut)
+    take_step(edit volume, edit plain, cut)
+  }
 }

@@ -138,6 +138,16 @@ pub fn Draft.append(edit self, take next: Draft, edit batch: Batch) {
   @parts.append(take next.parts)
 }
 
+// Releases every block. It reads the nodes, but none of the data.
+pub fn Draft.discard(take self, edit batch: Batch) {
+  for part in @parts {
+    :stored(run) = part else continue
+    for top in run.entries {
+      tree.walk(@disk, top, run.height, (entry, _) => batch.release(entry.block))
+    }
+  }
+}
+
 // Writes the blocks that changed, and the nodes above them.
 pub fn Draft.finish(take self, edit batch: Batch) -> Tree {
   var packer = Packer.new()

@@ -1,6 +1,6 @@
 // The edits, on trees. Each uses up the trees that it's given, unless it fails because the disk is
 // full, and then it has changed nothing.
-import ./disk { Batch, Disk }
+import ./disk { Batch, Disk, DiskFull }
 import ./draft { Draft }
 import ./tree { Tree }
 
@@ -11,6 +11,19 @@ pub fn insert(edit disk: Disk, tree: Tree, at: Int, bytes: [u8]) -> Tree {
   draft.append(Draft.of_bytes(bytes, disk), edit batch)
   draft.append(rest, edit batch)
   edited = draft.finish(edit batch)
+  disk.apply(batch)
+  edited
+}
+
+// This works on a full disk. A cut leaves one seam, and at each level of the tree, what's written
+// there fits in the blocks that were released before it.
+pub fn cut(edit disk: Disk, tree: Tree, start: Int, end: Int) -> Tree {
+  var batch = Batch.new()
+  var draft = Draft.of_tree(tree, disk, edit batch)
+  rest = draft.split_off(end, edit batch)
+  draft.split_off(start, edit batch).discard(edit batch)
+  draft.append(rest, edit batch)
+  edited = draft.finish(edit batch) catch DiskFull(_) { panic("a cut needs no free block") }
   disk.apply(batch)
   edited
 }

@@ -50,3 +50,36 @@ test "the last block of the disk can be used" {
   volume.insert("tape", 100, "y")
   expect volume.usage().free_blocks == 0 and volume.size("tape") == 120
 }
+
+test "a cut closes the gap" {
+  var volume = volume_with("tweet........tweet")
+  volume.cut("tape", 5, 12)
+  expect text_of(volume, "tape") == "tweet.tweet"
+  expect volume.cut("tape", 5, 12) fails :out_of_range
+}
+
+test "what's left on the two sides of a cut is merged if it fits in one block" {
+  var volume = volume_with("x".repeat(200))
+  volume.cut("tape", 55, 135)
+  expect volume.block_sizes("tape") == [40, 40, 40]
+  volume.cut("tape", 5, 40)
+  expect volume.block_sizes("tape") == [5, 40, 40]
+
+  // The middle block keeps 35 bytes, which now fit in the one before it.
+  volume.cut("tape", 20, 25)
+  expect volume.block_sizes("tape") == [40, 40]
+}
+
+test "cutting whole blocks writes no data" {
+  var volume = volume_with("x".repeat(4000))
+  writes = volume.usage().data_writes
+  volume.cut("tape", 400, 3600)
+  expect volume.usage().data_writes == writes
+}
+
+test "a deleted recording gives back its name and all of its blocks" {
+  var volume = volume_with("x".repeat(4000))
+  volume.delete("tape")
+  expect volume.names().is_empty() and volume.usage().free_blocks == 1000
+  expect volume.delete("tape") fails :no_such_recording("tape")
+}

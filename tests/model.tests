@@ -2,7 +2,7 @@
 // package's code.
 import ../splice { Refusal }
 
-pub type Step = create(Text) | insert(Text, Int, List<u8>)
+pub type Step = create(Text) | delete(Text) | insert(Text, Int, List<u8>) | cut(Text, Int, Int)
 
 // Each byte that's ever inserted gets its own identity.
 pub data Cell { byte: u8, identity: Int }
@@ -21,12 +21,21 @@ pub fn Model.apply(edit self, step: Step) fails Refusal {
       if @recordings.has(name) { fail :name_taken(name) }
       @recordings[name] = []
     }
+    :delete(name) => {
+      _ = @cells(name)
+      _ = @recordings.swap_remove(name)
+    }
     :insert(name, at, bytes) => {
       cells = @cells(name)
       if at < 0 or at > cells.size { fail :out_of_range }
       added = List.filled_by(bytes.size, n => Cell { byte: bytes[n], identity: @inserted + n })
       @recordings[name] = cells[..at] + added + cells[at..]
       @inserted += bytes.size
+    }
+    :cut(name, start, end) => {
+      cells = @cells(name)
+      if start < 0 or start > end or end > cells.size { fail :out_of_range }
+      @recordings[name] = cells[..start] + cells[end..]
     }
   }
 }
