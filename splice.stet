@@ -15,7 +15,12 @@ pub type BlockCount = disk.BlockCount
 
 pub type Volume { disk: Disk, trees: Map<Text, Tree> }
 
-pub type Refusal = no_such_recording(Text) | name_taken(Text) | out_of_range | disk_full
+pub type Refusal =
+  | no_such_recording(Text)
+  | name_taken(Text)
+  | out_of_range
+  | into_itself
+  | disk_full
 
 Refusal is Shown {
   fn text(self) -> Text {
@@ -23,6 +28,7 @@ Refusal is Shown {
       :no_such_recording(name) => "there's no recording named {name}"
       :name_taken(name) => "there's already a recording named {name}"
       :out_of_range => "the position or range isn't inside the recording"
+      :into_itself => "a recording can't be joined to itself"
       :disk_full => "the disk is full"
     }
   }
@@ -81,6 +87,27 @@ pub fn Volume.cut(edit self, name: Str, start: Int, end: Int) fails Refusal {
   if start == end { return }
 
   @trees[name] = edits.cut(edit @disk, before, start, end)
+}
+
+// Moves the bytes from `at` on into a new recording.
+pub fn Volume.split(edit self, name: Str, at: Int, new_name: Str) fails Refusal {
+  before = @tree(name)
+  check_range(before, at, at)
+  @check_unused(new_name)
+
+  (kept, rest) = edits.split(edit @disk, before, at) catch disk.DiskFull(_) { fail :disk_full }
+  @trees[name] = kept
+  @trees[new_name] = rest
+}
+
+// Moves all of `other` to the end of `name`. The name `other` is then free.
+pub fn Volume.join(edit self, name: Str, other: Str) fails Refusal {
+  first = @tree(name)
+  second = @tree(other)
+  if name == other { fail :into_itself }
+
+  @trees[name] = edits.join(edit @disk, first, second) catch disk.DiskFull(_) { fail :disk_full }
+  _ = @trees.swap_remove(other)
 }
 
 pub fn Volume.usage(self) -> Usage {

@@ -9,6 +9,8 @@ fn Volume.apply(edit self, step: Step) {
     :delete(name) => @delete(name)
     :insert(name, at, bytes) => @insert(name, at, bytes)
     :cut(name, start, end) => @cut(name, start, end)
+    :split(name, at, new_name) => @split(name, at, new_name)
+    :join(name, other) => @join(name, other)
   }
 }
 
@@ -16,7 +18,8 @@ fn most_data_writes(step: Step, block_size: Int) -> Int {
   match step {
     :create(_) | :delete(_) => 0
     :insert(_, _, bytes) => bytes.size.ceil_div(block_size) + 2
-    :cut(_, _, _) => 2
+    :cut(_, _, _) | :split(_, _, _) => 2
+    :join(_, _) => 1
   }
 }
 
@@ -25,6 +28,7 @@ fn most_new_blocks(step: Step, block_size: Int) -> Int {
   match step {
     :create(_) | :delete(_) | :cut(_, _, _) => 0
     :insert(_, _, bytes) => 2 * bytes.size.ceil_div(block_size) + 8
+    :split(_, _, _) | :join(_, _) => 8
   }
 }
 
@@ -81,6 +85,8 @@ fn some_position(edit rng: Rng, size: Int, near: Int) -> Int {
 
 fn some_name(edit rng: Rng) -> Text { ["a", "a", "a", "b", "c"][rng.below(5)] }
 
+fn some_other_name(edit rng: Rng) -> Text { ["a", "b", "b", "c", "c"][rng.below(5)] }
+
 fn some_step(edit rng: Rng, plain: Model) -> Step {
   name = some_name(edit rng)
   if not plain.recordings.has(name) and rng.chance(0.7) { return :create(name) }
@@ -92,6 +98,8 @@ fn some_step(edit rng: Rng, plain: Model) -> Step {
     0 => :create(name)
     1 => :delete(name)
     2..=10 => :cut(name, start, end)
+    11..=14 => :split(name, at, some_other_name(edit rng))
+    15..=18 => :join(name, some_other_name(edit rng))
     else => {
       most = [3, 50, 130, 900][rng.below(4)]
       count = rng.below(most)

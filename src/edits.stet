@@ -27,3 +27,21 @@ pub fn cut(edit disk: Disk, tree: Tree, start: Int, end: Int) -> Tree {
   disk.apply(batch)
   edited
 }
+
+pub fn split(edit disk: Disk, tree: Tree, at: Int) -> (Tree, Tree) {
+  var batch = Batch.new()
+  var draft = Draft.of_tree(tree, disk, edit batch)
+  rest = draft.split_off(at, edit batch)
+  halves = (draft.finish(edit batch), rest.finish(edit batch))
+  disk.apply(batch)
+  halves
+}
+
+pub fn join(edit disk: Disk, first: Tree, second: Tree) -> Tree {
+  var batch = Batch.new()
+  var draft = Draft.of_tree(first, disk, edit batch)
+  draft.append(Draft.of_tree(second, disk, edit batch), edit batch)
+  joined = draft.finish(edit batch)
+  disk.apply(batch)
+  joined
+}

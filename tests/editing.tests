@@ -83,3 +83,25 @@ test "a deleted recording gives back its name and all of its blocks" {
   expect volume.names().is_empty() and volume.usage().free_blocks == 1000
   expect volume.delete("tape") fails :no_such_recording("tape")
 }
+
+test "a recording is split, and joined the other way around" {
+  var volume = volume_with("chiffchaff")
+  volume.split("tape", 5, "reel")
+  expect text_of(volume, "tape") == "chiff" and text_of(volume, "reel") == "chaff"
+  volume.join("reel", "tape")
+  expect volume.names() == ["reel"] and text_of(volume, "reel") == "chaffchiff"
+  expect volume.block_sizes("reel") == [10]
+}
+
+test "a split at either end leaves an empty recording" {
+  var volume = volume_with("wren")
+  volume.split("tape", 4, "end")
+  volume.split("tape", 0, "all")
+  expect volume.names().map(name => text_of(volume, name)) == ["wren", "", ""]
+}
+
+test "a split can't replace a recording, and a join can't double one" {
+  var volume = volume_with("wren")
+  expect volume.split("tape", 2, "tape") fails :name_taken("tape")
+  expect volume.join("tape", "tape") fails :into_itself
+}

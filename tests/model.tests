@@ -2,7 +2,13 @@
 // package's code.
 import ../splice { Refusal }
 
-pub type Step = create(Text) | delete(Text) | insert(Text, Int, List<u8>) | cut(Text, Int, Int)
+pub type Step =
+  | create(Text)
+  | delete(Text)
+  | insert(Text, Int, List<u8>)
+  | cut(Text, Int, Int)
+  | split(Text, Int, Text)
+  | join(Text, Text)
 
 // Each byte that's ever inserted gets its own identity.
 pub data Cell { byte: u8, identity: Int }
@@ -36,6 +42,19 @@ pub fn Model.apply(edit self, step: Step) fails Refusal {
       cells = @cells(name)
       if start < 0 or start > end or end > cells.size { fail :out_of_range }
       @recordings[name] = cells[..start] + cells[end..]
+    }
+    :split(name, at, new_name) => {
+      cells = @cells(name)
+      if at < 0 or at > cells.size { fail :out_of_range }
+      if @recordings.has(new_name) { fail :name_taken(new_name) }
+      @recordings[name] = copy cells[..at]
+      @recordings[new_name] = copy cells[at..]
+    }
+    :join(name, other) => {
+      joined = @cells(name) + @cells(other)
+      if name == other { fail :into_itself }
+      @recordings[name] = joined
+      _ = @recordings.swap_remove(other)
     }
   }
 }
