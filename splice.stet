@@ -28,7 +28,7 @@ Refusal is Shown {
       :no_such_recording(name) => "there's no recording named {name}"
       :name_taken(name) => "there's already a recording named {name}"
       :out_of_range => "the position or range isn't inside the recording"
-      :into_itself => "a recording can't be joined to itself"
+      :into_itself => "a range can't be moved into itself, or a recording joined to itself"
       :disk_full => "the disk is full"
     }
   }
@@ -87,6 +87,21 @@ pub fn Volume.cut(edit self, name: Str, start: Int, end: Int) fails Refusal {
   if start == end { return }
 
   @trees[name] = edits.cut(edit @disk, before, start, end)
+}
+
+// Moves a range to just before the byte that's now at `to`, or to the end if `to` is the
+// recording's size.
+pub fn Volume.move(edit self, name: Str, start: Int, end: Int, to: Int) fails Refusal {
+  before = @tree(name)
+  check_range(before, start, end)
+  check_range(before, to, to)
+  if start < to < end { fail :into_itself }
+  if start == end or to == start or to == end { return }
+
+  (low, middle, high) = if to < start { (to, start, end) } else { (start, end, to) }
+  @trees[name] = edits.swap_ranges(edit @disk, before, low, middle, high) catch disk.DiskFull(_) {
+    fail :disk_full
+  }
 }
 
 // Moves the bytes from `at` on into a new recording.

@@ -9,6 +9,7 @@ fn Volume.apply(edit self, step: Step) {
     :delete(name) => @delete(name)
     :insert(name, at, bytes) => @insert(name, at, bytes)
     :cut(name, start, end) => @cut(name, start, end)
+    :move(name, start, end, to) => @move(name, start, end, to)
     :split(name, at, new_name) => @split(name, at, new_name)
     :join(name, other) => @join(name, other)
   }
@@ -20,6 +21,7 @@ fn most_data_writes(step: Step, block_size: Int) -> Int {
     :insert(_, _, bytes) => bytes.size.ceil_div(block_size) + 2
     :cut(_, _, _) | :split(_, _, _) => 2
     :join(_, _) => 1
+    :move(_, _, _, _) => 6
   }
 }
 
@@ -29,6 +31,7 @@ fn most_new_blocks(step: Step, block_size: Int) -> Int {
     :create(_) | :delete(_) | :cut(_, _, _) => 0
     :insert(_, _, bytes) => 2 * bytes.size.ceil_div(block_size) + 8
     :split(_, _, _) | :join(_, _) => 8
+    :move(_, _, _, _) => 16
   }
 }
 
@@ -94,12 +97,13 @@ fn some_step(edit rng: Rng, plain: Model) -> Step {
   at = some_position(edit rng, size, size)
   near = some_position(edit rng, size, at)
   (start, end) = if rng.chance(0.95) { (min(at, near), max(at, near)) } else { (at, near) }
-  match rng.below(30) {
+  match rng.below(40) {
     0 => :create(name)
     1 => :delete(name)
     2..=10 => :cut(name, start, end)
     11..=14 => :split(name, at, some_other_name(edit rng))
     15..=18 => :join(name, some_other_name(edit rng))
+    19..=26 => :move(name, start, end, some_position(edit rng, size, near))
     else => {
       most = [3, 50, 130, 900][rng.below(4)]
       count = rng.below(most)
@@ -149,4 +153,16 @@ test "every cut works on a full disk" (seed: Int, block_size: SmallBlock) {
     take_step(edit full, edit full_plain, cut)
     take_step(edit volume, edit plain, cut)
   }
+}
+
+test "every move within a few uneven blocks keeps every rule" {
+  var volume = Volume.new(100, 40), plain = Model {}
+  bytes = List.filled_by(145, n => u8(n))
+  for step in [Step.create("a"), :insert("a", 0, bytes), :cut("a", 10, 40), :cut("a", 75, 90)] {
+    take_step(edit volume, edit plain, step)
+  }
+
+  expect volume.block_sizes("a") == [10, 40, 25, 25]
+  places = [0, 1, 9, 10, 11, 30, 49, 50, 51, 65, 75, 76, 90, 99, 100]
+  take_step(edit volume, edit plain, :move("a", each(places), each(places), each(places)))
 }

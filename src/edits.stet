@@ -45,3 +45,19 @@ pub fn join(edit disk: Disk, first: Tree, second: Tree) -> Tree {
   disk.apply(batch)
   joined
 }
+
+// Swaps the bytes from `start` up to `middle` with those from `middle` up to `end`. Every move is
+// such a swap, of the range with the bytes that it passes over.
+pub fn swap_ranges(edit disk: Disk, tree: Tree, start: Int, middle: Int, end: Int) -> Tree {
+  var batch = Batch.new()
+  var draft = Draft.of_tree(tree, disk, edit batch)
+  rest = draft.split_off(end, edit batch)
+  second = draft.split_off(middle, edit batch)
+  first = draft.split_off(start, edit batch)
+  draft.append(second, edit batch)
+  draft.append(first, edit batch)
+  draft.append(rest, edit batch)
+  edited = draft.finish(edit batch)
+  disk.apply(batch)
+  edited
+}

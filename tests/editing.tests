@@ -105,3 +105,25 @@ test "a split can't replace a recording, and a join can't double one" {
   expect volume.split("tape", 2, "tape") fails :name_taken("tape")
   expect volume.join("tape", "tape") fails :into_itself
 }
+
+test "a range moves to before the byte that's named, in either direction" {
+  var volume = volume_with("abcdefg")
+  volume.move("tape", 1, 3, 6)
+  expect text_of(volume, "tape") == "adefbcg"
+  volume.move("tape", 4, 7, 0)
+  expect text_of(volume, "tape") == "bcgadef"
+  volume.move("tape", 0, 3, 7)
+  expect text_of(volume, "tape") == "adefbcg"
+  expect volume.move("tape", 1, 3, 2) fails :into_itself
+  expect volume.move("tape", 1, 3, 8) fails :out_of_range
+}
+
+test "an edit that changes no byte writes nothing" {
+  var volume = volume_with("x".repeat(200))
+  before = volume.usage()
+  volume.insert("tape", 7, "")
+  volume.cut("tape", 7, 7)
+  volume.move("tape", 7, 7, 100)
+  volume.move("tape", 7, 50, each(7, 50))
+  expect volume.usage() == before
+}

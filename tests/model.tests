@@ -9,6 +9,7 @@ pub type Step =
   | cut(Text, Int, Int)
   | split(Text, Int, Text)
   | join(Text, Text)
+  | move(Text, Int, Int, Int)
 
 // Each byte that's ever inserted gets its own identity.
 pub data Cell { byte: u8, identity: Int }
@@ -42,6 +43,15 @@ pub fn Model.apply(edit self, step: Step) fails Refusal {
       cells = @cells(name)
       if start < 0 or start > end or end > cells.size { fail :out_of_range }
       @recordings[name] = cells[..start] + cells[end..]
+    }
+    :move(name, start, end, to) => {
+      cells = @cells(name)
+      if start < 0 or start > end or end > cells.size { fail :out_of_range }
+      if to < 0 or to > cells.size { fail :out_of_range }
+      if to > start and to < end { fail :into_itself }
+      others = cells[..start] + cells[end..]
+      at = if to <= start { to } else { to - (end - start) }
+      @recordings[name] = others[..at] + cells[start..end] + others[at..]
     }
     :split(name, at, new_name) => {
       cells = @cells(name)
