@@ -8,12 +8,15 @@ pub module
 
 import ./src/disk { Disk }
 import ./src/edits
+import ./src/labels { Labels }
 import ./src/tree { Tree }
 
 pub type BlockSize = disk.BlockSize
 pub type BlockCount = disk.BlockCount
+pub type Label = labels.Label
+pub type Mark = labels.Mark
 
-pub type Volume { disk: Disk, trees: Map<Text, Tree> }
+pub type Volume { disk: Disk, trees: Map<Text, Tree>, labels: Labels }
 
 pub type Refusal =
   | no_such_recording(Text)
@@ -39,7 +42,7 @@ pub data Usage { used_blocks: Int, free_blocks: Int, data_writes: Int, node_writ
 
 // Makes an empty volume. A block takes no memory until it's first written.
 pub fn Volume.new(block_count: BlockCount, block_size: BlockSize = 4096) -> Volume {
-  Volume { disk: Disk.new(block_count, block_size), trees: Map() }
+  Volume { disk: Disk.new(block_count, block_size), trees: Map(), labels: Labels.new() }
 }
 
 // Makes an empty recording.
@@ -48,10 +51,11 @@ pub fn Volume.create(edit self, name: Str) fails Refusal {
   @trees[name] = Tree {}
 }
 
-// Removes a recording, and frees its blocks.
-pub fn Volume.delete(edit self, name: Str) fails Refusal {
-  @cut(name, 0, @size(name))
+// Removes a recording, and frees its blocks. Returns the labels that it had.
+pub fn Volume.delete(edit self, name: Str) -> List<Mark> fails Refusal {
+  removed = @cut(name, 0, @size(name))
   _ = @trees.swap_remove(name)
+  removed
 }
 
 // Returns the names of the recordings, sorted.
@@ -74,19 +78,23 @@ pub fn Volume.insert(edit self, name: Str, at: Int, bytes: [u8]) fails Refusal {
   @trees[name] = edits.insert(edit @disk, before, at, bytes) catch disk.DiskFull(_) {
     fail :disk_full
   }
+
+  @labels.insert(name, at, bytes.size)
 }
 
 pub fn Volume.append(edit self, name: Str, bytes: [u8]) fails Refusal {
   @insert(name, @size(name), bytes)
 }
 
-// Removes a range, and closes the gap. It works even if the disk is full.
-pub fn Volume.cut(edit self, name: Str, start: Int, end: Int) fails Refusal {
+// Removes a range, and closes the gap. Returns the labels that were on it, in order. It works even
+// if the disk is full.
+pub fn Volume.cut(edit self, name: Str, start: Int, end: Int) -> List<Mark> fails Refusal {
   before = @tree(name)
   check_range(before, start, end)
-  if start == end { return }
+  if start == end { return [] }
 
   @trees[name] = edits.cut(edit @disk, before, start, end)
+  @labels.cut(name, start, end)
 }
 
 // Moves a range to just before the byte that's now at `to`, or to the end if `to` is the
@@ -102,6 +110,8 @@ pub fn Volume.move(edit self, name: Str, start: Int, end: Int, to: Int) fails Re
   @trees[name] = edits.swap_ranges(edit @disk, before, low, middle, high) catch disk.DiskFull(_) {
     fail :disk_full
   }
+
+  @labels.swap_ranges(name, low, middle, high)
 }
 
 // Moves the bytes from `at` on into a new recording.
@@ -113,6 +123,7 @@ pub fn Volume.split(edit self, name: Str, at: Int, new_name: Str) fails Refusal 
   (kept, rest) = edits.split(edit @disk, before, at) catch disk.DiskFull(_) { fail :disk_full }
   @trees[name] = kept
   @trees[new_name] = rest
+  @labels.split(name, at, new_name)
 }
 
 // Moves all of `other` to the end of `name`. The name `other` is then free.
@@ -123,7 +134,28 @@ pub fn Volume.join(edit self, name: Str, other: Str) fails Refusal {
 
   @trees[name] = edits.join(edit @disk, first, second) catch disk.DiskFull(_) { fail :disk_full }
   _ = @trees.swap_remove(other)
+  @labels.join(name, first.size(), other)
 }
+
+// Labels the byte at `at`. The label follows that byte through every edit, even into another
+// recording. A byte can have several labels, and their texts needn't differ.
+pub fn Volume.add_label(edit self, name: Str, at: Int, text: Str) -> Label fails Refusal {
+  size = @size(name)
+  if not 0 <= at < size { fail :out_of_range }
+  @labels.add(name, at, text)
+}
+
+// Returns where a label is now, or none if it or its byte has been removed.
+pub fn Volume.find_label(self, label: Label) -> Mark? { @labels.find(label) }
+
+// Returns the labels on a range, in order of position, and oldest first on the same byte.
+pub fn Volume.labels_in(self, name: Str, start: Int, end: Int) -> List<Mark> fails Refusal {
+  check_range(@tree(name), start, end)
+  @labels.within(name, start, end)
+}
+
+// Takes a label off its byte. Returns where it was, or none if it had already been removed.
+pub fn Volume.remove_label(edit self, label: Label) -> Mark? { @labels.remove(label) }
 
 pub fn Volume.usage(self) -> Usage {
   used_blocks = @disk.used_blocks()

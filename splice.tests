@@ -3,21 +3,41 @@ import random { Rng }
 import ./src/audit
 import ./tests/model { Model, Step }
 
-fn Volume.apply(edit self, step: Step) {
+// The package and the plain version. `labels` has the package's handle for each label's number.
+type Pair { volume: Volume, plain: Model = Model {}, labels: List<Label> = [] }
+
+// Takes a step in the package, and returns the labels that it reports as removed.
+fn Pair.edit_volume(edit self, step: Step) -> List<Mark> {
   match step {
-    :create(name) => @create(name)
-    :delete(name) => @delete(name)
-    :insert(name, at, bytes) => @insert(name, at, bytes)
-    :cut(name, start, end) => @cut(name, start, end)
-    :move(name, start, end, to) => @move(name, start, end, to)
-    :split(name, at, new_name) => @split(name, at, new_name)
-    :join(name, other) => @join(name, other)
+    :create(name) => @volume.create(name)
+    :delete(name) => return @volume.delete(name)
+    :insert(name, at, bytes) => @volume.insert(name, at, bytes)
+    :cut(name, start, end) => return @volume.cut(name, start, end)
+    :move(name, start, end, to) => @volume.move(name, start, end, to)
+    :split(name, at, new_name) => @volume.split(name, at, new_name)
+    :join(name, other) => @volume.join(name, other)
+    :add_label(name, at) => @labels.push(@volume.add_label(name, at, "{@labels.size}"))
+    :remove_label(number) => if @volume.remove_label(@labels[number]) is some(mark) {
+      return [mark]
+    }
   }
+
+  []
+}
+
+// Returns what the package should say of each label that the plain version has.
+fn Pair.expected_marks(self) -> List<Mark> {
+  @plain.places().map(place => Mark {
+    label: @labels[place.label],
+    text: "{place.label}",
+    recording: place.recording,
+    position: place.position,
+  })
 }
 
 fn most_data_writes(step: Step, block_size: Int) -> Int {
   match step {
-    :create(_) | :delete(_) => 0
+    :create(_) | :delete(_) | :add_label(_, _) | :remove_label(_) => 0
     :insert(_, _, bytes) => bytes.size.ceil_div(block_size) + 2
     :cut(_, _, _) | :split(_, _, _) => 2
     :join(_, _) => 1
@@ -28,31 +48,43 @@ fn most_data_writes(step: Step, block_size: Int) -> Int {
 // A generous count of the free blocks that a step could need, for data and nodes together.
 fn most_new_blocks(step: Step, block_size: Int) -> Int {
   match step {
-    :create(_) | :delete(_) | :cut(_, _, _) => 0
+    :create(_) | :delete(_) | :add_label(_, _) | :remove_label(_) | :cut(_, _, _) => 0
     :insert(_, _, bytes) => 2 * bytes.size.ceil_div(block_size) + 8
     :split(_, _, _) | :join(_, _) => 8
     :move(_, _, _, _) => 16
   }
 }
 
-fn refusal_of(action: fn() fails Refusal) -> Refusal? {
-  action() catch refusal { return refusal }
-  none
-}
+fn Pair.take_step(edit self, step: Step) {
+  before = copy @volume
+  block_size = before.disk.block_size
+  marks_before = @expected_marks()
+  reported = @edit_volume(step) catch refusal {
+    expect @volume == before
+    if refusal == :disk_full {
+      expect before.usage().free_blocks < most_new_blocks(step, block_size)
+    } else {
+      expect refusal_of(() => @plain.apply(step)) == refusal
+    }
 
-fn take_step(edit volume: Volume, edit plain: Model, step: Step) {
-  before = copy volume
-  block_size = volume.disk.block_size
-  refusal = refusal_of(() => volume.apply(step))
-  if refusal is not none { expect volume == before }
-  if refusal == :disk_full {
-    expect volume.usage().free_blocks < most_new_blocks(step, block_size)
     return
   }
 
-  expect refusal == refusal_of(() => plain.apply(step))
-  expect volume.disk.data_writes - before.disk.data_writes <= most_data_writes(step, block_size)
-  expect_same_recordings(volume, plain)
+  @plain.apply(step)
+  expect @volume.disk.data_writes - before.disk.data_writes <= most_data_writes(step, block_size)
+  expect_same_recordings(@volume, @plain)
+
+  marks = @expected_marks()
+  expect reported == marks_before.filter(was => not marks.any(mark => mark.label == was.label))
+  expect @volume.names().flat_map(name => @volume.labels_in(name, 0, @volume.size(name))) == marks
+  for label in @labels {
+    expect @volume.find_label(label) == marks.first_where(mark => mark.label == label)
+  }
+}
+
+fn refusal_of(action: fn() fails Refusal) -> Refusal? {
+  action() catch refusal { return refusal }
+  none
 }
 
 fn expect_same_recordings(volume: Volume, plain: Model) {
@@ -97,13 +129,15 @@ fn some_step(edit rng: Rng, plain: Model) -> Step {
   at = some_position(edit rng, size, size)
   near = some_position(edit rng, size, at)
   (start, end) = if rng.chance(0.95) { (min(at, near), max(at, near)) } else { (at, near) }
-  match rng.below(40) {
+  match rng.below(54) {
     0 => :create(name)
     1 => :delete(name)
     2..=10 => :cut(name, start, end)
     11..=14 => :split(name, at, some_other_name(edit rng))
     15..=18 => :join(name, some_other_name(edit rng))
     19..=26 => :move(name, start, end, some_position(edit rng, size, near))
+    27..=38 => :add_label(name, at)
+    39..=40 if plain.labels_made > 0 => :remove_label(rng.below(plain.labels_made))
     else => {
       most = [3, 50, 130, 900][rng.below(4)]
       count = rng.below(most)
@@ -113,10 +147,10 @@ fn some_step(edit rng: Rng, plain: Model) -> Step {
 }
 
 fn run_steps(seed: Int, steps: Int, block_count: BlockCount, block_size: BlockSize) {
-  var rng = random.new(seed), volume = Volume.new(block_count, block_size), plain = Model {}
+  var rng = random.new(seed), pair = Pair { volume: Volume.new(block_count, block_size) }
   for _ in 0..steps {
-    step = some_step(edit rng, plain)
-    take_step(edit volume, edit plain, step)
+    step = some_step(edit rng, pair.plain)
+    pair.take_step(step)
   }
 }
 
@@ -124,45 +158,46 @@ fn run_steps(seed: Int, steps: Int, block_count: BlockCount, block_size: BlockSi
 type SmallBlock = Int where it == 40 or it == 53 or it == 64
 
 test "edits keep every rule" (seed: Int, block_size: SmallBlock) {
-  run_steps(seed, 60, 100_000, block_size)
+  run_steps(seed, 80, 100_000, block_size)
 }
 
 test "edits keep every rule on a disk that fills up" (seed: Int, block_count: u8) {
-  run_steps(seed, 60, Int(block_count) % 64, 40)
+  run_steps(seed, 80, Int(block_count) % 64, 40)
 }
 
 test "every cut works on a full disk" (seed: Int, block_size: SmallBlock) {
-  var rng = random.new(seed), volume = Volume.new(90, block_size), plain = Model {}
-  take_step(edit volume, edit plain, :create("a"))
+  var rng = random.new(seed), pair = Pair { volume: Volume.new(90, block_size) }
+  pair.take_step(:create("a"))
   for _ in 0..25 {
-    at = rng.below(volume.size("a") + 1)
-    take_step(edit volume, edit plain, :insert("a", at, rng.bytes(150)))
+    at = rng.below(pair.volume.size("a") + 1)
+    pair.take_step(:insert("a", at, rng.bytes(150)))
 
     // A recording of one byte takes exactly one block.
-    var full = copy volume, full_plain = copy plain
-    for n in 0..volume.usage().free_blocks {
+    var full = copy pair
+    for n in 0..pair.volume.usage().free_blocks {
       for step in [Step.create("{n}"), :insert("{n}", 0, [1])] {
-        full.apply(step)
-        full_plain.apply(step)
+        _ = full.edit_volume(step)
+        full.plain.apply(step)
       }
     }
 
-    start = rng.below(volume.size("a") + 1)
-    cut = Step.cut("a", start, min(start + rng.below(100), volume.size("a")))
-    expect full.usage().free_blocks == 0
-    take_step(edit full, edit full_plain, cut)
-    take_step(edit volume, edit plain, cut)
+    start = rng.below(pair.volume.size("a") + 1)
+    cut = Step.cut("a", start, min(start + rng.below(100), pair.volume.size("a")))
+    expect full.volume.usage().free_blocks == 0
+    full.take_step(cut)
+    pair.take_step(cut)
   }
 }
 
 test "every move within a few uneven blocks keeps every rule" {
-  var volume = Volume.new(100, 40), plain = Model {}
+  var pair = Pair { volume: Volume.new(100, 40) }
   bytes = List.filled_by(145, n => u8(n))
   for step in [Step.create("a"), :insert("a", 0, bytes), :cut("a", 10, 40), :cut("a", 75, 90)] {
-    take_step(edit volume, edit plain, step)
+    pair.take_step(step)
   }
 
-  expect volume.block_sizes("a") == [10, 40, 25, 25]
+  expect pair.volume.block_sizes("a") == [10, 40, 25, 25]
   places = [0, 1, 9, 10, 11, 30, 49, 50, 51, 65, 75, 76, 90, 99, 100]
-  take_step(edit volume, edit plain, :move("a", each(places), each(places), each(places)))
+  for at in [0, 9, 10, 29, 30, 50, 75, 99] { pair.take_step(:add_label("a", at)) }
+  pair.take_step(:move("a", each(places), each(places), each(places)))
 }

@@ -49,7 +49,7 @@ pub fn Labels.add(edit self, recording: Str, position: Size, text: Str) -> Label
   if slot == @nodes.size { @nodes.push(node) } else { @nodes[slot] = node }
 
   root = @take_root(recording)
-  (before, after) = @split(root, position + 1)
+  (before, after) = @split_tree(root, position + 1)
   @put_root(recording, [before, slot, after])
   Label { slot, serial }
 }
@@ -95,6 +95,57 @@ pub fn Labels.remove(edit self, label: Label) -> Mark? {
 
   @vacate(slot)
   mark
+}
+
+// The next five follow the edits of the same names.
+
+pub fn Labels.insert(edit self, recording: Str, at: Int, count: Size) {
+  root = @take_root(recording)
+  (before, after) = @split_tree(root, at)
+  @shift(after, count)
+  @put_root(recording, [before, after])
+}
+
+// Returns the labels that were on the range.
+pub fn Labels.cut(edit self, recording: Str, start: Int, end: Int) -> List<Mark> {
+  removed = @within(recording, start, end)
+  root = @take_root(recording)
+  (head, after) = @split_tree(root, end)
+  (before, _) = @split_tree(head, start)
+  @shift(after, start - end)
+  @put_root(recording, [before, after])
+  for mark in removed { @vacate(mark.label.slot) }
+  removed
+}
+
+pub fn Labels.swap_ranges(edit self, recording: Str, start: Int, middle: Int, end: Int) {
+  root = @take_root(recording)
+  (up_to_end, after) = @split_tree(root, end)
+  (up_to_middle, second) = @split_tree(up_to_end, middle)
+  (before, first) = @split_tree(up_to_middle, start)
+  @shift(first, end - middle)
+  @shift(second, start - middle)
+  @put_root(recording, [before, second, first, after])
+}
+
+pub fn Labels.split(edit self, recording: Str, at: Int, new_recording: Str) {
+  root = @take_root(recording)
+  (before, after) = @split_tree(root, at)
+  @shift(after, -at)
+  @put_root(recording, [before])
+  @put_root(new_recording, [after])
+}
+
+// `size` is that of `recording` before the join.
+pub fn Labels.join(edit self, recording: Str, size: Size, other: Str) {
+  first = @take_root(recording)
+  second = @take_root(other)
+  @shift(second, size)
+  @put_root(recording, [first, second])
+}
+
+fn Labels.shift(edit self, tree: Slot?, distance: Int) {
+  if tree is some(root) { @nodes[root].offset += distance }
 }
 
 fn Labels.vacate(edit self, slot: Slot) {
@@ -145,16 +196,16 @@ fn Labels.put_root(edit self, recording: Str, trees: [Slot?]) {
 }
 
 // Splits a tree into the labels before `at`, and the rest.
-fn Labels.split(edit self, tree: Slot?, at: Int) -> (Slot?, Slot?) {
+fn Labels.split_tree(edit self, tree: Slot?, at: Int) -> (Slot?, Slot?) {
   top = tree else return (none, none)
   if @nodes[top].offset < at {
     right = @detach(top, @nodes[top].right)
-    (before, after) = @split(right, at)
+    (before, after) = @split_tree(right, at)
     @set_right(top, before)
     (top, after)
   } else {
     left = @detach(top, @nodes[top].left)
-    (before, after) = @split(left, at)
+    (before, after) = @split_tree(left, at)
     @set_left(top, after)
     (before, top)
   }

@@ -53,33 +53,33 @@ test "the last block of the disk can be used" {
 
 test "a cut closes the gap" {
   var volume = volume_with("tweet........tweet")
-  volume.cut("tape", 5, 12)
+  _ = volume.cut("tape", 5, 12)
   expect text_of(volume, "tape") == "tweet.tweet"
   expect volume.cut("tape", 5, 12) fails :out_of_range
 }
 
 test "what's left on the two sides of a cut is merged if it fits in one block" {
   var volume = volume_with("x".repeat(200))
-  volume.cut("tape", 55, 135)
+  _ = volume.cut("tape", 55, 135)
   expect volume.block_sizes("tape") == [40, 40, 40]
-  volume.cut("tape", 5, 40)
+  _ = volume.cut("tape", 5, 40)
   expect volume.block_sizes("tape") == [5, 40, 40]
 
   // The middle block keeps 35 bytes, which now fit in the one before it.
-  volume.cut("tape", 20, 25)
+  _ = volume.cut("tape", 20, 25)
   expect volume.block_sizes("tape") == [40, 40]
 }
 
 test "cutting whole blocks writes no data" {
   var volume = volume_with("x".repeat(4000))
   writes = volume.usage().data_writes
-  volume.cut("tape", 400, 3600)
+  _ = volume.cut("tape", 400, 3600)
   expect volume.usage().data_writes == writes
 }
 
 test "a deleted recording gives back its name and all of its blocks" {
   var volume = volume_with("x".repeat(4000))
-  volume.delete("tape")
+  _ = volume.delete("tape")
   expect volume.names().is_empty() and volume.usage().free_blocks == 1000
   expect volume.delete("tape") fails :no_such_recording("tape")
 }
@@ -122,7 +122,7 @@ test "an edit that changes no byte writes nothing" {
   var volume = volume_with("x".repeat(200))
   before = volume.usage()
   volume.insert("tape", 7, "")
-  volume.cut("tape", 7, 7)
+  _ = volume.cut("tape", 7, 7)
   volume.move("tape", 7, 7, 100)
   volume.move("tape", 7, 50, each(7, 50))
   expect volume.usage() == before

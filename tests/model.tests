@@ -10,13 +10,29 @@ pub type Step =
   | split(Text, Int, Text)
   | join(Text, Text)
   | move(Text, Int, Int, Int)
+  | add_label(Text, Int)
+  | remove_label(Int)
 
-// Each byte that's ever inserted gets its own identity.
-pub data Cell { byte: u8, identity: Int }
+// A byte carries its labels with it, so no edit has to think about them. Here a label is a number,
+// which counts the labels that were made before it.
+pub data Cell { byte: u8, labels: List<Int> = [] }
+pub data Place { label: Int, recording: Text, position: Int }
 
-pub data Model { recordings: Map<Text, List<Cell>> = Map(), inserted: Int = 0 }
+pub data Model { recordings: Map<Text, List<Cell>> = Map(), labels_made: Int = 0 }
 
 pub fn Model.bytes(self, name: Str) -> List<u8> { @cells(name).map(cell => cell.byte) }
+
+// Returns every label, in order of recording, then of position, then of age.
+pub fn Model.places(self) -> List<Place> {
+  var places = List<Place>()
+  for recording in @recordings.keys().sorted() {
+    for position, cell in @cells(recording) {
+      for label in cell.labels { places.push(Place { label, recording, position }) }
+    }
+  }
+
+  places
+}
 
 fn Model.cells(self, name: Str) -> List<Cell> fails Refusal {
   @recordings.get(name) else fail :no_such_recording(name)
@@ -35,9 +51,7 @@ pub fn Model.apply(edit self, step: Step) fails Refusal {
     :insert(name, at, bytes) => {
       cells = @cells(name)
       if at < 0 or at > cells.size { fail :out_of_range }
-      added = List.filled_by(bytes.size, n => Cell { byte: bytes[n], identity: @inserted + n })
-      @recordings[name] = cells[..at] + added + cells[at..]
-      @inserted += bytes.size
+      @recordings[name] = cells[..at] + bytes.map(byte => Cell { byte }) + cells[at..]
     }
     :cut(name, start, end) => {
       cells = @cells(name)
@@ -65,6 +79,15 @@ pub fn Model.apply(edit self, step: Step) fails Refusal {
       if name == other { fail :into_itself }
       @recordings[name] = joined
       _ = @recordings.swap_remove(other)
+    }
+    :add_label(name, at) => {
+      edit cells = @recordings.get(name) else fail :no_such_recording(name)
+      edit cell = cells.get(at) else fail :out_of_range
+      cell.labels.push(@labels_made)
+      @labels_made += 1
+    }
+    :remove_label(label) => for _, edit cells in @recordings {
+      for edit cell in cells { cell.labels.retain(other => other != label) }
     }
   }
 }
