@@ -79,7 +79,8 @@ fn Draft.expose(edit self, position: Int, edit batch: Batch) -> Spot {
   }
 }
 
-// Removes and returns the bytes from `at` on.
+// Removes and returns the bytes from `at` on. Only stored bytes can be split, so an edit that
+// splits in several places goes from right to left.
 pub fn Draft.split_off(edit self, at: Int, edit batch: Batch) -> Draft {
   require 0 <= at <= @size
 
@@ -92,40 +93,23 @@ pub fn Draft.split_off(edit self, at: Int, edit batch: Batch) -> Draft {
   }
 
   spot = @find(at)
-  var rest = Draft { disk: @disk, parts: @parts.split_off(spot.part), size: @size - at }
-  (before, after) = split_part(rest.parts.remove(0), spot.index, at - spot.start, @disk)
-  @parts.append(before)
-  rest.parts.replace_range(0, 0, after)
-  @size = at
-  rest
-}
-
-// Splits loose bytes or a run of data blocks, `offset` bytes into block number `index`. The first
-// half of that block stays where it is, so it needn't be written again.
-fn split_part(take part: Part, index: Int, offset: Int, disk: Disk) -> (List<Part>, List<Part>) {
-  var before = List<Part>(), after = List<Part>()
-  match take part {
-    :loose(bytes) => {
-      before.push(:loose(bytes[..offset]))
-      after.push(:loose(bytes[offset..]))
-    }
-    :stored(whole) => {
-      var run = whole
-      later = run.split_off(if offset > 0 { index + 1 } else { index })
-      if offset > 0 {
-        split = run.pop()
-        run.push(Entry { block: split.block, size: offset })
-        after.push(:loose(disk.bytes_of(split.block)[offset..split.size]))
-      }
-
-      before.push(:stored(run))
-      after.push(:stored(later))
-    }
+  later_parts = @parts.split_off(spot.part + 1)
+  some(:stored(found)) = @parts.pop() else panic("a draft isn't split in its loose bytes")
+  var run = found, rest = Draft { disk: @disk, parts: [], size: @size - at }
+  later_blocks = run.split_off(if spot.start < at { spot.index + 1 } else { spot.index })
+  if spot.start < at {
+    // The first half stays where it is, so it needn't be written again.
+    whole = run.pop()
+    kept = at - spot.start
+    run.push(Entry { block: whole.block, size: kept })
+    rest.parts.push(:loose(@disk.bytes_of(whole.block)[kept..whole.size]))
   }
 
-  before.retain(each => each.size() > 0)
-  after.retain(each => each.size() > 0)
-  (before, after)
+  if run.size > 0 { @parts.push(:stored(run)) }
+  if later_blocks.size > 0 { rest.parts.push(:stored(later_blocks)) }
+  rest.parts.append(later_parts)
+  @size = at
+  rest
 }
 
 pub fn Draft.append(edit self, take next: Draft, edit batch: Batch) {
