@@ -17,6 +17,10 @@ pub type Label = labels.Label
 pub type Mark = labels.Mark
 
 pub type Volume { disk: Disk, trees: Map<Text, Tree>, labels: Labels }
+  // A call that's refused has changed nothing.
+  claim every pub method {
+    if fails { identical(self, old self) }
+  }
 
 pub type Refusal =
   | no_such_recording(Text)
@@ -47,12 +51,16 @@ pub fn Volume.new(block_count: BlockCount, block_size: BlockSize = 4096) -> Volu
 
 // Makes an empty recording.
 pub fn Volume.create(edit self, name: Str) fails Refusal {
+  claim fails == (old self).has(name)
+
   @check_unused(name)
   @trees[name] = Tree {}
 }
 
 // Removes a recording, and frees its blocks. Returns the labels that it had.
 pub fn Volume.delete(edit self, name: Str) -> List<Mark> fails Refusal {
+  claim succeeds == (old self).has(name)
+
   removed = @cut(name, 0, @size(name))
   _ = @trees.swap_remove(name)
   removed
@@ -60,6 +68,8 @@ pub fn Volume.delete(edit self, name: Str) -> List<Mark> fails Refusal {
 
 // Returns the names of the recordings, sorted.
 pub fn Volume.names(self) -> List<Text> { @trees.keys().sorted() }
+
+pub fn Volume.has(self, name: Str) -> Bool { @trees.has(name) }
 
 pub fn Volume.size(self, name: Str) -> Size fails Refusal { @tree(name).size() }
 
@@ -71,6 +81,8 @@ pub fn Volume.read(self, name: Str, start: Int, end: Int) -> List<u8> fails Refu
 
 // Puts bytes before the one at `at`, or at the end if `at` is the recording's size.
 pub fn Volume.insert(edit self, name: Str, at: Int, bytes: [u8]) fails Refusal {
+  claim if (old self).has_range(name, at, at) { succeeds or fails :disk_full } else { fails }
+
   before = @tree(name)
   check_range(before, at, at)
   if bytes.is_empty() { return }
@@ -83,12 +95,16 @@ pub fn Volume.insert(edit self, name: Str, at: Int, bytes: [u8]) fails Refusal {
 }
 
 pub fn Volume.append(edit self, name: Str, bytes: [u8]) fails Refusal {
+  claim if (old self).has(name) { succeeds or fails :disk_full } else { fails }
+
   @insert(name, @size(name), bytes)
 }
 
 // Removes a range, and closes the gap. Returns the labels that were on it, in order. It works even
 // if the disk is full.
 pub fn Volume.cut(edit self, name: Str, start: Int, end: Int) -> List<Mark> fails Refusal {
+  claim succeeds == (old self).has_range(name, start, end)
+
   before = @tree(name)
   check_range(before, start, end)
   if start == end { return [] }
@@ -100,6 +116,11 @@ pub fn Volume.cut(edit self, name: Str, start: Int, end: Int) -> List<Mark> fail
 // Moves a range to just before the byte that's now at `to`, or to the end if `to` is the
 // recording's size.
 pub fn Volume.move(edit self, name: Str, start: Int, end: Int, to: Int) fails Refusal {
+  spec is_valid = (old self).has_range(name, start, end)
+    and (old self).has_range(name, to, to)
+    and not start < to < end
+  claim if is_valid { succeeds or fails :disk_full } else { fails }
+
   before = @tree(name)
   check_range(before, start, end)
   check_range(before, to, to)
@@ -116,6 +137,9 @@ pub fn Volume.move(edit self, name: Str, start: Int, end: Int, to: Int) fails Re
 
 // Moves the bytes from `at` on into a new recording.
 pub fn Volume.split(edit self, name: Str, at: Int, new_name: Str) fails Refusal {
+  spec is_valid = (old self).has_range(name, at, at) and not (old self).has(new_name)
+  claim if is_valid { succeeds or fails :disk_full } else { fails }
+
   before = @tree(name)
   check_range(before, at, at)
   @check_unused(new_name)
@@ -128,6 +152,9 @@ pub fn Volume.split(edit self, name: Str, at: Int, new_name: Str) fails Refusal 
 
 // Moves all of `other` to the end of `name`. The name `other` is then free.
 pub fn Volume.join(edit self, name: Str, other: Str) fails Refusal {
+  spec is_valid = (old self).has(name) and (old self).has(other) and name != other
+  claim if is_valid { succeeds or fails :disk_full } else { fails }
+
   first = @tree(name)
   second = @tree(other)
   if name == other { fail :into_itself }
@@ -140,6 +167,8 @@ pub fn Volume.join(edit self, name: Str, other: Str) fails Refusal {
 // Labels the byte at `at`. The label follows that byte through every edit, even into another
 // recording. A byte can have several labels, and their texts needn't differ.
 pub fn Volume.add_label(edit self, name: Str, at: Int, text: Str) -> Label fails Refusal {
+  claim succeeds == (old self).has_range(name, at, at + 1)
+
   size = @size(name)
   if not 0 <= at < size { fail :out_of_range }
   @labels.add(name, at, text)
@@ -190,4 +219,9 @@ fn Volume.check_unused(self, name: Str) fails Refusal {
 
 fn check_range(recording: Tree, start: Int, end: Int) fails Refusal {
   if not 0 <= start <= end <= recording.size() { fail :out_of_range }
+}
+
+// Whether the recording is there, and has all of this range.
+pub spec fn Volume.has_range(self, name: Str, start: Int, end: Int) -> Bool {
+  @trees.get(name) is some(found) and 0 <= start <= end <= found.size()
 }

@@ -163,6 +163,7 @@ fn Labels.collect(
   end: Int,
   edit marks: List<Mark>,
 ) {
+  // allow(may-not-terminate): Each call goes down a tree that its priorities keep shallow.
   slot = tree else return
   node = @nodes[slot]
   position = base + node.offset
@@ -197,6 +198,7 @@ fn Labels.put_root(edit self, recording: Str, trees: [Slot?]) {
 
 // Splits a tree into the labels before `at`, and the rest.
 fn Labels.split_tree(edit self, tree: Slot?, at: Int) -> (Slot?, Slot?) {
+  // allow(may-not-terminate): Each call goes down a tree that its priorities keep shallow.
   top = tree else return (none, none)
   if @nodes[top].offset < at {
     right = @detach(top, @nodes[top].right)
@@ -213,6 +215,7 @@ fn Labels.split_tree(edit self, tree: Slot?, at: Int) -> (Slot?, Slot?) {
 
 // Merges two trees, where no label of the first is past any of the second.
 fn Labels.merge(edit self, first: Slot?, second: Slot?) -> Slot? {
+  // allow(may-not-terminate): Each call goes down a tree that its priorities keep shallow.
   a = first else return second
   b = second else return first
   if @nodes[a].priority > @nodes[b].priority {

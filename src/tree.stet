@@ -59,6 +59,9 @@ pub fn Tree.bytes(self, disk: Disk, start: Int, end: Int) -> List<u8> {
 }
 
 fn copy_range(disk: Disk, block: Block, height: Size, start: Int, end: Int, edit out: List<u8>) {
+  // allow(deep-input): Each level at least doubles the blocks, so the height is at most 32.
+  claim terminates
+
   bytes = disk.bytes_of(block)
   if height == 0 { return out.extend(bytes[start..end]) }
 
@@ -77,6 +80,9 @@ fn copy_range(disk: Disk, block: Block, height: Size, start: Int, end: Int, edit
 
 // Visits every block of a subtree with its height, from left to right. It reads no data block.
 pub fn walk(disk: Disk, top: Entry, height: Size, visit: fn(Entry, Size)) {
+  // allow(deep-input): Each level at least doubles the blocks, so the height is at most 32.
+  claim terminates
+
   visit(top, height)
   if height == 0 { return }
 

@@ -1,5 +1,5 @@
 // Examples of each edit, as a user of the package sees them.
-import ../splice { Volume }
+import ../splice { Refusal, Volume }
 
 fn volume_with(text: Str) -> Volume {
   var volume = Volume.new(1000, 40)
@@ -40,6 +40,11 @@ test "a name has to be there to be used, and free to be given" {
   expect volume.size("reel") fails :no_such_recording("reel")
   expect volume.create("tape") fails :name_taken("tape")
   expect text_of(volume, "tape") == "abc"
+}
+
+test "a refusal says what was wrong" {
+  expect "{Refusal.no_such_recording("reel")}" == "there's no recording named reel"
+  expect "{Refusal.disk_full}" == "the disk is full"
 }
 
 test "the last block of the disk can be used" {
