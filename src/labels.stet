@@ -154,6 +154,7 @@ fn Labels.vacate(edit self, slot: Slot) {
 }
 
 // Adds a subtree's labels on a range to `marks`. `base` is the position of its parent.
+// allow(may-not-terminate): Each call goes down a tree that its priorities keep shallow.
 fn Labels.collect(
   self,
   tree: Slot?,
@@ -163,7 +164,6 @@ fn Labels.collect(
   end: Int,
   edit marks: List<Mark>,
 ) {
-  // allow(may-not-terminate): Each call goes down a tree that its priorities keep shallow.
   slot = tree else return
   node = @nodes[slot]
   position = base + node.offset
@@ -197,8 +197,8 @@ fn Labels.put_root(edit self, recording: Str, trees: [Slot?]) {
 }
 
 // Splits a tree into the labels before `at`, and the rest.
+// allow(may-not-terminate): Each call goes down a tree that its priorities keep shallow.
 fn Labels.split_tree(edit self, tree: Slot?, at: Int) -> (Slot?, Slot?) {
-  // allow(may-not-terminate): Each call goes down a tree that its priorities keep shallow.
   top = tree else return (none, none)
   if @nodes[top].offset < at {
     right = @detach(top, @nodes[top].right)
@@ -214,8 +214,8 @@ fn Labels.split_tree(edit self, tree: Slot?, at: Int) -> (Slot?, Slot?) {
 }
 
 // Merges two trees, where no label of the first is past any of the second.
+// allow(may-not-terminate): Each call goes down a tree that its priorities keep shallow.
 fn Labels.merge(edit self, first: Slot?, second: Slot?) -> Slot? {
-  // allow(may-not-terminate): Each call goes down a tree that its priorities keep shallow.
   a = first else return second
   b = second else return first
   if @nodes[a].priority > @nodes[b].priority {

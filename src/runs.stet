@@ -2,7 +2,7 @@
 //
 // An edit opens just the nodes near the places that it changes. The subtrees between those places
 // go into the new tree as they are, without being read.
-import ./disk { Batch, Disk }
+import ./disk { Batch, BlockSize, Disk }
 import ./tree { Entry, Tree }
 
 // Neighboring subtrees of one height that have no parent yet. Their nodes are all at least half
@@ -111,4 +111,17 @@ fn write_parents(run: Run, disk: Disk, edit batch: Batch) -> Run {
 // Returns the first child of node number `index`. The first nodes take any that are left over.
 fn share_start(children: Int, nodes: Int, index: Int) -> Int {
   children / nodes * index + min(index, children % nodes)
+}
+
+// The shares take every child once. Each fits in a node, and fills at least half of it unless the
+// whole run is shorter than that, which only a root's can be.
+pub proof fn shares_fit(block_size: BlockSize, children: Size, index: Size) {
+  spec nodes = children.ceil_div(tree.max_children(block_size))
+
+  require index < nodes
+
+  spec share = share_start(children, nodes, index + 1) - share_start(children, nodes, index)
+  claim share_start(children, nodes, 0) == 0 and share_start(children, nodes, nodes) == children
+  claim 4 + 12 * share <= block_size
+  claim share >= min(children, tree.min_children(block_size))
 }

@@ -27,10 +27,16 @@ pub fn min_children(block_size: BlockSize) -> Int { (max_children(block_size) + 
 // Fills an empty buffer with the node that has these children.
 pub fn encode_node(children: [Entry], edit node: List<u8>) {
   require node.is_empty()
+  claim node.size == header_size + children.size * entry_size
+  claim lists(node, children)
 
   node.grow_to(header_size + children.size * entry_size, 0)
   node.store_le32(0, u32(children.size))
   for index, child in children {
+    invariant node.size == header_size + children.size * entry_size
+    invariant node.load_le32(0) == children.size
+    invariant every done in 0..index { has_child(node, done, children[done]) }
+
     at = header_size + index * entry_size
     node.store_le32(at, u32(child.block))
     node.store_le64(at + 4, u64(child.size))
@@ -38,7 +44,29 @@ pub fn encode_node(children: [Entry], edit node: List<u8>) {
 }
 
 pub fn decode_node(node: [u8]) -> List<Entry> {
+  claim lists(node, result)
+
   List.filled_by(child_count(node), index => child_at(node, index))
+}
+
+// Whether these bytes are a node with these children, in the layout that's given above.
+pub spec fn lists(node: [u8], children: [Entry]) -> Bool {
+  node.size >= 4 + 12 * children.size
+    and node.load_le32(0) == children.size
+    and every index, child in children { has_child(node, index, child) }
+}
+
+pub spec fn has_child(node: [u8], index: Int, child: Entry) -> Bool {
+  index >= 0
+    and node.size >= 16 + 12 * index
+    and node.load_le32(4 + 12 * index) == u32(child.block)
+    and node.load_le64(8 + 12 * index) == child.size
+}
+
+// A node reads back as it was written, whatever follows it in its block.
+pub proof fn reads_back(node: [u8], padding: [u8], written: [Entry], found: [Entry]) {
+  require lists(node, written), lists(node + padding, found)
+  claim found == written
 }
 
 fn child_count(node: [u8]) -> Size { node.load_le32(0) }
@@ -58,8 +86,8 @@ pub fn Tree.bytes(self, disk: Disk, start: Int, end: Int) -> List<u8> {
   out
 }
 
+// allow(deep-input): Each level at least doubles the blocks, so the height is at most 32.
 fn copy_range(disk: Disk, block: Block, height: Size, start: Int, end: Int, edit out: List<u8>) {
-  // allow(deep-input): Each level at least doubles the blocks, so the height is at most 32.
   claim terminates
 
   bytes = disk.bytes_of(block)
@@ -79,8 +107,8 @@ fn copy_range(disk: Disk, block: Block, height: Size, start: Int, end: Int, edit
 }
 
 // Visits every block of a subtree with its height, from left to right. It reads no data block.
+// allow(deep-input): Each level at least doubles the blocks, so the height is at most 32.
 pub fn walk(disk: Disk, top: Entry, height: Size, visit: fn(Entry, Size)) {
-  // allow(deep-input): Each level at least doubles the blocks, so the height is at most 32.
   claim terminates
 
   visit(top, height)
