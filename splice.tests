@@ -201,3 +201,7 @@ test "every move within a few uneven blocks keeps every rule" {
   for at in [0, 9, 10, 29, 30, 50, 75, 99] { pair.take_step(:add_label("a", at)) }
   pair.take_step(:move("a", each(places), each(places), each(places)))
 }
+
+test "a long run of edits keeps every rule, with blocks of a real size too" {
+  run_steps(7, 1500, 100_000, each(40, 512, 4096))
+}
