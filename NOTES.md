@@ -11,3 +11,16 @@
 4. **A label stays with its byte, or I'm told that it was removed.**
 5. **An edit that's refused changes nothing.**
 6. **I get my space back.** Every block is either free or in one recording, and a full disk never stops a cut or a delete.
+
+## Other rules
+- A label is on a byte, so there can't be one at the very end of a recording, or in an empty one.
+- Bytes that are inserted at a labeled byte go before it, and the label moves along.
+- Several labels on one byte are listed oldest first.
+- A `Label` is only for the volume that made it. In another, it finds nothing or an unrelated label.
+- A move stays within one recording. To move a range to another, split and join.
+- Moving a range to its own start or end, or an empty cut, insert or move, is allowed and writes nothing.
+- A split at either end leaves an empty recording.
+- Any text is a name. A wrong name is reported before a wrong position, apart from a split's new name.
+- An insert, a move, a split or a join may need a few free blocks, and is refused if they aren't there.
+- A block has from 40 bytes to 16 MiB, and a disk has up to 2^32 blocks. `Volume.new` panics on other sizes.
+- Freed blocks aren't wiped, and keep their memory for reuse. No call shows what was cut.
