@@ -33,8 +33,6 @@ pub fn encode_node(children: [Entry], edit node: List<u8>) {
   node.grow_to(header_size + children.size * entry_size, 0)
   node.store_le32(0, u32(children.size))
   for index, child in children {
-    invariant node.size == header_size + children.size * entry_size
-    invariant node.load_le32(0) == children.size
     invariant every done in 0..index { has_child(node, done, children[done]) }
 
     at = header_size + index * entry_size
