@@ -55,7 +55,7 @@ A cut also has to free what it removes, which takes about 3 ms for each GB.
 
 ## What's proved
 - A call that's refused has changed nothing.
-- An edit or a new label is refused if its names or positions are wrong. Otherwise the only refusal is `disk_full`, and a cut, a delete, a create or a new label isn't refused at all.
+- An edit or a new label is refused if its names or positions are wrong. Otherwise the only refusal is `disk_full`, and a cut, a delete, a create or a new label isn't refused at all. Positions are judged by the recording's stored size. That this size is right, and that `disk_full` is justified, are only tested.
 - A node's list of children is written and read in one layout, and reads back as it was written.
 - The formula that shares children among new nodes leaves none out, overfills no node, and fills each at least halfway if there are enough for that.
 
