@@ -146,11 +146,36 @@ fn some_step(edit rng: Rng, plain: Model) -> Step {
   }
 }
 
+// Reads part of a recording, and lists its labels. The range often starts or ends at a label or at
+// the edge of a block.
+fn Pair.expect_some_range(self, edit rng: Rng, name: Str) {
+  bytes = @plain.bytes(name)
+  marks = @expected_marks().filter(mark => mark.recording == name)
+  var edges: List<Int> = [0]
+  for size in @volume.block_sizes(name) { edges.push(edges[edges.size - 1] + size) }
+
+  var ends = List.filled_by(2, _ => {
+    near = match rng.below(3) {
+      0 if not marks.is_empty() => marks[rng.below(marks.size)].position
+      1 => edges[rng.below(edges.size)]
+      else => rng.below(bytes.size + 1)
+    }
+
+    (near + rng.below(3) - 1).clamp(0, bytes.size)
+  })
+
+  ends.sort()
+  (start, end) = (ends[0], ends[1])
+  expect @volume.read(name, start, end) == bytes[start..end]
+  expect @volume.labels_in(name, start, end) == marks.filter(mark => start <= mark.position < end)
+}
+
 fn run_steps(seed: Int, steps: Int, block_count: BlockCount, block_size: BlockSize) {
   var rng = random.new(seed), pair = Pair { volume: Volume.new(block_count, block_size) }
   for _ in 0..steps {
     step = some_step(edit rng, pair.plain)
     pair.take_step(step)
+    for name in pair.volume.names() { pair.expect_some_range(edit rng, name) }
   }
 }
 
