@@ -1,3 +1,5 @@
+import random
+
 type Few = Int where 0 <= it <= 7
 type Step = add(Few) | remove(u8)
 
@@ -36,6 +38,64 @@ test "the tree stays shallow when labels come in order, or all on one byte" {
   step = each(1, 0, -1)
   for n in 0..10_000 { _ = labels.add("a", 10_000 + step * n, "") }
   expect labels.depth(labels.roots.get("a")) <= 45
+}
+
+// Expects that no label outranks its parent, which is what keeps a treap shallow.
+fn Labels.expect_ranked(self) {
+  for node in @nodes {
+    if node.parent is some(parent) { expect node.priority <= @nodes[parent].priority }
+  }
+}
+
+type Edit = insert | cut | move | split_and_join | replace_label
+
+test "the tree stays shallow through each kind of edit" {
+  count = 4000
+  kind = each(Edit.all)
+  is_in_order = each(true, false)
+  var rng = random.new(1), labels = Labels.new(), size = count
+  for n in 0..count { _ = labels.add("a", n, "") }
+  for round in 0..count / 2 {
+    at = if is_in_order { round } else { rng.below(size) }
+    match kind {
+      :insert => {
+        labels.insert("a", at, 1)
+        size += 1
+      }
+      :cut => {
+        _ = labels.cut("a", at, at + 1)
+        size -= 1
+      }
+      :move => labels.swap_ranges("a", at, at + 1, at + 1 + rng.below(size - at))
+      :split_and_join => {
+        labels.split("a", at, "b")
+        labels.join("b", size - at, "a")
+        labels.join("a", 0, "b")
+      }
+      :replace_label => for mark in labels.within("a", at, at + 1) {
+        _ = labels.remove(mark.label)
+        _ = labels.add("a", at, "")
+      }
+    }
+
+    if (round + 1) % 250 == 0 {
+      labels.expect_ranked()
+      expect labels.depth(labels.roots.get("a")) <= 40
+    }
+  }
+}
+
+test "the tree stays shallow when it's joined from single labels, at either end" {
+  var labels = Labels.new()
+  is_at_end = each(true, false)
+  for size in 0..4000 {
+    _ = labels.add("b", 0, "")
+    if not is_at_end { labels.join("b", 1, "a") }
+    labels.join("a", if is_at_end { size } else { 0 }, "b")
+  }
+
+  labels.expect_ranked()
+  expect labels.depth(labels.roots.get("a")) <= 40
 }
 
 test "a steady turnover of labels needs no more memory" {
