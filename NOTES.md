@@ -21,6 +21,6 @@
 - Moving a range to its own start or end, or an empty cut, insert or move, is allowed and writes nothing.
 - A split at either end leaves an empty recording.
 - Any text is a name. A wrong name is reported before a wrong position, apart from a split's new name.
-- An insert, a move, a split or a join may need a few free blocks, and is refused if they aren't there.
+- An insert, a split or a join is refused as `disk_full` only if its result wouldn't fit on the disk. A move may need one free block more than its result keeps.
 - A block has from 40 bytes to 16 MiB, and a disk has up to 2^32 blocks. `Volume.new` panics on other sizes.
 - Freed blocks aren't wiped, and keep their memory for reuse. No call shows what was cut.

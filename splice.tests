@@ -55,6 +55,13 @@ fn most_new_blocks(step: Step, block_size: Int) -> Int {
   }
 }
 
+// Returns how many more blocks would be in use after a step, if the disk had room for it.
+fn Pair.growth(self, step: Step) -> Int {
+  var roomy = Pair { ..self, volume: Volume { ..@volume, disk: disk.enlarged(@volume.disk) } }
+  _ = roomy.edit_volume(step)
+  roomy.volume.usage().used_blocks - @volume.usage().used_blocks
+}
+
 fn Pair.take_step(edit self, step: Step) {
   before = copy @volume
   block_size = before.disk.block_size
@@ -63,6 +70,8 @@ fn Pair.take_step(edit self, step: Step) {
     expect @volume == before
     if refusal == :disk_full {
       expect before.usage().free_blocks < most_new_blocks(step, block_size)
+      expect before.usage().free_blocks
+        < @growth(step) + if step is :move(_, _, _, _) { 1 } else { 0 }
     } else {
       expect refusal_of(() => @plain.apply(step)) == refusal
     }

@@ -56,6 +56,26 @@ test "the last block of the disk can be used" {
   expect volume.usage().free_blocks == 0 and volume.size("tape") == 120
 }
 
+test "a move may need one free block that it doesn't keep" {
+  free = each(0, 1)
+  var volume = Volume.new(10 + free, 128)
+  volume.create("tape")
+  for size in [128, 128, 128, 5, 128, 128, 128, 128, 5] {
+    volume.create("piece")
+    volume.append("piece", "x".repeat(size))
+    volume.join("tape", "piece")
+  }
+
+  // The first two seams each take a block, before the third gives two back.
+  if free == 0 {
+    expect volume.move("tape", 192, 390, 900) fails :disk_full
+  } else {
+    volume.move("tape", 192, 390, 900)
+  }
+
+  expect volume.usage().used_blocks == 10
+}
+
 test "a cut closes the gap" {
   var volume = volume_with("tweet........tweet")
   _ = volume.cut("tape", 5, 12)
