@@ -1,7 +1,7 @@
 // Checks what's on the disk, for other tests. It reads the nodes by itself, from their documented
 // layout, so that it shares no mistake with the code.
 import ./disk { Block, Disk }
-import ./tree { Tree }
+import ./tree { Entry, Tree }
 
 // What one tree holds: its bytes, the size of each data block, and all of its blocks.
 pub data Contents { bytes: List<u8> = [], sizes: List<Int> = [], blocks: List<Block> = [] }
@@ -27,13 +27,21 @@ fn gather(disk: Disk, block: Block, size: Int, height: Int, fewest: Int, edit in
 
   size_before = into.bytes.size
   half = ((disk.block_size - 4) / 12).ceil_div(2)
-  expect bytes.load_le32(0) >= fewest
-  for at in 4..4 + 12 * Int(bytes.load_le32(0)) by 12 {
-    child = Block(bytes.load_le32(at))
-    gather(disk, child, Int(bytes.load_le64(at + 4)), height - 1, half, edit into)
+  children = children_of(disk, block)
+  expect children.size >= fewest
+  for child in children {
+    gather(disk, child.block, child.size, height - 1, half, edit into)
   }
 
   expect into.bytes.size - size_before == size
+}
+
+pub fn children_of(disk: Disk, node: Block) -> List<Entry> {
+  bytes = disk.bytes_of(node)
+  List.filled_by(bytes.load_le32(0), index => Entry {
+    block: Block(bytes.load_le32(4 + 12 * index)),
+    size: Int(bytes.load_le64(8 + 12 * index)),
+  })
 }
 
 // Expects that these are the disk's used blocks, and that none is used twice.

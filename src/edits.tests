@@ -1,4 +1,5 @@
 import random { Rng }
+import ./audit
 import ./disk as disks
 
 // Returns a tree of full blocks that has then had some moves, which leave blocks and nodes of all
@@ -47,5 +48,72 @@ test "an edit only needs the free blocks that it keeps, and a move one more" (se
 
     _ = disks.leave_free(edit tight, if kind == :swap { growth + 1 } else { growth })
     expect make_edit(edit tight, kind, trees, at) succeeds
+  }
+}
+
+// Often at or beside the edge of a node of any height, since a cut there opens the most nodes.
+fn some_edge(edit rng: Rng, disk: Disk, recording: Tree) -> Int {
+  var entry = recording.root else return 0, start = 0
+  for _ in 0..rng.below(recording.height + 1) {
+    children = audit.children_of(disk, entry.block)
+    index = rng.below(children.size)
+    start += children[..index].sum(child => child.size)
+    entry = children[index]
+  }
+
+  nudge = [0, 1, disk.block_size, rng.below(entry.size)][rng.below(4)]
+  (start + if rng.chance(0.5) { nudge } else { -nudge }).clamp(0, recording.size())
+}
+
+test "cuts work on a full disk, with large blocks and with tall trees" {
+  // Some of these fill every node, and some are one block past that.
+  (block_size, blocks) =
+    each((40, 2187), (40, 2188), (64, 3125), (128, 3000), (512, 1765), (4096, 1023))
+  moves = each(0, 150)
+  var rng = random.new(blocks + moves), disk = Disk.new(4 * blocks, block_size), hidden = 0
+  var recording = worn_tree(edit disk, edit rng, blocks, moves)
+  var plain = recording.bytes(disk, 0, recording.size())
+  for round in 0..400 {
+    at = some_edge(edit rng, disk, recording)
+    length = if round % 100 == 99 {
+      (at - some_edge(edit rng, disk, recording)).abs()
+    } else {
+      rng.below([3, block_size, 4 * block_size][rng.below(3)])
+    }
+
+    start = if rng.chance(0.5) { at } else { max(at - length, 0) }
+    end = min(start + length, plain.size)
+    hidden += disks.leave_free(edit disk, 0)
+    recording = cut(edit disk, recording, start, end)
+    plain.remove_range(start, end)
+    if round % 100 == 98 {
+      contents = audit.contents_of(disk, recording)
+      expect contents.bytes == plain and Set.of(contents.blocks).size == disk.used_blocks() - hidden
+    }
+  }
+
+  hidden += disks.leave_free(edit disk, 0)
+  expect cut(edit disk, recording, 0, plain.size).root is none
+  expect disk.used_blocks() == hidden
+}
+
+test "a cut to the edge of any block works on a full disk" (seed: Int) {
+  var rng = random.new(seed), disk = Disk.new(200, [40, 52, 64][rng.below(3)])
+  (blocks, moves) = (1 + rng.below(28), rng.below(8))
+  recording = worn_tree(edit disk, edit rng, blocks, moves)
+  _ = disks.leave_free(edit disk, 0)
+
+  // Each block's first byte, its second and its last.
+  var places = List<Int>(), start = 0
+  for size in audit.contents_of(disk, recording).sizes {
+    places.extend([start, start + 1, start + size - 1])
+    start += size
+  }
+
+  at = places[rng.below(places.size)]
+  for other in places + [start] {
+    var full = copy disk
+    left = cut(edit full, recording, min(at, other), max(at, other))
+    expect left.size() == start - (at - other).abs()
   }
 }
