@@ -1,6 +1,7 @@
 // Runs the package beside plain arrays, and checks the rules of NOTES.md after every step.
 import random { Rng }
 import ./src/audit
+import ./src/runs
 import ./tests/model { Model, Step }
 
 // The package and the plain version. `labels` has the package's handle for each label's number.
@@ -238,4 +239,90 @@ test "every move within a few uneven blocks keeps every rule" {
 
 test "a long run of edits keeps every rule, with blocks of a real size too" {
   run_steps(7, 1500, 100_000, each(40, 512, 4096))
+}
+
+const huge_block = 16_384
+
+// Returns a volume whose "tape" starts with `size` bytes that take no memory and can't be read.
+fn hollow_tape(size: Int) -> Volume {
+  var volume = Volume.new(1 << 20, huge_block), batch = disk.Batch.new()
+  blocks = List.filled_by(size / huge_block, _ => {
+    tree.Entry { block: disk.hollow_block(edit volume.disk), size: huge_block }
+  })
+
+  volume.trees["tape"] = runs.build([runs.Run.new(0, blocks)], volume.disk, edit batch)
+  volume.disk.apply(batch)
+  volume
+}
+
+test "edits keep bytes and labels across 2^31 and 2^32, and beyond" {
+  // The plain version has just the last few blocks, from `base` on. No edit reaches further back.
+  base = each(1 << 31, 1 << 32, 1 << 33) - 2 * huge_block
+  var rng = random.new(base), volume = hollow_tape(base - 2 * huge_block), plain = Model {}
+  var labels = List<Label>()
+  sound = rng.bytes(5 * huge_block)
+  volume.append("tape", List.filled(2 * huge_block, u8(0)) + sound)
+  plain.apply(:create("tape"))
+  plain.apply(:insert("tape", 0, sound))
+  for round in 0..24 {
+    at = List.filled_by(3, _ => rng.below(volume.size("tape") - base - 100)).sorted()
+    labels.push(volume.add_label("tape", base + at[1], ""))
+    plain.apply(:add_label("tape", at[1]))
+    match round % 4 {
+      0 => {
+        volume.insert("tape", base + at[0], sound[..150])
+        plain.apply(:insert("tape", at[0], copy sound[..150]))
+      }
+      1 => {
+        lost = volume.cut("tape", base + at[1], base + at[1] + 100)
+        expect lost.first()?.position == base + at[1]
+        plain.apply(:cut("tape", at[1], at[1] + 100))
+      }
+      2 => {
+        volume.move("tape", base + at[0], base + at[1], base + at[2])
+        plain.apply(:move("tape", at[0], at[1], at[2]))
+      }
+      else => {
+        volume.split("tape", base + at[0], "rest")
+        expect volume.size("tape") == base + at[0]
+        expect volume.find_label(labels[round])?.position == at[1] - at[0]
+        volume.join("tape", "rest")
+      }
+    }
+
+    end = volume.size("tape")
+    expect volume.read("tape", base, end) == plain.bytes("tape")
+    marks = plain.places().map(place => {
+      Mark {
+        label: labels[place.label],
+        text: "",
+        recording: "tape",
+        position: base + place.position,
+      }
+    })
+
+    expect volume.labels_in("tape", base, end) == marks
+    for mark in marks { expect volume.find_label(mark.label) == mark }
+  }
+}
+
+test "a range of more than 2^32 bytes is moved, split off, joined and cut" {
+  silence = (1 << 32) + 5 * huge_block
+  padding = List.filled(3 * huge_block, u8(0))
+  var volume = hollow_tape(silence - 2 * padding.size)
+  volume.append("tape", padding + "song".bytes)
+  volume.insert("tape", 0, padding)
+  wren = volume.add_label("tape", silence, "wren")
+  _ = volume.add_label("tape", silence - 1, "cough")
+
+  volume.move("tape", 1, silence, silence + 4)
+  expect volume.read("tape", 1, 5) == "song".bytes and volume.find_label(wren)?.position == 1
+  volume.split("tape", 5, "reel")
+  expect volume.size("reel") == silence - 1
+  volume.join("reel", "tape")
+  expect volume.find_label(wren)?.position == silence
+
+  expect volume.cut("reel", 0, silence).map(mark => mark.position) == [silence - 2]
+  expect volume.read("reel", 0, volume.size("reel")) == "song".bytes
+  expect volume.find_label(wren)?.position == 0 and volume.usage().used_blocks == 1
 }

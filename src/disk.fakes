@@ -11,3 +11,9 @@ pub fn leave_free(edit disk: Disk, count: Size) -> Int {
   disk = Disk { ..disk, block_count: disk.used_blocks() + count }
   disk.used_blocks() - used
 }
+
+// Returns a block that's in use but takes no memory. Reading any of its bytes panics.
+pub fn hollow_block(edit disk: Disk) -> Block {
+  disk.blocks.push([])
+  Block(u32(disk.blocks.size - 1))
+}
