@@ -245,7 +245,7 @@ const huge_block = 16_384
 
 // Returns a volume whose "tape" starts with `size` bytes that take no memory and can't be read.
 fn hollow_tape(size: Int) -> Volume {
-  var volume = Volume.new(1 << 20, huge_block), batch = disk.Batch.new()
+  var volume = Volume.new(1 << 20, huge_block), batch = disk.Batch.new(volume.disk)
   blocks = List.filled_by(size / huge_block, _ => {
     tree.Entry { block: disk.hollow_block(edit volume.disk), size: huge_block }
   })

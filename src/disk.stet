@@ -23,6 +23,8 @@ pub type Disk {
   // Those of them that are free again. The last is the next to be used.
   freed: List<Block> = [],
 }
+  claim @blocks.size <= @block_count
+  claim every block: Block { spare_count(@freed, @blocks.size, block) <= 1 }
 
 // The writes and releases of one edit.
 pub type Batch {
@@ -39,6 +41,8 @@ type Write { block: Block, content: Content, bytes: List<u8> }
 pub data DiskFull {}
 
 pub fn Disk.new(block_count: BlockCount, block_size: BlockSize) -> Disk {
+  claim every cell: Cell { result.count(cell) == 0 }
+
   Disk { block_size, block_count }
 }
 
@@ -62,13 +66,24 @@ fn Disk.free_block(self, skipped: Size) -> Block? {
 
 // Carries out a batch, which must have been filled since the disk last changed.
 pub fn Disk.apply(edit self, take batch: Batch) {
+  proved require batch.is_for(self)
+  claim every cell: Cell { @count(cell) == batch.count(old self, cell) }
+  claim @block_size == old @block_size and @block_count == old @block_count
+
   Batch { writes, released, taken } = take batch
   reused = min(taken, @freed.size)
   @freed.truncate(@freed.size - reused)
   @freed.append(released)
   @blocks.grow_by(taken - reused, [])
 
-  for write in take writes {
+  spec before = @blocks
+  spec all = writes
+  for done, write in take writes {
+    invariant @blocks.size == before.size
+    invariant every at in 0..before.size {
+      @blocks[at] == after_writes(all[..done], at, before[at])
+    }
+
     Write { block, content, bytes } = take write
     @blocks[u32(block)] = bytes
     match content {
@@ -78,14 +93,37 @@ pub fn Disk.apply(edit self, take batch: Batch) {
   }
 }
 
-pub fn Batch.new() -> Batch { Batch {} }
+pub fn Batch.new(disk: Disk) -> Batch {
+  claim result.is_for(disk)
+  claim every cell: Cell { result.count(disk, cell) == disk.count(cell) }
 
-pub fn Batch.release(edit self, block: Block) { @released.push(block) }
+  Batch {}
+}
+
+pub fn Batch.release(edit self, disk: Disk, block: Block) {
+  spec released = Cell { block, bytes: disk.contents(block) }
+  proved require @is_for(disk) and @count(disk, released) > 0
+  claim @is_for(disk)
+  claim every cell: Cell {
+    @count(disk, cell) == (old self).count(disk, cell) - cell.count(released)
+  }
+
+  @released.push(block)
+}
 
 // Chooses a block for some bytes, which are padded with zeros. Blocks that this batch has released
 // come first, which is what lets an edit work on a full disk.
 pub fn Batch.write(edit self, disk: Disk, content: Content, take bytes: List<u8>) -> Block {
   require bytes.size <= disk.block_size
+  proved require @is_for(disk)
+  claim @is_for(disk)
+  claim if succeeds {
+    every cell: Cell {
+      @count(disk, cell)
+        == (old self).count(disk, cell)
+          + cell.count(Cell { block: result, bytes: disk.padded(bytes) })
+    }
+  }
 
   block = @released.pop() else {
     free = disk.free_block(@taken) else fail DiskFull {}
@@ -96,4 +134,69 @@ pub fn Batch.write(edit self, disk: Disk, content: Content, take bytes: List<u8>
   bytes.grow_to(disk.block_size, 0)
   @writes.push(Write { block, content, bytes })
   block
+}
+
+// The proofs keep account of a disk in cells. A cell is a block together with what it holds, and
+// a disk has one for each block that's in use. If that's also how many the recordings have, then
+// their bytes are all on the disk, and no block is lost or used twice.
+pub spec data Cell { block: Block, bytes: List<u8> }
+
+pub spec fn Cell.count(self, other: Cell) -> Int {
+  if self == other { 1 } else { 0 }
+}
+
+pub spec fn Disk.count(self, cell: Cell) -> Int {
+  opaque
+
+  claim 0 <= result <= 1
+  claim if result > 0 { @contents(cell.block) == cell.bytes }
+
+  is_used = spare_count(@freed, @blocks.size, cell.block) == 0
+  if is_used and @contents(cell.block) == cell.bytes { 1 } else { 0 }
+}
+
+pub spec fn Disk.contents(self, block: Block) -> [u8] {
+  if u32(block) < @blocks.size { @blocks[u32(block)] } else { [] }
+}
+
+pub spec fn Disk.padded(self, bytes: [u8]) -> [u8] {
+  bytes + repeated_byte(0, max(@block_size - bytes.size, 0))
+}
+
+// What `Disk.count` will be once the batch has been carried out.
+pub spec fn Batch.count(self, disk: Disk, cell: Cell) -> Int {
+  opaque
+
+  claim 0 <= result <= 1
+
+  bytes = after_writes(@writes, u32(cell.block), disk.contents(cell.block))
+  if @spare_count(disk, cell.block) == 0 and bytes == cell.bytes { 1 } else { 0 }
+}
+
+// Whether the batch takes only blocks that the disk has, and would leave none free twice over.
+pub spec fn Batch.is_for(self, disk: Disk) -> Bool {
+  opaque
+
+  @taken <= disk.block_count - disk.blocks.size + disk.freed.size
+    and every block: Block { @spare_count(disk, block) <= 1 }
+}
+
+spec fn Batch.spare_count(self, disk: Disk, block: Block) -> Int {
+  reused = min(@taken, disk.freed.size)
+  still_freed = disk.freed[..disk.freed.size - reused]
+  spare_count(still_freed, disk.blocks.size + @taken - reused, block) + @released.count_of(block)
+}
+
+// How many times a block is free: in the list, or as one that has never been written.
+spec fn spare_count(freed: [Block], written: Int, block: Block) -> Int {
+  freed.count_of(block) + if u32(block) >= written { 1 } else { 0 }
+}
+
+spec fn after_writes(writes: [Write], at: Int, before: [u8]) -> [u8] {
+  last = writes.last() else return before
+  if u32(last.block) == at {
+    last.bytes
+  } else {
+    after_writes(writes[..writes.size - 1], at, before)
+  }
 }

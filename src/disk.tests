@@ -1,5 +1,5 @@
 fn write_one(edit disk: Disk, byte: u8) -> Block {
-  var batch = Batch.new()
+  var batch = Batch.new(disk)
   block = batch.write(disk, :data_block, [byte])
   disk.apply(batch)
   block
@@ -15,11 +15,11 @@ test "a block holds what was written, padded with zeros" {
 }
 
 test "a full disk takes a write only in place of a block that the batch releases" {
-  var disk = Disk.new(1, 40), batch = Batch.new()
+  var disk = Disk.new(1, 40), batch = Batch.new(disk)
   block = write_one(edit disk, 7)
   expect batch.write(disk, :tree_node, [9]) fails DiskFull {}
 
-  batch.release(block)
+  batch.release(disk, block)
   expect batch.write(disk, :tree_node, [9]) == block
   expect disk.bytes_of(block)[0] == 7
   disk.apply(batch)
@@ -31,8 +31,8 @@ type Few = Int where 0 <= it <= 5
 test "no block in use is given out again, and every free one can be" (rounds: List<(Few, Few)>) {
   var disk = Disk.new(8, 40), held = List<Block>()
   for (releases, writes) in rounds {
-    var batch = Batch.new()
-    for _ in 0..min(releases, held.size) { batch.release(held.remove(0)) }
+    var batch = Batch.new(disk)
+    for _ in 0..min(releases, held.size) { batch.release(disk, held.remove(0)) }
     for _ in 0..writes {
       if held.size == 8 {
         expect batch.write(disk, :data_block, []) fails DiskFull {}

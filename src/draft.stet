@@ -127,7 +127,7 @@ pub fn Draft.discard(take self, edit batch: Batch) {
   for part in @parts {
     :stored(run) = part else continue
     for top in run.entries {
-      tree.walk(@disk, top, run.height, (entry, _) => batch.release(entry.block))
+      tree.walk(@disk, top, run.height, (entry, _) => batch.release(@disk, entry.block))
     }
   }
 }

@@ -1,7 +1,7 @@
 import ./audit
 
 fn stored(edit disk: Disk, bytes: [u8]) -> Tree {
-  var batch = Batch.new()
+  var batch = Batch.new(disk)
   tree = Draft.of_bytes(bytes, disk).finish(edit batch)
   disk.apply(batch)
   tree
@@ -18,7 +18,7 @@ test "new bytes go into full blocks" {
 }
 
 test "a tree that's split anywhere and put together again has the blocks that it had" {
-  var disk = Disk.new(100, 40), batch = Batch.new()
+  var disk = Disk.new(100, 40), batch = Batch.new(disk)
   first = stored(edit disk, counting(410))
   var draft = Draft.of_tree(first, disk, edit batch)
   rest = draft.split_off(each(0..=410), edit batch)
@@ -33,7 +33,7 @@ test "a tree that's split anywhere and put together again has the blocks that it
 }
 
 test "blocks that meet are merged exactly when they fit in one" {
-  var disk = Disk.new(100, 40), batch = Batch.new()
+  var disk = Disk.new(100, 40), batch = Batch.new(disk)
   size = each(24, 25, 26)
   left = stored(edit disk, counting(415))
   right = stored(edit disk, counting(size))

@@ -5,7 +5,7 @@ import ./draft { Draft }
 import ./tree { Tree }
 
 pub fn insert(edit disk: Disk, tree: Tree, at: Int, bytes: [u8]) -> Tree {
-  var batch = Batch.new()
+  var batch = Batch.new(disk)
   var draft = Draft.of_tree(tree, disk, edit batch)
   rest = draft.split_off(at, edit batch)
   draft.append(Draft.of_bytes(bytes, disk), edit batch)
@@ -18,7 +18,7 @@ pub fn insert(edit disk: Disk, tree: Tree, at: Int, bytes: [u8]) -> Tree {
 // This works on a full disk. A cut leaves one seam, and at each level of the tree, what's written
 // there fits in the blocks that were released before it.
 pub fn cut(edit disk: Disk, tree: Tree, start: Int, end: Int) -> Tree {
-  var batch = Batch.new()
+  var batch = Batch.new(disk)
   var draft = Draft.of_tree(tree, disk, edit batch)
   rest = draft.split_off(end, edit batch)
   draft.split_off(start, edit batch).discard(edit batch)
@@ -29,7 +29,7 @@ pub fn cut(edit disk: Disk, tree: Tree, start: Int, end: Int) -> Tree {
 }
 
 pub fn split(edit disk: Disk, tree: Tree, at: Int) -> (Tree, Tree) {
-  var batch = Batch.new()
+  var batch = Batch.new(disk)
   var draft = Draft.of_tree(tree, disk, edit batch)
   rest = draft.split_off(at, edit batch)
   halves = (draft.finish(edit batch), rest.finish(edit batch))
@@ -38,7 +38,7 @@ pub fn split(edit disk: Disk, tree: Tree, at: Int) -> (Tree, Tree) {
 }
 
 pub fn join(edit disk: Disk, first: Tree, second: Tree) -> Tree {
-  var batch = Batch.new()
+  var batch = Batch.new(disk)
   var draft = Draft.of_tree(first, disk, edit batch)
   draft.append(Draft.of_tree(second, disk, edit batch), edit batch)
   joined = draft.finish(edit batch)
@@ -49,7 +49,7 @@ pub fn join(edit disk: Disk, first: Tree, second: Tree) -> Tree {
 // Swaps the bytes from `start` up to `middle` with those from `middle` up to `end`. Every move is
 // such a swap, of the range with the bytes that it passes over.
 pub fn swap_ranges(edit disk: Disk, tree: Tree, start: Int, middle: Int, end: Int) -> Tree {
-  var batch = Batch.new()
+  var batch = Batch.new(disk)
   var draft = Draft.of_tree(tree, disk, edit batch)
   rest = draft.split_off(end, edit batch)
   second = draft.split_off(middle, edit batch)

@@ -27,7 +27,7 @@ pub fn Packer.add_run(edit self, take run: Run, disk: Disk, edit batch: Batch) {
 
   for entry in run.entries {
     if entry.size <= @room(disk) {
-      batch.release(entry.block)
+      batch.release(disk, entry.block)
       @add_bytes(disk.bytes_of(entry.block)[..entry.size], disk, edit batch)
     } else {
       @flush(disk, edit batch)
@@ -68,7 +68,7 @@ fn Packer.start_block(edit self, disk: Disk, edit batch: Batch) {
   @unwritten = disk.new_buffer()
   if @room(disk) > 0 and @blocks.pop() is some(last) {
     @unwritten.extend(disk.bytes_of(last.block)[..last.size])
-    batch.release(last.block)
+    batch.release(disk, last.block)
   }
 }
 

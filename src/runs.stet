@@ -21,7 +21,7 @@ pub fn Run.new(height: Size, take entries: List<Entry>) -> Run {
 pub fn Run.under(node: Entry, height: Size, disk: Disk, edit batch: Batch) -> Run {
   require height > 0
 
-  batch.release(node.block)
+  batch.release(disk, node.block)
   Run { height: height - 1, size: node.size, entries: tree.decode_node(disk.bytes_of(node.block)) }
 }
 

@@ -2,7 +2,7 @@ import ./audit
 
 // Builds a tree with one block for each of the bytes 0, 1, 2 and so on.
 fn counting_tree(edit disk: Disk, count: Int) -> Tree {
-  var batch = Batch.new()
+  var batch = Batch.new(disk)
   blocks = List.filled_by(count, n => {
     Entry { block: batch.write(disk, :data_block, [u8.wrap(n)]), size: 1 }
   })
@@ -26,7 +26,7 @@ test "any number of data blocks makes a balanced tree" {
 }
 
 test "a tree is rebuilt from whatever runs it's opened into" (count: u8, picks: List<(u8, u8)>) {
-  var disk = Disk.new(1000, 52), batch = Batch.new()
+  var disk = Disk.new(1000, 52), batch = Batch.new(disk)
   first = counting_tree(edit disk, Int(count) + 2)
   root = first.root else panic("it has two blocks")
   var runs: List<Run> = [Run.under(root, first.height, disk, edit batch)]

@@ -26,7 +26,7 @@ fn node(edit batch: Batch, disk: Disk, children: [Entry]) -> Entry {
 
 // Stores "chiffchaff" in four partly filled blocks, under two levels of nodes.
 fn sample(edit disk: Disk) -> Entry {
-  var batch = Batch.new()
+  var batch = Batch.new(disk)
   blocks = ["chi", "f", "fcha", "ff"].map(text => data_block(edit batch, disk, text))
   halves = [node(edit batch, disk, blocks[..2]), node(edit batch, disk, blocks[2..])]
   root = node(edit batch, disk, halves)
