@@ -6,9 +6,10 @@
 
 pub module
 
-import ./src/disk { Disk }
+import ./src/disk { Cell, Disk }
 import ./src/edits
 import ./src/labels { Labels }
+import ./src/shapes { are_on, are_stored, count }
 import ./src/tree { Tree }
 
 pub type BlockSize = disk.BlockSize
@@ -17,6 +18,9 @@ pub type Label = labels.Label
 pub type Mark = labels.Mark
 
 pub type Volume { disk: Disk, trees: Map<Text, Tree>, labels: Labels }
+  // Every block in use is in just one recording, once, and holds what that recording put there.
+  claim every cell: Cell { total_count(@trees, cell) == @disk.count(cell) }
+
   // A call that's refused has changed nothing.
   claim every pub method {
     if fails { identical(self, old self) }
@@ -46,22 +50,29 @@ pub data Usage { used_blocks: Int, free_blocks: Int, data_writes: Int, node_writ
 
 // Makes an empty volume. A block takes no memory until it's first written.
 pub fn Volume.new(block_count: BlockCount, block_size: BlockSize = 4096) -> Volume {
+  claim every name: Text { not result.has(name) }
+
   Volume { disk: Disk.new(block_count, block_size), trees: Map(), labels: Labels.new() }
 }
 
 // Makes an empty recording.
 pub fn Volume.create(edit self, name: Str) fails Refusal {
   claim fails == (old self).has(name)
+  claim if succeeds { @has(name) and @bytes(name).is_empty() }
+  claim @keeps_others(old self, name, name)
 
   @check_unused(name)
-  @trees[name] = Tree {}
+  @trees[name] = Tree.empty()
 }
 
 // Removes a recording, and frees its blocks. Returns the labels that it had.
 pub fn Volume.delete(edit self, name: Str) -> List<Mark> fails Refusal {
   claim succeeds == (old self).has(name)
+  claim not @has(name) and @keeps_others(old self, name, name)
 
   removed = @cut(name, 0, @size(name))
+  proof shapes.size_of_sound(@trees[name].shapes)
+  prove @trees[name].shapes.is_empty()
   _ = @trees.swap_remove(name)
   removed
 }
@@ -71,22 +82,37 @@ pub fn Volume.names(self) -> List<Text> { @trees.keys().sorted() }
 
 pub fn Volume.has(self, name: Str) -> Bool { @trees.has(name) }
 
-pub fn Volume.size(self, name: Str) -> Size fails Refusal { @tree(name).size() }
+pub fn Volume.size(self, name: Str) -> Size fails Refusal {
+  claim if @has(name) { succeeds and result == @bytes(name).size } else { fails }
+
+  @tree(name).size()
+}
 
 pub fn Volume.read(self, name: Str, start: Int, end: Int) -> List<u8> fails Refusal {
+  claim if @has_range(name, start, end) {
+    succeeds and result == @bytes(name)[start..end]
+  } else {
+    fails
+  }
+
   found = @tree(name)
   check_range(found, start, end)
+  proof stored(self, name)
   found.bytes(@disk, start, end)
 }
 
 // Puts bytes before the one at `at`, or at the end if `at` is the recording's size.
 pub fn Volume.insert(edit self, name: Str, at: Int, bytes: [u8]) fails Refusal {
   claim if (old self).has_range(name, at, at) { succeeds or fails :disk_full } else { fails }
+  spec was = (old self).bytes(name)
+  claim if succeeds { @has(name) and @bytes(name) == was[..at] + bytes + was[at..] }
+  claim @keeps_others(old self, name, name)
 
   before = @tree(name)
   check_range(before, at, at)
   if bytes.is_empty() { return }
 
+  proof stored(self, name)
   @trees[name] = edits.insert(edit @disk, before, at, bytes) catch disk.DiskFull(_) {
     fail :disk_full
   }
@@ -96,6 +122,11 @@ pub fn Volume.insert(edit self, name: Str, at: Int, bytes: [u8]) fails Refusal {
 
 pub fn Volume.append(edit self, name: Str, bytes: [u8]) fails Refusal {
   claim if (old self).has(name) { succeeds or fails :disk_full } else { fails }
+  claim if succeeds {
+    @has(name) and @bytes(name) == (old self).bytes(name) + bytes
+  }
+
+  claim @keeps_others(old self, name, name)
 
   @insert(name, @size(name), bytes)
 }
@@ -104,11 +135,15 @@ pub fn Volume.append(edit self, name: Str, bytes: [u8]) fails Refusal {
 // if the disk is full.
 pub fn Volume.cut(edit self, name: Str, start: Int, end: Int) -> List<Mark> fails Refusal {
   claim succeeds == (old self).has_range(name, start, end)
+  spec was = (old self).bytes(name)
+  claim if succeeds { @has(name) and @bytes(name) == was[..start] + was[end..] }
+  claim @keeps_others(old self, name, name)
 
   before = @tree(name)
   check_range(before, start, end)
   if start == end { return [] }
 
+  proof stored(self, name)
   @trees[name] = edits.cut(edit @disk, before, start, end)
   @labels.cut(name, start, end)
 }
@@ -120,6 +155,16 @@ pub fn Volume.move(edit self, name: Str, start: Int, end: Int, to: Int) fails Re
     and (old self).has_range(name, to, to)
     and not start < to < end
   claim if is_valid { succeeds or fails :disk_full } else { fails }
+  spec was = (old self).bytes(name)
+  claim if succeeds and to <= start {
+    @bytes(name) == was[..to] + was[start..end] + was[to..start] + was[end..]
+  }
+
+  claim if succeeds and to >= end {
+    @bytes(name) == was[..start] + was[end..to] + was[start..end] + was[to..]
+  }
+
+  claim @has(name) == (old self).has(name) and @keeps_others(old self, name, name)
 
   before = @tree(name)
   check_range(before, start, end)
@@ -128,6 +173,7 @@ pub fn Volume.move(edit self, name: Str, start: Int, end: Int, to: Int) fails Re
   if start == end or to == start or to == end { return }
 
   (low, middle, high) = if to < start { (to, start, end) } else { (start, end, to) }
+  proof stored(self, name)
   @trees[name] = edits.swap_ranges(edit @disk, before, low, middle, high) catch disk.DiskFull(_) {
     fail :disk_full
   }
@@ -139,11 +185,16 @@ pub fn Volume.move(edit self, name: Str, start: Int, end: Int, to: Int) fails Re
 pub fn Volume.split(edit self, name: Str, at: Int, new_name: Str) fails Refusal {
   spec is_valid = (old self).has_range(name, at, at) and not (old self).has(new_name)
   claim if is_valid { succeeds or fails :disk_full } else { fails }
+  spec was = (old self).bytes(name)
+  claim if succeeds { @has(name) and @bytes(name) == was[..at] }
+  claim if succeeds { @has(new_name) and @bytes(new_name) == was[at..] }
+  claim @keeps_others(old self, name, new_name)
 
   before = @tree(name)
   check_range(before, at, at)
   @check_unused(new_name)
 
+  proof stored(self, name)
   (kept, rest) = edits.split(edit @disk, before, at) catch disk.DiskFull(_) { fail :disk_full }
   @trees[name] = kept
   @trees[new_name] = rest
@@ -154,11 +205,18 @@ pub fn Volume.split(edit self, name: Str, at: Int, new_name: Str) fails Refusal 
 pub fn Volume.join(edit self, name: Str, other: Str) fails Refusal {
   spec is_valid = (old self).has(name) and (old self).has(other) and name != other
   claim if is_valid { succeeds or fails :disk_full } else { fails }
+  claim if succeeds {
+    @has(name) and @bytes(name) == (old self).bytes(name) + (old self).bytes(other)
+  }
+
+  claim if succeeds { not @has(other) }
+  claim @keeps_others(old self, name, other)
 
   first = @tree(name)
   second = @tree(other)
   if name == other { fail :into_itself }
 
+  proof stored_apart(self, name, other)
   @trees[name] = edits.join(edit @disk, first, second) catch disk.DiskFull(_) { fail :disk_full }
   _ = @trees.swap_remove(other)
   @labels.join(name, first.size(), other)
@@ -199,14 +257,8 @@ pub fn Volume.usage(self) -> Usage {
 // Returns how many bytes each of a recording's data blocks holds, in order.
 pub fn Volume.block_sizes(self, name: Str) -> List<Size> fails Refusal {
   found = @tree(name)
-  var sizes = List<Size>()
-  if found.root is some(root) {
-    tree.walk(@disk, root, found.height, (entry, height) => if height == 0 {
-      sizes.push(entry.size)
-    })
-  }
-
-  sizes
+  proof stored(self, name)
+  found.block_sizes(@disk)
 }
 
 fn Volume.tree(self, name: Str) -> Tree fails Refusal {
@@ -221,7 +273,40 @@ fn check_range(recording: Tree, start: Int, end: Int) fails Refusal {
   if not 0 <= start <= end <= recording.size() { fail :out_of_range }
 }
 
+// A recording as a plain array. `read` and `size` say that this is what's on the disk.
+pub spec fn Volume.bytes(self, name: Str) -> [u8] {
+  if @trees.get(name) is some(found) { found.sound() } else { [] }
+}
+
 // Whether the recording is there, and has all of this range.
 pub spec fn Volume.has_range(self, name: Str, start: Int, end: Int) -> Bool {
-  @trees.get(name) is some(found) and 0 <= start <= end <= found.size()
+  @has(name) and 0 <= start <= end <= @bytes(name).size
+}
+
+// Whether all recordings but these two are as they were.
+pub spec fn Volume.keeps_others(self, before: Volume, first: Str, second: Str) -> Bool {
+  every name: Text {
+    if name != first and name != second {
+      @has(name) == before.has(name) and @bytes(name) == before.bytes(name)
+    }
+  }
+}
+
+spec fn total_count(trees: Map<Text, Tree>, cell: Cell) -> Int {
+  trees.entry_list().sum(entry => count(entry.value.shapes, cell))
+}
+
+proof fn stored(volume: Volume, name: Str) {
+  require volume.has(name)
+
+  spec found = volume.trees[name].shapes
+  claim are_stored(found, volume.disk) and are_on(found, volume.disk)
+
+  prove are_stored(found, volume.disk)
+  shapes.stored_are_on(found, volume.disk)
+}
+
+proof fn stored_apart(volume: Volume, name: Str, other: Str) {
+  require volume.has(name) and volume.has(other) and name != other
+  claim are_stored(volume.trees[name].shapes + volume.trees[other].shapes, volume.disk)
 }

@@ -68,7 +68,7 @@ fn Pair.take_step(edit self, step: Step) {
   block_size = before.disk.block_size
   marks_before = @expected_marks()
   reported = @edit_volume(step) catch refusal {
-    expect @volume == before
+    expect_unchanged(@volume, before)
     if refusal == :disk_full {
       expect before.usage().free_blocks < most_new_blocks(step, block_size)
       expect before.usage().free_blocks
@@ -90,6 +90,16 @@ fn Pair.take_step(edit self, step: Step) {
   for label in @labels {
     expect @volume.find_label(label) == marks.first_where(mark => mark.label == label)
   }
+}
+
+// A Volume has no `==`, since it holds values that only proofs can read.
+fn expect_unchanged(volume: Volume, before: Volume) {
+  expect volume.disk == before.disk and volume.labels == before.labels
+  expect roots_of(volume) == roots_of(before)
+}
+
+fn roots_of(volume: Volume) -> List<(Text, tree.Entry?, Size)> {
+  volume.trees.map((name, stored) => (name, stored.root, stored.height))
 }
 
 fn refusal_of(action: fn() fails Refusal) -> Refusal? {
@@ -250,7 +260,7 @@ fn hollow_tape(size: Int) -> Volume {
     tree.Entry { block: disk.hollow_block(edit volume.disk), size: huge_block }
   })
 
-  volume.trees["tape"] = runs.build([runs.Run.new(0, blocks)], volume.disk, edit batch)
+  volume.trees["tape"] = runs.build([runs.of_blocks(blocks)], volume.disk, edit batch)
   volume.disk.apply(batch)
   volume
 }

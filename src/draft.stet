@@ -6,59 +6,116 @@
 // In a finished tree, no two neighboring data blocks would fit in one. That can only stop being
 // true where a block has shrunk or has a new neighbor. So a draft opens the tree down to the blocks
 // on both sides of each such place, and the finish merges those that fit.
-import ./disk { Batch, Disk }
+import ./disk { Batch, Cell, Disk }
 import ./packer { Packer }
-import ./runs { Run }
+import ./runs { Run, shapes_of }
+import ./shapes {
+  Shape, are_kept, are_on, count, describes, is_balanced, leaves, opened, sound, total_size,
+}
+import ./shapes {
+  around, joined, joined_three, on_joined, opened_within, opening, replaced, sizes_are_positive,
+  size_of_sound, sound_of_one,
+}
 import ./tree { Entry, Tree }
 
-pub type Draft { disk: read Disk, parts: List<Part>, size: Size }
+pub type Draft { pub readonly disk: read Disk, parts: List<Part>, size: Size }
+  claim @size == total_size(in_parts(@parts)) and are_on(in_parts(@parts), @disk)
+  claim every part in @parts { not part.shapes().is_empty() }
 
-// Loose bytes have no block yet. They're new, or they're from a block that was split. No part is
-// empty.
+// Loose bytes have no block yet. They're new, or they're from a block that was split.
 type Part = stored(Run) | loose([u8])
 
 fn Part.size(self) -> Size {
+  claim result == total_size(@shapes())
+
   match self {
     :stored(run) => run.size
     :loose(bytes) => bytes.size
   }
 }
 
+spec fn Part.shapes(self) -> [Shape] {
+  match self {
+    :stored(run) => run.shapes
+    :loose(bytes) => if bytes.is_empty() { [] } else { [Shape.data(none, bytes, bytes.size)] }
+  }
+}
+
+spec fn in_parts(parts: [Part]) -> [Shape] { parts.flat_map(part => part.shapes()) }
+
+pub spec fn Draft.shapes(self) -> [Shape] { in_parts(@parts) }
+
 pub fn Draft.of_tree(tree: Tree, disk: Disk, edit batch: Batch) -> Draft {
+  proved require are_on(tree.shapes, disk) and are_kept(tree.shapes, batch, disk)
+  claim identical(result.disk, disk) and leaves(result.shapes()) == leaves(tree.shapes)
+  claim is_balanced(tree.shapes, result.shapes(), old batch, batch, disk)
+
   root = tree.root else return Draft { disk, parts: [], size: 0 }
+  prove identical(tree.shapes, [tree.shapes[0]])
+  proof sound_of_one(tree.shapes[0])
   run = if tree.height == 0 {
-    Run.new(0, [root])
+    Run.of_block(root, proof_only(tree.shapes[0]))
   } else {
-    Run.under(root, tree.height, disk, edit batch)
+    Run.under(root, tree.height, disk, edit batch, proof_only(tree.shapes[0]))
   }
 
+  prove identical(in_parts([:stored(run)]), run.shapes)
   Draft { disk, parts: [:stored(run)], size: root.size }
 }
 
 pub fn Draft.of_bytes(bytes: [u8], disk: Disk) -> Draft {
+  claim identical(result.disk, disk) and sound(result.shapes()) == bytes
+  claim every cell: Cell { count(result.shapes(), cell) == 0 }
+
+  proof if not bytes.is_empty() {
+    prove identical(in_parts([:loose(bytes)]), [Shape.data(none, bytes, bytes.size)])
+    sound_of_one(Shape.data(none, bytes, bytes.size))
+  }
+
   Draft { disk, parts: if bytes.is_empty() { [] } else { [:loose(bytes)] }, size: bytes.size }
 }
 
-// Where a byte is: in which part and which of its subtrees, and which bytes of the draft that
-// subtree holds. Loose bytes count as one data block.
-data Spot { part: Size, index: Size, start: Size, end: Size }
+// Where a byte is: in which part and which of its subtrees, and where in the draft that subtree
+// starts. Loose bytes count as one data block.
+data Spot { part: Size, index: Size, start: Size }
+
+// Which of the draft's subtrees a spot is in.
+spec fn Spot.number(self, parts: [Part]) -> Int {
+  in_parts(parts[..min(@part, parts.size)]).size + @index
+}
+
+spec fn Spot.has(self, parts: [Part], position: Int) -> Bool {
+  (all, number) = (in_parts(parts), @number(parts))
+  @part < parts.size
+    and @index < parts[@part].shapes().size
+    and number < all.size
+    and identical(all[number], parts[@part].shapes()[@index])
+    and @start == total_size(all[..number])
+    and @start <= position < @start + all[number].size
+}
 
 fn Draft.find(self, position: Int) -> Spot {
   require 0 <= position < @size
+  claim result.has(@parts, position)
 
   var start = 0
   for part, each in @parts {
+    invariant start == total_size(in_parts(@parts[..part])) and start <= position
+
+    proof around(@parts, part, item => item.shapes())
     if position >= start + each.size() {
       start += each.size()
       continue
     }
 
-    :stored(run) = each else return Spot { part, index: 0, start, end: start + each.size() }
+    spec before = in_parts(@parts[..part])
+    prove identical(@shapes()[..before.size], before)
+    :stored(run) = each else return Spot { part, index: 0, start }
     for index, entry in run.entries {
-      if position < start + entry.size {
-        return Spot { part, index, start, end: start + entry.size }
-      }
+      invariant start == total_size(before) + total_size(run.shapes[..index]) and start <= position
 
+      prove identical(@shapes()[..before.size + index], before + run.shapes[..index])
+      if position < start + entry.size { return Spot { part, index, start } }
       start += entry.size
     }
   }
@@ -68,79 +125,302 @@ fn Draft.find(self, position: Int) -> Spot {
 
 // Opens the nodes above a byte, and returns where its data block is.
 fn Draft.expose(edit self, position: Int, edit batch: Batch) -> Spot {
+  proved require are_kept(@shapes(), batch, @disk)
+  claim @is_same_as(old self, old batch, batch)
+  claim result.has(@parts, position) and @shapes()[result.number(@parts)].height == 0
+
   loop {
+    invariant @is_same_as(old self, old batch, batch)
+
     spot = @find(position)
     if not (@parts[spot.part] is :stored(found) and found.height > 0) { return spot }
-
-    :stored(run) = @parts.remove(spot.part) else panic("it was just found")
-    for offset, opened in take run.open(spot.index, @disk, edit batch) {
-      @parts.insert(spot.part + offset, :stored(opened))
-    }
+    @open(spot.part, spot.index, edit batch)
   }
+}
+
+// Whether a draft has the data blocks and loose bytes that it had, and has released any nodes that
+// it has opened.
+spec fn Draft.is_same_as(self, before: Draft, was: Batch, batch: Batch) -> Bool {
+  identical(@disk, before.disk)
+    and @size == before.size
+    and leaves(@shapes()) == leaves(before.shapes())
+    and is_balanced(before.shapes(), @shapes(), was, batch, @disk)
+}
+
+// Replaces one node with its children.
+fn Draft.open(edit self, part: Size, index: Size, edit batch: Batch) {
+  proved require are_kept(@shapes(), batch, @disk)
+  claim @is_same_as(old self, old batch, batch)
+  claim part < old @parts.size
+    and in_parts((old @parts)[..part]).size + index < (old self).shapes().size
+  claim identical(
+    @shapes(),
+    opened((old self).shapes(), in_parts((old @parts)[..part]).size + index),
+  )
+
+  spec was = @parts
+  :stored(run) = @parts.remove(part) else panic("only a run has nodes")
+  spec (before, own, after) = (in_parts(was[..part]), run.shapes, in_parts(was[part + 1..]))
+  proof around(was, part, item => item.shapes())
+  prove are_on(own, @disk) by { on_joined(before, own, after, @disk) }
+  pieces = run.open(index, @disk, edit batch)
+  spec new_shapes = shapes_of(pieces)
+  new_parts = as_parts(pieces)
+  spec wanted = was[..part] + new_parts + was[part + 1..]
+  proof replaced(was, part, new_parts, item => item.shapes())
+  @parts.replace_range(part, part, new_parts)
+  proof {
+    prove identical(@parts, wanted)
+    prove identical(in_parts(@parts), before + new_shapes + after)
+    opened_within(before, own, after, index)
+    opening(before + own + after, before.size + index, @disk)
+  }
+}
+
+fn as_parts(take pieces: List<Run>) -> List<Part> {
+  proved require every run in pieces { not run.entries.is_empty() }
+  claim identical(in_parts(result), shapes_of(pieces))
+  claim every part in result { not part.shapes().is_empty() }
+
+  var parts = List<Part>()
+  for done, run in take pieces {
+    invariant identical(in_parts(parts), shapes_of((old pieces)[..done]))
+    invariant every part in parts { not part.shapes().is_empty() }
+
+    proof around(old pieces, done, item => item.shapes)
+    parts.push(:stored(run))
+  }
+
+  parts
+}
+
+// Opens the nodes above the first data block.
+fn Draft.expose_first(edit self, edit batch: Batch) {
+  proved require are_kept(@shapes(), batch, @disk)
+  claim @is_same_as(old self, old batch, batch)
+  claim if @shapes().first() is some(first) { first.height == 0 }
+
+  proof sizes_are_positive(@shapes())
+  if @size > 0 { _ = @expose(0, edit batch) }
+  proof sizes_are_positive(@shapes())
+}
+
+// Opens the nodes above the last data block.
+fn Draft.expose_last(edit self, edit batch: Batch) {
+  proved require are_kept(@shapes(), batch, @disk)
+  claim @is_same_as(old self, old batch, batch)
+  claim if @shapes().last() is some(last) { last.height == 0 }
+
+  proof sizes_are_positive(@shapes())
+  if @size > 0 { _ = @expose(@size - 1, edit batch) }
+  proof sizes_are_positive(@shapes())
+}
+
+// Removes and returns the subtrees from one of a run's on, without opening any.
+fn Draft.divide(edit self, part: Size, index: Size, start: Size) -> Draft {
+  proved require part < @parts.size and index < @parts[part].shapes().size
+  proved require start
+    == total_size(@shapes()[..min(in_parts(@parts[..part]).size + index, @shapes().size)])
+
+  spec all = (old self).shapes()
+  spec number = in_parts((old @parts)[..part]).size + index
+  claim number < all.size
+  claim identical(@shapes(), all[..number]) and identical(result.shapes(), all[number..])
+  claim identical(@disk, old @disk) and identical(result.disk, @disk)
+
+  spec was = @parts
+  var later_parts = @parts.split_off(part + 1)
+  some(:stored(found)) = @parts.pop() else panic("a draft isn't split in its loose bytes")
+  spec (before, own, after) = (in_parts(was[..part]), found.shapes, in_parts(was[part + 1..]))
+  proof around(was, part, item => item.shapes())
+  prove identical(@parts, was[..part])
+  var run = found
+  later = run.split_off(index)
+  prove identical(all[..number], before + own[..index])
+    and identical(all[number..], own[index..] + after)
+  if not run.entries.is_empty() { @parts.push(:stored(run)) }
+  if not later.entries.is_empty() { later_parts.insert(0, :stored(later)) }
+  prove identical(in_parts(@parts), before + own[..index])
+  prove identical(in_parts(later_parts), own[index..] + after)
+  rest = Draft { disk: @disk, parts: later_parts, size: @size - start }
+  @size = start
+  rest
 }
 
 // Removes and returns the bytes from `at` on. Only stored bytes can be split, so an edit that
 // splits in several places goes from right to left.
 pub fn Draft.split_off(edit self, at: Int, edit batch: Batch) -> Draft {
   require 0 <= at <= @size
+  proved require are_kept(@shapes(), batch, @disk)
 
+  spec whole = sound((old self).shapes())
+  claim identical(@disk, old @disk) and identical(result.disk, @disk)
+  claim at <= whole.size
+    and sound(@shapes()) == whole[..at]
+    and sound(result.shapes()) == whole[at..]
+  claim is_balanced((old self).shapes(), @shapes() + result.shapes(), old batch, batch, @disk)
+
+  proof size_of_sound(@shapes())
   if at == @size { return Draft { disk: @disk, parts: [], size: 0 } }
-  block = @expose(at, edit batch)
-  if block.start < at {
-    // Each half of the block may now fit in with its other neighbor.
-    if block.start > 0 { _ = @expose(block.start - 1, edit batch) }
-    if block.end < @size { _ = @expose(block.end, edit batch) }
+  spot = @expose(at, edit batch)
+  spec (all, number) = (@shapes(), spot.number(@parts))
+  proof {
+    prove identical(all, all[..number] + all[number..])
+    joined(all[..number], all[number..])
+    size_of_sound(all[..number])
   }
 
-  spot = @find(at)
-  later_parts = @parts.split_off(spot.part + 1)
-  some(:stored(found)) = @parts.pop() else panic("a draft isn't split in its loose bytes")
-  var run = found, rest = Draft { disk: @disk, parts: [], size: @size - at }
-  later_blocks = run.split_off(if spot.start < at { spot.index + 1 } else { spot.index })
-  if spot.start < at {
-    // The first half stays where it is, so it needn't be written again.
-    whole = run.pop()
-    kept = at - spot.start
-    run.push(Entry { block: whole.block, size: kept })
-    rest.parts.push(:loose(@disk.bytes_of(whole.block)[kept..whole.size]))
-  }
-
-  if run.size > 0 { @parts.push(:stored(run)) }
-  if later_blocks.size > 0 { rest.parts.push(:stored(later_blocks)) }
-  rest.parts.append(later_parts)
-  @size = at
+  var rest = @divide(spot.part, spot.index, spot.start)
+  if spot.start < at { @take_head(edit rest, at - spot.start, edit batch) }
+  proof joined(@shapes(), rest.shapes())
   rest
 }
 
-pub fn Draft.append(edit self, take next: Draft, edit batch: Batch) {
-  if @size > 0 and next.size > 0 {
-    _ = @expose(@size - 1, edit batch)
-    _ = next.expose(0, edit batch)
+// Takes some bytes from the first data block of the draft that follows this one.
+fn Draft.take_head(edit self, edit rest: Draft, kept: Int, edit batch: Batch) {
+  proved require identical(rest.disk, @disk) and are_kept(@shapes() + rest.shapes(), batch, @disk)
+  proved require rest.shapes().first() is some(first)
+    and first.height == 0
+    and 0 < kept < first.size
+
+  spec front = (old self).shapes()
+  spec back = (old rest).shapes()
+  claim identical(@disk, old @disk) and identical(rest.disk, @disk)
+  claim kept <= sound(back).size and sound(@shapes()) == sound(front) + sound(back)[..kept]
+  claim sound(rest.shapes()) == sound(back)[kept..]
+  claim is_balanced(front + back, @shapes() + rest.shapes(), old batch, batch, @disk)
+
+  whole = rest.pop_first()
+  spec head = Shape.data(whole.block, back[0].bytes, kept)
+  spec tail = Shape.data(none, back[0].bytes[kept..whole.size], whole.size - kept)
+  proof {
+    prove identical(back, [back[0]] + back[1..])
+    joined([back[0]], back[1..])
+    joined(front, back)
+    sound_of_one(back[0])
+    sound_of_one(head)
+    sound_of_one(tail)
   }
 
+  // Each half of the block may now fit in with its other neighbor.
+  @expose_last(edit batch)
+  rest.expose_first(edit batch)
+
+  // The first half stays where it is, so it needn't be written again.
+  spec (left, right) = (@shapes(), rest.shapes())
+  @push_block(Entry { block: whole.block, size: kept }, proof_only(head))
+  rest.prepend_bytes(@disk.bytes_of(whole.block)[kept..whole.size])
+  proof {
+    joined(left, [head])
+    joined([tail], right)
+    joined(@shapes(), rest.shapes())
+  }
+}
+
+fn Draft.pop_first(edit self) -> Entry {
+  spec all = (old self).shapes()
+  claim all.size > 0 and all[0].block == result.block and all[0].size == result.size
+  claim identical(@shapes(), all[1..]) and identical(@disk, old @disk)
+
+  spec was = @parts
+  :stored(found) = @parts.remove(0) else panic("a draft isn't split in its loose bytes")
+  proof around(was, 0, item => item.shapes())
+  prove identical(@parts, was[1..]) and identical(all, found.shapes + in_parts(@parts))
+  var run = found
+  later = run.split_off(1)
+  if not later.entries.is_empty() { @parts.insert(0, :stored(later)) }
+  prove identical(in_parts(@parts), all[1..])
+  first = run.pop()
+  @size -= first.size
+  first
+}
+
+fn Draft.push_block(edit self, entry: Entry, shape: ProofOnly<Shape>) {
+  proved require describes([shape], [entry], 0) and shape.is_on(@disk)
+  claim identical(@shapes(), (old self).shapes() + [shape]) and identical(@disk, old @disk)
+
+  @parts.push(:stored(Run.of_block(entry, shape)))
+  @size += entry.size
+  prove identical(in_parts(@parts), (old self).shapes() + [shape])
+}
+
+fn Draft.prepend_bytes(edit self, bytes: [u8]) {
+  from bytes
+
+  proved require bytes.size > 0
+  claim identical(@shapes(), [Shape.data(none, bytes, bytes.size)] + (old self).shapes())
+  claim identical(@disk, old @disk)
+
+  @parts.insert(0, :loose(bytes))
+  @size += bytes.size
+  prove identical(in_parts(@parts), [Shape.data(none, bytes, bytes.size)] + (old self).shapes())
+}
+
+pub fn Draft.append(edit self, take next: Draft, edit batch: Batch) {
+  proved require identical(next.disk, @disk) and are_kept(@shapes() + next.shapes(), batch, @disk)
+  claim identical(@disk, old @disk)
+  claim sound(@shapes()) == sound((old self).shapes()) + sound(next.shapes())
+  claim is_balanced((old self).shapes() + next.shapes(), @shapes(), old batch, batch, @disk)
+
+  proof joined(@shapes(), next.shapes())
+  if @size > 0 and next.size > 0 {
+    @expose_last(edit batch)
+    next.expose_first(edit batch)
+  }
+
+  spec (left, right) = (@shapes(), next.shapes())
   @size += next.size
   @parts.append(take next.parts)
+  prove identical(in_parts(@parts), left + right)
+  proof joined(left, right)
 }
 
 // Releases every block. It reads the nodes, but none of the data.
 pub fn Draft.discard(take self, edit batch: Batch) {
-  for part in @parts {
-    :stored(run) = part else continue
-    for top in run.entries {
-      tree.walk(@disk, top, run.height, (entry, _) => batch.release(@disk, entry.block))
+  proved require are_kept(@shapes(), batch, @disk)
+  claim is_balanced(@shapes(), [], old batch, batch, @disk)
+
+  for done, part in @parts {
+    invariant is_balanced(in_parts(@parts[..done]), [], old batch, batch, @disk)
+
+    proof {
+      around(@parts, done, item => item.shapes())
+      joined(in_parts(@parts[..done]), part.shapes())
+      on_joined(in_parts(@parts[..done]), part.shapes(), in_parts(@parts[done + 1..]), @disk)
     }
+
+    if part is :stored(run) { run.release(@disk, edit batch) }
   }
 }
 
 // Writes the blocks that changed, and the nodes above them.
 pub fn Draft.finish(take self, edit batch: Batch) -> Tree {
+  proved require are_kept(@shapes(), batch, @disk)
+  claim if succeeds { sound(result.shapes) == sound(@shapes()) }
+  claim if succeeds {
+    is_balanced(@shapes(), result.shapes, old batch, batch, @disk)
+  }
+
+  Draft { disk, parts, .. } = take self
+  spec all = parts
   var packer = Packer.new()
-  for part in take @parts {
+  for done, part in take parts {
+    invariant packer.is_ready(disk) and packer.sound() == sound(in_parts(all[..done]))
+    invariant is_balanced(in_parts(all[..done]), packer.stored(), old batch, batch, disk)
+
+    proof {
+      around(all, done, item => item.shapes())
+      joined(in_parts(all[..done]), part.shapes())
+      joined(packer.stored(), part.shapes())
+      on_joined(in_parts(all[..done]), part.shapes(), in_parts(all[done + 1..]), disk)
+      sound_of_one(part.shapes()[0])
+    }
+
     match take part {
-      :stored(run) => packer.add_run(run, @disk, edit batch)
-      :loose(bytes) => packer.add_bytes(bytes, @disk, edit batch)
+      :stored(run) => packer.add_run(run, disk, edit batch)
+      :loose(bytes) => packer.add_bytes(bytes, disk, edit batch)
     }
   }
 
-  runs.build(packer.finish(@disk, edit batch), @disk, edit batch)
+  runs.build(packer.finish(disk, edit batch), disk, edit batch)
 }

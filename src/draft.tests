@@ -14,7 +14,7 @@ test "new bytes go into full blocks" {
   tree = stored(edit disk, counting(130))
   contents = audit.contents_of(disk, tree)
   expect contents.bytes == counting(130) and contents.sizes == [40, 40, 40, 10]
-  expect stored(edit disk, []) == Tree {}
+  expect stored(edit disk, []).root is none
 }
 
 test "a tree that's split anywhere and put together again has the blocks that it had" {

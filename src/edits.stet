@@ -2,9 +2,17 @@
 // full, and then it has changed nothing.
 import ./disk { Batch, Disk, DiskFull }
 import ./draft { Draft }
+import ./shapes { are_stored, is_traded, stored_are_on }
 import ./tree { Tree }
 
 pub fn insert(edit disk: Disk, tree: Tree, at: Int, bytes: [u8]) -> Tree {
+  proved require are_stored(tree.shapes, disk) and 0 <= at <= tree.size()
+  claim if succeeds { is_traded(tree.shapes, result.shapes, old disk, disk) }
+  claim if succeeds {
+    result.sound() == tree.sound()[..at] + bytes + tree.sound()[at..]
+  }
+
+  proof stored_are_on(tree.shapes, disk)
   var batch = Batch.new(disk)
   var draft = Draft.of_tree(tree, disk, edit batch)
   rest = draft.split_off(at, edit batch)
@@ -18,6 +26,11 @@ pub fn insert(edit disk: Disk, tree: Tree, at: Int, bytes: [u8]) -> Tree {
 // This works on a full disk. A cut leaves one seam, and at each level of the tree, what's written
 // there fits in the blocks that were released before it.
 pub fn cut(edit disk: Disk, tree: Tree, start: Int, end: Int) -> Tree {
+  proved require are_stored(tree.shapes, disk) and 0 <= start <= end <= tree.size()
+  claim is_traded(tree.shapes, result.shapes, old disk, disk)
+  claim result.sound() == tree.sound()[..start] + tree.sound()[end..]
+
+  proof stored_are_on(tree.shapes, disk)
   var batch = Batch.new(disk)
   var draft = Draft.of_tree(tree, disk, edit batch)
   rest = draft.split_off(end, edit batch)
@@ -29,6 +42,16 @@ pub fn cut(edit disk: Disk, tree: Tree, start: Int, end: Int) -> Tree {
 }
 
 pub fn split(edit disk: Disk, tree: Tree, at: Int) -> (Tree, Tree) {
+  proved require are_stored(tree.shapes, disk) and 0 <= at <= tree.size()
+  claim if succeeds {
+    is_traded(tree.shapes, result.0.shapes + result.1.shapes, old disk, disk)
+  }
+
+  claim if succeeds {
+    result.0.sound() == tree.sound()[..at] and result.1.sound() == tree.sound()[at..]
+  }
+
+  proof stored_are_on(tree.shapes, disk)
   var batch = Batch.new(disk)
   var draft = Draft.of_tree(tree, disk, edit batch)
   rest = draft.split_off(at, edit batch)
@@ -38,6 +61,15 @@ pub fn split(edit disk: Disk, tree: Tree, at: Int) -> (Tree, Tree) {
 }
 
 pub fn join(edit disk: Disk, first: Tree, second: Tree) -> Tree {
+  proved require are_stored(first.shapes + second.shapes, disk)
+  claim if succeeds {
+    is_traded(first.shapes + second.shapes, result.shapes, old disk, disk)
+  }
+
+  claim if succeeds { result.sound() == first.sound() + second.sound() }
+
+  proof stored_are_on(first.shapes, disk)
+  proof stored_are_on(second.shapes, disk)
   var batch = Batch.new(disk)
   var draft = Draft.of_tree(first, disk, edit batch)
   draft.append(Draft.of_tree(second, disk, edit batch), edit batch)
@@ -49,6 +81,15 @@ pub fn join(edit disk: Disk, first: Tree, second: Tree) -> Tree {
 // Swaps the bytes from `start` up to `middle` with those from `middle` up to `end`. Every move is
 // such a swap, of the range with the bytes that it passes over.
 pub fn swap_ranges(edit disk: Disk, tree: Tree, start: Int, middle: Int, end: Int) -> Tree {
+  proved require are_stored(tree.shapes, disk) and 0 <= start <= middle <= end <= tree.size()
+
+  spec was = tree.sound()
+  claim if succeeds { is_traded(tree.shapes, result.shapes, old disk, disk) }
+  claim if succeeds {
+    result.sound() == was[..start] + was[middle..end] + was[start..middle] + was[end..]
+  }
+
+  proof stored_are_on(tree.shapes, disk)
   var batch = Batch.new(disk)
   var draft = Draft.of_tree(tree, disk, edit batch)
   rest = draft.split_off(end, edit batch)

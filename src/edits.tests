@@ -5,7 +5,7 @@ import ./disk as disks
 // Returns a tree of full blocks that has then had some moves, which leave blocks and nodes of all
 // sizes.
 fn worn_tree(edit disk: Disk, edit rng: Rng, blocks: Int, moves: Int) -> Tree {
-  var worn = insert(edit disk, Tree {}, 0, rng.bytes(blocks * disk.block_size))
+  var worn = insert(edit disk, Tree.empty(), 0, rng.bytes(blocks * disk.block_size))
   for _ in 0..moves {
     at = some_positions(edit rng, worn)
     worn = swap_ranges(edit disk, worn, at[0], at[1], at[2])

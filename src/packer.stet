@@ -1,7 +1,9 @@
 // Packs a recording's data from left to right, so that no two neighboring blocks would fit in one.
 // A block that's already on the disk is only rewritten if something is added to it.
-import ./disk { Batch, Disk }
-import ./runs { Run }
+import ./disk { Batch, Cell, Disk }
+import ./runs { Run, are_old_above, shapes_of }
+import ./shapes { Shape, are_kept, are_on, count, describes, is_balanced, sound }
+import ./shapes { joined, one_more, sound_of_one }
 import ./tree { Entry }
 
 pub type Packer {
@@ -9,49 +11,140 @@ pub type Packer {
   runs: List<Run> = [],
 
   // That stretch. Its last block can still be added to, unless there are unwritten bytes after it.
-  blocks: List<Entry> = [],
+  blocks: Run = Run.empty(0),
 
   // The start of a block that hasn't been written yet.
   unwritten: List<u8> = [],
 }
+  claim @blocks.height == 0
 
-pub fn Packer.new() -> Packer { Packer {} }
+pub spec fn Packer.stored(self) -> [Shape] { shapes_of(@runs) + @blocks.shapes }
+
+pub spec fn Packer.sound(self) -> [u8] { sound(@stored()) + @unwritten }
+
+// Whether all that the packer may yet read is on the disk.
+pub spec fn Packer.is_ready(self, disk: Disk) -> Bool {
+  are_old_above(@runs, 0, disk)
+    and @unwritten.size < disk.block_size
+    and if @unwritten.is_empty() and @blocks.shapes.last() is some(last) {
+      last.size >= disk.block_size or last.is_on(disk)
+    }
+}
+
+pub fn Packer.new() -> Packer {
+  claim result.stored().is_empty() and result.sound().is_empty()
+  claim every disk: Disk { result.is_ready(disk) }
+
+  Packer {}
+}
 
 // Adds subtrees that are on the disk. Data blocks are merged where they fit, and nodes are left
 // alone.
 pub fn Packer.add_run(edit self, take run: Run, disk: Disk, edit batch: Batch) {
-  if run.height > 0 {
-    @end_stretch(disk, edit batch)
-    return @runs.push(run)
+  proved require @is_ready(disk) and are_on(run.shapes, disk)
+  proved require are_kept(@stored() + run.shapes, batch, disk)
+  claim if succeeds {
+    @is_ready(disk) and @sound() == (old self).sound() + sound(run.shapes)
   }
 
-  for entry in run.entries {
-    if entry.size <= @room(disk) {
-      batch.release(disk, entry.block)
-      @add_bytes(disk.bytes_of(entry.block)[..entry.size], disk, edit batch)
-    } else {
-      @flush(disk, edit batch)
-      @blocks.push(entry)
+  claim if succeeds {
+    is_balanced((old self).stored() + run.shapes, @stored(), old batch, batch, disk)
+  }
+
+  spec (given, had) = (run.shapes, @stored())
+  proof joined(had, given)
+  if run.height > 0 {
+    @end_stretch(disk, edit batch)
+    spec before = @stored()
+    @runs.push(run)
+    prove identical(@stored(), before + given)
+    proof joined(before, given)
+    return
+  }
+
+  for done, entry in run.entries {
+    invariant @is_ready(disk) and @sound() == (old self).sound() + sound(given[..done])
+    invariant is_balanced(had + given[..done], @stored(), old batch, batch, disk)
+
+    proof {
+      one_more(given, done)
+      joined(had, given[..done])
+      joined(had, given[..done + 1])
+      joined(@stored(), [given[done]])
     }
+
+    @add_block(entry, disk, edit batch, proof_only(given[done]))
+  }
+}
+
+fn Packer.add_block(
+  edit self,
+  entry: Entry,
+  disk: Disk,
+  edit batch: Batch,
+  shape: ProofOnly<Shape>,
+) {
+  proved require @is_ready(disk) and describes([shape], [entry], 0) and shape.is_on(disk)
+  proved require are_kept(@stored() + [shape], batch, disk)
+  claim if succeeds {
+    @is_ready(disk) and @sound() == (old self).sound() + sound([shape])
+  }
+
+  claim if succeeds {
+    is_balanced((old self).stored() + [shape], @stored(), old batch, batch, disk)
+  }
+
+  proof {
+    joined(@stored(), [shape])
+    sound_of_one(shape)
+  }
+
+  if entry.size <= @room(disk) {
+    prove count([shape], Cell { block: entry.block, bytes: shape.bytes }) > 0
+    batch.release(disk, entry.block)
+    @add_bytes(disk.bytes_of(entry.block)[..entry.size], disk, edit batch)
+  } else {
+    @flush(disk, edit batch)
+    spec before = @stored()
+    @blocks.push(entry, shape)
+    prove identical(@stored(), before + [shape])
+    proof joined(before, [shape])
   }
 }
 
 // Adds bytes that have no block. They fill up the last block first, so that a recording which is
 // written in small pieces still has full blocks.
 pub fn Packer.add_bytes(edit self, bytes: [u8], disk: Disk, edit batch: Batch) {
+  proved require @is_ready(disk) and are_kept(@stored(), batch, disk)
+  claim if succeeds { @is_ready(disk) and @sound() == (old self).sound() + bytes }
+  claim if succeeds {
+    is_balanced((old self).stored(), @stored(), old batch, batch, disk)
+  }
+
   var rest = bytes
   while not rest.is_empty() {
+    invariant @is_ready(disk) and @sound() + rest == (old self).sound() + bytes
+    invariant is_balanced((old self).stored(), @stored(), old batch, batch, disk)
     decreases rest.size
 
     if @unwritten.is_empty() { @start_block(disk, edit batch) }
-    count = min(rest.size, disk.block_size - @unwritten.size)
-    @unwritten.extend(rest[..count])
-    rest = rest[count..]
+    size = min(rest.size, disk.block_size - @unwritten.size)
+    @unwritten.extend(rest[..size])
+    rest = rest[size..]
     if @unwritten.size == disk.block_size { @flush(disk, edit batch) }
   }
 }
 
 pub fn Packer.finish(take self, disk: Disk, edit batch: Batch) -> List<Run> {
+  proved require @is_ready(disk) and batch.is_for(disk)
+  claim if succeeds {
+    are_old_above(result, 0, disk) and sound(shapes_of(result)) == @sound()
+  }
+
+  claim if succeeds {
+    is_balanced(@stored(), shapes_of(result), old batch, batch, disk)
+  }
+
   @end_stretch(disk, edit batch)
   @runs
 }
@@ -59,26 +152,69 @@ pub fn Packer.finish(take self, disk: Disk, edit batch: Batch) -> List<Run> {
 // Returns how many bytes could be added to the last data block, or 0 if a node came last.
 fn Packer.room(self, disk: Disk) -> Int {
   if not @unwritten.is_empty() { return disk.block_size - @unwritten.size }
-  last = @blocks.last() else return 0
+  last = @blocks.entries.last() else return 0
   disk.block_size - last.size
 }
 
 // Starts a block to write, which replaces the last one if that has room.
 fn Packer.start_block(edit self, disk: Disk, edit batch: Batch) {
+  proved require @is_ready(disk) and @unwritten.is_empty() and are_kept(@stored(), batch, disk)
+  claim @is_ready(disk) and @sound() == (old self).sound()
+  claim is_balanced((old self).stored(), @stored(), old batch, batch, disk)
+
   @unwritten = disk.new_buffer()
-  if @room(disk) > 0 and @blocks.pop() is some(last) {
+  if @room(disk) > 0 {
+    last = @blocks.pop()
+    spec shape = (old @blocks.shapes)[@blocks.shapes.size]
+    proof {
+      prove identical((old self).stored(), @stored() + [shape])
+      joined(@stored(), [shape])
+      sound_of_one(shape)
+      prove count([shape], Cell { block: last.block, bytes: shape.bytes }) > 0
+    }
+
     @unwritten.extend(disk.bytes_of(last.block)[..last.size])
     batch.release(disk, last.block)
   }
 }
 
 fn Packer.flush(edit self, disk: Disk, edit batch: Batch) {
+  proved require batch.is_for(disk)
+  claim if succeeds { @unwritten.is_empty() and @sound() == (old self).sound() }
+  claim if succeeds {
+    is_balanced((old self).stored(), @stored(), old batch, batch, disk)
+  }
+
+  claim if succeeds and old @unwritten.size > 0 {
+    @blocks.shapes.last() is some(last) and last.size == old @unwritten.size
+  }
+
   size = @unwritten.size
   if size == 0 { return }
-  @blocks.push(Entry { block: batch.write(disk, :data_block, @unwritten.take()), size })
+  spec bytes = disk.padded(@unwritten)
+  block = batch.write(disk, :data_block, @unwritten.take())
+  spec shape = Shape.data(block, bytes, size)
+  @blocks.push(Entry { block, size }, proof_only(shape))
+  proof {
+    prove identical(@stored(), (old self).stored() + [shape])
+    joined((old self).stored(), [shape])
+    sound_of_one(shape)
+  }
 }
 
 fn Packer.end_stretch(edit self, disk: Disk, edit batch: Batch) {
+  proved require @is_ready(disk) and batch.is_for(disk)
+  claim if succeeds {
+    @is_ready(disk) and @unwritten.is_empty() and @blocks.shapes.is_empty()
+  }
+
+  claim if succeeds { @sound() == (old self).sound() }
+  claim if succeeds {
+    is_balanced((old self).stored(), @stored(), old batch, batch, disk)
+  }
+
   @flush(disk, edit batch)
-  if not @blocks.is_empty() { @runs.push(Run.new(0, @blocks.take())) }
+  spec before = @stored()
+  if not @blocks.entries.is_empty() { @runs.push(replace(edit @blocks, Run.empty(0))) }
+  prove identical(@stored(), before)
 }

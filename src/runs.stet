@@ -2,110 +2,310 @@
 //
 // An edit opens just the nodes near the places that it changes. The subtrees between those places
 // go into the new tree as they are, without being read.
-import ./disk { Batch, BlockSize, Disk }
+import ./disk { Batch, BlockSize, Cell, Disk }
+import ./shapes {
+  Shape, are_kept, are_on, count, describes, is_balanced, leaves, opened, total_size,
+}
+import ./shapes { around, joined, joined_three, one_more, replaced, sound_of_one }
 import ./tree { Entry, Tree }
 
 // Neighboring subtrees of one height that have no parent yet. Their nodes are all at least half
 // full, so a root can't be one of them.
 pub type Run {
   pub readonly height: Size,
-  pub readonly size: Size,
-  pub readonly entries: List<Entry>,
+  pub readonly size: Size = 0,
+  pub readonly entries: List<Entry> = [],
+  pub readonly shapes: ProofOnly<List<Shape>> = proof_only([]),
 }
+  claim describes(@shapes, @entries, @height) and @size == total_size(@shapes)
 
-pub fn Run.new(height: Size, take entries: List<Entry>) -> Run {
-  Run { height, size: entries.sum(entry => entry.size), entries }
+pub spec fn shapes_of(runs: [Run]) -> [Shape] { runs.flat_map(run => run.shapes) }
+
+pub fn Run.empty(height: Size) -> Run { Run { height } }
+
+pub fn Run.of_block(entry: Entry, shape: ProofOnly<Shape>) -> Run {
+  proved require describes([shape], [entry], 0)
+  claim identical(result.shapes, [shape])
+
+  Run { height: 0, size: entry.size, entries: [entry], shapes: proof_only([shape]) }
 }
 
 // Releases a node, and returns its children.
-pub fn Run.under(node: Entry, height: Size, disk: Disk, edit batch: Batch) -> Run {
+pub fn Run.under(
+  node: Entry,
+  height: Size,
+  disk: Disk,
+  edit batch: Batch,
+  shape: ProofOnly<Shape>,
+) -> Run {
   require height > 0
+  proved require describes([shape], [node], height) and shape.is_on(disk)
+  proved require are_kept([shape], batch, disk)
+  claim identical(result.shapes, shape.children) and result.height == height - 1
+  claim is_balanced([shape], shape.children, old batch, batch, disk)
 
+  prove count([shape], Cell { block: node.block, bytes: shape.bytes }) > 0
   batch.release(disk, node.block)
-  Run { height: height - 1, size: node.size, entries: tree.decode_node(disk.bytes_of(node.block)) }
+  entries = tree.decode_node(disk.bytes_of(node.block))
+  prove entries == shape.entries
+  Run { height: height - 1, size: node.size, entries, shapes: proof_only(shape.children) }
 }
 
 // Removes and returns the subtrees from `index` on.
 pub fn Run.split_off(edit self, index: Int) -> Run {
-  rest = Run.new(@height, @entries.split_off(index))
-  @size -= rest.size
+  require 0 <= index <= @entries.size
+  claim identical(@shapes, (old @shapes)[..index]) and @height == old @height
+  claim identical(result.shapes, (old @shapes)[index..]) and result.height == @height
+
+  entries = @entries.split_off(index)
+  size = entries.sum(entry => entry.size)
+  proof sizes_agree(@shapes[index..], entries, @height)
+  rest = Run { height: @height, size, entries, shapes: proof_only(@shapes[index..]) }
+  @size -= size
+  @shapes = proof_only(@shapes[..index])
   rest
 }
 
-pub fn Run.push(edit self, entry: Entry) {
+pub fn Run.push(edit self, entry: Entry, shape: ProofOnly<Shape>) {
+  proved require describes([shape], [entry], @height)
+  claim identical(@shapes, old @shapes + [shape]) and @height == old @height
+
   @entries.push(entry)
   @size += entry.size
+  @shapes = proof_only(@shapes + [shape])
 }
 
 pub fn Run.pop(edit self) -> Entry {
+  claim old @shapes.size > 0 and describes([(old @shapes)[@shapes.size]], [result], @height)
+  claim identical(@shapes, (old @shapes)[..old @shapes.size - 1]) and @height == old @height
+
   last = @entries.pop() else panic("the run has a subtree")
   @size -= last.size
+  @shapes = proof_only(@shapes[..@entries.size])
   last
 }
 
 // Replaces one node with its children. Returns the runs that result, none of which is empty.
 pub fn Run.open(take self, index: Int, disk: Disk, edit batch: Batch) -> List<Run> {
+  require 0 <= index < @entries.size and @height > 0
+  proved require are_on(@shapes, disk) and are_kept(@shapes, batch, disk)
+  claim identical(shapes_of(result), opened(@shapes, index))
+  claim leaves(shapes_of(result)) == leaves(@shapes)
+  claim is_balanced(@shapes, shapes_of(result), old batch, batch, disk)
+  claim every run in result {
+    not run.entries.is_empty() and run.height >= @height - 1 and are_on(run.shapes, disk)
+  }
+
+  spec all = @shapes
+  proof {
+    prove identical(all, all[..index] + [all[index]] + all[index + 1..])
+    joined_three(all[..index], [all[index]], all[index + 1..])
+    joined_three(all[..index], all[index].children, all[index + 1..])
+    sound_of_one(all[index])
+  }
+
   after = @split_off(index + 1)
-  children = Run.under(@pop(), @height, disk, edit batch)
+  children = Run.under(@pop(), @height, disk, edit batch, proof_only(all[index]))
   var runs: List<Run> = [self, children, after]
+  prove identical(shapes_of(runs), opened(all, index))
+  proof filter_flat_map(runs, run => not run.entries.is_empty(), run => run.shapes)
   runs.retain(run => not run.entries.is_empty())
   runs
+}
+
+// Releases every block of the subtrees.
+pub fn Run.release(self, disk: Disk, edit batch: Batch) {
+  proved require are_on(@shapes, disk) and are_kept(@shapes, batch, disk)
+  claim is_balanced(@shapes, [], old batch, batch, disk)
+
+  for done, top in @entries {
+    invariant is_balanced(@shapes[..done], [], old batch, batch, disk)
+
+    proof one_more(@shapes, done)
+    tree.release(disk, top.block, @height, edit batch, proof_only(@shapes[done]))
+  }
 }
 
 // Builds the tree that has these subtrees in this order. It works upward a level at a time, so each
 // new node is written once, and none has to be read back before it's on the disk.
 pub fn build(take runs: List<Run>, disk: Disk, edit batch: Batch) -> Tree {
+  proved require are_kept(shapes_of(runs), batch, disk) and are_old_above(runs, 0, disk)
+  claim if succeeds { leaves(result.shapes) == leaves(shapes_of(runs)) }
+  claim if succeeds {
+    is_balanced(shapes_of(runs), result.shapes, old batch, batch, disk)
+  }
+
+  spec given = shapes_of(runs)
+  spec var level = 0
   fewest = tree.min_children(disk.block_size)
   loop {
-    runs = joined_by_height(runs)
-    lowest = runs.min_by(run => run.height)?.height else return Tree {}
-    if runs is [only] and only.entries is [root] { return Tree { root, height: lowest } }
+    invariant leaves(shapes_of(runs)) == leaves(given) and are_old_above(runs, level, disk)
+    invariant is_balanced(given, shapes_of(runs), old batch, batch, disk)
 
+    runs = joined_by_height(runs, disk, proof_only(level))
+    lowest = runs.min_by(run => run.height)?.height else return Tree.empty()
+    if runs is [only] and only.entries is [root] {
+      prove identical(shapes_of(runs), only.shapes)
+      return Tree.new(root, lowest, only.shapes)
+    }
+
+    prove are_old_above(runs, lowest, disk)
     short = runs.find_where(run => run.height == lowest and run.entries.size < fewest)
     if runs.size > 1 and short is some(at) {
       open_neighbor(edit runs, at, disk, edit batch)
+      spec level = lowest
     } else {
-      for edit run in runs {
-        if run.height == lowest { run = write_parents(run, disk, edit batch) }
-      }
+      raise(edit runs, lowest, disk, edit batch)
+      spec level = lowest + 1
     }
   }
 }
 
-fn joined_by_height(take runs: List<Run>) -> List<Run> {
-  var joined = List<Run>()
-  for run in take runs {
-    if edit joined.last() is some(last) and last.height == run.height {
+// Whether no run is below this level, and those above it can be read from the disk.
+pub spec fn are_old_above(runs: [Run], level: Int, disk: Disk) -> Bool {
+  every run in runs {
+    run.height == level or (run.height > level and are_on(run.shapes, disk))
+  }
+}
+
+fn joined_by_height(take runs: List<Run>, disk: Disk, level: ProofOnly<Int>) -> List<Run> {
+  proved require are_old_above(runs, level, disk)
+  claim identical(shapes_of(result), shapes_of(runs)) and are_old_above(result, level, disk)
+  claim every at in 1..result.size { result[at - 1].height != result[at].height }
+
+  var merged = List<Run>()
+  for done, run in take runs {
+    invariant identical(shapes_of(merged), shapes_of((old runs)[..done]))
+    invariant are_old_above(merged, level, disk)
+    invariant every at in 1..merged.size { merged[at - 1].height != merged[at].height }
+
+    proof around(old runs, done, each => each.shapes)
+    if edit merged.last() is some(last) and last.height == run.height {
       last.size += run.size
       last.entries.extend(run.entries)
+      last.shapes = proof_only(last.shapes + run.shapes)
     } else {
-      joined.push(run)
+      merged.push(run)
     }
   }
 
-  joined
+  merged
 }
 
 // Opens the node next to a run that's too short to fill half a node, so that the run can grow.
 fn open_neighbor(edit runs: List<Run>, short: Int, disk: Disk, edit batch: Batch) {
+  require 0 <= short < runs.size and runs.size > 1
+  proved require every at in 1..runs.size { runs[at - 1].height != runs[at].height }
+  proved require are_kept(shapes_of(runs), batch, disk)
+    and are_old_above(runs, runs[short].height, disk)
+  claim leaves(shapes_of(runs)) == leaves(shapes_of(old runs))
+  claim is_balanced(shapes_of(old runs), shapes_of(runs), old batch, batch, disk)
+  claim are_old_above(runs, (old runs)[short].height, disk)
+
   (at, index) = if short > 0 { (short - 1, runs[short - 1].entries.size - 1) } else { (1, 0) }
-  opened = runs.remove(at).open(index, disk, edit batch)
-  runs.replace_range(at, at, opened)
+  proof around(runs, at, run => run.shapes)
+  pieces = runs.remove(at).open(index, disk, edit batch)
+  proof replaced(old runs, at, pieces, run => run.shapes)
+  spec wanted = (old runs)[..at] + pieces + (old runs)[at + 1..]
+  runs.replace_range(at, at, pieces)
+  prove identical(runs, wanted)
+}
+
+// Gives parents to all the subtrees of the lowest height.
+fn raise(edit runs: List<Run>, lowest: Size, disk: Disk, edit batch: Batch) {
+  proved require batch.is_for(disk) and are_old_above(runs, lowest, disk)
+  claim if succeeds { leaves(shapes_of(runs)) == leaves(shapes_of(old runs)) }
+  claim if succeeds {
+    is_balanced(shapes_of(old runs), shapes_of(runs), old batch, batch, disk)
+  }
+
+  claim if succeeds { are_old_above(runs, lowest + 1, disk) }
+
+  for at in 0..runs.size {
+    invariant runs.size == old runs.size and identical(runs[at..], (old runs)[at..])
+    invariant leaves(shapes_of(runs)) == leaves(shapes_of(old runs))
+    invariant is_balanced(shapes_of(old runs), shapes_of(runs), old batch, batch, disk)
+    invariant are_old_above(runs[..at], lowest + 1, disk)
+
+    if runs[at].height == lowest {
+      spec before = runs
+      runs[at] = write_parents(runs[at], disk, edit batch)
+      prove identical(runs, before[..at] + [runs[at]] + before[at + 1..])
+      prove identical(shapes_of([runs[at]]), runs[at].shapes)
+      proof around(before, at, run => run.shapes)
+      proof replaced(before, at, [runs[at]], run => run.shapes)
+    }
+  }
 }
 
 // Shares a run's subtrees evenly among as few new nodes as will hold them.
 fn write_parents(run: Run, disk: Disk, edit batch: Batch) -> Run {
+  proved require batch.is_for(disk)
+  claim if succeeds {
+    result.height == run.height + 1 and leaves(result.shapes) == leaves(run.shapes)
+  }
+
+  claim if succeeds {
+    is_balanced(run.shapes, result.shapes, old batch, batch, disk)
+  }
+
   children = run.entries.size
   nodes = children.ceil_div(tree.max_children(disk.block_size))
-  parents = List.filled_by(nodes, index => {
-    share =
-      run.entries[share_start(children, nodes, index)..share_start(children, nodes, index + 1)]
-    var node = disk.new_buffer()
-    tree.encode_node(share, edit node)
-    Entry { block: batch.write(disk, :tree_node, node), size: share.sum(child => child.size) }
-  })
+  var parents = Run.empty(run.height + 1), start = 0
+  for index in 0..nodes {
+    invariant start == share_start(children, nodes, index) and 0 <= start <= children
+    invariant parents.height == run.height + 1
+      and leaves(parents.shapes) == leaves(run.shapes[..start])
+    invariant is_balanced(run.shapes[..start], parents.shapes, old batch, batch, disk)
 
-  Run { height: run.height + 1, size: run.size, entries: parents }
+    end = share_start(children, nodes, index + 1)
+    proof shares_fit(disk.block_size, children, index)
+    spec before = parents.shapes
+    parents.push_node(run.entries[start..end], disk, edit batch, proof_only(run.shapes[start..end]))
+    prove identical(run.shapes[..end], run.shapes[..start] + run.shapes[start..end])
+    proof joined(run.shapes[..start], run.shapes[start..end])
+    start = end
+  }
+
+  prove start == children by {
+    if nodes > 0 { shares_fit(disk.block_size, children, 0) }
+  }
+
+  prove identical(run.shapes[..start], run.shapes)
+  parents
+}
+
+// Writes a node that has these children, and adds it to the run.
+fn Run.push_node(
+  edit self,
+  children: [Entry],
+  disk: Disk,
+  edit batch: Batch,
+  below: ProofOnly<List<Shape>>,
+) {
+  proved require batch.is_for(disk)
+    and children.size > 0
+    and describes(below, children, @height - 1)
+  claim @height == old @height
+  claim if succeeds { leaves(@shapes) == leaves(old @shapes) + leaves(below) }
+  claim if succeeds {
+    is_balanced(old @shapes + below, @shapes, old batch, batch, disk)
+  }
+
+  var node = disk.new_buffer()
+  tree.encode_node(children, edit node)
+  spec bytes = disk.padded(node)
+  prove tree.lists(bytes, children)
+  block = batch.write(disk, :tree_node, node)
+  spec shape = Shape.node(block, bytes, children, below)
+  proof {
+    sizes_agree(below, children, @height - 1)
+    sound_of_one(shape)
+    joined(@shapes, [shape])
+    joined(@shapes, below)
+  }
+
+  @push(Entry { block, size: children.sum(child => child.size) }, proof_only(shape))
 }
 
 // Returns the first child of node number `index`. The first nodes take any that are left over.
@@ -124,4 +324,9 @@ pub proof fn shares_fit(block_size: BlockSize, children: Size, index: Size) {
   claim share_start(children, nodes, 0) == 0 and share_start(children, nodes, nodes) == children
   claim 4 + 12 * share <= block_size
   claim share >= min(children, tree.min_children(block_size))
+}
+
+proof fn sizes_agree(shapes: [Shape], entries: [Entry], height: Int) {
+  require describes(shapes, entries, height)
+  claim total_size(shapes) == entries.sum(entry => entry.size)
 }

@@ -7,7 +7,7 @@ fn counting_tree(edit disk: Disk, count: Int) -> Tree {
     Entry { block: batch.write(disk, :data_block, [u8.wrap(n)]), size: 1 }
   })
 
-  built = build(if count > 0 { [Run.new(0, blocks)] } else { [] }, disk, edit batch)
+  built = build(if count > 0 { [of_blocks(blocks)] } else { [] }, disk, edit batch)
   disk.apply(batch)
   built
 }
@@ -29,7 +29,9 @@ test "a tree is rebuilt from whatever runs it's opened into" (count: u8, picks: 
   var disk = Disk.new(1000, 52), batch = Batch.new(disk)
   first = counting_tree(edit disk, Int(count) + 2)
   root = first.root else panic("it has two blocks")
-  var runs: List<Run> = [Run.under(root, first.height, disk, edit batch)]
+  var runs: List<Run> = [
+    Run.under(root, first.height, disk, edit batch, proof_only(first.shapes[0])),
+  ]
   for (run_pick, entry_pick) in picks {
     at = Int(run_pick) % runs.size
     if runs[at].height == 0 { continue }

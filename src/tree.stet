@@ -6,7 +6,10 @@
 //     child count: u32, then for each child, block: u32, bytes beneath: u64   (all little-endian)
 //
 // All data blocks are at the same depth. Every node but the root is at least half full.
-import ./disk { Block, BlockSize, Disk }
+import ./disk { Batch, Block, BlockSize, Cell, Disk }
+import ./shapes {
+  Shape, are_kept, are_on, count, describes, is_balanced, leaves, sizes_of, sound, total_size,
+}
 
 const header_size = 4
 const entry_size = 12
@@ -15,9 +18,30 @@ const entry_size = 12
 pub data Entry { block: Block, size: Size }
 
 // The height is 0 if the root is a data block. An empty recording has no root.
-pub data Tree { root: Entry? = none, height: Size = 0 }
+pub type Tree {
+  pub readonly root: Entry? = none,
+  pub readonly height: Size = 0,
+  pub readonly shapes: ProofOnly<List<Shape>> = proof_only([]),
+}
+  claim if @root is some(root) { describes(@shapes, [root], @height) } else { @shapes.is_empty() }
 
-pub fn Tree.size(self) -> Size { @root?.size else 0 }
+pub fn Tree.empty() -> Tree { Tree {} }
+
+pub fn Tree.new(root: Entry, height: Size, take shapes: ProofOnly<List<Shape>>) -> Tree {
+  proved require describes(shapes, [root], height)
+
+  Tree { root, height, shapes }
+}
+
+// The recording as a plain array.
+pub spec fn Tree.sound(self) -> [u8] { sound(@shapes) }
+
+pub fn Tree.size(self) -> Size {
+  claim result == total_size(@shapes) and result == sound(@shapes).size
+
+  proof shapes.size_of_sound(@shapes)
+  @root?.size else 0
+}
 
 pub fn max_children(block_size: BlockSize) -> Int { (block_size - header_size) / entry_size }
 
@@ -77,41 +101,129 @@ fn child_at(node: [u8], index: Int) -> Entry {
 // Returns the bytes from `start` up to `end`.
 pub fn Tree.bytes(self, disk: Disk, start: Int, end: Int) -> List<u8> {
   require 0 <= start <= end <= @size()
+  proved require are_on(@shapes, disk)
+  claim result == sound(@shapes)[start..end]
 
   var out = List<u8>()
   out.reserve_exact(end - start)
-  if @root is some(root) { copy_range(disk, root.block, @height, start, end, edit out) }
+  if @root is some(root) {
+    prove identical(@shapes, [@shapes[0]])
+    copy_range(disk, root.block, @height, start, end, edit out, proof_only(@shapes[0]))
+  }
+
   out
 }
 
 // allow(deep-input): Each level at least doubles the blocks, so the height is at most 32.
-fn copy_range(disk: Disk, block: Block, height: Size, start: Int, end: Int, edit out: List<u8>) {
+fn copy_range(
+  disk: Disk,
+  block: Block,
+  height: Size,
+  start: Int,
+  end: Int,
+  edit out: List<u8>,
+  shape: ProofOnly<Shape>,
+) {
+  proved require shape.block == block and shape.height == height and shape.is_on(disk)
+  proved require 0 <= start <= end <= sound([shape]).size
+  claim out == old out + sound([shape])[start..end]
   claim terminates
 
+  proof shapes.sound_of_one(shape)
   bytes = disk.bytes_of(block)
   if height == 0 { return out.extend(bytes[start..end]) }
 
+  spec whole = sound(shape.children)
+  proof shapes.size_of_sound(shape.children)
   var offset = 0
   for index in 0..child_count(bytes) {
+    invariant offset == total_size(shape.children[..index])
+    invariant out == old out + whole[start..max(start, min(offset, end))]
+
     if offset >= end { break }
     child = child_at(bytes, index)
+    proof shapes.sound_at(shape.children, index)
+    prove child == shape.entries[index]
     if offset + child.size > start {
+      child_start = max(start - offset, 0)
       child_end = min(end - offset, child.size)
-      copy_range(disk, child.block, height - 1, max(start - offset, 0), child_end, edit out)
+      below: ProofOnly<Shape> = proof_only(shape.children[index])
+      copy_range(disk, child.block, height - 1, child_start, child_end, edit out, below)
     }
 
     offset += child.size
   }
 }
 
-// Visits every block of a subtree with its height, from left to right. It reads no data block.
+// Returns how many bytes each data block holds, in order. It reads no data block.
+pub fn Tree.block_sizes(self, disk: Disk) -> List<Size> {
+  proved require are_on(@shapes, disk)
+  claim result == sizes_of(leaves(@shapes))
+
+  var sizes = List<Size>()
+  if @root is some(root) {
+    prove identical(@shapes, [@shapes[0]])
+    list_sizes(disk, root, @height, edit sizes, proof_only(@shapes[0]))
+  }
+
+  sizes
+}
+
 // allow(deep-input): Each level at least doubles the blocks, so the height is at most 32.
-pub fn walk(disk: Disk, top: Entry, height: Size, visit: fn(Entry, Size)) {
+fn list_sizes(
+  disk: Disk,
+  top: Entry,
+  height: Size,
+  edit sizes: List<Size>,
+  shape: ProofOnly<Shape>,
+) {
+  proved require describes([shape], [top], height) and shape.is_on(disk)
+  claim sizes == old sizes + sizes_of(leaves([shape]))
   claim terminates
 
-  visit(top, height)
-  if height == 0 { return }
+  proof shapes.sound_of_one(shape)
+  if height == 0 { return sizes.push(top.size) }
 
   node = disk.bytes_of(top.block)
-  for index in 0..child_count(node) { walk(disk, child_at(node, index), height - 1, visit) }
+  for index in 0..child_count(node) {
+    invariant sizes == old sizes + sizes_of(leaves(shape.children[..index]))
+
+    proof shapes.one_more(shape.children, index)
+    list_sizes(
+      disk,
+      child_at(node, index),
+      height - 1,
+      edit sizes,
+      proof_only(shape.children[index]),
+    )
+  }
+}
+
+// Releases every block of a subtree. It reads no data block.
+// allow(deep-input): Each level at least doubles the blocks, so the height is at most 32.
+pub fn release(disk: Disk, block: Block, height: Size, edit batch: Batch, shape: ProofOnly<Shape>) {
+  proved require shape.block == block and shape.height == height and shape.is_on(disk)
+  proved require are_kept([shape], batch, disk)
+  claim is_balanced([shape], [], old batch, batch, disk)
+  claim terminates
+
+  spec top = Cell { block, bytes: shape.bytes }
+  prove count([shape], top) > 0
+  batch.release(disk, block)
+  if height == 0 { return }
+
+  spec was = batch
+  node = disk.bytes_of(block)
+  for index in 0..child_count(node) {
+    invariant is_balanced(shape.children[..index], [], was, batch, disk)
+
+    proof shapes.one_more(shape.children, index)
+    release(
+      disk,
+      child_at(node, index).block,
+      height - 1,
+      edit batch,
+      proof_only(shape.children[index]),
+    )
+  }
 }

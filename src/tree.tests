@@ -46,9 +46,18 @@ test "every range is read across partly filled blocks" {
   expect Tree {}.bytes(disk, 0, 0).is_empty()
 }
 
-test "a walk visits each node before its children" {
-  var disk = Disk.new(7, 40), seen = List<(Int, Int)>()
+test "the data blocks' sizes are listed in order" {
+  var disk = Disk.new(7, 40)
+  tree = Tree { root: sample(edit disk), height: 2 }
+  expect tree.block_sizes(disk) == [3, 1, 4, 2]
+}
+
+test "releasing a tree frees its nodes and its data blocks" {
+  var disk = Disk.new(7, 40)
   root = sample(edit disk)
-  walk(disk, root, 2, (entry, height) => seen.push((height, entry.size)))
-  expect seen == [(2, 10), (1, 4), (0, 3), (0, 1), (1, 6), (0, 4), (0, 2)]
+  tree = Tree { root, height: 2 }
+  var batch = Batch.new(disk)
+  release(disk, root.block, 2, edit batch, proof_only(tree.shapes[0]))
+  disk.apply(batch)
+  expect disk.used_blocks() == 0
 }
