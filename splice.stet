@@ -21,10 +21,14 @@ pub type Volume { disk: Disk, trees: Map<Text, Tree>, labels: Labels }
   // Every block in use is in just one recording, once, and holds what that recording put there.
   claim every cell: Cell { total_count(@trees, cell) == @disk.count(cell) }
 
+  // No two neighboring blocks of a recording would fit in one.
+  claim every _, recording in @trees { recording.is_packed(@disk) }
+
   // A call that's refused has changed nothing.
   claim every pub method {
     if fails { identical(self, old self) }
   }
+  claim every pub method { @block_size() == (old self).block_size() }
 
 pub type Refusal =
   | no_such_recording(Text)
@@ -51,6 +55,7 @@ pub data Usage { used_blocks: Int, free_blocks: Int, data_writes: Int, node_writ
 // Makes an empty volume. A block takes no memory until it's first written.
 pub fn Volume.new(block_count: BlockCount, block_size: BlockSize = 4096) -> Volume {
   claim every name: Text { not result.has(name) }
+  claim result.block_size() == block_size
 
   Volume { disk: Disk.new(block_count, block_size), trees: Map(), labels: Labels.new() }
 }
@@ -256,8 +261,15 @@ pub fn Volume.usage(self) -> Usage {
 
 // Returns how many bytes each of a recording's data blocks holds, in order.
 pub fn Volume.block_sizes(self, name: Str) -> List<Size> fails Refusal {
+  claim succeeds == @has(name)
+  claim if succeeds { result.sum() == @bytes(name).size }
+  claim if succeeds {
+    every at in 1..result.size { result[at - 1] + result[at] > @block_size() }
+  }
+
   found = @tree(name)
   proof stored(self, name)
+  proof shapes.sizes_add_up(shapes.leaves(found.shapes))
   found.block_sizes(@disk)
 }
 
@@ -277,6 +289,8 @@ fn check_range(recording: Tree, start: Int, end: Int) fails Refusal {
 pub spec fn Volume.bytes(self, name: Str) -> [u8] {
   if @trees.get(name) is some(found) { found.sound() } else { [] }
 }
+
+pub spec fn Volume.block_size(self) -> Int { @disk.block_size }
 
 // Whether the recording is there, and has all of this range.
 pub spec fn Volume.has_range(self, name: Str, start: Int, end: Int) -> Bool {

@@ -9,6 +9,10 @@
 import ./disk { Batch, Cell, Disk }
 import ./packer { Packer }
 import ./runs { Run, shapes_of }
+import ./seams {
+  can_meet, is_packed, is_packed_inside, opening_shows_seams, packed_shows_seams, seams_joined,
+  shows_seams,
+}
 import ./shapes {
   Shape, are_kept, are_on, count, describes, is_balanced, leaves, opened, sound, total_size,
 }
@@ -20,6 +24,7 @@ import ./tree { Entry, Tree }
 
 pub type Draft { pub readonly disk: read Disk, parts: List<Part>, size: Size }
   claim @size == total_size(in_parts(@parts)) and are_on(in_parts(@parts), @disk)
+  claim shows_seams(in_parts(@parts), @disk.block_size)
   claim every part in @parts { not part.shapes().is_empty() }
 
 // Loose bytes have no block yet. They're new, or they're from a block that was split.
@@ -47,6 +52,7 @@ pub spec fn Draft.shapes(self) -> [Shape] { in_parts(@parts) }
 
 pub fn Draft.of_tree(tree: Tree, disk: Disk, edit batch: Batch) -> Draft {
   proved require are_on(tree.shapes, disk) and are_kept(tree.shapes, batch, disk)
+  proved require is_packed(leaves(tree.shapes), disk.block_size)
   claim identical(result.disk, disk) and leaves(result.shapes()) == leaves(tree.shapes)
   claim is_balanced(tree.shapes, result.shapes(), old batch, batch, disk)
 
@@ -60,6 +66,7 @@ pub fn Draft.of_tree(tree: Tree, disk: Disk, edit batch: Batch) -> Draft {
   }
 
   prove identical(in_parts([:stored(run)]), run.shapes)
+  proof packed_shows_seams(run.shapes, disk.block_size)
   Draft { disk, parts: [:stored(run)], size: root.size }
 }
 
@@ -174,6 +181,7 @@ fn Draft.open(edit self, part: Size, index: Size, edit batch: Batch) {
     prove identical(in_parts(@parts), before + new_shapes + after)
     opened_within(before, own, after, index)
     opening(before + own + after, before.size + index, @disk)
+    opening_shows_seams(before + own + after, before.size + index, @disk.block_size)
   }
 }
 
@@ -296,6 +304,7 @@ fn Draft.take_head(edit self, edit rest: Draft, kept: Int, edit batch: Batch) {
   proof {
     prove identical(back, [back[0]] + back[1..])
     joined([back[0]], back[1..])
+    prove is_packed_inside(back[0], @disk.block_size)
     joined(front, back)
     sound_of_one(back[0])
     sound_of_one(head)
@@ -337,23 +346,28 @@ fn Draft.pop_first(edit self) -> Entry {
 
 fn Draft.push_block(edit self, entry: Entry, shape: ProofOnly<Shape>) {
   proved require describes([shape], [entry], 0) and shape.is_on(@disk)
+  proved require shape.size <= @disk.block_size
+    and (@shapes().last() is not some(last) or last.height == 0)
   claim identical(@shapes(), (old self).shapes() + [shape]) and identical(@disk, old @disk)
 
   @parts.push(:stored(Run.of_block(entry, shape)))
   @size += entry.size
   prove identical(in_parts(@parts), (old self).shapes() + [shape])
+  proof seams_joined((old self).shapes(), [shape], @disk.block_size)
 }
 
 fn Draft.prepend_bytes(edit self, bytes: [u8]) {
   from bytes
 
   proved require bytes.size > 0
+  proved require @shapes().first() is not some(first) or first.height == 0
   claim identical(@shapes(), [Shape.data(none, bytes, bytes.size)] + (old self).shapes())
   claim identical(@disk, old @disk)
 
   @parts.insert(0, :loose(bytes))
   @size += bytes.size
   prove identical(in_parts(@parts), [Shape.data(none, bytes, bytes.size)] + (old self).shapes())
+  proof seams_joined([Shape.data(none, bytes, bytes.size)], (old self).shapes(), @disk.block_size)
 }
 
 pub fn Draft.append(edit self, take next: Draft, edit batch: Batch) {
@@ -369,10 +383,16 @@ pub fn Draft.append(edit self, take next: Draft, edit batch: Batch) {
   }
 
   spec (left, right) = (@shapes(), next.shapes())
+  proof sizes_are_positive(left)
+  proof sizes_are_positive(right)
+  prove left.is_empty()
+    or right.is_empty()
+    or can_meet(left[left.size - 1], right[0], @disk.block_size)
   @size += next.size
   @parts.append(take next.parts)
   prove identical(in_parts(@parts), left + right)
   proof joined(left, right)
+  proof seams_joined(left, right, @disk.block_size)
 }
 
 // Releases every block. It reads the nodes, but none of the data.
@@ -401,12 +421,15 @@ pub fn Draft.finish(take self, edit batch: Batch) -> Tree {
     is_balanced(@shapes(), result.shapes, old batch, batch, @disk)
   }
 
+  claim if succeeds { is_packed(leaves(result.shapes), @disk.block_size) }
+
   Draft { disk, parts, .. } = take self
   spec all = parts
   var packer = Packer.new()
   for done, part in take parts {
     invariant packer.is_ready(disk) and packer.sound() == sound(in_parts(all[..done]))
     invariant is_balanced(in_parts(all[..done]), packer.stored(), old batch, batch, disk)
+    invariant packer.has_packed(disk) and identical(packer.given, in_parts(all[..done]))
 
     proof {
       around(all, done, item => item.shapes())
@@ -414,6 +437,7 @@ pub fn Draft.finish(take self, edit batch: Batch) -> Tree {
       joined(packer.stored(), part.shapes())
       on_joined(in_parts(all[..done]), part.shapes(), in_parts(all[done + 1..]), disk)
       sound_of_one(part.shapes()[0])
+      seams_joined(packer.given + part.shapes(), in_parts(all[done + 1..]), disk.block_size)
     }
 
     match take part {

@@ -7,10 +7,13 @@ import ./tree { Tree }
 
 pub fn insert(edit disk: Disk, tree: Tree, at: Int, bytes: [u8]) -> Tree {
   proved require are_stored(tree.shapes, disk) and 0 <= at <= tree.size()
+  proved require tree.is_packed(disk)
   claim if succeeds { is_traded(tree.shapes, result.shapes, old disk, disk) }
   claim if succeeds {
     result.sound() == tree.sound()[..at] + bytes + tree.sound()[at..]
   }
+
+  claim if succeeds { result.is_packed(disk) }
 
   proof stored_are_on(tree.shapes, disk)
   var batch = Batch.new(disk)
@@ -27,8 +30,10 @@ pub fn insert(edit disk: Disk, tree: Tree, at: Int, bytes: [u8]) -> Tree {
 // there fits in the blocks that were released before it.
 pub fn cut(edit disk: Disk, tree: Tree, start: Int, end: Int) -> Tree {
   proved require are_stored(tree.shapes, disk) and 0 <= start <= end <= tree.size()
+  proved require tree.is_packed(disk)
   claim is_traded(tree.shapes, result.shapes, old disk, disk)
   claim result.sound() == tree.sound()[..start] + tree.sound()[end..]
+  claim result.is_packed(disk)
 
   proof stored_are_on(tree.shapes, disk)
   var batch = Batch.new(disk)
@@ -43,6 +48,7 @@ pub fn cut(edit disk: Disk, tree: Tree, start: Int, end: Int) -> Tree {
 
 pub fn split(edit disk: Disk, tree: Tree, at: Int) -> (Tree, Tree) {
   proved require are_stored(tree.shapes, disk) and 0 <= at <= tree.size()
+  proved require tree.is_packed(disk)
   claim if succeeds {
     is_traded(tree.shapes, result.0.shapes + result.1.shapes, old disk, disk)
   }
@@ -50,6 +56,8 @@ pub fn split(edit disk: Disk, tree: Tree, at: Int) -> (Tree, Tree) {
   claim if succeeds {
     result.0.sound() == tree.sound()[..at] and result.1.sound() == tree.sound()[at..]
   }
+
+  claim if succeeds { result.0.is_packed(disk) and result.1.is_packed(disk) }
 
   proof stored_are_on(tree.shapes, disk)
   var batch = Batch.new(disk)
@@ -62,11 +70,13 @@ pub fn split(edit disk: Disk, tree: Tree, at: Int) -> (Tree, Tree) {
 
 pub fn join(edit disk: Disk, first: Tree, second: Tree) -> Tree {
   proved require are_stored(first.shapes + second.shapes, disk)
+  proved require first.is_packed(disk) and second.is_packed(disk)
   claim if succeeds {
     is_traded(first.shapes + second.shapes, result.shapes, old disk, disk)
   }
 
   claim if succeeds { result.sound() == first.sound() + second.sound() }
+  claim if succeeds { result.is_packed(disk) }
 
   proof stored_are_on(first.shapes, disk)
   proof stored_are_on(second.shapes, disk)
@@ -82,12 +92,15 @@ pub fn join(edit disk: Disk, first: Tree, second: Tree) -> Tree {
 // such a swap, of the range with the bytes that it passes over.
 pub fn swap_ranges(edit disk: Disk, tree: Tree, start: Int, middle: Int, end: Int) -> Tree {
   proved require are_stored(tree.shapes, disk) and 0 <= start <= middle <= end <= tree.size()
+  proved require tree.is_packed(disk)
 
   spec was = tree.sound()
   claim if succeeds { is_traded(tree.shapes, result.shapes, old disk, disk) }
   claim if succeeds {
     result.sound() == was[..start] + was[middle..end] + was[start..middle] + was[end..]
   }
+
+  claim if succeeds { result.is_packed(disk) }
 
   proof stored_are_on(tree.shapes, disk)
   var batch = Batch.new(disk)

@@ -2,7 +2,11 @@
 // A block that's already on the disk is only rewritten if something is added to it.
 import ./disk { Batch, Cell, Disk }
 import ./runs { Run, are_old_above, shapes_of }
-import ./shapes { Shape, are_kept, are_on, count, describes, is_balanced, sound }
+import ./seams {
+  are_apart, can_meet, ends, is_packed, packed_joined, packed_shows_seams, seams_joined,
+  shows_seams,
+}
+import ./shapes { Leaf, Shape, leaves, are_kept, are_on, count, describes, is_balanced, sound }
 import ./shapes { joined, one_more, sound_of_one }
 import ./tree { Entry }
 
@@ -15,12 +19,41 @@ pub type Packer {
 
   // The start of a block that hasn't been written yet.
   unwritten: List<u8> = [],
+
+  // All that the packer has been given.
+  pub readonly given: ProofOnly<List<Shape>> = proof_only([]),
 }
   claim @blocks.height == 0
 
 pub spec fn Packer.stored(self) -> [Shape] { shapes_of(@runs) + @blocks.shapes }
 
 pub spec fn Packer.sound(self) -> [u8] { sound(@stored()) + @unwritten }
+
+// The data blocks so far, counting the unwritten one.
+pub spec fn Packer.row(self) -> [Leaf] {
+  if @unwritten.is_empty() { return leaves(@stored()) }
+  leaves(@stored()) + [Leaf { bytes: @unwritten, is_loose: false }]
+}
+
+spec fn Packer.last_size(self) -> Int {
+  if @row().last() is some(last) { last.bytes.size } else { 0 }
+}
+
+spec fn Packer.ends_in_data(self) -> Bool { @unwritten.size > 0 or @blocks.shapes.size > 0 }
+
+// Whether what it was given has been packed. A block can only have grown, so one that was too
+// large to merge with the next still is.
+pub spec fn Packer.has_packed(self, disk: Disk) -> Bool {
+  is_packed(@row(), disk.block_size) and match @given.last() {
+    none => @row().is_empty()
+    some(last) => (last.height > 0 or @ends_in_data()) and @ends_as(last.leaves())
+  }
+}
+
+spec fn Packer.ends_as(self, row: [Leaf]) -> Bool {
+  row.last() is some(last)
+    and (last.is_loose or 0 < @row().size and @last_size() >= last.bytes.size)
+}
 
 // Whether all that the packer may yet read is on the disk.
 pub spec fn Packer.is_ready(self, disk: Disk) -> Bool {
@@ -34,6 +67,7 @@ pub spec fn Packer.is_ready(self, disk: Disk) -> Bool {
 pub fn Packer.new() -> Packer {
   claim result.stored().is_empty() and result.sound().is_empty()
   claim every disk: Disk { result.is_ready(disk) }
+  claim result.given.is_empty() and every disk: Disk { result.has_packed(disk) }
 
   Packer {}
 }
@@ -43,12 +77,18 @@ pub fn Packer.new() -> Packer {
 pub fn Packer.add_run(edit self, take run: Run, disk: Disk, edit batch: Batch) {
   proved require @is_ready(disk) and are_on(run.shapes, disk)
   proved require are_kept(@stored() + run.shapes, batch, disk)
+  proved require @has_packed(disk) and shows_seams(@given + run.shapes, disk.block_size)
+  proved require run.shapes.size > 0
   claim if succeeds {
     @is_ready(disk) and @sound() == (old self).sound() + sound(run.shapes)
   }
 
   claim if succeeds {
     is_balanced((old self).stored() + run.shapes, @stored(), old batch, batch, disk)
+  }
+
+  claim if succeeds {
+    @has_packed(disk) and identical(@given, old @given + run.shapes)
   }
 
   spec (given, had) = (run.shapes, @stored())
@@ -58,16 +98,28 @@ pub fn Packer.add_run(edit self, take run: Run, disk: Disk, edit batch: Batch) {
     spec before = @stored()
     @runs.push(run)
     prove identical(@stored(), before + given)
-    proof joined(before, given)
+    @given = proof_only(@given + given)
+    proof {
+      joined(before, given)
+      seams_joined(old @given, given, disk.block_size)
+      packed_shows_seams(given, disk.block_size)
+      ends(given)
+      prove (old self).row().is_empty()
+        or are_apart((old self).row(), leaves(given), disk.block_size)
+      packed_joined((old self).row(), leaves(given), disk.block_size)
+    }
+
     return
   }
 
   for done, entry in run.entries {
     invariant @is_ready(disk) and @sound() == (old self).sound() + sound(given[..done])
     invariant is_balanced(had + given[..done], @stored(), old batch, batch, disk)
+    invariant @has_packed(disk) and identical(@given, old @given + given[..done])
 
     proof {
       one_more(given, done)
+      prove identical(@given + [given[done]], (old @given + given)[..@given.size + 1])
       joined(had, given[..done])
       joined(had, given[..done + 1])
       joined(@stored(), [given[done]])
@@ -86,6 +138,7 @@ fn Packer.add_block(
 ) {
   proved require @is_ready(disk) and describes([shape], [entry], 0) and shape.is_on(disk)
   proved require are_kept(@stored() + [shape], batch, disk)
+  proved require @has_packed(disk) and shows_seams(@given + [shape], disk.block_size)
   claim if succeeds {
     @is_ready(disk) and @sound() == (old self).sound() + sound([shape])
   }
@@ -94,42 +147,91 @@ fn Packer.add_block(
     is_balanced((old self).stored() + [shape], @stored(), old batch, batch, disk)
   }
 
+  claim if succeeds {
+    @has_packed(disk) and identical(@given, old @given + [shape])
+  }
+
   proof {
     joined(@stored(), [shape])
     sound_of_one(shape)
+    seams_joined(@given, [shape], disk.block_size)
+    prove is_packed(shape.leaves(), disk.block_size)
+    room_is_left(self, disk)
+    prove @ends_in_data() or @row().is_empty() or are_apart(@row(), shape.leaves(), disk.block_size)
   }
 
   if entry.size <= @room(disk) {
     prove count([shape], Cell { block: entry.block, bytes: shape.bytes }) > 0
     batch.release(disk, entry.block)
-    @add_bytes(disk.bytes_of(entry.block)[..entry.size], disk, edit batch)
+    @fill(disk.bytes_of(entry.block)[..entry.size], disk, edit batch)
   } else {
     @flush(disk, edit batch)
     spec before = @stored()
     @blocks.push(entry, shape)
     prove identical(@stored(), before + [shape])
     proof joined(before, [shape])
+    proof packed_joined((old self).row(), shape.leaves(), disk.block_size)
   }
+
+  @given = proof_only(@given + [shape])
 }
 
 // Adds bytes that have no block. They fill up the last block first, so that a recording which is
 // written in small pieces still has full blocks.
 pub fn Packer.add_bytes(edit self, bytes: [u8], disk: Disk, edit batch: Batch) {
-  proved require @is_ready(disk) and are_kept(@stored(), batch, disk)
+  proved require @is_ready(disk) and are_kept(@stored(), batch, disk) and bytes.size > 0
+
+  spec shape = Shape.data(none, bytes, bytes.size)
+  proved require @has_packed(disk) and shows_seams(@given + [shape], disk.block_size)
   claim if succeeds { @is_ready(disk) and @sound() == (old self).sound() + bytes }
   claim if succeeds {
     is_balanced((old self).stored(), @stored(), old batch, batch, disk)
   }
 
+  claim if succeeds {
+    @has_packed(disk) and identical(@given, old @given + [shape])
+  }
+
+  proof seams_joined(@given, [shape], disk.block_size)
+  @fill(bytes, disk, edit batch)
+  @given = proof_only(@given + [shape])
+}
+
+fn Packer.fill(edit self, bytes: [u8], disk: Disk, edit batch: Batch) {
+  proved require @is_ready(disk) and are_kept(@stored(), batch, disk)
+  proved require is_packed(@row(), disk.block_size) and bytes.size > 0
+  proved require @ends_in_data() or @row().is_empty()
+  claim if succeeds { @is_ready(disk) and @sound() == (old self).sound() + bytes }
+  claim if succeeds {
+    is_balanced((old self).stored(), @stored(), old batch, batch, disk)
+  }
+
+  spec fits = bytes.size <= (old self).room(disk)
+  claim if succeeds { is_packed(@row(), disk.block_size) and @ends_in_data() }
+  claim if succeeds and fits { @last_size() >= bytes.size }
+  claim identical(@given, old @given)
+
   var rest = bytes
   while not rest.is_empty() {
     invariant @is_ready(disk) and @sound() + rest == (old self).sound() + bytes
     invariant is_balanced((old self).stored(), @stored(), old batch, batch, disk)
+    invariant is_packed(@row(), disk.block_size) and identical(@given, old @given)
+    invariant @ends_in_data() or (@row().is_empty() and rest.size > 0)
+    invariant if fits {
+      if rest.is_empty() {
+        @last_size() >= bytes.size
+      } else {
+        rest.size == bytes.size <= @room(disk)
+      }
+    }
+
     decreases rest.size
 
+    proof room_is_left(self, disk)
     if @unwritten.is_empty() { @start_block(disk, edit batch) }
     size = min(rest.size, disk.block_size - @unwritten.size)
     @unwritten.extend(rest[..size])
+    prove is_packed(@row(), disk.block_size)
     rest = rest[size..]
     if @unwritten.size == disk.block_size { @flush(disk, edit batch) }
   }
@@ -144,6 +246,8 @@ pub fn Packer.finish(take self, disk: Disk, edit batch: Batch) -> List<Run> {
   claim if succeeds {
     is_balanced(@stored(), shapes_of(result), old batch, batch, disk)
   }
+
+  claim if succeeds { leaves(shapes_of(result)) == @row() }
 
   @end_stretch(disk, edit batch)
   @runs
@@ -161,6 +265,12 @@ fn Packer.start_block(edit self, disk: Disk, edit batch: Batch) {
   proved require @is_ready(disk) and @unwritten.is_empty() and are_kept(@stored(), batch, disk)
   claim @is_ready(disk) and @sound() == (old self).sound()
   claim is_balanced((old self).stored(), @stored(), old batch, batch, disk)
+  claim @row() == (old self).row() and identical(@given, old @given)
+  claim if (old self).room(disk) > 0 {
+    @unwritten.size == disk.block_size - (old self).room(disk)
+  } else {
+    @unwritten.is_empty()
+  }
 
   @unwritten = disk.new_buffer()
   if @room(disk) > 0 {
@@ -189,6 +299,12 @@ fn Packer.flush(edit self, disk: Disk, edit batch: Batch) {
     @blocks.shapes.last() is some(last) and last.size == old @unwritten.size
   }
 
+  claim if succeeds {
+    @row() == (old self).row() and @ends_in_data() == (old self).ends_in_data()
+  }
+
+  claim identical(@given, old @given)
+
   size = @unwritten.size
   if size == 0 { return }
   spec bytes = disk.padded(@unwritten)
@@ -213,8 +329,21 @@ fn Packer.end_stretch(edit self, disk: Disk, edit batch: Batch) {
     is_balanced((old self).stored(), @stored(), old batch, batch, disk)
   }
 
+  claim if succeeds { @row() == (old self).row() }
+  claim identical(@given, old @given)
+
   @flush(disk, edit batch)
   spec before = @stored()
   if not @blocks.entries.is_empty() { @runs.push(replace(edit @blocks, Run.empty(0))) }
   prove identical(@stored(), before)
+}
+
+proof fn room_is_left(packer: Packer, disk: Disk) {
+  claim if packer.ends_in_data() {
+    packer.row().size > 0 and packer.room(disk) == disk.block_size - packer.last_size()
+  } else {
+    packer.room(disk) == 0
+  }
+
+  if packer.blocks.shapes.size > 0 { ends(packer.stored()) }
 }

@@ -61,6 +61,8 @@ pub spec fn total_size(shapes: [Shape]) -> Int { shapes.sum(shape => shape.size)
 pub spec data Leaf { bytes: List<u8>, is_loose: Bool }
 
 pub spec fn Shape.leaves(self) -> [Leaf] {
+  claim result.size > 0
+
   if @height == 0 {
     return [Leaf { bytes: @bytes[..@size], is_loose: @block is none }]
   }
@@ -306,4 +308,8 @@ pub proof fn stored_are_on(shapes: [Shape], disk: Disk) {
   claim are_on(shapes, disk)
 
   prove every shape in shapes { shape.is_on(disk) } by { counted_is_on(shape, disk) }
+}
+
+pub proof fn sizes_add_up(row: [Leaf]) {
+  claim sizes_of(row).sum() == row.flat_map(leaf => leaf.bytes).size
 }

@@ -7,6 +7,7 @@
 //
 // All data blocks are at the same depth. Every node but the root is at least half full.
 import ./disk { Batch, Block, BlockSize, Cell, Disk }
+import ./seams
 import ./shapes {
   Shape, are_kept, are_on, count, describes, is_balanced, leaves, sizes_of, sound, total_size,
 }
@@ -35,6 +36,10 @@ pub fn Tree.new(root: Entry, height: Size, take shapes: ProofOnly<List<Shape>>) 
 
 // The recording as a plain array.
 pub spec fn Tree.sound(self) -> [u8] { sound(@shapes) }
+
+pub spec fn Tree.is_packed(self, disk: Disk) -> Bool {
+  seams.is_packed(leaves(@shapes), disk.block_size)
+}
 
 pub fn Tree.size(self) -> Size {
   claim result == total_size(@shapes) and result == sound(@shapes).size
