@@ -112,6 +112,7 @@ pub fn Volume.insert(edit self, name: Str, at: Int, bytes: [u8]) fails Refusal {
   spec was = (old self).bytes(name)
   claim if succeeds { @has(name) and @bytes(name) == was[..at] + bytes + was[at..] }
   claim @keeps_others(old self, name, name)
+  claim @data_writes() <= (old self).data_writes() + bytes.size.ceil_div(@block_size()) + 2
 
   before = @tree(name)
   check_range(before, at, at)
@@ -132,6 +133,7 @@ pub fn Volume.append(edit self, name: Str, bytes: [u8]) fails Refusal {
   }
 
   claim @keeps_others(old self, name, name)
+  claim @data_writes() <= (old self).data_writes() + bytes.size.ceil_div(@block_size()) + 2
 
   @insert(name, @size(name), bytes)
 }
@@ -143,6 +145,7 @@ pub fn Volume.cut(edit self, name: Str, start: Int, end: Int) -> List<Mark> fail
   spec was = (old self).bytes(name)
   claim if succeeds { @has(name) and @bytes(name) == was[..start] + was[end..] }
   claim @keeps_others(old self, name, name)
+  claim @data_writes() <= (old self).data_writes() + 2
 
   before = @tree(name)
   check_range(before, start, end)
@@ -170,6 +173,7 @@ pub fn Volume.move(edit self, name: Str, start: Int, end: Int, to: Int) fails Re
   }
 
   claim @has(name) == (old self).has(name) and @keeps_others(old self, name, name)
+  claim @data_writes() <= (old self).data_writes() + 6
 
   before = @tree(name)
   check_range(before, start, end)
@@ -194,6 +198,7 @@ pub fn Volume.split(edit self, name: Str, at: Int, new_name: Str) fails Refusal 
   claim if succeeds { @has(name) and @bytes(name) == was[..at] }
   claim if succeeds { @has(new_name) and @bytes(new_name) == was[at..] }
   claim @keeps_others(old self, name, new_name)
+  claim @data_writes() <= (old self).data_writes() + 2
 
   before = @tree(name)
   check_range(before, at, at)
@@ -216,6 +221,7 @@ pub fn Volume.join(edit self, name: Str, other: Str) fails Refusal {
 
   claim if succeeds { not @has(other) }
   claim @keeps_others(old self, name, other)
+  claim @data_writes() <= (old self).data_writes() + 1
 
   first = @tree(name)
   second = @tree(other)
@@ -250,6 +256,8 @@ pub fn Volume.labels_in(self, name: Str, start: Int, end: Int) -> List<Mark> fai
 pub fn Volume.remove_label(edit self, label: Label) -> Mark? { @labels.remove(label) }
 
 pub fn Volume.usage(self) -> Usage {
+  claim result.data_writes == @data_writes()
+
   used_blocks = @disk.used_blocks()
   Usage {
     used_blocks,
@@ -290,7 +298,9 @@ pub spec fn Volume.bytes(self, name: Str) -> [u8] {
   if @trees.get(name) is some(found) { found.sound() } else { [] }
 }
 
-pub spec fn Volume.block_size(self) -> Int { @disk.block_size }
+pub spec fn Volume.block_size(self) -> BlockSize { @disk.block_size }
+
+pub spec fn Volume.data_writes(self) -> Int { @disk.data_writes }
 
 // Whether the recording is there, and has all of this range.
 pub spec fn Volume.has_range(self, name: Str, start: Int, end: Int) -> Bool {

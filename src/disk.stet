@@ -69,6 +69,7 @@ pub fn Disk.apply(edit self, take batch: Batch) {
   proved require batch.is_for(self)
   claim every cell: Cell { @count(cell) == batch.count(old self, cell) }
   claim @block_size == old @block_size and @block_count == old @block_count
+  claim @data_writes == old @data_writes + batch.data_writes()
 
   Batch { writes, released, taken } = take batch
   reused = min(taken, @freed.size)
@@ -84,6 +85,9 @@ pub fn Disk.apply(edit self, take batch: Batch) {
       @blocks[at] == after_writes(all[..done], at, before[at])
     }
 
+    invariant @data_writes
+      == old @data_writes + all[..done].count(each => each.content == :data_block)
+
     Write { block, content, bytes } = take write
     @blocks[u32(block)] = bytes
     match content {
@@ -96,6 +100,7 @@ pub fn Disk.apply(edit self, take batch: Batch) {
 pub fn Batch.new(disk: Disk) -> Batch {
   claim result.is_for(disk)
   claim every cell: Cell { result.count(disk, cell) == disk.count(cell) }
+  claim result.data_writes() == 0
 
   Batch {}
 }
@@ -123,6 +128,10 @@ pub fn Batch.write(edit self, disk: Disk, content: Content, take bytes: List<u8>
         == (old self).count(disk, cell)
           + cell.count(Cell { block: result, bytes: disk.padded(bytes) })
     }
+  }
+
+  claim if succeeds {
+    @data_writes() == (old self).data_writes() + if content == :data_block { 1 } else { 0 }
   }
 
   block = @released.pop() else {
@@ -172,6 +181,8 @@ pub spec fn Batch.count(self, disk: Disk, cell: Cell) -> Int {
   bytes = after_writes(@writes, u32(cell.block), disk.contents(cell.block))
   if @spare_count(disk, cell.block) == 0 and bytes == cell.bytes { 1 } else { 0 }
 }
+
+pub spec fn Batch.data_writes(self) -> Int { @writes.count(write => write.content == :data_block) }
 
 // Whether the batch takes only blocks that the disk has, and would leave none free twice over.
 pub spec fn Batch.is_for(self, disk: Disk) -> Bool {

@@ -14,13 +14,14 @@ import ./seams {
   shows_seams,
 }
 import ./shapes {
-  Shape, are_kept, are_on, count, describes, is_balanced, leaves, opened, sound, total_size,
+  Leaf, Shape, are_kept, are_on, count, describes, is_balanced, leaves, opened, sound, total_size,
 }
 import ./shapes {
   around, joined, joined_three, on_joined, opened_within, opening, replaced, sizes_are_positive,
   size_of_sound, sound_of_one,
 }
 import ./tree { Entry, Tree }
+import ./writes { is_divided, most_writes }
 
 pub type Draft { pub readonly disk: read Disk, parts: List<Part>, size: Size }
   claim @size == total_size(in_parts(@parts)) and are_on(in_parts(@parts), @disk)
@@ -50,6 +51,8 @@ spec fn in_parts(parts: [Part]) -> [Shape] { parts.flat_map(part => part.shapes(
 
 pub spec fn Draft.shapes(self) -> [Shape] { in_parts(@parts) }
 
+pub spec fn Draft.row(self) -> [Leaf] { leaves(@shapes()) }
+
 pub fn Draft.of_tree(tree: Tree, disk: Disk, edit batch: Batch) -> Draft {
   proved require are_on(tree.shapes, disk) and are_kept(tree.shapes, batch, disk)
   proved require is_packed(leaves(tree.shapes), disk.block_size)
@@ -73,6 +76,7 @@ pub fn Draft.of_tree(tree: Tree, disk: Disk, edit batch: Batch) -> Draft {
 pub fn Draft.of_bytes(bytes: [u8], disk: Disk) -> Draft {
   claim identical(result.disk, disk) and sound(result.shapes()) == bytes
   claim every cell: Cell { count(result.shapes(), cell) == 0 }
+  claim result.row() == if bytes.is_empty() { [] } else { [Leaf { bytes, is_loose: true }] }
 
   proof if not bytes.is_empty() {
     prove identical(in_parts([:loose(bytes)]), [Shape.data(none, bytes, bytes.size)])
@@ -267,6 +271,7 @@ pub fn Draft.split_off(edit self, at: Int, edit batch: Batch) -> Draft {
     and sound(@shapes()) == whole[..at]
     and sound(result.shapes()) == whole[at..]
   claim is_balanced((old self).shapes(), @shapes() + result.shapes(), old batch, batch, @disk)
+  claim is_divided((old self).row(), @row(), result.row())
 
   proof size_of_sound(@shapes())
   if at == @size { return Draft { disk: @disk, parts: [], size: 0 } }
@@ -297,6 +302,7 @@ fn Draft.take_head(edit self, edit rest: Draft, kept: Int, edit batch: Batch) {
   claim kept <= sound(back).size and sound(@shapes()) == sound(front) + sound(back)[..kept]
   claim sound(rest.shapes()) == sound(back)[kept..]
   claim is_balanced(front + back, @shapes() + rest.shapes(), old batch, batch, @disk)
+  claim is_divided(leaves(front) + leaves(back), @row(), rest.row())
 
   whole = rest.pop_first()
   spec head = Shape.data(whole.block, back[0].bytes, kept)
@@ -375,6 +381,7 @@ pub fn Draft.append(edit self, take next: Draft, edit batch: Batch) {
   claim identical(@disk, old @disk)
   claim sound(@shapes()) == sound((old self).shapes()) + sound(next.shapes())
   claim is_balanced((old self).shapes() + next.shapes(), @shapes(), old batch, batch, @disk)
+  claim @row() == (old self).row() + next.row()
 
   proof joined(@shapes(), next.shapes())
   if @size > 0 and next.size > 0 {
@@ -422,6 +429,9 @@ pub fn Draft.finish(take self, edit batch: Batch) -> Tree {
   }
 
   claim if succeeds { is_packed(leaves(result.shapes), @disk.block_size) }
+  claim if succeeds {
+    batch.data_writes() <= (old batch).data_writes() + most_writes(@row(), @disk.block_size)
+  }
 
   Draft { disk, parts, .. } = take self
   spec all = parts
@@ -430,6 +440,7 @@ pub fn Draft.finish(take self, edit batch: Batch) -> Tree {
     invariant packer.is_ready(disk) and packer.sound() == sound(in_parts(all[..done]))
     invariant is_balanced(in_parts(all[..done]), packer.stored(), old batch, batch, disk)
     invariant packer.has_packed(disk) and identical(packer.given, in_parts(all[..done]))
+    invariant packer.excess(batch, disk) <= (old batch).data_writes()
 
     proof {
       around(all, done, item => item.shapes())

@@ -9,6 +9,7 @@ import ./seams {
 import ./shapes { Leaf, Shape, leaves, are_kept, are_on, count, describes, is_balanced, sound }
 import ./shapes { joined, one_more, sound_of_one }
 import ./tree { Entry }
+import ./writes { adding_one, adding_packed, may_merge, most_writes, top_up }
 
 pub type Packer {
   // Everything before the latest stretch of data blocks.
@@ -46,13 +47,32 @@ spec fn Packer.ends_in_data(self) -> Bool { @unwritten.size > 0 or @blocks.shape
 pub spec fn Packer.has_packed(self, disk: Disk) -> Bool {
   is_packed(@row(), disk.block_size) and match @given.last() {
     none => @row().is_empty()
-    some(last) => (last.height > 0 or @ends_in_data()) and @ends_as(last.leaves())
+    some(last) => (last.height > 0 or @ends_in_data()) and @ends_as(leaves(@given), disk)
   }
 }
 
-spec fn Packer.ends_as(self, row: [Leaf]) -> Bool {
-  row.last() is some(last)
-    and (last.is_loose or 0 < @row().size and @last_size() >= last.bytes.size)
+spec fn Packer.ends_as(self, row: [Leaf], disk: Disk) -> Bool {
+  last = row.last() else return false
+  if last.is_loose {
+    not @would_top_up(disk)
+  } else {
+    @row().size > 0 and @last_size() >= last.bytes.size
+  }
+}
+
+// The data blocks that have been written or begun.
+spec fn Packer.spent(self, batch: Batch) -> Int {
+  batch.data_writes() + if @unwritten.is_empty() { 0 } else { 1 }
+}
+
+// Whether more bytes would have a stored block written again.
+spec fn Packer.would_top_up(self, disk: Disk) -> Bool { @unwritten.is_empty() and @room(disk) > 0 }
+
+// The batch's data writes, less the most that the packer may make. This never grows.
+pub spec fn Packer.excess(self, batch: Batch, disk: Disk) -> Int {
+  row = leaves(@given)
+  owed = if @would_top_up(disk) { 1 - top_up(row, disk.block_size) } else { 0 }
+  @spent(batch) + owed - most_writes(row, disk.block_size)
 }
 
 // Whether all that the packer may yet read is on the disk.
@@ -68,6 +88,9 @@ pub fn Packer.new() -> Packer {
   claim result.stored().is_empty() and result.sound().is_empty()
   claim every disk: Disk { result.is_ready(disk) }
   claim result.given.is_empty() and every disk: Disk { result.has_packed(disk) }
+  claim every disk: Disk {
+    every batch: Batch { result.excess(batch, disk) == batch.data_writes() }
+  }
 
   Packer {}
 }
@@ -91,6 +114,8 @@ pub fn Packer.add_run(edit self, take run: Run, disk: Disk, edit batch: Batch) {
     @has_packed(disk) and identical(@given, old @given + run.shapes)
   }
 
+  claim if succeeds { @excess(batch, disk) <= (old self).excess(old batch, disk) }
+
   spec (given, had) = (run.shapes, @stored())
   proof joined(had, given)
   if run.height > 0 {
@@ -104,9 +129,12 @@ pub fn Packer.add_run(edit self, take run: Run, disk: Disk, edit batch: Batch) {
       seams_joined(old @given, given, disk.block_size)
       packed_shows_seams(given, disk.block_size)
       ends(given)
+      if old @given.size > 0 { ends(old @given) }
+      joined(old @given, given)
       prove (old self).row().is_empty()
         or are_apart((old self).row(), leaves(given), disk.block_size)
       packed_joined((old self).row(), leaves(given), disk.block_size)
+      adding_packed(leaves(old @given), leaves(given), disk.block_size)
     }
 
     return
@@ -116,6 +144,7 @@ pub fn Packer.add_run(edit self, take run: Run, disk: Disk, edit batch: Batch) {
     invariant @is_ready(disk) and @sound() == (old self).sound() + sound(given[..done])
     invariant is_balanced(had + given[..done], @stored(), old batch, batch, disk)
     invariant @has_packed(disk) and identical(@given, old @given + given[..done])
+    invariant @excess(batch, disk) <= (old self).excess(old batch, disk)
 
     proof {
       one_more(given, done)
@@ -151,12 +180,18 @@ fn Packer.add_block(
     @has_packed(disk) and identical(@given, old @given + [shape])
   }
 
+  claim if succeeds { @excess(batch, disk) <= (old self).excess(old batch, disk) }
+
   proof {
     joined(@stored(), [shape])
     sound_of_one(shape)
     seams_joined(@given, [shape], disk.block_size)
     prove is_packed(shape.leaves(), disk.block_size)
     room_is_left(self, disk)
+    if @given.size > 0 { ends(@given) }
+    joined(@given, [shape])
+    prove leaves(@given + [shape]) == leaves(@given) + [shape.leaves()[0]]
+    adding_one(leaves(@given), shape.leaves()[0], disk.block_size)
     prove @ends_in_data() or @row().is_empty() or are_apart(@row(), shape.leaves(), disk.block_size)
   }
 
@@ -192,7 +227,15 @@ pub fn Packer.add_bytes(edit self, bytes: [u8], disk: Disk, edit batch: Batch) {
     @has_packed(disk) and identical(@given, old @given + [shape])
   }
 
-  proof seams_joined(@given, [shape], disk.block_size)
+  claim if succeeds { @excess(batch, disk) <= (old self).excess(old batch, disk) }
+
+  proof {
+    seams_joined(@given, [shape], disk.block_size)
+    joined(@given, [shape])
+    prove leaves(@given + [shape]) == leaves(@given) + [Leaf { bytes, is_loose: true }]
+    adding_one(leaves(@given), Leaf { bytes, is_loose: true }, disk.block_size)
+  }
+
   @fill(bytes, disk, edit batch)
   @given = proof_only(@given + [shape])
 }
@@ -211,6 +254,15 @@ fn Packer.fill(edit self, bytes: [u8], disk: Disk, edit batch: Batch) {
   claim if succeeds and fits { @last_size() >= bytes.size }
   claim identical(@given, old @given)
 
+  spec spent = (old self).spent(old batch)
+  spec rewrite = if (old self).would_top_up(disk) { 1 } else { 0 }
+  claim if succeeds { not @would_top_up(disk) }
+  claim if succeeds {
+    @spent(batch) <= spent + rewrite + bytes.size.ceil_div(disk.block_size)
+  }
+
+  claim if succeeds and fits { @spent(batch) <= spent + rewrite }
+
   var rest = bytes
   while not rest.is_empty() {
     invariant @is_ready(disk) and @sound() + rest == (old self).sound() + bytes
@@ -225,6 +277,15 @@ fn Packer.fill(edit self, bytes: [u8], disk: Disk, edit batch: Batch) {
       }
     }
 
+    invariant if rest.size == bytes.size {
+      @spent(batch) == spent and @would_top_up(disk) == (rewrite == 1)
+    } else {
+      not @would_top_up(disk) and (not fits or @spent(batch) <= spent + rewrite)
+    }
+
+    invariant rest.size == bytes.size
+      or (@spent(batch) - spent - rewrite) * disk.block_size
+        <= bytes.size - rest.size + max(@room(disk), 0)
     decreases rest.size
 
     proof room_is_left(self, disk)
@@ -248,6 +309,7 @@ pub fn Packer.finish(take self, disk: Disk, edit batch: Batch) -> List<Run> {
   }
 
   claim if succeeds { leaves(shapes_of(result)) == @row() }
+  claim if succeeds { batch.data_writes() == @spent(old batch) }
 
   @end_stretch(disk, edit batch)
   @runs
@@ -304,6 +366,7 @@ fn Packer.flush(edit self, disk: Disk, edit batch: Batch) {
   }
 
   claim identical(@given, old @given)
+  claim if succeeds { batch.data_writes() == (old self).spent(old batch) }
 
   size = @unwritten.size
   if size == 0 { return }
@@ -331,6 +394,7 @@ fn Packer.end_stretch(edit self, disk: Disk, edit batch: Batch) {
 
   claim if succeeds { @row() == (old self).row() }
   claim identical(@given, old @given)
+  claim if succeeds { batch.data_writes() == (old self).spent(old batch) }
 
   @flush(disk, edit batch)
   spec before = @stored()

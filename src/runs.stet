@@ -135,12 +135,15 @@ pub fn build(take runs: List<Run>, disk: Disk, edit batch: Batch) -> Tree {
     is_balanced(shapes_of(runs), result.shapes, old batch, batch, disk)
   }
 
+  claim if succeeds { batch.data_writes() == (old batch).data_writes() }
+
   spec given = shapes_of(runs)
   spec var level = 0
   fewest = tree.min_children(disk.block_size)
   loop {
     invariant leaves(shapes_of(runs)) == leaves(given) and are_old_above(runs, level, disk)
     invariant is_balanced(given, shapes_of(runs), old batch, batch, disk)
+    invariant batch.data_writes() == (old batch).data_writes()
 
     runs = joined_by_height(runs, disk, proof_only(level))
     lowest = runs.min_by(run => run.height)?.height else return Tree.empty()
@@ -220,12 +223,14 @@ fn raise(edit runs: List<Run>, lowest: Size, disk: Disk, edit batch: Batch) {
   }
 
   claim if succeeds { are_old_above(runs, lowest + 1, disk) }
+  claim if succeeds { batch.data_writes() == (old batch).data_writes() }
 
   for at in 0..runs.size {
     invariant runs.size == old runs.size and identical(runs[at..], (old runs)[at..])
     invariant leaves(shapes_of(runs)) == leaves(shapes_of(old runs))
     invariant is_balanced(shapes_of(old runs), shapes_of(runs), old batch, batch, disk)
     invariant are_old_above(runs[..at], lowest + 1, disk)
+    invariant batch.data_writes() == (old batch).data_writes()
 
     if runs[at].height == lowest {
       spec before = runs
@@ -249,6 +254,8 @@ fn write_parents(run: Run, disk: Disk, edit batch: Batch) -> Run {
     is_balanced(run.shapes, result.shapes, old batch, batch, disk)
   }
 
+  claim if succeeds { batch.data_writes() == (old batch).data_writes() }
+
   children = run.entries.size
   nodes = children.ceil_div(tree.max_children(disk.block_size))
   var parents = Run.empty(run.height + 1), start = 0
@@ -257,6 +264,7 @@ fn write_parents(run: Run, disk: Disk, edit batch: Batch) -> Run {
     invariant parents.height == run.height + 1
       and leaves(parents.shapes) == leaves(run.shapes[..start])
     invariant is_balanced(run.shapes[..start], parents.shapes, old batch, batch, disk)
+    invariant batch.data_writes() == (old batch).data_writes()
 
     end = share_start(children, nodes, index + 1)
     proof shares_fit(disk.block_size, children, index)
@@ -291,6 +299,8 @@ fn Run.push_node(
   claim if succeeds {
     is_balanced(old @shapes + below, @shapes, old batch, batch, disk)
   }
+
+  claim if succeeds { batch.data_writes() == (old batch).data_writes() }
 
   var node = disk.new_buffer()
   tree.encode_node(children, edit node)
