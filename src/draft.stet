@@ -6,6 +6,10 @@
 // In a finished tree, no two neighboring data blocks would fit in one. That can only stop being
 // true where a block has shrunk or has a new neighbor. So a draft opens the tree down to the blocks
 // on both sides of each such place, and the finish merges those that fit.
+import ./dips {
+  data_is_no_worse, descending, dips, dips_joined, dips_of_run, is_no_worse_back, is_no_worse_front,
+  parts_are_no_worse,
+}
 import ./disk { Batch, Cell, Disk }
 import ./packer { Packer }
 import ./runs { Run, shapes_of }
@@ -58,6 +62,11 @@ pub fn Draft.of_tree(tree: Tree, disk: Disk, edit batch: Batch) -> Draft {
   proved require is_packed(leaves(tree.shapes), disk.block_size)
   claim identical(result.disk, disk) and leaves(result.shapes()) == leaves(tree.shapes)
   claim is_balanced(tree.shapes, result.shapes(), old batch, batch, disk)
+  claim every level: Size {
+    dips(result.shapes(), level, true, false) <= 1
+      and dips(result.shapes(), level, false, false) <= 1
+      and dips(result.shapes(), level, false, true) == 0
+  }
 
   root = tree.root else return Draft { disk, parts: [], size: 0 }
   prove identical(tree.shapes, [tree.shapes[0]])
@@ -70,6 +79,16 @@ pub fn Draft.of_tree(tree: Tree, disk: Disk, edit batch: Batch) -> Draft {
 
   prove identical(in_parts([:stored(run)]), run.shapes)
   proof packed_shows_seams(run.shapes, disk.block_size)
+  prove every level: Size {
+    every before: Bool {
+      every after: Bool {
+        dips(run.shapes, level, before, after) <= if before or not after { 1 } else { 0 }
+      }
+    }
+  } by {
+    dips_of_run(run.shapes, run.height, level, before, after)
+  }
+
   Draft { disk, parts: [:stored(run)], size: root.size }
 }
 
@@ -77,6 +96,7 @@ pub fn Draft.of_bytes(bytes: [u8], disk: Disk) -> Draft {
   claim identical(result.disk, disk) and sound(result.shapes()) == bytes
   claim every cell: Cell { count(result.shapes(), cell) == 0 }
   claim result.row() == if bytes.is_empty() { [] } else { [Leaf { bytes, is_loose: true }] }
+  claim every level: Size { dips(result.shapes(), level, false, false) == 0 }
 
   proof if not bytes.is_empty() {
     prove identical(in_parts([:loose(bytes)]), [Shape.data(none, bytes, bytes.size)])
@@ -139,14 +159,24 @@ fn Draft.expose(edit self, position: Int, edit batch: Batch) -> Spot {
   proved require are_kept(@shapes(), batch, @disk)
   claim @is_same_as(old self, old batch, batch)
   claim result.has(@parts, position) and @shapes()[result.number(@parts)].height == 0
+  claim is_no_worse_front(@shapes()[..result.number(@parts) + 1], (old self).shapes())
+  claim is_no_worse_back(@shapes()[result.number(@parts)..], (old self).shapes())
 
-  loop {
-    invariant @is_same_as(old self, old batch, batch)
+  var spot = @find(position)
+  proof parts_are_no_worse(@shapes(), spot.number(@parts))
+  proof parts_are_no_worse(@shapes(), spot.number(@parts) + 1)
+  while @parts[spot.part] is :stored(found) and found.height > 0 {
+    invariant @is_same_as(old self, old batch, batch) and spot.has(@parts, position)
+    invariant is_no_worse_front(@shapes()[..spot.number(@parts) + 1], (old self).shapes())
+    invariant is_no_worse_back(@shapes()[spot.number(@parts)..], (old self).shapes())
 
-    spot = @find(position)
-    if not (@parts[spot.part] is :stored(found) and found.height > 0) { return spot }
+    spec (all, number) = (@shapes(), spot.number(@parts))
     @open(spot.part, spot.index, edit batch)
+    spot = @find(position)
+    proof descending(all, number, spot.number(@parts), position)
   }
+
+  spot
 }
 
 // Whether a draft has the data blocks and loose bytes that it had, and has released any nodes that
@@ -211,6 +241,7 @@ fn Draft.expose_first(edit self, edit batch: Batch) {
   proved require are_kept(@shapes(), batch, @disk)
   claim @is_same_as(old self, old batch, batch)
   claim if @shapes().first() is some(first) { first.height == 0 }
+  claim is_no_worse_back(@shapes(), (old self).shapes())
 
   proof sizes_are_positive(@shapes())
   if @size > 0 { _ = @expose(0, edit batch) }
@@ -222,6 +253,7 @@ fn Draft.expose_last(edit self, edit batch: Batch) {
   proved require are_kept(@shapes(), batch, @disk)
   claim @is_same_as(old self, old batch, batch)
   claim if @shapes().last() is some(last) { last.height == 0 }
+  claim is_no_worse_front(@shapes(), (old self).shapes())
 
   proof sizes_are_positive(@shapes())
   if @size > 0 { _ = @expose(@size - 1, edit batch) }
@@ -272,6 +304,8 @@ pub fn Draft.split_off(edit self, at: Int, edit batch: Batch) -> Draft {
     and sound(result.shapes()) == whole[at..]
   claim is_balanced((old self).shapes(), @shapes() + result.shapes(), old batch, batch, @disk)
   claim is_divided((old self).row(), @row(), result.row())
+  claim is_no_worse_front(@shapes(), (old self).shapes())
+  claim is_no_worse_back(result.shapes(), (old self).shapes())
 
   proof size_of_sound(@shapes())
   if at == @size { return Draft { disk: @disk, parts: [], size: 0 } }
@@ -281,6 +315,8 @@ pub fn Draft.split_off(edit self, at: Int, edit batch: Batch) -> Draft {
     prove identical(all, all[..number] + all[number..])
     joined(all[..number], all[number..])
     size_of_sound(all[..number])
+    parts_are_no_worse(all[..number + 1], number)
+    prove identical(all[..number + 1][..number], all[..number])
   }
 
   var rest = @divide(spot.part, spot.index, spot.start)
@@ -303,6 +339,7 @@ fn Draft.take_head(edit self, edit rest: Draft, kept: Int, edit batch: Batch) {
   claim sound(rest.shapes()) == sound(back)[kept..]
   claim is_balanced(front + back, @shapes() + rest.shapes(), old batch, batch, @disk)
   claim is_divided(leaves(front) + leaves(back), @row(), rest.row())
+  claim is_no_worse_front(@shapes(), front) and is_no_worse_back(rest.shapes(), back)
 
   whole = rest.pop_first()
   spec head = Shape.data(whole.block, back[0].bytes, kept)
@@ -328,6 +365,9 @@ fn Draft.take_head(edit self, edit rest: Draft, kept: Int, edit batch: Batch) {
   proof {
     joined(left, [head])
     joined([tail], right)
+    parts_are_no_worse(back, 1)
+    data_is_no_worse(left, head)
+    data_is_no_worse(right, tail)
     joined(@shapes(), rest.shapes())
   }
 }
@@ -382,6 +422,12 @@ pub fn Draft.append(edit self, take next: Draft, edit batch: Batch) {
   claim sound(@shapes()) == sound((old self).shapes()) + sound(next.shapes())
   claim is_balanced((old self).shapes() + next.shapes(), @shapes(), old batch, batch, @disk)
   claim @row() == (old self).row() + next.row()
+  claim every level: Size {
+    every after: Bool {
+      dips(@shapes(), level, true, after)
+        <= dips((old self).shapes(), level, true, false) + dips(next.shapes(), level, false, after)
+    }
+  }
 
   proof joined(@shapes(), next.shapes())
   if @size > 0 and next.size > 0 {
@@ -400,6 +446,14 @@ pub fn Draft.append(edit self, take next: Draft, edit batch: Batch) {
   prove identical(in_parts(@parts), left + right)
   proof joined(left, right)
   proof seams_joined(left, right, @disk.block_size)
+  prove every level: Size {
+    every after: Bool {
+      dips(left + right, level, true, after)
+        <= dips(left, level, true, false) + dips(right, level, false, after)
+    }
+  } by {
+    dips_joined(left, right, level, true, after)
+  }
 }
 
 // Releases every block. It reads the nodes, but none of the data.
