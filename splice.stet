@@ -20,6 +20,7 @@ pub type Mark = labels.Mark
 pub type Volume { disk: Disk, trees: Map<Text, Tree>, labels: Labels }
   // Every block in use is in just one recording, once, and holds what that recording put there.
   claim every cell: Cell { total_count(@trees, cell) == @disk.count(cell) }
+  claim total_blocks(@trees) + @disk.free() == @disk.block_count
 
   // No two neighboring blocks of a recording would fit in one.
   claim every _, recording in @trees { recording.is_packed(@disk) }
@@ -56,6 +57,7 @@ pub data Usage { used_blocks: Int, free_blocks: Int, data_writes: Int, node_writ
 pub fn Volume.new(block_count: BlockCount, block_size: BlockSize = 4096) -> Volume {
   claim every name: Text { not result.has(name) }
   claim result.block_size() == block_size
+  claim result.free_blocks() == block_count
 
   Volume { disk: Disk.new(block_count, block_size), trees: Map(), labels: Labels.new() }
 }
@@ -257,6 +259,7 @@ pub fn Volume.remove_label(edit self, label: Label) -> Mark? { @labels.remove(la
 
 pub fn Volume.usage(self) -> Usage {
   claim result.data_writes == @data_writes()
+  claim result.used_blocks == @blocks_in_use() and result.free_blocks == @free_blocks()
 
   used_blocks = @disk.used_blocks()
   Usage {
@@ -314,6 +317,15 @@ pub spec fn Volume.keeps_others(self, before: Volume, first: Str, second: Str) -
       @has(name) == before.has(name) and @bytes(name) == before.bytes(name)
     }
   }
+}
+
+// How many blocks the recordings have, counting their nodes.
+pub spec fn Volume.blocks_in_use(self) -> Int { total_blocks(@trees) }
+
+pub spec fn Volume.free_blocks(self) -> Int { @disk.free() }
+
+spec fn total_blocks(trees: Map<Text, Tree>) -> Int {
+  trees.entry_list().sum(entry => shapes.blocks(entry.value.shapes))
 }
 
 spec fn total_count(trees: Map<Text, Tree>, cell: Cell) -> Int {

@@ -24,6 +24,7 @@ pub type Disk {
   freed: List<Block> = [],
 }
   claim @blocks.size <= @block_count
+  claim every bytes in @blocks { bytes.size <= @block_size }
   claim every block: Block { spare_count(@freed, @blocks.size, block) <= 1 }
 
 // The writes and releases of one edit.
@@ -42,6 +43,7 @@ pub data DiskFull {}
 
 pub fn Disk.new(block_count: BlockCount, block_size: BlockSize) -> Disk {
   claim every cell: Cell { result.count(cell) == 0 }
+  claim result.free() == block_count
 
   Disk { block_size, block_count }
 }
@@ -70,6 +72,7 @@ pub fn Disk.apply(edit self, take batch: Batch) {
   claim every cell: Cell { @count(cell) == batch.count(old self, cell) }
   claim @block_size == old @block_size and @block_count == old @block_count
   claim @data_writes == old @data_writes + batch.data_writes()
+  claim @free() == batch.free(old self)
 
   Batch { writes, released, taken } = take batch
   reused = min(taken, @freed.size)
@@ -87,6 +90,7 @@ pub fn Disk.apply(edit self, take batch: Batch) {
 
     invariant @data_writes
       == old @data_writes + all[..done].count(each => each.content == :data_block)
+    invariant every bytes in @blocks { bytes.size <= @block_size }
 
     Write { block, content, bytes } = take write
     @blocks[u32(block)] = bytes
@@ -101,6 +105,7 @@ pub fn Batch.new(disk: Disk) -> Batch {
   claim result.is_for(disk)
   claim every cell: Cell { result.count(disk, cell) == disk.count(cell) }
   claim result.data_writes() == 0
+  claim result.free(disk) == disk.free()
 
   Batch {}
 }
@@ -112,6 +117,8 @@ pub fn Batch.release(edit self, disk: Disk, block: Block) {
   claim every cell: Cell {
     @count(disk, cell) == (old self).count(disk, cell) - cell.count(released)
   }
+
+  claim @free(disk) == (old self).free(disk) + 1
 
   @released.push(block)
 }
@@ -133,6 +140,9 @@ pub fn Batch.write(edit self, disk: Disk, content: Content, take bytes: List<u8>
   claim if succeeds {
     @data_writes() == (old self).data_writes() + if content == :data_block { 1 } else { 0 }
   }
+
+  claim succeeds == ((old self).free(disk) > 0)
+  claim if succeeds { @free(disk) == (old self).free(disk) - 1 }
 
   block = @released.pop() else {
     free = disk.free_block(@taken) else fail DiskFull {}
@@ -165,6 +175,8 @@ pub spec fn Disk.count(self, cell: Cell) -> Int {
 }
 
 pub spec fn Disk.contents(self, block: Block) -> [u8] {
+  claim result.size <= @block_size
+
   if u32(block) < @blocks.size { @blocks[u32(block)] } else { [] }
 }
 
@@ -182,13 +194,23 @@ pub spec fn Batch.count(self, disk: Disk, cell: Cell) -> Int {
   if @spare_count(disk, cell.block) == 0 and bytes == cell.bytes { 1 } else { 0 }
 }
 
+pub spec fn Disk.free(self) -> Int {
+  claim result >= 0
+
+  @block_count - @blocks.size + @freed.size
+}
+
+// How many more blocks the batch can write.
+pub spec fn Batch.free(self, disk: Disk) -> Int { disk.free() - @taken + @released.size }
+
 pub spec fn Batch.data_writes(self) -> Int { @writes.count(write => write.content == :data_block) }
 
 // Whether the batch takes only blocks that the disk has, and would leave none free twice over.
 pub spec fn Batch.is_for(self, disk: Disk) -> Bool {
   opaque
 
-  @taken <= disk.block_count - disk.blocks.size + disk.freed.size
+  @taken <= disk.free()
+    and (every write in @writes { write.bytes.size <= disk.block_size })
     and every block: Block { @spare_count(disk, block) <= 1 }
 }
 

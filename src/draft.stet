@@ -18,7 +18,8 @@ import ./seams {
   shows_seams,
 }
 import ./shapes {
-  Leaf, Shape, are_kept, are_on, count, describes, is_balanced, leaves, opened, sound, total_size,
+  Leaf, Shape, are_kept, are_on, blocks, count, describes, is_balanced, leaves, opened, sound,
+  total_size,
 }
 import ./shapes {
   around, joined, joined_three, on_joined, opened_within, opening, replaced, sizes_are_positive,
@@ -97,6 +98,7 @@ pub fn Draft.of_bytes(bytes: [u8], disk: Disk) -> Draft {
   claim every cell: Cell { count(result.shapes(), cell) == 0 }
   claim result.row() == if bytes.is_empty() { [] } else { [Leaf { bytes, is_loose: true }] }
   claim every level: Size { dips(result.shapes(), level, false, false) == 0 }
+  claim blocks(result.shapes()) == 0
 
   proof if not bytes.is_empty() {
     prove identical(in_parts([:loose(bytes)]), [Shape.data(none, bytes, bytes.size)])
@@ -352,6 +354,10 @@ fn Draft.take_head(edit self, edit rest: Draft, kept: Int, edit batch: Batch) {
     sound_of_one(back[0])
     sound_of_one(head)
     sound_of_one(tail)
+    prove blocks([head]) == blocks([back[0]]) and blocks([tail]) == 0
+    prove every cell: Cell {
+      count([head], cell) == count([back[0]], cell) and count([tail], cell) == 0
+    }
   }
 
   // Each half of the block may now fit in with its other neighbor.

@@ -2,11 +2,16 @@
 //
 // An edit opens just the nodes near the places that it changes. The subtrees between those places
 // go into the new tree as they are, without being read.
+import ./dips { dips, dips_joined, dips_of_run, ends_high }
 import ./disk { Batch, BlockSize, Cell, Disk }
 import ./shapes {
   Shape, are_kept, are_on, count, describes, is_balanced, leaves, opened, total_size,
 }
 import ./shapes { around, joined, joined_three, one_more, replaced, sound_of_one }
+import ./space {
+  Plan, is_raised, most_nodes, opening_beside, parents_are_counted, raising, raising_run, skipping,
+  tops,
+}
 import ./tree { Entry, Tree }
 
 // Neighboring subtrees of one height that have no parent yet. Their nodes are all at least half
@@ -96,6 +101,8 @@ pub fn Run.open(take self, index: Int, disk: Disk, edit batch: Batch) -> List<Ru
     not run.entries.is_empty() and run.height >= @height - 1 and are_on(run.shapes, disk)
   }
 
+  claim batch.free(disk) == (old batch).free(disk) + 1
+
   spec all = @shapes
   proof {
     prove identical(all, all[..index] + [all[index]] + all[index + 1..])
@@ -128,7 +135,12 @@ pub fn Run.release(self, disk: Disk, edit batch: Batch) {
 
 // Builds the tree that has these subtrees in this order. It works upward a level at a time, so each
 // new node is written once, and none has to be read back before it's on the disk.
-pub fn build(take runs: List<Run>, disk: Disk, edit batch: Batch) -> Tree {
+pub fn build(
+  take runs: List<Run>,
+  disk: Disk,
+  edit batch: Batch,
+  plan: ProofOnly<Plan> = space.no_plan(),
+) -> Tree {
   proved require are_kept(shapes_of(runs), batch, disk) and are_old_above(runs, 0, disk)
   claim if succeeds { leaves(result.shapes) == leaves(shapes_of(runs)) }
   claim if succeeds {
@@ -137,6 +149,11 @@ pub fn build(take runs: List<Run>, disk: Disk, edit batch: Batch) -> Tree {
 
   claim if succeeds { batch.data_writes() == (old batch).data_writes() }
 
+  spec width = tree.max_children(disk.block_size)
+  spec spare = (old batch).free(disk) - most_nodes(shapes_of(old runs), 0, 0, plan, width)
+  spec has_room = plan.suits(shapes_of(old runs), 0) and spare >= 0
+  claim if has_room { succeeds and batch.free(disk) >= spare }
+
   spec given = shapes_of(runs)
   spec var level = 0
   fewest = tree.min_children(disk.block_size)
@@ -144,6 +161,14 @@ pub fn build(take runs: List<Run>, disk: Disk, edit batch: Batch) -> Tree {
     invariant leaves(shapes_of(runs)) == leaves(given) and are_old_above(runs, level, disk)
     invariant is_balanced(given, shapes_of(runs), old batch, batch, disk)
     invariant batch.data_writes() == (old batch).data_writes()
+    invariant if has_room {
+      plan.suits(shapes_of(runs), level)
+        and batch.free(disk) >= spare + most_nodes(shapes_of(runs), level, 0, plan, width)
+    }
+
+    proof if has_room {
+      space.nodes_are_counted(shapes_of(runs), level, 0, plan, width)
+    }
 
     runs = joined_by_height(runs, disk, proof_only(level))
     lowest = runs.min_by(run => run.height)?.height else return Tree.empty()
@@ -153,21 +178,39 @@ pub fn build(take runs: List<Run>, disk: Disk, edit batch: Batch) -> Tree {
     }
 
     prove are_old_above(runs, lowest, disk)
+    spec all = shapes_of(runs)
+    proof if has_room {
+      heights_of_runs(runs, 0, max(plan.height, level))
+      skipping(all, level, lowest, plan, width)
+    }
+
     short = runs.find_where(run => run.height == lowest and run.entries.size < fewest)
     if runs.size > 1 and short is some(at) {
-      open_neighbor(edit runs, at, disk, edit batch)
+      open_neighbor(edit runs, at, disk, edit batch, plan)
       spec level = lowest
     } else {
+      spec parents = parents_for(runs, lowest, width)
+      proof if has_room {
+        parents_are_allowed(runs, lowest, plan, width)
+        parents_are_counted(all, lowest, parents, plan, width)
+      }
+
       raise(edit runs, lowest, disk, edit batch)
+      proof if has_room {
+        heights_of_runs(runs, lowest + 1, max(plan.height, lowest + 1))
+        raising(shapes_of(runs), all, lowest, parents, plan, width)
+      }
+
       spec level = lowest + 1
     }
   }
 }
 
-// Whether no run is below this level, and those above it can be read from the disk.
+// Whether no run is empty or below this level, and those above it can be read from the disk.
 pub spec fn are_old_above(runs: [Run], level: Int, disk: Disk) -> Bool {
   every run in runs {
-    run.height == level or (run.height > level and are_on(run.shapes, disk))
+    run.shapes.size > 0
+      and (run.height == level or (run.height > level and are_on(run.shapes, disk)))
   }
 }
 
@@ -196,7 +239,13 @@ fn joined_by_height(take runs: List<Run>, disk: Disk, level: ProofOnly<Int>) -> 
 }
 
 // Opens the node next to a run that's too short to fill half a node, so that the run can grow.
-fn open_neighbor(edit runs: List<Run>, short: Int, disk: Disk, edit batch: Batch) {
+fn open_neighbor(
+  edit runs: List<Run>,
+  short: Int,
+  disk: Disk,
+  edit batch: Batch,
+  plan: ProofOnly<Plan>,
+) {
   require 0 <= short < runs.size and runs.size > 1
   proved require every at in 1..runs.size { runs[at - 1].height != runs[at].height }
   proved require are_kept(shapes_of(runs), batch, disk)
@@ -205,13 +254,31 @@ fn open_neighbor(edit runs: List<Run>, short: Int, disk: Disk, edit batch: Batch
   claim is_balanced(shapes_of(old runs), shapes_of(runs), old batch, batch, disk)
   claim are_old_above(runs, (old runs)[short].height, disk)
 
+  spec width = tree.max_children(disk.block_size)
+  spec lowest = (old runs)[short].height
+  claim if plan.suits(shapes_of(old runs), lowest) {
+    plan.suits(shapes_of(runs), lowest)
+      and batch.free(disk) - most_nodes(shapes_of(runs), lowest, 0, plan, width)
+        >= (old batch).free(disk) - most_nodes(shapes_of(old runs), lowest, 0, plan, width)
+  }
+
   (at, index) = if short > 0 { (short - 1, runs[short - 1].entries.size - 1) } else { (1, 0) }
   proof around(runs, at, run => run.shapes)
+  proof tree.children_fit(runs[at].shapes[index], disk)
   pieces = runs.remove(at).open(index, disk, edit batch)
   proof replaced(old runs, at, pieces, run => run.shapes)
   spec wanted = (old runs)[..at] + pieces + (old runs)[at + 1..]
   runs.replace_range(at, at, pieces)
   prove identical(runs, wanted)
+  proof {
+    spec (left, own, right) =
+      (shapes_of((old runs)[..at]), (old runs)[at].shapes, shapes_of((old runs)[at + 1..]))
+    shapes.opened_within(left, own, right, index)
+    neighbors(old runs, if short > 0 { at } else { 0 })
+    if plan.suits(shapes_of(old runs), lowest) {
+      opening_beside(shapes_of(old runs), left.size + index, lowest, plan, width)
+    }
+  }
 }
 
 // Gives parents to all the subtrees of the lowest height.
@@ -225,13 +292,40 @@ fn raise(edit runs: List<Run>, lowest: Size, disk: Disk, edit batch: Batch) {
   claim if succeeds { are_old_above(runs, lowest + 1, disk) }
   claim if succeeds { batch.data_writes() == (old batch).data_writes() }
 
+  spec width = tree.max_children(disk.block_size)
+  spec parents = parents_for(old runs, lowest, width)
+  claim if (old batch).free(disk) >= parents { succeeds }
+  claim if succeeds { batch.free(disk) == (old batch).free(disk) - parents }
+  claim if succeeds {
+    is_raised(shapes_of(runs), shapes_of(old runs), lowest, parents)
+  }
+
+  claim if succeeds {
+    runs.size == old runs.size
+      and every at in 0..runs.size { runs[at].height == max((old runs)[at].height, lowest + 1) }
+  }
+
   for at in 0..runs.size {
     invariant runs.size == old runs.size and identical(runs[at..], (old runs)[at..])
     invariant leaves(shapes_of(runs)) == leaves(shapes_of(old runs))
     invariant is_balanced(shapes_of(old runs), shapes_of(runs), old batch, batch, disk)
     invariant are_old_above(runs[..at], lowest + 1, disk)
     invariant batch.data_writes() == (old batch).data_writes()
+    invariant every done in 0..at {
+      runs[done].height == max((old runs)[done].height, lowest + 1)
+    }
 
+    invariant batch.free(disk)
+      == (old batch).free(disk) - parents_for((old runs)[..at], lowest, width)
+    invariant is_raised(
+      shapes_of(runs),
+      shapes_of(old runs),
+      lowest,
+      parents_for((old runs)[..at], lowest, width),
+    )
+
+    prove identical(runs[at], (old runs)[at])
+    proof parents_so_far(old runs, at, lowest, width)
     if runs[at].height == lowest {
       spec before = runs
       runs[at] = write_parents(runs[at], disk, edit batch)
@@ -239,6 +333,13 @@ fn raise(edit runs: List<Run>, lowest: Size, disk: Disk, edit batch: Batch) {
       prove identical(shapes_of([runs[at]]), runs[at].shapes)
       proof around(before, at, run => run.shapes)
       proof replaced(before, at, [runs[at]], run => run.shapes)
+      proof raising_run(
+        shapes_of(before[..at]),
+        before[at].shapes,
+        runs[at].shapes,
+        shapes_of(before[at + 1..]),
+        lowest,
+      )
     }
   }
 }
@@ -256,6 +357,12 @@ fn write_parents(run: Run, disk: Disk, edit batch: Batch) -> Run {
 
   claim if succeeds { batch.data_writes() == (old batch).data_writes() }
 
+  spec needed = run.entries.size.ceil_div(tree.max_children(disk.block_size))
+  claim if (old batch).free(disk) >= needed { succeeds }
+  claim if succeeds {
+    result.shapes.size == needed and batch.free(disk) == (old batch).free(disk) - needed
+  }
+
   children = run.entries.size
   nodes = children.ceil_div(tree.max_children(disk.block_size))
   var parents = Run.empty(run.height + 1), start = 0
@@ -265,6 +372,7 @@ fn write_parents(run: Run, disk: Disk, edit batch: Batch) -> Run {
       and leaves(parents.shapes) == leaves(run.shapes[..start])
     invariant is_balanced(run.shapes[..start], parents.shapes, old batch, batch, disk)
     invariant batch.data_writes() == (old batch).data_writes()
+    invariant parents.shapes.size == index and batch.free(disk) == (old batch).free(disk) - index
 
     end = share_start(children, nodes, index + 1)
     proof shares_fit(disk.block_size, children, index)
@@ -301,6 +409,10 @@ fn Run.push_node(
   }
 
   claim if succeeds { batch.data_writes() == (old batch).data_writes() }
+  claim succeeds == ((old batch).free(disk) > 0)
+  claim if succeeds {
+    @shapes.size == old @shapes.size + 1 and batch.free(disk) == (old batch).free(disk) - 1
+  }
 
   var node = disk.new_buffer()
   tree.encode_node(children, edit node)
@@ -339,4 +451,97 @@ pub proof fn shares_fit(block_size: BlockSize, children: Size, index: Size) {
 proof fn sizes_agree(shapes: [Shape], entries: [Entry], height: Int) {
   require describes(shapes, entries, height)
   claim total_size(shapes) == entries.sum(entry => entry.size)
+}
+
+// How many parents the lowest runs get.
+spec fn parents_for(runs: [Run], lowest: Int, width: Int) -> Int {
+  require width > 0
+  claim result >= 0
+
+  runs.sum(run => if run.height == lowest { run.entries.size.ceil_div(width) } else { 0 })
+}
+
+proof fn parents_so_far(runs: [Run], at: Int, lowest: Int, width: Int) {
+  require 0 <= at < runs.size and width > 0
+
+  spec own = if runs[at].height == lowest { runs[at].entries.size.ceil_div(width) } else { 0 }
+  claim parents_for(runs[..at + 1], lowest, width) == parents_for(runs[..at], lowest, width) + own
+  claim parents_for(runs[..at + 1], lowest, width) <= parents_for(runs, lowest, width)
+}
+
+pub proof fn heights_of_runs(runs: [Run], low: Int, high: Int) {
+  require every run in runs { run.shapes.size > 0 }
+  claim (every run in runs { low <= run.height <= high })
+    == every shape in shapes_of(runs) { low <= shape.height <= high }
+
+  if runs.last() is some(last) {
+    spec front = runs[..runs.size - 1]
+    heights_of_runs(front, low, high)
+    around(runs, runs.size - 1, run => run.shapes)
+    prove identical(shapes_of(runs), shapes_of(front) + last.shapes)
+    prove identical(shapes_of(runs)[shapes_of(front).size], last.shapes[0])
+    prove every at in 0..shapes_of(front).size {
+      identical(shapes_of(runs)[at], shapes_of(front)[at])
+    }
+  }
+}
+
+// Where one run ends and the next begins.
+proof fn neighbors(runs: [Run], at: Int) {
+  require 0 <= at < runs.size - 1 and runs[at].shapes.size > 0 and runs[at + 1].shapes.size > 0
+
+  spec next = shapes_of(runs[..at + 1]).size
+  claim next == shapes_of(runs[..at]).size + runs[at].shapes.size and next < shapes_of(runs).size
+  claim shapes_of(runs)[next - 1].height == runs[at].height
+  claim shapes_of(runs)[next].height == runs[at + 1].height
+
+  around(runs, at, run => run.shapes)
+  around(runs, at + 1, run => run.shapes)
+}
+
+// Each of the lowest runs is a dip, and has at most one parent that's not full.
+proof fn parents_by_dips(runs: [Run], lowest: Int, width: Int) {
+  require width >= 3, every run in runs { run.shapes.size > 0 and run.height >= lowest }
+  require every at in 1..runs.size { runs[at - 1].height != runs[at].height }
+
+  spec all = shapes_of(runs)
+  claim parents_for(runs, lowest, width) * width
+    <= tops(all, lowest) + (width - 1) * dips(all, lowest, true, true)
+  claim ends_high(all, lowest, true) == (runs.last() is not some(last) or last.height > lowest)
+
+  if runs.last() is some(last) {
+    spec front = runs[..runs.size - 1]
+    parents_by_dips(front, lowest, width)
+    parents_so_far(runs, runs.size - 1, lowest, width)
+    around(runs, runs.size - 1, run => run.shapes)
+    prove identical(all, shapes_of(front) + last.shapes)
+    dips_joined(shapes_of(front), last.shapes, lowest, true, true)
+    dips_of_run(last.shapes, last.height, lowest, ends_high(shapes_of(front), lowest, true), true)
+    space.tops_within(shapes_of(front), last.shapes, [], last.height, lowest)
+  }
+}
+
+proof fn parents_are_allowed(runs: [Run], lowest: Size, plan: Plan, width: Int) {
+  require width >= 3,
+    every run in runs {
+      run.shapes.size > 0 and lowest <= run.height <= max(plan.height, lowest)
+    }
+
+  require every at in 1..runs.size { runs[at - 1].height != runs[at].height }
+  require plan.suits(shapes_of(runs), lowest)
+    and (runs.size > 1 or (runs.size == 1 and runs[0].entries.size > 1))
+  claim plan.allows(shapes_of(runs), lowest, parents_for(runs, lowest, width), width)
+
+  parents_by_dips(runs, lowest, width)
+  if lowest >= plan.height {
+    prove runs.size == 1 by {
+      if runs.size > 1 { prove runs[0].height != runs[1].height }
+    }
+
+    prove identical(shapes_of(runs), runs[0].shapes)
+    prove tops(runs[0].shapes, lowest) == runs[0].entries.size
+    prove parents_for(runs, lowest, width) == runs[0].entries.size.ceil_div(width)
+  } else {
+    prove dips(shapes_of(runs), lowest, true, true) <= plan.seams
+  }
 }

@@ -91,6 +91,22 @@ pub spec fn count(shapes: [Shape], cell: Cell) -> Int {
   shapes.sum(shape => shape.count(cell))
 }
 
+// How many of a subtree's blocks are higher than this level.
+pub spec fn Shape.blocks_above(self, level: Int) -> Int {
+  claim result >= 0
+
+  own = if @block is not none and @height > level { 1 } else { 0 }
+  own + @children.sum(child => child.blocks_above(level))
+}
+
+pub spec fn blocks_above(shapes: [Shape], level: Int) -> Int {
+  claim result >= 0
+
+  shapes.sum(shape => shape.blocks_above(level))
+}
+
+pub spec fn blocks(shapes: [Shape]) -> Int { blocks_above(shapes, -1) }
+
 // Whether a subtree can be read from the disk. One that a batch has just written can't be.
 pub spec fn Shape.is_on(self, disk: Disk) -> Bool {
   (@block is not some(block) or disk.contents(block) == @bytes)
@@ -115,9 +131,11 @@ pub spec fn is_balanced(
   batch: Batch,
   disk: Disk,
 ) -> Bool {
-  batch.is_for(disk) and every cell: Cell {
-    count(after, cell) - count(before, cell) == batch.count(disk, cell) - was.count(disk, cell)
-  }
+  batch.is_for(disk)
+    and blocks(after) - blocks(before) == was.free(disk) - batch.free(disk)
+    and every cell: Cell {
+      count(after, cell) - count(before, cell) == batch.count(disk, cell) - was.count(disk, cell)
+    }
 }
 
 // The subtrees that result from replacing one node with its children.
@@ -127,6 +145,17 @@ pub spec fn opened(shapes: [Shape], index: Int) -> [Shape] {
   shapes[..index] + shapes[index].children + shapes[index + 1..]
 }
 
+proof fn count_joined(first: [Shape], second: [Shape], cell: Cell) {
+  about count(first + second, cell)
+  claim count(first + second, cell) == count(first, cell) + count(second, cell)
+}
+
+proof fn blocks_joined(first: [Shape], second: [Shape], level: Int) {
+  about blocks_above(first + second, level)
+  claim blocks_above(first + second, level)
+    == blocks_above(first, level) + blocks_above(second, level)
+}
+
 pub proof fn joined(first: [Shape], second: [Shape]) {
   claim leaves(first + second) == leaves(first) + leaves(second)
   claim sound(first + second) == sound(first) + sound(second)
@@ -134,6 +163,8 @@ pub proof fn joined(first: [Shape], second: [Shape]) {
   claim every cell: Cell {
     count(first + second, cell) == count(first, cell) + count(second, cell)
   }
+
+  claim blocks(first + second) == blocks(first) + blocks(second)
 }
 
 pub proof fn joined_three(first: [Shape], second: [Shape], third: [Shape]) {
@@ -144,6 +175,8 @@ pub proof fn joined_three(first: [Shape], second: [Shape], third: [Shape]) {
   claim every cell: Cell {
     count(all, cell) == count(first, cell) + count(second, cell) + count(third, cell)
   }
+
+  claim blocks(all) == blocks(first) + blocks(second) + blocks(third)
 
   joined(first, second)
   joined(first + second, third)
@@ -161,6 +194,8 @@ pub proof fn around<T: Exact>(items: [T], at: Int, shapes: fn(T) -> List<Shape>)
   claim every cell: Cell {
     count(all, cell) == count(before, cell) + count(own, cell) + count(after, cell)
   }
+
+  claim blocks(all) == blocks(before) + blocks(own) + blocks(after)
 
   prove identical(items, items[..at] + [items[at]] + items[at + 1..])
   prove identical([items[at]].flat_map(shapes), own)
@@ -180,6 +215,8 @@ pub proof fn replaced<T: Exact>(items: [T], at: Int, others: [T], shapes: fn(T) 
     count(all, cell) == count(before, cell) + count(own, cell) + count(after, cell)
   }
 
+  claim blocks(all) == blocks(before) + blocks(own) + blocks(after)
+
   joined_three(before, own, after)
 }
 
@@ -188,6 +225,7 @@ pub proof fn sound_of_one(shape: Shape) {
   claim if shape.height == 0 { sound([shape]) == shape.bytes[..shape.size] }
   claim if shape.height > 0 { leaves([shape]) == leaves(shape.children) }
   claim if shape.height > 0 { sound([shape]) == sound(shape.children) }
+  claim blocks([shape]) == blocks(shape.children) + if shape.block is none { 0 } else { 1 }
 }
 
 pub proof fn size_of_sound(shapes: [Shape]) {
@@ -220,6 +258,8 @@ pub proof fn one_more(shapes: [Shape], index: Int) {
   claim every cell: Cell {
     count(shapes[..index + 1], cell) == count(done, cell) + next.count(cell) <= count(shapes, cell)
   }
+
+  claim blocks(shapes[..index + 1]) == blocks(done) + blocks([next])
 
   prove identical(shapes[..index + 1], done + [next])
   prove identical(shapes, shapes[..index + 1] + shapes[index + 1..])
@@ -298,9 +338,12 @@ pub spec fn are_stored(shapes: [Shape], disk: Disk) -> Bool {
 // Whether a disk has lost the blocks of some subtrees, has gained those of some others, and has
 // kept all the rest as they were.
 pub spec fn is_traded(before: [Shape], after: [Shape], was: Disk, disk: Disk) -> Bool {
-  disk.block_size == was.block_size and disk.block_count == was.block_count and every cell: Cell {
-    count(after, cell) - count(before, cell) == disk.count(cell) - was.count(cell)
-  }
+  blocks(after) - blocks(before) == was.free() - disk.free()
+    and disk.block_size == was.block_size
+    and disk.block_count == was.block_count
+    and every cell: Cell {
+      count(after, cell) - count(before, cell) == disk.count(cell) - was.count(cell)
+    }
 }
 
 pub proof fn stored_are_on(shapes: [Shape], disk: Disk) {

@@ -232,3 +232,8 @@ pub fn release(disk: Disk, block: Block, height: Size, edit batch: Batch, shape:
     )
   }
 }
+
+pub proof fn children_fit(node: Shape, disk: Disk) {
+  require node.is_on(disk)
+  claim node.children.size <= max_children(disk.block_size)
+}
