@@ -25,8 +25,9 @@ import ./shapes {
   around, joined, joined_three, on_joined, opened_within, opening, replaced, sizes_are_positive,
   size_of_sound, sound_of_one,
 }
+import ./space { Plan, most_nodes, nodes_are_counted, repacking }
 import ./tree { Entry, Tree }
-import ./writes { is_divided, most_writes }
+import ./writes { is_divided, most_writes, new_blocks, new_blocks_joined }
 
 pub type Draft { pub readonly disk: read Disk, parts: List<Part>, size: Size }
   claim @size == total_size(in_parts(@parts)) and are_on(in_parts(@parts), @disk)
@@ -480,8 +481,14 @@ pub fn Draft.discard(take self, edit batch: Batch) {
   }
 }
 
+// The most free blocks that finishing the draft takes.
+pub spec fn Draft.most_blocks(self, plan: Plan) -> Int {
+  data = new_blocks(@row(), @disk.block_size)
+  data + most_nodes(@shapes(), 0, data, plan, tree.max_children(@disk.block_size))
+}
+
 // Writes the blocks that changed, and the nodes above them.
-pub fn Draft.finish(take self, edit batch: Batch) -> Tree {
+pub fn Draft.finish(take self, edit batch: Batch, plan: ProofOnly<Plan> = space.no_plan()) -> Tree {
   proved require are_kept(@shapes(), batch, @disk)
   claim if succeeds { sound(result.shapes) == sound(@shapes()) }
   claim if succeeds {
@@ -493,14 +500,22 @@ pub fn Draft.finish(take self, edit batch: Batch) -> Tree {
     batch.data_writes() <= (old batch).data_writes() + most_writes(@row(), @disk.block_size)
   }
 
+  spec spare = (old batch).free(old @disk) - (old self).most_blocks(plan)
+  spec has_room = plan.suits((old self).shapes(), 0) and spare >= 0
+  claim if has_room { succeeds and batch.free(@disk) >= spare }
+
   Draft { disk, parts, .. } = take self
   spec all = parts
+  spec data = new_blocks(leaves(in_parts(all)), disk.block_size)
+  spec width = tree.max_children(disk.block_size)
+  proof if plan.seams > 0 { nodes_are_counted(in_parts(all), 0, data, plan, width) }
   var packer = Packer.new()
   for done, part in take parts {
     invariant packer.is_ready(disk) and packer.sound() == sound(in_parts(all[..done]))
     invariant is_balanced(in_parts(all[..done]), packer.stored(), old batch, batch, disk)
     invariant packer.has_packed(disk) and identical(packer.given, in_parts(all[..done]))
     invariant packer.excess(batch, disk) <= (old batch).data_writes()
+    invariant packer.budget(batch, disk) >= (old batch).free(disk) and packer.has_kept_nodes()
 
     proof {
       around(all, done, item => item.shapes())
@@ -508,6 +523,11 @@ pub fn Draft.finish(take self, edit batch: Batch) -> Tree {
       joined(packer.stored(), part.shapes())
       on_joined(in_parts(all[..done]), part.shapes(), in_parts(all[done + 1..]), disk)
       sound_of_one(part.shapes()[0])
+      new_blocks_joined(
+        leaves(packer.given + part.shapes()),
+        leaves(in_parts(all[done + 1..])),
+        disk.block_size,
+      )
       seams_joined(packer.given + part.shapes(), in_parts(all[done + 1..]), disk.block_size)
     }
 
@@ -517,5 +537,10 @@ pub fn Draft.finish(take self, edit batch: Batch) -> Tree {
     }
   }
 
-  runs.build(packer.finish(disk, edit batch), disk, edit batch)
+  packed = packer.finish(disk, edit batch)
+  proof if plan.suits(in_parts(all), 0) {
+    repacking(shapes_of(packed), in_parts(all), data, plan, width)
+  }
+
+  runs.build(packed, disk, edit batch, plan)
 }

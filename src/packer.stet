@@ -1,5 +1,6 @@
 // Packs a recording's data from left to right, so that no two neighboring blocks would fit in one.
 // A block that's already on the disk is only rewritten if something is added to it.
+import ./dips { dips, dips_joined, dips_of_run, starts_high }
 import ./disk { Batch, Cell, Disk }
 import ./runs { Run, are_old_above, shapes_of }
 import ./seams {
@@ -8,8 +9,9 @@ import ./seams {
 }
 import ./shapes { Leaf, Shape, leaves, are_kept, are_on, count, describes, is_balanced, sound }
 import ./shapes { joined, one_more, sound_of_one }
+import ./space { is_repacked, nodes_in }
 import ./tree { Entry }
-import ./writes { adding_one, adding_packed, may_merge, most_writes, top_up }
+import ./writes { adding_one, adding_packed, most_writes, new_blocks, new_blocks_joined, top_up }
 
 pub type Packer {
   // Everything before the latest stretch of data blocks.
@@ -75,6 +77,33 @@ pub spec fn Packer.excess(self, batch: Batch, disk: Disk) -> Int {
   @spent(batch) + owed - most_writes(row, disk.block_size)
 }
 
+// How many blocks will be free once the unwritten one has been written.
+spec fn Packer.free(self, batch: Batch, disk: Disk) -> Int {
+  batch.free(disk) - if @unwritten.is_empty() { 0 } else { 1 }
+}
+
+// The free blocks, with those that the packer may have taken put back. This never shrinks. If the
+// last block was merged into another, the one that it freed is held back for any bytes that would
+// have fitted in it.
+pub spec fn Packer.budget(self, batch: Batch, disk: Disk) -> Int {
+  row = leaves(@given)
+  was_merged = row.last() is some(last)
+    and not last.is_loose
+    and @ends_in_data()
+    and @last_size() > last.bytes.size
+  @free(batch, disk) + new_blocks(row, disk.block_size) - if was_merged { 1 } else { 0 }
+}
+
+// Whether it has kept the nodes that it was given, with no new dip among them.
+pub spec fn Packer.has_kept_nodes(self) -> Bool {
+  identical(nodes_in(shapes_of(@runs)), nodes_in(@given)) and every level: Size {
+    every after: Bool {
+      dips(shapes_of(@runs), level, true, after and not @ends_in_data())
+        <= dips(@given, level, true, after)
+    }
+  }
+}
+
 // Whether all that the packer may yet read is on the disk.
 pub spec fn Packer.is_ready(self, disk: Disk) -> Bool {
   are_old_above(@runs, 0, disk)
@@ -92,6 +121,11 @@ pub fn Packer.new() -> Packer {
     every batch: Batch { result.excess(batch, disk) == batch.data_writes() }
   }
 
+  claim result.has_kept_nodes()
+  claim every disk: Disk {
+    every batch: Batch { result.budget(batch, disk) == batch.free(disk) }
+  }
+
   Packer {}
 }
 
@@ -102,6 +136,7 @@ pub fn Packer.add_run(edit self, take run: Run, disk: Disk, edit batch: Batch) {
   proved require are_kept(@stored() + run.shapes, batch, disk)
   proved require @has_packed(disk) and shows_seams(@given + run.shapes, disk.block_size)
   proved require run.shapes.size > 0
+  proved require @has_kept_nodes()
   claim if succeeds {
     @is_ready(disk) and @sound() == (old self).sound() + sound(run.shapes)
   }
@@ -116,8 +151,14 @@ pub fn Packer.add_run(edit self, take run: Run, disk: Disk, edit batch: Batch) {
 
   claim if succeeds { @excess(batch, disk) <= (old self).excess(old batch, disk) }
 
+  spec budget = (old self).budget(old batch, disk)
+  claim if budget >= new_blocks(leaves(old @given + run.shapes), disk.block_size) { succeeds }
+  claim if succeeds { @budget(batch, disk) >= budget and @has_kept_nodes() }
+
   spec (given, had) = (run.shapes, @stored())
   proof joined(had, given)
+  proof joined(@given, given)
+  proof new_blocks_joined(leaves(@given), leaves(given), disk.block_size)
   if run.height > 0 {
     @end_stretch(disk, edit batch)
     spec before = @stored()
@@ -135,6 +176,15 @@ pub fn Packer.add_run(edit self, take run: Run, disk: Disk, edit batch: Batch) {
         or are_apart((old self).row(), leaves(given), disk.block_size)
       packed_joined((old self).row(), leaves(given), disk.block_size)
       adding_packed(leaves(old @given), leaves(given), disk.block_size)
+      prove identical(shapes_of(@runs), before + given)
+      prove every level: Size {
+        every after: Bool {
+          dips(before + given, level, true, after) <= dips(@given, level, true, after)
+        }
+      } by {
+        dips_joined(before, given, level, true, after)
+        dips_joined(old @given, given, level, true, after)
+      }
     }
 
     return
@@ -145,6 +195,7 @@ pub fn Packer.add_run(edit self, take run: Run, disk: Disk, edit batch: Batch) {
     invariant is_balanced(had + given[..done], @stored(), old batch, batch, disk)
     invariant @has_packed(disk) and identical(@given, old @given + given[..done])
     invariant @excess(batch, disk) <= (old self).excess(old batch, disk)
+    invariant @budget(batch, disk) >= budget and @has_kept_nodes()
 
     proof {
       one_more(given, done)
@@ -152,6 +203,9 @@ pub fn Packer.add_run(edit self, take run: Run, disk: Disk, edit batch: Batch) {
       joined(had, given[..done])
       joined(had, given[..done + 1])
       joined(@stored(), [given[done]])
+      prove identical(old @given + given, @given + [given[done]] + given[done + 1..])
+      joined(@given + [given[done]], given[done + 1..])
+      new_blocks_joined(leaves(@given + [given[done]]), leaves(given[done + 1..]), disk.block_size)
     }
 
     @add_block(entry, disk, edit batch, proof_only(given[done]))
@@ -168,6 +222,7 @@ fn Packer.add_block(
   proved require @is_ready(disk) and describes([shape], [entry], 0) and shape.is_on(disk)
   proved require are_kept(@stored() + [shape], batch, disk)
   proved require @has_packed(disk) and shows_seams(@given + [shape], disk.block_size)
+  proved require @has_kept_nodes()
   claim if succeeds {
     @is_ready(disk) and @sound() == (old self).sound() + sound([shape])
   }
@@ -182,6 +237,10 @@ fn Packer.add_block(
 
   claim if succeeds { @excess(batch, disk) <= (old self).excess(old batch, disk) }
 
+  spec budget = (old self).budget(old batch, disk)
+  claim if budget >= new_blocks(leaves(old @given + [shape]), disk.block_size) { succeeds }
+  claim if succeeds { @budget(batch, disk) >= budget and @has_kept_nodes() }
+
   proof {
     joined(@stored(), [shape])
     sound_of_one(shape)
@@ -192,6 +251,8 @@ fn Packer.add_block(
     joined(@given, [shape])
     prove leaves(@given + [shape]) == leaves(@given) + [shape.leaves()[0]]
     adding_one(leaves(@given), shape.leaves()[0], disk.block_size)
+    new_blocks_joined(leaves(@given), shape.leaves(), disk.block_size)
+    prove identical((@given + [shape])[..@given.size], @given)
     prove @ends_in_data() or @row().is_empty() or are_apart(@row(), shape.leaves(), disk.block_size)
   }
 
@@ -218,6 +279,7 @@ pub fn Packer.add_bytes(edit self, bytes: [u8], disk: Disk, edit batch: Batch) {
 
   spec shape = Shape.data(none, bytes, bytes.size)
   proved require @has_packed(disk) and shows_seams(@given + [shape], disk.block_size)
+  proved require @has_kept_nodes()
   claim if succeeds { @is_ready(disk) and @sound() == (old self).sound() + bytes }
   claim if succeeds {
     is_balanced((old self).stored(), @stored(), old batch, batch, disk)
@@ -229,11 +291,18 @@ pub fn Packer.add_bytes(edit self, bytes: [u8], disk: Disk, edit batch: Batch) {
 
   claim if succeeds { @excess(batch, disk) <= (old self).excess(old batch, disk) }
 
+  spec budget = (old self).budget(old batch, disk)
+  claim if budget >= new_blocks(leaves(old @given + [shape]), disk.block_size) { succeeds }
+  claim if succeeds { @budget(batch, disk) >= budget and @has_kept_nodes() }
+
   proof {
     seams_joined(@given, [shape], disk.block_size)
     joined(@given, [shape])
     prove leaves(@given + [shape]) == leaves(@given) + [Leaf { bytes, is_loose: true }]
     adding_one(leaves(@given), Leaf { bytes, is_loose: true }, disk.block_size)
+    new_blocks_joined(leaves(@given), [Leaf { bytes, is_loose: true }], disk.block_size)
+    prove identical((@given + [shape])[..@given.size], @given)
+    room_is_left(self, disk)
   }
 
   @fill(bytes, disk, edit batch)
@@ -263,6 +332,13 @@ fn Packer.fill(edit self, bytes: [u8], disk: Disk, edit batch: Batch) {
 
   claim if succeeds and fits { @spent(batch) <= spent + rewrite }
 
+  spec free = (old self).free(old batch, disk)
+  spec needed = if fits { 0 } else { bytes.size.ceil_div(disk.block_size) }
+  claim if free >= needed { succeeds }
+  claim if succeeds {
+    @free(batch, disk) >= free - needed and identical(@runs, old @runs)
+  }
+
   var rest = bytes
   while not rest.is_empty() {
     invariant @is_ready(disk) and @sound() + rest == (old self).sound() + bytes
@@ -286,6 +362,13 @@ fn Packer.fill(edit self, bytes: [u8], disk: Disk, edit batch: Batch) {
     invariant rest.size == bytes.size
       or (@spent(batch) - spent - rewrite) * disk.block_size
         <= bytes.size - rest.size + max(@room(disk), 0)
+    invariant identical(@runs, old @runs)
+    invariant if fits or rest.size == bytes.size {
+      @free(batch, disk) == free
+    } else {
+      (free - @free(batch, disk)) * disk.block_size <= bytes.size - rest.size + max(@room(disk), 0)
+    }
+
     decreases rest.size
 
     proof room_is_left(self, disk)
@@ -300,6 +383,7 @@ fn Packer.fill(edit self, bytes: [u8], disk: Disk, edit batch: Batch) {
 
 pub fn Packer.finish(take self, disk: Disk, edit batch: Batch) -> List<Run> {
   proved require @is_ready(disk) and batch.is_for(disk)
+  proved require @has_kept_nodes()
   claim if succeeds {
     are_old_above(result, 0, disk) and sound(shapes_of(result)) == @sound()
   }
@@ -310,6 +394,12 @@ pub fn Packer.finish(take self, disk: Disk, edit batch: Batch) -> List<Run> {
 
   claim if succeeds { leaves(shapes_of(result)) == @row() }
   claim if succeeds { batch.data_writes() == @spent(old batch) }
+
+  spec spare = (old self).budget(old batch, disk) - new_blocks(leaves(old @given), disk.block_size)
+  claim if spare >= 0 { succeeds }
+  claim if succeeds {
+    batch.free(disk) >= spare and is_repacked(shapes_of(result), @given)
+  }
 
   @end_stretch(disk, edit batch)
   @runs
@@ -333,6 +423,8 @@ fn Packer.start_block(edit self, disk: Disk, edit batch: Batch) {
   } else {
     @unwritten.is_empty()
   }
+
+  claim @free(batch, disk) == (old self).free(old batch, disk)
 
   @unwritten = disk.new_buffer()
   if @room(disk) > 0 {
@@ -367,6 +459,8 @@ fn Packer.flush(edit self, disk: Disk, edit batch: Batch) {
 
   claim identical(@given, old @given)
   claim if succeeds { batch.data_writes() == (old self).spent(old batch) }
+  claim if (old self).free(old batch, disk) >= 0 { succeeds }
+  claim if succeeds { batch.free(disk) == (old self).free(old batch, disk) }
 
   size = @unwritten.size
   if size == 0 { return }
@@ -383,6 +477,7 @@ fn Packer.flush(edit self, disk: Disk, edit batch: Batch) {
 
 fn Packer.end_stretch(edit self, disk: Disk, edit batch: Batch) {
   proved require @is_ready(disk) and batch.is_for(disk)
+  proved require @has_kept_nodes()
   claim if succeeds {
     @is_ready(disk) and @unwritten.is_empty() and @blocks.shapes.is_empty()
   }
@@ -395,11 +490,27 @@ fn Packer.end_stretch(edit self, disk: Disk, edit batch: Batch) {
   claim if succeeds { @row() == (old self).row() }
   claim identical(@given, old @given)
   claim if succeeds { batch.data_writes() == (old self).spent(old batch) }
+  claim if (old self).free(old batch, disk) >= 0 { succeeds }
+  claim if succeeds { batch.free(disk) == (old self).free(old batch, disk) }
+  claim if succeeds { @has_kept_nodes() }
 
   @flush(disk, edit batch)
   spec before = @stored()
+  spec (nodes, stretch) = (shapes_of(@runs), @blocks.shapes)
+  prove nodes_in(stretch).is_empty()
+  prove every level: Size {
+    every after: Bool {
+      dips(nodes + stretch, level, true, after)
+        == dips(nodes, level, true, after and stretch.is_empty())
+    }
+  } by {
+    dips_joined(nodes, stretch, level, true, after)
+    if stretch.size > 0 { dips_of_run(stretch, 0, level, false, after) }
+  }
+
   if not @blocks.entries.is_empty() { @runs.push(replace(edit @blocks, Run.empty(0))) }
   prove identical(@stored(), before)
+  prove identical(shapes_of(@runs), nodes + stretch)
 }
 
 proof fn room_is_left(packer: Packer, disk: Disk) {

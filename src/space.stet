@@ -1,7 +1,7 @@
 // How the proofs count the free blocks that building a tree needs. None of this is built into a
 // program.
 import ./dips { dips, dips_of_run, dips_within, ends_high, starts_high }
-import ./shapes { Shape, opened }
+import ./shapes { Shape, blocks, opened }
 
 // Limits on a draft: how high its subtrees are, and how many dips it has at any level.
 pub spec data Plan { height: Size = 0, seams: Int = 1 }
@@ -301,4 +301,37 @@ pub proof fn raising(
 proof fn no_dips_below(shapes: [Shape], level: Int) {
   require every shape in shapes { shape.height > level }
   claim dips(shapes, level, true, true) == 0
+}
+
+pub spec fn nodes_in(shapes: [Shape]) -> [Shape] { shapes.filter(shape => shape.height > 0) }
+
+// Whether two rows of subtrees differ only in their data blocks, which make no new dip.
+pub spec fn is_repacked(shapes: [Shape], was: [Shape]) -> Bool {
+  identical(nodes_in(shapes), nodes_in(was)) and every level: Size {
+    dips(shapes, level, true, true) <= dips(was, level, true, true)
+  }
+}
+
+proof fn only_nodes(shapes: [Shape], height: Size) {
+  claim blocks(shapes) == tops(shapes, 0) + blocks(nodes_in(shapes))
+  claim every level in 1..height + 1 { tops(shapes, level) == tops(nodes_in(shapes), level) }
+  claim (every shape in shapes { shape.height <= height })
+    == every node in nodes_in(shapes) { node.height <= height }
+
+  if shapes.last() is some(last) {
+    prove identical(shapes, shapes[..shapes.size - 1] + [last])
+    only_nodes(shapes[..shapes.size - 1], height)
+  }
+}
+
+// Packing the data keeps to the plan.
+pub proof fn repacking(shapes: [Shape], was: [Shape], added: Int, plan: Plan, width: Int) {
+  require width >= 3 and plan.suits(was, 0)
+  require is_repacked(shapes, was) and blocks(shapes) <= blocks(was) + added
+  claim plan.suits(shapes, 0)
+  claim most_nodes(shapes, 0, 0, plan, width) <= most_nodes(was, 0, added, plan, width)
+
+  only_nodes(shapes, plan.height)
+  only_nodes(was, plan.height)
+  fewer(shapes, 0, was, added, 0, plan, width)
 }

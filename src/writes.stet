@@ -168,3 +168,39 @@ pub proof fn adding_piece(row: [Leaf], piece: [Leaf], block_size: Int) {
     adding_front(row + piece[..start], piece[start..], block_size)
   }
 }
+
+// The most free blocks that the packer takes for a row. Only loose bytes take any, and not those
+// that fit in the block before them.
+pub spec fn new_blocks(row: [Leaf], block_size: Int) -> Int {
+  require block_size > 0
+  claim result >= 0
+
+  last = row.last() else return 0
+  front = row[..row.size - 1]
+  new_blocks(front, block_size) + blocks_for(front, last, block_size)
+}
+
+pub spec fn blocks_for(row: [Leaf], next: Leaf, block_size: Int) -> Int {
+  require block_size > 0
+
+  fits = row.last() is some(last)
+    and not last.is_loose
+    and last.bytes.size + next.bytes.size <= block_size
+  if next.is_loose and not fits { next.bytes.size.ceil_div(block_size) } else { 0 }
+}
+
+pub proof fn new_blocks_joined(row: [Leaf], more: [Leaf], block_size: Int) {
+  require block_size > 0
+
+  spec (before, after) = (new_blocks(row, block_size), new_blocks(row + more, block_size))
+  claim after >= before
+  claim if every at in 1..more.size { not more[at].is_loose } {
+    after
+      == before + if more.first() is some(first) { blocks_for(row, first, block_size) } else { 0 }
+  }
+
+  if more.size > 0 {
+    new_blocks_joined(row, more[..more.size - 1], block_size)
+    prove (row + more)[..row.size + more.size - 1] == row + more[..more.size - 1]
+  }
+}
