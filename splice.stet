@@ -115,6 +115,9 @@ pub fn Volume.insert(edit self, name: Str, at: Int, bytes: [u8]) fails Refusal {
   claim if succeeds { @has(name) and @bytes(name) == was[..at] + bytes + was[at..] }
   claim @keeps_others(old self, name, name)
   claim @data_writes() <= (old self).data_writes() + bytes.size.ceil_div(@block_size()) + 2
+  claim if fails :disk_full {
+    @free_blocks() < edits.insert_needs(bytes.size, @levels(name), @block_size())
+  }
 
   before = @tree(name)
   check_range(before, at, at)
@@ -136,6 +139,9 @@ pub fn Volume.append(edit self, name: Str, bytes: [u8]) fails Refusal {
 
   claim @keeps_others(old self, name, name)
   claim @data_writes() <= (old self).data_writes() + bytes.size.ceil_div(@block_size()) + 2
+  claim if fails :disk_full {
+    @free_blocks() < edits.insert_needs(bytes.size, @levels(name), @block_size())
+  }
 
   @insert(name, @size(name), bytes)
 }
@@ -154,7 +160,10 @@ pub fn Volume.cut(edit self, name: Str, start: Int, end: Int) -> List<Mark> fail
   if start == end { return [] }
 
   proof stored(self, name)
-  @trees[name] = edits.cut(edit @disk, before, start, end)
+  @trees[name] = edits.cut(edit @disk, before, start, end) catch disk.DiskFull(_) {
+    fail :disk_full  // The claims prove that this can't happen.
+  }
+
   @labels.cut(name, start, end)
 }
 
@@ -176,6 +185,7 @@ pub fn Volume.move(edit self, name: Str, start: Int, end: Int, to: Int) fails Re
 
   claim @has(name) == (old self).has(name) and @keeps_others(old self, name, name)
   claim @data_writes() <= (old self).data_writes() + 6
+  claim if fails :disk_full { @free_blocks() < 3 * @levels(name) + 6 }
 
   before = @tree(name)
   check_range(before, start, end)
@@ -201,6 +211,7 @@ pub fn Volume.split(edit self, name: Str, at: Int, new_name: Str) fails Refusal 
   claim if succeeds { @has(new_name) and @bytes(new_name) == was[at..] }
   claim @keeps_others(old self, name, new_name)
   claim @data_writes() <= (old self).data_writes() + 2
+  claim if fails :disk_full { @free_blocks() < 2 * @levels(name) + 3 }
 
   before = @tree(name)
   check_range(before, at, at)
@@ -224,6 +235,7 @@ pub fn Volume.join(edit self, name: Str, other: Str) fails Refusal {
   claim if succeeds { not @has(other) }
   claim @keeps_others(old self, name, other)
   claim @data_writes() <= (old self).data_writes() + 1
+  claim if fails :disk_full { @free_blocks() < max(@levels(name), @levels(other)) + 2 }
 
   first = @tree(name)
   second = @tree(other)
@@ -304,6 +316,11 @@ pub spec fn Volume.bytes(self, name: Str) -> [u8] {
 pub spec fn Volume.block_size(self) -> BlockSize { @disk.block_size }
 
 pub spec fn Volume.data_writes(self) -> Int { @disk.data_writes }
+
+// How many levels of nodes are above a recording's data blocks.
+pub spec fn Volume.levels(self, name: Str) -> Int {
+  if @trees.get(name) is some(found) { found.height } else { 0 }
+}
 
 // Whether the recording is there, and has all of this range.
 pub spec fn Volume.has_range(self, name: Str, start: Int, end: Int) -> Bool {

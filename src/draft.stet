@@ -11,6 +11,7 @@ import ./dips {
   parts_are_no_worse,
 }
 import ./disk { Batch, Cell, Disk }
+import ./growth { is_left_of, opening_leaves_less }
 import ./packer { Packer }
 import ./runs { Run, shapes_of }
 import ./seams {
@@ -70,6 +71,8 @@ pub fn Draft.of_tree(tree: Tree, disk: Disk, edit batch: Batch) -> Draft {
       and dips(result.shapes(), level, false, true) == 0
   }
 
+  claim is_left_of(result.shapes(), tree.shapes, disk)
+
   root = tree.root else return Draft { disk, parts: [], size: 0 }
   prove identical(tree.shapes, [tree.shapes[0]])
   proof sound_of_one(tree.shapes[0])
@@ -100,6 +103,7 @@ pub fn Draft.of_bytes(bytes: [u8], disk: Disk) -> Draft {
   claim result.row() == if bytes.is_empty() { [] } else { [Leaf { bytes, is_loose: true }] }
   claim every level: Size { dips(result.shapes(), level, false, false) == 0 }
   claim blocks(result.shapes()) == 0
+  claim is_left_of(result.shapes(), [], disk)
 
   proof if not bytes.is_empty() {
     prove identical(in_parts([:loose(bytes)]), [Shape.data(none, bytes, bytes.size)])
@@ -188,6 +192,7 @@ spec fn Draft.is_same_as(self, before: Draft, was: Batch, batch: Batch) -> Bool 
   identical(@disk, before.disk)
     and @size == before.size
     and leaves(@shapes()) == leaves(before.shapes())
+    and is_left_of(@shapes(), before.shapes(), @disk)
     and is_balanced(before.shapes(), @shapes(), was, batch, @disk)
 }
 
@@ -218,6 +223,7 @@ fn Draft.open(edit self, part: Size, index: Size, edit batch: Batch) {
     prove identical(in_parts(@parts), before + new_shapes + after)
     opened_within(before, own, after, index)
     opening(before + own + after, before.size + index, @disk)
+    opening_leaves_less(before + own + after, before.size + index, @disk)
     opening_shows_seams(before + own + after, before.size + index, @disk.block_size)
   }
 }
@@ -309,6 +315,7 @@ pub fn Draft.split_off(edit self, at: Int, edit batch: Batch) -> Draft {
   claim is_divided((old self).row(), @row(), result.row())
   claim is_no_worse_front(@shapes(), (old self).shapes())
   claim is_no_worse_back(result.shapes(), (old self).shapes())
+  claim is_left_of(@shapes() + result.shapes(), (old self).shapes(), @disk)
 
   proof size_of_sound(@shapes())
   if at == @size { return Draft { disk: @disk, parts: [], size: 0 } }
@@ -343,6 +350,7 @@ fn Draft.take_head(edit self, edit rest: Draft, kept: Int, edit batch: Batch) {
   claim is_balanced(front + back, @shapes() + rest.shapes(), old batch, batch, @disk)
   claim is_divided(leaves(front) + leaves(back), @row(), rest.row())
   claim is_no_worse_front(@shapes(), front) and is_no_worse_back(rest.shapes(), back)
+  claim is_left_of(@shapes() + rest.shapes(), front + back, @disk)
 
   whole = rest.pop_first()
   spec head = Shape.data(whole.block, back[0].bytes, kept)
@@ -355,6 +363,7 @@ fn Draft.take_head(edit self, edit rest: Draft, kept: Int, edit batch: Batch) {
     sound_of_one(back[0])
     sound_of_one(head)
     sound_of_one(tail)
+    prove is_left_of([head], [back[0]], @disk) and is_left_of([tail], [], @disk)
     prove blocks([head]) == blocks([back[0]]) and blocks([tail]) == 0
     prove every cell: Cell {
       count([head], cell) == count([back[0]], cell) and count([tail], cell) == 0
@@ -435,6 +444,8 @@ pub fn Draft.append(edit self, take next: Draft, edit batch: Batch) {
         <= dips((old self).shapes(), level, true, false) + dips(next.shapes(), level, false, after)
     }
   }
+
+  claim is_left_of(@shapes(), (old self).shapes() + next.shapes(), @disk)
 
   proof joined(@shapes(), next.shapes())
   if @size > 0 and next.size > 0 {

@@ -1,11 +1,24 @@
 // The edits, on trees. Each uses up the trees that it's given, unless it fails because the disk is
 // full, and then it has changed nothing.
-import ./disk { Batch, Disk, DiskFull }
+import ./dips { dips, dips_at_ends }
+import ./disk { Batch, BlockSize, Disk, DiskFull }
 import ./draft { Draft }
+import ./growth {
+  Start, data_blocks_are_leaves, halving_growth, rebuilding, steady_growth, two_trees,
+}
 import ./shapes { Leaf, leaves, are_stored, is_traded, stored_are_on }
-import ./tree { Tree }
+import ./space { Plan, nodes_are_counted }
+import ./tree { Tree, max_children }
+import ./writes { cutting, new_blocks, new_blocks_joined, piece_blocks, stored_blocks }
 import ./writes {
   adding_front, adding_one, adding_packed, adding_piece, dividing, most_writes, most_writes_before,
+}
+
+// The most free blocks that an insert needs: those that its bytes fill, the nodes above them, and
+// one more for each level of the tree.
+pub spec fn insert_needs(size: Int, levels: Int, block_size: BlockSize) -> Int {
+  filled = size.ceil_div(block_size)
+  filled + 2 * (filled + 2).ceil_div(max_children(block_size)) + levels + 1
 }
 
 pub fn insert(edit disk: Disk, tree: Tree, at: Int, bytes: [u8]) -> Tree {
@@ -18,6 +31,7 @@ pub fn insert(edit disk: Disk, tree: Tree, at: Int, bytes: [u8]) -> Tree {
 
   claim if succeeds { result.is_packed(disk) }
   claim disk.data_writes <= old disk.data_writes + bytes.size.ceil_div(disk.block_size) + 2
+  claim if (old disk).free() >= insert_needs(bytes.size, tree.height, disk.block_size) { succeeds }
 
   proof stored_are_on(tree.shapes, disk)
   var batch = Batch.new(disk)
@@ -25,23 +39,42 @@ pub fn insert(edit disk: Disk, tree: Tree, at: Int, bytes: [u8]) -> Tree {
   rest = draft.split_off(at, edit batch)
   proof dividing(leaves(tree.shapes), draft.row(), rest.row(), disk.block_size)
   proof adding_front([], draft.row(), disk.block_size)
+  proof stored_blocks(draft.row(), disk.block_size)
+  proof new_blocks_joined(draft.row(), [Leaf { bytes, is_loose: true }], disk.block_size)
   proof adding_one(draft.row(), Leaf { bytes, is_loose: true }, disk.block_size)
   draft.append(Draft.of_bytes(bytes, disk), edit batch)
   proof adding_piece(draft.row(), rest.row(), disk.block_size)
+  proof piece_blocks(draft.row(), rest.row(), disk.block_size)
   draft.append(rest, edit batch)
-  edited = draft.finish(edit batch)
+
+  spec plan = Plan { height: max(tree.height, 1) }
+  proof {
+    spec data = new_blocks(draft.row(), disk.block_size)
+    spec extra = bytes.size.ceil_div(disk.block_size) + 1
+    rebuilding(draft.shapes(), tree.shapes, data, extra, Start { low_roots: 1 }, plan, disk)
+    halving_growth(extra, plan.height, max_children(disk.block_size))
+    prove plan.suits(draft.shapes(), 0)
+    prove draft.most_blocks(plan)
+      <= batch.free(disk) - disk.free() + insert_needs(bytes.size, tree.height, disk.block_size)
+  }
+
+  edited = draft.finish(edit batch, proof_only(plan))
   disk.apply(batch)
   edited
 }
 
 // This works on a full disk. A cut leaves one seam, and at each level of the tree, what's written
 // there fits in the blocks that were released before it.
-pub fn cut(edit disk: Disk, tree: Tree, start: Int, end: Int) -> Tree {
+pub fn cut(edit disk: Disk, tree: Tree, start: Int, end: Int) -> Tree fails DiskFull {
   proved require are_stored(tree.shapes, disk) and 0 <= start <= end <= tree.size()
   proved require tree.is_packed(disk)
-  claim is_traded(tree.shapes, result.shapes, old disk, disk)
-  claim result.sound() == tree.sound()[..start] + tree.sound()[end..]
-  claim result.is_packed(disk)
+  claim succeeds
+  claim if succeeds { is_traded(tree.shapes, result.shapes, old disk, disk) }
+  claim if succeeds {
+    result.sound() == tree.sound()[..start] + tree.sound()[end..]
+  }
+
+  claim if succeeds { result.is_packed(disk) }
   claim disk.data_writes <= old disk.data_writes + 2
 
   proof stored_are_on(tree.shapes, disk)
@@ -52,11 +85,28 @@ pub fn cut(edit disk: Disk, tree: Tree, start: Int, end: Int) -> Tree {
   spec up_to_end = draft.row()
   removed = draft.split_off(start, edit batch)
   proof dividing(up_to_end, draft.row(), removed.row(), disk.block_size)
+  proof cutting(
+    leaves(tree.shapes),
+    up_to_end,
+    draft.row(),
+    removed.row(),
+    rest.row(),
+    disk.block_size,
+  )
+  proof data_blocks_are_leaves(removed.shapes(), disk)
   removed.discard(edit batch)
   proof adding_front([], draft.row(), disk.block_size)
   proof adding_piece(draft.row(), rest.row(), disk.block_size)
   draft.append(rest, edit batch)
-  edited = draft.finish(edit batch) catch DiskFull(_) { panic("a cut needs no free block") }
+
+  spec plan = Plan { height: tree.height }
+  proof {
+    spec data = new_blocks(draft.row(), disk.block_size)
+    rebuilding(draft.shapes(), tree.shapes, data, 0, Start {}, plan, disk)
+    steady_growth(0, 0, plan.height, Start {}, 1, max_children(disk.block_size))
+  }
+
+  edited = draft.finish(edit batch, proof_only(plan))
   disk.apply(batch)
   edited
 }
@@ -74,6 +124,7 @@ pub fn split(edit disk: Disk, tree: Tree, at: Int) -> (Tree, Tree) {
 
   claim if succeeds { result.0.is_packed(disk) and result.1.is_packed(disk) }
   claim disk.data_writes <= old disk.data_writes + 2
+  claim if (old disk).free() >= 2 * tree.height + 3 { succeeds }
 
   proof stored_are_on(tree.shapes, disk)
   var batch = Batch.new(disk)
@@ -82,7 +133,33 @@ pub fn split(edit disk: Disk, tree: Tree, at: Int) -> (Tree, Tree) {
   proof dividing(leaves(tree.shapes), draft.row(), rest.row(), disk.block_size)
   proof adding_front([], draft.row(), disk.block_size)
   proof adding_piece([], rest.row(), disk.block_size)
-  halves = (draft.finish(edit batch), rest.finish(edit batch))
+
+  spec plan = Plan { height: tree.height }
+  proof {
+    spec (left, right) = (draft.shapes(), rest.shapes())
+    spec data = new_blocks(rest.row(), disk.block_size)
+    spec width = max_children(disk.block_size)
+    stored_blocks(draft.row(), disk.block_size)
+    piece_blocks([], rest.row(), disk.block_size)
+    two_trees(left, 0, right, data, 0, plan.height, width)
+    nodes_are_counted(right, 0, data, plan, width)
+    rebuilding(left + right, tree.shapes, data, 1, Start {}, Plan { ..plan, seams: 2 }, disk)
+    steady_growth(1, 2, plan.height, Start {}, 2, width)
+    prove every level: Size {
+      dips(left, level, true, true) <= 1 and dips(right, level, true, true) <= 1
+    } by {
+      dips_at_ends(left, level, true, false)
+      dips_at_ends(right, level, true, true)
+    }
+
+    prove every index in 0..right.size {
+      identical(right[index], (left + right)[left.size + index])
+    }
+
+    prove plan.suits(left, 0) and plan.suits(right, 0)
+  }
+
+  halves = (draft.finish(edit batch, proof_only(plan)), rest.finish(edit batch, proof_only(plan)))
   disk.apply(batch)
   halves
 }
@@ -97,6 +174,7 @@ pub fn join(edit disk: Disk, first: Tree, second: Tree) -> Tree {
   claim if succeeds { result.sound() == first.sound() + second.sound() }
   claim if succeeds { result.is_packed(disk) }
   claim disk.data_writes <= old disk.data_writes + 1
+  claim if (old disk).free() >= max(first.height, second.height) + 2 { succeeds }
 
   proof stored_are_on(first.shapes, disk)
   proof stored_are_on(second.shapes, disk)
@@ -104,8 +182,19 @@ pub fn join(edit disk: Disk, first: Tree, second: Tree) -> Tree {
   var draft = Draft.of_tree(first, disk, edit batch)
   proof adding_packed([], draft.row(), disk.block_size)
   proof adding_packed(draft.row(), leaves(second.shapes), disk.block_size)
+  proof stored_blocks(draft.row(), disk.block_size)
+  proof piece_blocks(draft.row(), leaves(second.shapes), disk.block_size)
   draft.append(Draft.of_tree(second, disk, edit batch), edit batch)
-  joined = draft.finish(edit batch)
+
+  spec plan = Plan { height: max(first.height, second.height) }
+  proof {
+    spec data = new_blocks(draft.row(), disk.block_size)
+    spec start = Start { roots: 2, low_roots: 1 }
+    rebuilding(draft.shapes(), first.shapes + second.shapes, data, 0, start, plan, disk)
+    steady_growth(0, 1, plan.height, start, 1, max_children(disk.block_size))
+  }
+
+  joined = draft.finish(edit batch, proof_only(plan))
   disk.apply(batch)
   joined
 }
@@ -124,6 +213,7 @@ pub fn swap_ranges(edit disk: Disk, tree: Tree, start: Int, middle: Int, end: In
 
   claim if succeeds { result.is_packed(disk) }
   claim disk.data_writes <= old disk.data_writes + 6
+  claim if (old disk).free() >= 3 * tree.height + 6 { succeeds }
 
   proof stored_are_on(tree.shapes, disk)
   var batch = Batch.new(disk)
@@ -137,13 +227,25 @@ pub fn swap_ranges(edit disk: Disk, tree: Tree, start: Int, middle: Int, end: In
   first = draft.split_off(start, edit batch)
   proof dividing(up_to_middle, draft.row(), first.row(), disk.block_size)
   proof adding_front([], draft.row(), disk.block_size)
+  proof stored_blocks(draft.row(), disk.block_size)
   proof adding_piece(draft.row(), second.row(), disk.block_size)
+  proof piece_blocks(draft.row(), second.row(), disk.block_size)
   draft.append(second, edit batch)
   proof adding_piece(draft.row(), first.row(), disk.block_size)
+  proof piece_blocks(draft.row(), first.row(), disk.block_size)
   draft.append(first, edit batch)
   proof adding_piece(draft.row(), rest.row(), disk.block_size)
+  proof piece_blocks(draft.row(), rest.row(), disk.block_size)
   draft.append(rest, edit batch)
-  edited = draft.finish(edit batch)
+
+  spec plan = Plan { height: tree.height, seams: 3 }
+  proof {
+    spec data = new_blocks(draft.row(), disk.block_size)
+    rebuilding(draft.shapes(), tree.shapes, data, 3, Start {}, plan, disk)
+    steady_growth(3, 3, plan.height, Start {}, 3, max_children(disk.block_size))
+  }
+
+  edited = draft.finish(edit batch, proof_only(plan))
   disk.apply(batch)
   edited
 }

@@ -204,3 +204,50 @@ pub proof fn new_blocks_joined(row: [Leaf], more: [Leaf], block_size: Int) {
     prove (row + more)[..row.size + more.size - 1] == row + more[..more.size - 1]
   }
 }
+
+// A piece of a recording takes at most one free block.
+pub proof fn piece_blocks(row: [Leaf], piece: [Leaf], block_size: Int) {
+  require block_size > 0 and (is_middle(piece, block_size) or is_back(piece, block_size))
+
+  spec added = new_blocks(row + piece, block_size) - new_blocks(row, block_size)
+  claim added <= 1
+  claim if piece.first() is not some(first) or blocks_for(row, first, block_size) == 0 {
+    added == 0
+  }
+
+  new_blocks_joined(row, piece, block_size)
+  if piece.size > 0 { prove piece[0].bytes.size.ceil_div(block_size) <= 1 }
+}
+
+pub proof fn stored_blocks(row: [Leaf], block_size: Int) {
+  require block_size > 0 and is_front(row, block_size)
+  claim new_blocks(row, block_size) == 0
+
+  new_blocks_joined([], row, block_size)
+}
+
+// A cut only takes a block if it has freed one. Otherwise it began and ended in the same block, and
+// what follows it still fits there.
+pub proof fn cutting(
+  whole: [Leaf],
+  up_to_end: [Leaf],
+  kept: [Leaf],
+  removed: [Leaf],
+  rest: [Leaf],
+  block_size: Int,
+) {
+  require block_size > 0 and is_packed(whole, block_size)
+  require is_divided(whole, up_to_end, rest) and is_divided(up_to_end, kept, removed)
+  claim new_blocks(kept + rest, block_size) <= removed.count(leaf => not leaf.is_loose)
+
+  dividing(whole, up_to_end, rest, block_size)
+  dividing(up_to_end, kept, removed, block_size)
+  stored_blocks(kept, block_size)
+  piece_blocks(kept, rest, block_size)
+  if removed.last() is some(last) and not last.is_loose {
+    prove removed.count(leaf => not leaf.is_loose) > 0
+  } else if rest.first() is some(first) and first.is_loose {
+    prove removed.size <= 1 and kept.size == up_to_end.size
+    prove blocks_for(kept, first, block_size) == 0
+  }
+}
