@@ -8,7 +8,7 @@ pub module
 
 import ./src/disk { Cell, Disk }
 import ./src/edits
-import ./src/labels { Labels }
+import ./src/labels { Labels, is_from, is_on, moved }
 import ./src/shapes { are_on, are_stored, count }
 import ./src/tree { Tree }
 
@@ -16,6 +16,7 @@ pub type BlockSize = disk.BlockSize
 pub type BlockCount = disk.BlockCount
 pub type Label = labels.Label
 pub type Mark = labels.Mark
+pub type Place = labels.Place
 
 pub type Volume { disk: Disk, trees: Map<Text, Tree>, labels: Labels }
   // Every block in use is in just one recording, once, and holds what that recording put there.
@@ -24,6 +25,22 @@ pub type Volume { disk: Disk, trees: Map<Text, Tree>, labels: Labels }
 
   // No two neighboring blocks of a recording would fit in one.
   claim every _, recording in @trees { recording.is_packed(@disk) }
+
+  // Every label is on a byte of a recording.
+  claim @labels.is_valid()
+  claim every label: Label {
+    if @labels.place(label) is some(at) {
+      @trees.get(at.recording) is some(recording) and 0 <= at.position < recording.sound().size
+    }
+  }
+
+  // No call leaves a label on a byte of another value, or changes its text.
+  claim every pub method { @keeps_labeled_bytes(old self) }
+
+  // Only three calls remove labels, and they each claim to report them.
+  claim every pub method except [cut, delete, remove_label] {
+    every label: Label { (old self).place(label) is none or @place(label) is not none }
+  }
 
   // A call that's refused has changed nothing.
   claim every pub method {
@@ -58,6 +75,7 @@ pub fn Volume.new(block_count: BlockCount, block_size: BlockSize = 4096) -> Volu
   claim every name: Text { not result.has(name) }
   claim result.block_size() == block_size
   claim result.free_blocks() == block_count
+  claim every label: Label { result.place(label) is none }
 
   Volume { disk: Disk.new(block_count, block_size), trees: Map(), labels: Labels.new() }
 }
@@ -67,6 +85,7 @@ pub fn Volume.create(edit self, name: Str) fails Refusal {
   claim fails == (old self).has(name)
   claim if succeeds { @has(name) and @bytes(name).is_empty() }
   claim @keeps_others(old self, name, name)
+  claim every label: Label { @place(label) == (old self).place(label) }
 
   @check_unused(name)
   @trees[name] = Tree.empty()
@@ -76,6 +95,16 @@ pub fn Volume.create(edit self, name: Str) fails Refusal {
 pub fn Volume.delete(edit self, name: Str) -> List<Mark> fails Refusal {
   claim succeeds == (old self).has(name)
   claim not @has(name) and @keeps_others(old self, name, name)
+  claim if succeeds {
+    every label: Label {
+      place = (old self).place(label)
+      @place(label) == if is_from(place, name, 0) { none } else { place }
+    }
+  }
+
+  claim if succeeds {
+    (old self).lists(result, name, 0, (old self).bytes(name).size)
+  }
 
   removed = @cut(name, 0, @size(name))
   proof shapes.size_of_sound(@trees[name].shapes)
@@ -119,6 +148,13 @@ pub fn Volume.insert(edit self, name: Str, at: Int, bytes: [u8]) fails Refusal {
     @free_blocks() < edits.insert_needs(bytes.size, @levels(name), @block_size())
   }
 
+  claim if succeeds {
+    every label: Label {
+      place = (old self).place(label)
+      @place(label) == if is_from(place, name, at) { moved(place, name, bytes.size) } else { place }
+    }
+  }
+
   before = @tree(name)
   check_range(before, at, at)
   if bytes.is_empty() { return }
@@ -143,6 +179,8 @@ pub fn Volume.append(edit self, name: Str, bytes: [u8]) fails Refusal {
     @free_blocks() < edits.insert_needs(bytes.size, @levels(name), @block_size())
   }
 
+  claim every label: Label { @place(label) == (old self).place(label) }
+
   @insert(name, @size(name), bytes)
 }
 
@@ -154,6 +192,21 @@ pub fn Volume.cut(edit self, name: Str, start: Int, end: Int) -> List<Mark> fail
   claim if succeeds { @has(name) and @bytes(name) == was[..start] + was[end..] }
   claim @keeps_others(old self, name, name)
   claim @data_writes() <= (old self).data_writes() + 2
+  claim if succeeds {
+    every label: Label {
+      place = (old self).place(label)
+      @place(label)
+        == if is_on(place, name, start, end) {
+          none
+        } else if is_from(place, name, end) {
+          moved(place, name, start - end)
+        } else {
+          place
+        }
+    }
+  }
+
+  claim if succeeds { (old self).lists(result, name, start, end) }
 
   before = @tree(name)
   check_range(before, start, end)
@@ -186,6 +239,21 @@ pub fn Volume.move(edit self, name: Str, start: Int, end: Int, to: Int) fails Re
   claim @has(name) == (old self).has(name) and @keeps_others(old self, name, name)
   claim @data_writes() <= (old self).data_writes() + 6
   claim if fails :disk_full { @free_blocks() < 3 * @levels(name) + 6 }
+  claim if succeeds {
+    every label: Label {
+      place = (old self).place(label)
+      @place(label)
+        == if is_on(place, name, start, end) {
+          moved(place, name, if to <= start { to - start } else { to - end })
+        } else if is_on(place, name, to, start) {
+          moved(place, name, end - start)
+        } else if is_on(place, name, end, to) {
+          moved(place, name, start - end)
+        } else {
+          place
+        }
+    }
+  }
 
   before = @tree(name)
   check_range(before, start, end)
@@ -212,6 +280,12 @@ pub fn Volume.split(edit self, name: Str, at: Int, new_name: Str) fails Refusal 
   claim @keeps_others(old self, name, new_name)
   claim @data_writes() <= (old self).data_writes() + 2
   claim if fails :disk_full { @free_blocks() < 2 * @levels(name) + 3 }
+  claim if succeeds {
+    every label: Label {
+      place = (old self).place(label)
+      @place(label) == if is_from(place, name, at) { moved(place, new_name, -at) } else { place }
+    }
+  }
 
   before = @tree(name)
   check_range(before, at, at)
@@ -236,6 +310,17 @@ pub fn Volume.join(edit self, name: Str, other: Str) fails Refusal {
   claim @keeps_others(old self, name, other)
   claim @data_writes() <= (old self).data_writes() + 1
   claim if fails :disk_full { @free_blocks() < max(@levels(name), @levels(other)) + 2 }
+  claim if succeeds {
+    every label: Label {
+      place = (old self).place(label)
+      @place(label)
+        == if is_from(place, other, 0) {
+          moved(place, name, (old self).bytes(name).size)
+        } else {
+          place
+        }
+    }
+  }
 
   first = @tree(name)
   second = @tree(other)
@@ -251,6 +336,16 @@ pub fn Volume.join(edit self, name: Str, other: Str) fails Refusal {
 // recording. A byte can have several labels, and their texts needn't differ.
 pub fn Volume.add_label(edit self, name: Str, at: Int, text: Str) -> Label fails Refusal {
   claim succeeds == (old self).has_range(name, at, at + 1)
+  claim if succeeds {
+    (old self).place(result) is none
+      and @place(result) == Place { text, recording: name, position: at }
+  }
+
+  claim if succeeds {
+    every label: Label { label == result or @place(label) == (old self).place(label) }
+  }
+
+  claim identical(@trees, old @trees) and identical(@disk, old @disk)
 
   size = @size(name)
   if not 0 <= at < size { fail :out_of_range }
@@ -258,16 +353,36 @@ pub fn Volume.add_label(edit self, name: Str, at: Int, text: Str) -> Label fails
 }
 
 // Returns where a label is now, or none if it or its byte has been removed.
-pub fn Volume.find_label(self, label: Label) -> Mark? { @labels.find(label) }
+pub fn Volume.find_label(self, label: Label) -> Mark? {
+  claim result?.place() == @place(label) and (result is not some(mark) or mark.label == label)
+
+  @labels.find(label)
+}
 
 // Returns the labels on a range, in order of position, and oldest first on the same byte.
 pub fn Volume.labels_in(self, name: Str, start: Int, end: Int) -> List<Mark> fails Refusal {
+  claim if @has_range(name, start, end) {
+    succeeds and @lists(result, name, start, end)
+  } else {
+    fails
+  }
+
   check_range(@tree(name), start, end)
   @labels.within(name, start, end)
 }
 
 // Takes a label off its byte. Returns where it was, or none if it had already been removed.
-pub fn Volume.remove_label(edit self, label: Label) -> Mark? { @labels.remove(label) }
+pub fn Volume.remove_label(edit self, label: Label) -> Mark? {
+  claim result?.place() == (old self).place(label)
+    and (result is not some(mark) or mark.label == label)
+  claim every each: Label {
+    @place(each) == if each == label { none } else { (old self).place(each) }
+  }
+
+  claim identical(@trees, old @trees) and identical(@disk, old @disk)
+
+  @labels.remove(label)
+}
 
 pub fn Volume.usage(self) -> Usage {
   claim result.data_writes == @data_writes()
@@ -320,6 +435,23 @@ pub spec fn Volume.data_writes(self) -> Int { @disk.data_writes }
 // How many levels of nodes are above a recording's data blocks.
 pub spec fn Volume.levels(self, name: Str) -> Int {
   if @trees.get(name) is some(found) { found.height } else { 0 }
+}
+
+// Where a label is, or none if it has been removed. `find_label` says that this is what it returns.
+pub spec fn Volume.place(self, label: Label) -> Place? { @labels.place(label) }
+
+// Whether these are all the labels on a range, each once, in order of position.
+pub spec fn Volume.lists(self, marks: [Mark], name: Str, start: Int, end: Int) -> Bool {
+  @labels.lists(marks, name, start, end)
+}
+
+pub spec fn Volume.keeps_labeled_bytes(self, before: Volume) -> Bool {
+  every label: Label {
+    if before.place(label) is some(was) and @place(label) is some(now) {
+      now.text == was.text
+        and @bytes(now.recording).get(now.position) == before.bytes(was.recording).get(was.position)
+    }
+  }
 }
 
 // Whether the recording is there, and has all of this range.

@@ -94,7 +94,7 @@ fn Pair.take_step(edit self, step: Step) {
 
 // A Volume has no `==`, since it holds values that only proofs can read.
 fn expect_unchanged(volume: Volume, before: Volume) {
-  expect volume.disk == before.disk and volume.labels == before.labels
+  expect volume.disk == before.disk and labels.are_same(volume.labels, before.labels)
   expect roots_of(volume) == roots_of(before)
 }
 

@@ -1,9 +1,8 @@
-// The labels of every recording.
-//
-// A recording's labels form a treap, which is a search tree that's kept shallow by random
-// priorities. Each node stores its distance from its parent, so changing the root shifts all of
-// them. An edit is then a few splits and merges, whose time grows with the logarithm of the number
-// of labels.
+// The labels of every recording. Each recording's are one treap, and each label is one slot.
+
+part proofs/labels
+
+import ./treaps { Forest, Slot, Treap }
 
 // Refers to one label of one volume. The serial number tells it from later labels in the same slot.
 pub type Label { slot: Slot, serial: Int }
@@ -13,246 +12,369 @@ Label is Equal
 // A label as it is now or, if it's reported as removed, as it was just before that.
 pub data Mark { label: Label, text: Text, recording: Text, position: Int }
 
-type Slot = u32
-
-type Node {
-  // This is none while the slot is vacant.
-  serial: Int?,
-  text: Text,
-  priority: u64,
-
-  // The position, less the parent's. A root has its whole position.
-  offset: Int,
-  parent: Slot? = none,
-  left: Slot? = none,
-  right: Slot? = none,
-}
+type Tag { serial: Int, text: Text }
 
 pub type Labels {
-  nodes: List<Node> = [],
+  forest: Forest = Forest.new(),
+
+  // A slot has none while it's vacant.
+  tags: List<Tag?> = [],
   vacant: List<Slot> = [],
   issued: Int = 0,
 
-  // Each is the other's inverse. A recording that has no labels is in neither.
-  roots: Map<Text, Slot> = Map(),
+  // Each recording's tree, and each root's recording. A recording that has no labels is in neither.
+  trees: Map<Text, Treap> = Map(),
   recordings: Map<Slot, Text> = Map(),
+
+  // The recording that each slot's tree belongs to.
+  homes: ProofOnly<List<Text?>> = proof_only([]),
 }
 
-pub fn Labels.new() -> Labels { Labels {} }
+// Where a label is.
+pub spec data Place { text: Text, recording: Text, position: Int }
+
+pub spec fn Mark.place(self) -> Place {
+  Place { text: @text, recording: @recording, position: @position }
+}
+
+// This is none if the label has been removed.
+pub spec fn Labels.place(self, label: Label) -> Place? {
+  tag = try @tag(label.slot)
+  recording = try @home(label.slot)
+  if tag.serial != label.serial { return none }
+  Place { text: tag.text, recording, position: @forest.position(label.slot) }
+}
+
+pub spec fn is_on(place: Place?, recording: Str, start: Int, end: Int) -> Bool {
+  place is some(at) and at.recording == recording and start <= at.position < end
+}
+
+// Whether a label is on a recording, at `start` or later.
+pub spec fn is_from(place: Place?, recording: Str, start: Int) -> Bool {
+  place is some(at) and at.recording == recording and start <= at.position
+}
+
+pub spec fn moved(place: Place?, recording: Text, distance: Int) -> Place? {
+  at = try place
+  Place { text: at.text, recording, position: at.position + distance }
+}
+
+// Whether these are all the labels on a range, each once, in order of position.
+pub spec fn Labels.lists(self, marks: [Mark], recording: Str, start: Int, end: Int) -> Bool {
+  (every mark in marks {
+    @place(mark.label) == mark.place() and is_on(mark.place(), recording, start, end)
+  })
+    and (every label: Label {
+      if is_on(@place(label), recording, start, end) {
+        any mark in marks { mark.label == label }
+      }
+    })
+    and every later in 0..marks.size {
+      every at in 0..later {
+        marks[at].label != marks[later].label and marks[at].position <= marks[later].position
+      }
+    }
+}
+
+pub fn Labels.new() -> Labels {
+  claim result.is_valid() and every label: Label { result.place(label) is none }
+
+  Labels {}
+}
 
 // Adds a label, after any others that its byte has.
 pub fn Labels.add(edit self, recording: Str, position: Size, text: Str) -> Label {
+  proved require @is_valid()
+  claim @is_valid() and (old self).place(result) is none
+  claim @place(result) == Place { text, recording, position }
+  claim every label: Label { label == result or @place(label) == (old self).place(label) }
+
   serial = @issued
   @issued += 1
-  node = Node { serial, text, priority: scramble(serial), offset: position }
-  slot = @vacant.pop() else { u32(@nodes.size) }
-  if slot == @nodes.size { @nodes.push(node) } else { @nodes[slot] = node }
+  tree = @take_tree(recording)
+  spec opened = self
+  slot = @vacant.pop() else {
+    @tags.push(none)
+    @homes = proof_only(@homes + [none])
+    u32(@tags.size - 1)
+  }
 
-  root = @take_root(recording)
-  (before, after) = @split_tree(root, position + 1)
-  @put_root(recording, [before, slot, after])
+  @tags[slot] = Tag { serial, text }
+  prove (old self).home(slot) is none and not tree.slots.has(slot)
+  added = @forest.plant(slot, position, scramble(serial))
+  (before, after) = @forest.split(tree, position + 1)
+  head = @forest.merge(before, added)
+  whole = @forest.merge(head, after)
+  proof staying_linked(self, opened, whole.slots)
+  @put_tree(recording, whole)
   Label { slot, serial }
 }
 
 // Returns none if the label has been removed.
 pub fn Labels.find(self, label: Label) -> Mark? {
-  node = try @nodes.get(label.slot)
-  if node.serial != label.serial { return none }
-
-  var top = label.slot, position = node.offset
-  while @nodes[top].parent is some(parent) {
-    top = parent
-    position += @nodes[top].offset
+  proved require @is_valid()
+  claim match result {
+    some(mark) => mark.label == label and @place(label) == mark.place()
+    none => @place(label) is none
   }
 
-  recording = @recordings.get(top) else panic("every root is a recording's")
-  Mark { label, text: node.text, recording, position }
+  some(some(tag)) = @tags.get(label.slot) else return none
+  if tag.serial != label.serial { return none }
+
+  proof if @home(label.slot) is some(home) { prove @slots_of(home).has(label.slot) }
+  (root, position) = @forest.locate(label.slot, proof_only(@tree_with(label.slot)))
+  recording = @recordings.get(root) else panic("every root is a recording's")
+  Mark { label, text: tag.text, recording, position }
 }
 
 // Returns the labels on a range, in order.
 pub fn Labels.within(self, recording: Str, start: Int, end: Int) -> List<Mark> {
+  proved require @is_valid()
+  claim @lists(result, recording, start, end)
+
+  tree = @trees.get(recording) else return []
+  all = @forest.within(tree, start, end)
   var marks = List<Mark>()
-  @collect(@roots.get(recording), 0, recording, start, end, edit marks)
+  marks.reserve_exact(all.size)
+  for done, found in all {
+    invariant marks.size == done and every at in 0..done {
+      marks[at].label.slot == all[at].slot
+        and marks[at].position == all[at].position
+        and marks[at].recording == recording
+        and @place(marks[at].label) == marks[at].place()
+    }
+
+    prove @slots_of(recording).has(found.slot)
+    tag = @tags[found.slot] else panic("a tree has no vacant slots")
+    label = Label { slot: found.slot, serial: tag.serial }
+    marks.push(Mark { label, text: tag.text, recording, position: found.position })
+  }
+
+  prove every label: Label {
+    if is_on(@place(label), recording, start, end) {
+      any mark in marks { mark.label == label }
+    }
+  } by {
+    prove @slots_of(recording).has(label.slot)
+    if all.find_where(found => found.slot == label.slot) is some(at) {
+      prove marks[at].label == label
+    }
+  }
+
   marks
 }
 
 // Removes one label and returns it, or returns none if it had already been removed.
 pub fn Labels.remove(edit self, label: Label) -> Mark? {
-  mark = try @find(label)
-  slot = label.slot
-  left = @detach(slot, @nodes[slot].left)
-  right = @detach(slot, @nodes[slot].right)
-  if @nodes[slot].parent is some(parent) {
-    // The children's offsets are now from this parent.
-    heir = @merge(left, right)
-    if heir is some(child) { @nodes[child].parent = parent }
-    edit above = @nodes[parent]
-    if above.left == slot { above.left = heir } else { above.right = heir }
-  } else {
-    _ = @take_root(mark.recording)
-    @put_root(mark.recording, [left, right])
+  proved require @is_valid()
+  claim @is_valid() and @place(label) is none
+  claim every other: Label { other == label or @place(other) == (old self).place(other) }
+  claim match result {
+    some(mark) => mark.label == label and (old self).place(label) == mark.place()
+    none => (old self).place(label) is none
   }
 
-  @vacate(slot)
+  mark = try @find(label)
+  tree = @take_tree(mark.recording)
+  spec opened = self
+  rest = @forest.remove(tree, label.slot)
+  proof staying_linked(self, opened, tree.slots)
+  @put_tree(mark.recording, rest)
+  @vacate(label.slot)
   mark
 }
 
 // The next five follow the edits of the same names.
 
 pub fn Labels.insert(edit self, recording: Str, at: Int, count: Size) {
-  root = @take_root(recording)
-  (before, after) = @split_tree(root, at)
-  @shift(after, count)
-  @put_root(recording, [before, after])
+  proved require @is_valid()
+  claim @is_valid()
+  claim every label: Label {
+    was = (old self).place(label)
+    @place(label) == if is_from(was, recording, at) { moved(was, recording, count) } else { was }
+  }
+
+  tree = @take_tree(recording)
+  spec opened = self
+  (before, after) = @forest.split(tree, at)
+  @forest.shift(after, count)
+  whole = @forest.merge(before, after)
+  proof staying_linked(self, opened, tree.slots)
+  @put_tree(recording, whole)
 }
 
 // Returns the labels that were on the range.
 pub fn Labels.cut(edit self, recording: Str, start: Int, end: Int) -> List<Mark> {
+  proved require @is_valid() and start <= end
+  claim @is_valid() and (old self).lists(result, recording, start, end)
+  claim every label: Label {
+    was = (old self).place(label)
+    @place(label)
+      == if is_on(was, recording, start, end) {
+        none
+      } else if is_from(was, recording, end) {
+        moved(was, recording, start - end)
+      } else {
+        was
+      }
+  }
+
   removed = @within(recording, start, end)
-  root = @take_root(recording)
-  (head, after) = @split_tree(root, end)
-  (before, _) = @split_tree(head, start)
-  @shift(after, start - end)
-  @put_root(recording, [before, after])
-  for mark in removed { @vacate(mark.label.slot) }
+  tree = @take_tree(recording)
+  spec opened = self
+  (head, after) = @forest.split(tree, end)
+  (before, _gone) = @forest.split(head, start)
+  @forest.shift(after, start - end)
+  whole = @forest.merge(before, after)
+  proof staying_linked(self, opened, tree.slots)
+  @put_tree(recording, whole)
+  proof listed_slots(old self, removed, recording, start, end)
+  prove every slot: Slot { _gone.slots.has(slot) == is_listed(removed, slot) }
+  @vacate_all(removed)
   removed
 }
 
 pub fn Labels.swap_ranges(edit self, recording: Str, start: Int, middle: Int, end: Int) {
-  root = @take_root(recording)
-  (up_to_end, after) = @split_tree(root, end)
-  (up_to_middle, second) = @split_tree(up_to_end, middle)
-  (before, first) = @split_tree(up_to_middle, start)
-  @shift(first, end - middle)
-  @shift(second, start - middle)
-  @put_root(recording, [before, second, first, after])
+  proved require @is_valid() and start <= middle <= end
+  claim @is_valid()
+  claim every label: Label {
+    was = (old self).place(label)
+    @place(label)
+      == if is_on(was, recording, start, middle) {
+        moved(was, recording, end - middle)
+      } else if is_on(was, recording, middle, end) {
+        moved(was, recording, start - middle)
+      } else {
+        was
+      }
+  }
+
+  tree = @take_tree(recording)
+  spec opened = self
+  whole = @forest.swap_ranges(tree, start, middle, end)
+  proof staying_linked(self, opened, tree.slots)
+  @put_tree(recording, whole)
 }
 
 pub fn Labels.split(edit self, recording: Str, at: Int, new_recording: Str) {
-  root = @take_root(recording)
-  (before, after) = @split_tree(root, at)
-  @shift(after, -at)
-  @put_root(recording, [before])
-  @put_root(new_recording, [after])
+  proved require @is_valid() and new_recording != recording
+  proved require every label: Label { @place(label)?.recording != new_recording }
+  claim @is_valid()
+  claim every label: Label {
+    was = (old self).place(label)
+    @place(label) == if is_from(was, recording, at) { moved(was, new_recording, -at) } else { was }
+  }
+
+  proof unlabeled(self, new_recording)
+  tree = @take_tree(recording)
+  spec opened = self
+  (before, after) = @forest.split(tree, at)
+  @forest.shift(after, -at)
+  proof staying_linked(self, opened, tree.slots)
+  @put_tree(recording, before)
+  @put_tree(new_recording, after)
 }
 
 // `size` is that of `recording` before the join.
 pub fn Labels.join(edit self, recording: Str, size: Size, other: Str) {
-  first = @take_root(recording)
-  second = @take_root(other)
-  @shift(second, size)
-  @put_root(recording, [first, second])
-}
+  proved require @is_valid() and other != recording
+  proved require every label: Label {
+    if @place(label) is some(at) {
+      at.position >= 0 and (at.recording != recording or at.position < size)
+    }
+  }
 
-fn Labels.shift(edit self, tree: Slot?, distance: Int) {
-  if tree is some(root) { @nodes[root].offset += distance }
+  claim @is_valid()
+  claim every label: Label {
+    was = (old self).place(label)
+    @place(label) == if is_from(was, other, 0) { moved(was, recording, size) } else { was }
+  }
+
+  prove every slot: Slot {
+    if @home(slot) is some(home) {
+      @forest.position(slot) >= 0 and (home != recording or @forest.position(slot) < size)
+    }
+  } by {
+    labeled(self, slot)
+  }
+
+  first = @take_tree(recording)
+  second = @take_tree(other)
+  spec opened = self
+  @forest.shift(second, size)
+  whole = @forest.merge(first, second)
+  proof staying_linked(self, opened, whole.slots)
+  @put_tree(recording, whole)
 }
 
 fn Labels.vacate(edit self, slot: Slot) {
-  @nodes[slot] = Node { serial: none, text: "", priority: 0, offset: 0 }
+  @tags[slot] = none
   @vacant.push(slot)
 }
 
-// Adds a subtree's labels on a range to `marks`. `base` is the position of its parent.
-// allow(may-not-terminate): Each call goes down a tree that its priorities keep shallow.
-fn Labels.collect(
-  self,
-  tree: Slot?,
-  base: Int,
-  recording: Str,
-  start: Int,
-  end: Int,
-  edit marks: List<Mark>,
-) {
-  slot = tree else return
-  node = @nodes[slot]
-  position = base + node.offset
-  if start <= position {
-    @collect(node.left, position, recording, start, end, edit marks)
+fn Labels.vacate_all(edit self, marks: [Mark]) {
+  proved require @has_sound_vacancies()
+    and every mark in marks { @tag(mark.label.slot) is not none }
+  proved require every later in 0..marks.size {
+    every at in 0..later { marks[at].label.slot != marks[later].label.slot }
   }
 
-  if start <= position < end {
-    serial = node.serial else panic("a tree has no vacant slots")
-    marks.push(Mark { label: Label { slot, serial }, text: node.text, recording, position })
+  claim @has_sound_vacancies() and @tags.size == old @tags.size
+  claim every slot: Slot {
+    @tag(slot) == if is_listed(marks, slot) { none } else { (old self).tag(slot) }
   }
 
-  if position < end {
-    @collect(node.right, position, recording, start, end, edit marks)
+  for done, mark in marks {
+    invariant @has_sound_vacancies() and @tags.size == old @tags.size
+    invariant every slot: Slot {
+      @tag(slot) == if is_listed(marks[..done], slot) { none } else { (old self).tag(slot) }
+    }
+
+    @vacate(mark.label.slot)
   }
 }
 
-fn Labels.take_root(edit self, recording: Str) -> Slot? {
-  root = try @roots.swap_remove(recording)
-  _ = @recordings.swap_remove(root)
-  root
+// Takes a recording's tree from it, which is empty if it has no labels.
+fn Labels.take_tree(edit self, recording: Str) -> Treap {
+  proved require @is_linked()
+  claim @is_linked() and @forest.has(result) and not @trees.has(recording)
+  claim every slot: Slot {
+    result.slots.has(slot) == ((old self).home(slot) == recording)
+      and @home(slot) == if result.slots.has(slot) { none } else { (old self).home(slot) }
+  }
+
+  claim every name: Text {
+    if @trees.has(name) { (old @trees).has(name) }
+  }
+
+  prove every slot: Slot { @slots_of(recording).has(slot) == (@home(slot) == recording) }
+  tree = @trees.swap_remove(recording) else return Treap.empty()
+  if tree.root is some(root) { _ = @recordings.swap_remove(root) }
+  @homes = proof_only(rehomed(@homes, tree.slots, none))
+  tree
 }
 
-// Gives a recording that has no labels these trees, which are in order of position.
-fn Labels.put_root(edit self, recording: Str, trees: [Slot?]) {
-  var merged: Slot? = none
-  for tree in trees { merged = @merge(merged, tree) }
-  root = merged else return
-  @roots[recording] = root
+// Gives a tree to a recording that has none.
+fn Labels.put_tree(edit self, recording: Str, take tree: Treap) {
+  proved require @is_linked() and @forest.has(tree) and not @trees.has(recording)
+  proved require every slot: Slot {
+    if tree.slots.has(slot) { @home(slot) is none }
+  }
+
+  claim @is_linked()
+  claim every slot: Slot {
+    @home(slot) == if tree.slots.has(slot) { recording } else { (old self).home(slot) }
+  }
+
+  claim every name: Text {
+    name == recording or @trees.has(name) == (old @trees).has(name)
+  }
+
+  proof treaps.slots_exist(@forest, tree)
+  root = tree.root else return
+  @homes = proof_only(rehomed(@homes, tree.slots, recording))
+  @trees[recording] = tree
   @recordings[root] = recording
-}
-
-// Splits a tree into the labels before `at`, and the rest.
-// allow(may-not-terminate): Each call goes down a tree that its priorities keep shallow.
-fn Labels.split_tree(edit self, tree: Slot?, at: Int) -> (Slot?, Slot?) {
-  top = tree else return (none, none)
-  if @nodes[top].offset < at {
-    right = @detach(top, @nodes[top].right)
-    (before, after) = @split_tree(right, at)
-    @set_right(top, before)
-    (top, after)
-  } else {
-    left = @detach(top, @nodes[top].left)
-    (before, after) = @split_tree(left, at)
-    @set_left(top, after)
-    (before, top)
-  }
-}
-
-// Merges two trees, where no label of the first is past any of the second.
-// allow(may-not-terminate): Each call goes down a tree that its priorities keep shallow.
-fn Labels.merge(edit self, first: Slot?, second: Slot?) -> Slot? {
-  a = first else return second
-  b = second else return first
-  if @nodes[a].priority > @nodes[b].priority {
-    right = @detach(a, @nodes[a].right)
-    merged = @merge(right, b)
-    @set_right(a, merged)
-    a
-  } else {
-    left = @detach(b, @nodes[b].left)
-    merged = @merge(a, left)
-    @set_left(b, merged)
-    b
-  }
-}
-
-// Makes a child a root, at the same position. The caller replaces the parent's link to it.
-fn Labels.detach(edit self, parent: Slot, child: Slot?) -> Slot? {
-  slot = try child
-  @nodes[slot].offset += @nodes[parent].offset
-  @nodes[slot].parent = none
-  slot
-}
-
-fn Labels.attach(edit self, parent: Slot, child: Slot?) {
-  slot = child else return
-  @nodes[slot].offset -= @nodes[parent].offset
-  @nodes[slot].parent = parent
-}
-
-fn Labels.set_left(edit self, parent: Slot, child: Slot?) {
-  @attach(parent, child)
-  @nodes[parent].left = child
-}
-
-fn Labels.set_right(edit self, parent: Slot, child: Slot?) {
-  @attach(parent, child)
-  @nodes[parent].right = child
 }
 
 // SplitMix64's output function, which makes consecutive numbers look unrelated.

@@ -28,23 +28,16 @@ test "labels are found and listed as in a plain list" (steps: List<Step>, start:
   }
 }
 
-fn Labels.depth(self, tree: Slot?) -> Int {
-  slot = tree else return 0
-  1 + max(@depth(@nodes[slot].left), @depth(@nodes[slot].right))
+fn Labels.depth(self, recording: Str) -> Int {
+  tree = @trees.get(recording) else panic("the recording has labels")
+  treaps.depth(@forest, tree.root)
 }
 
 test "the tree stays shallow when labels come in order, or all on one byte" {
   var labels = Labels.new()
   step = each(1, 0, -1)
   for n in 0..10_000 { _ = labels.add("a", 10_000 + step * n, "") }
-  expect labels.depth(labels.roots.get("a")) <= 45
-}
-
-// Expects that no label outranks its parent, which is what keeps a treap shallow.
-fn Labels.expect_ranked(self) {
-  for node in @nodes {
-    if node.parent is some(parent) { expect node.priority <= @nodes[parent].priority }
-  }
+  expect labels.depth("a") <= 45
 }
 
 type Edit = insert | cut | move | split_and_join | replace_label
@@ -79,8 +72,8 @@ test "the tree stays shallow through each kind of edit" {
     }
 
     if (round + 1) % 250 == 0 {
-      labels.expect_ranked()
-      expect labels.depth(labels.roots.get("a")) <= 40
+      expect treaps.is_ranked(labels.forest, labels.trees["a"].root)
+      expect labels.depth("a") <= 40
     }
   }
 }
@@ -94,8 +87,8 @@ test "the tree stays shallow when it's joined from single labels, at either end"
     labels.join("a", if is_at_end { size } else { 0 }, "b")
   }
 
-  labels.expect_ranked()
-  expect labels.depth(labels.roots.get("a")) <= 40
+  expect treaps.is_ranked(labels.forest, labels.trees["a"].root)
+  expect labels.depth("a") <= 40
 }
 
 test "a steady turnover of labels needs no more memory" {
@@ -105,5 +98,5 @@ test "a steady turnover of labels needs no more memory" {
     _ = labels.remove(label)
   }
 
-  expect labels.nodes.size == 1 and labels.roots.is_empty() and labels.recordings.is_empty()
+  expect labels.forest.size() == 1 and labels.trees.is_empty() and labels.recordings.is_empty()
 }

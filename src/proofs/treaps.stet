@@ -1,0 +1,479 @@
+// What the proofs know of a forest. None of this is built into a program.
+
+part of treaps
+
+// Each slot's whole position.
+spec data Places { positions: List<Int> = [] }
+
+spec data Base { position: Int = 0 }
+
+spec fn Places.shifted(self, slots: [Slot], distance: Int) -> Places {
+  opaque
+
+  claim result.positions.size == @positions.size
+  claim every slot: Slot {
+    if slot < @positions.size {
+      result.positions[slot] == @positions[slot] + if slots.has(slot) { distance } else { 0 }
+    }
+  }
+
+  Places {
+    positions: range_list(0, @positions.size)
+      .map(at => @positions[at] + if slots.any(slot => slot == at) { distance } else { 0 }),
+  }
+}
+
+pub spec fn Forest.position(self, slot: Slot) -> Int { @places.positions.get(slot) else 0 }
+
+// The position that a node's offset is from.
+spec fn Forest.base(self, slot: Slot) -> Int { @position(slot) - (@nodes.get(slot)?.offset else 0) }
+
+spec fn Forest.parent(self, slot: Slot) -> Slot? {
+  if @nodes.get(slot) is some(node) { node.parent } else { none }
+}
+
+spec fn slots_before(slots: [Slot], top: Slot) -> [Slot] { slots[..slots.find(top) else 0] }
+
+spec fn slots_after(slots: [Slot], top: Slot) -> [Slot] {
+  if slots.find(top) is some(at) { slots[at + 1..] } else { [] }
+}
+
+pub spec fn without(slots: [Slot], gone: Slot) -> [Slot] { slots.filter(slot => slot != gone) }
+
+// Whether the links from `root` down make a tree of these slots, and the offsets give their
+// positions.
+spec fn Forest.holds(self, root: Slot?, parent: Slot?, base: Int, slots: [Slot]) -> Bool {
+  decreases slots.size
+
+  top = root else return slots.is_empty()
+  node = @nodes.get(top) else return false
+  slots.has(top)
+    and node.parent == parent
+    and @position(top) == base + node.offset
+    and @holds(node.left, top, @position(top), slots_before(slots, top))
+    and @holds(node.right, top, @position(top), slots_after(slots, top))
+}
+
+// Whether these slots all differ, and are in order of position.
+pub spec fn Forest.is_ordered(self, slots: [Slot]) -> Bool {
+  every later in 0..slots.size {
+    every at in 0..later {
+      slots[at] != slots[later] and @position(slots[at]) <= @position(slots[later])
+    }
+  }
+}
+
+pub spec fn Forest.precedes(self, first: [Slot], second: [Slot]) -> Bool {
+  every a: Slot {
+    every b: Slot {
+      if first.has(a) and second.has(b) { a != b and @position(a) <= @position(b) }
+    }
+  }
+}
+
+// Whether this is a whole search tree.
+pub spec fn Forest.has(self, tree: Treap) -> Bool { @has_from(tree, 0) }
+
+spec fn Forest.has_from(self, tree: Treap, base: Int) -> Bool {
+  @has_subtree(tree)
+    and (tree.root is not some(top) or (@parent(top) is none and @base(top) == base))
+}
+
+spec fn Forest.has_subtree(self, tree: Treap) -> Bool {
+  opaque
+
+  claim if result {
+    if tree.root is some(top) {
+      tree.slots.has(top) and top < @nodes.size
+    } else {
+      tree.slots.is_empty()
+    }
+  }
+
+  claim if tree.root is none and tree.slots.is_empty() { result }
+
+  top = tree.root else return tree.slots.is_empty()
+  @holds(top, @parent(top), @base(top), tree.slots) and @is_ordered(tree.slots)
+}
+
+spec fn Forest.slots_within(self, slots: [Slot], start: Int, end: Int) -> [Slot] {
+  slots.filter(slot => start <= @position(slot) < end)
+}
+
+// Whether only these slots may have changed.
+pub spec fn Forest.differs_in(self, was: Forest, slots: [Slot]) -> Bool {
+  every slot: Slot {
+    if not slots.has(slot) {
+      @nodes.get(slot) == was.nodes.get(slot) and @position(slot) == was.position(slot)
+    }
+  }
+}
+
+// Whether only the links of these slots may have changed, and no position.
+pub spec fn Forest.is_relinked(self, was: Forest, slots: [Slot]) -> Bool {
+  @differs_in(was, slots) and identical(@places, was.places)
+}
+
+spec fn Forest.stays(self, was: Forest, slot: Slot) -> Bool {
+  @parent(slot) == was.parent(slot) and @base(slot) == was.base(slot)
+}
+
+// The slots of the subtree whose root is `slot`.
+spec fn Forest.span(self, root: Slot?, slots: [Slot], slot: Slot) -> [Slot] {
+  decreases slots.size
+
+  top = root else return []
+  node = @nodes.get(top) else return []
+  if top == slot or not slots.has(top) { return slots }
+  if slots_before(slots, top).has(slot) {
+    @span(node.left, slots_before(slots, top), slot)
+  } else {
+    @span(node.right, slots_after(slots, top), slot)
+  }
+}
+
+proof fn ordered_joined(forest: Forest, first: [Slot], second: [Slot]) {
+  claim forest.is_ordered(first + second)
+    == (forest.is_ordered(first) and forest.is_ordered(second) and forest.precedes(first, second))
+
+  prove every at in 0..first.size { (first + second)[at] == first[at] }
+  prove every at in 0..second.size { (first + second)[first.size + at] == second[at] }
+}
+
+// The slots on each side of a tree's top.
+proof fn parts(forest: Forest, slots: [Slot], top: Slot) {
+  require slots.has(top) and forest.is_ordered(slots)
+
+  spec left = slots_before(slots, top)
+  spec right = slots_after(slots, top)
+  claim slots == left + [top] + right and not left.has(top) and not right.has(top)
+  claim every slot: Slot {
+    slots.has(slot) == (left.has(slot) or slot == top or right.has(slot))
+  }
+
+  claim forest.is_ordered(left)
+    and forest.is_ordered(left + [top])
+    and forest.precedes(left + [top], right)
+  claim forest.is_ordered(right)
+    and forest.is_ordered([top] + right)
+    and forest.precedes(left, [top] + right)
+
+  prove slots == left + [top] + right and slots == left + ([top] + right)
+  ordered_joined(forest, left + [top], right)
+  ordered_joined(forest, left, [top] + right)
+}
+
+proof fn assembling(forest: Forest, left: [Slot], top: Slot, right: [Slot]) {
+  require top < forest.nodes.size and not left.has(top)
+  require forest.holds(forest.nodes[top].left, top, forest.position(top), left)
+  require forest.holds(forest.nodes[top].right, top, forest.position(top), right)
+  claim forest.holds(top, forest.parent(top), forest.base(top), left + [top] + right)
+
+  prove (left + [top] + right).find(top) == left.size
+  prove slots_before(left + [top] + right, top) == left
+    and slots_after(left + [top] + right, top) == right
+}
+
+// A tree whose nodes are as they were is still a tree, even if all their positions have moved.
+proof fn moving(
+  forest: Forest,
+  was: Forest,
+  root: Slot?,
+  parent: Slot?,
+  base: Int,
+  slots: [Slot],
+  distance: Int,
+) {
+  require was.holds(root, parent, base, slots)
+  require every slot in slots {
+    forest.nodes.get(slot) == was.nodes.get(slot)
+      and forest.position(slot) == was.position(slot) + distance
+  }
+
+  decreases slots.size
+  claim forest.holds(root, parent, base + distance, slots)
+
+  if root is some(top) {
+    moving(
+      forest,
+      was,
+      was.nodes[top].left,
+      top,
+      was.position(top),
+      slots_before(slots, top),
+      distance,
+    )
+    moving(
+      forest,
+      was,
+      was.nodes[top].right,
+      top,
+      was.position(top),
+      slots_after(slots, top),
+      distance,
+    )
+  }
+}
+
+// The same, if its root has a new parent or offset.
+proof fn rerooting(forest: Forest, was: Forest, tree: Treap, distance: Int) {
+  require was.has_subtree(tree)
+  require tree.root is some(top)
+    and forest.nodes.get(top) is some(node)
+    and node.left == was.nodes[top].left
+    and node.right == was.nodes[top].right
+  require every slot in tree.slots {
+    (slot == tree.root or forest.nodes.get(slot) == was.nodes.get(slot))
+      and forest.position(slot) == was.position(slot) + distance
+  }
+
+  claim forest.has_subtree(tree)
+
+  if tree.root is some(top) {
+    parts(was, tree.slots, top)
+    moving(
+      forest,
+      was,
+      was.nodes[top].left,
+      top,
+      was.position(top),
+      slots_before(tree.slots, top),
+      distance,
+    )
+    moving(
+      forest,
+      was,
+      was.nodes[top].right,
+      top,
+      was.position(top),
+      slots_after(tree.slots, top),
+      distance,
+    )
+  }
+}
+
+// A change to some slots leaves alone any tree that has none of them.
+proof fn leaving_alone(forest: Forest, was: Forest, changed: [Slot], tree: Treap) {
+  about forest.differs_in(was, changed), was.has_subtree(tree)
+
+  require forest.differs_in(was, changed) and was.has_subtree(tree)
+  require every slot: Slot { not (tree.slots.has(slot) and changed.has(slot)) }
+
+  claim forest.has_subtree(tree)
+
+  if tree.root is not none { rerooting(forest, was, tree, 0) }
+}
+
+proof fn are_nodes(forest: Forest, root: Slot?, parent: Slot?, base: Int, slots: [Slot]) {
+  require forest.holds(root, parent, base, slots)
+  decreases slots.size
+  claim every slot in slots { slot < forest.nodes.size }
+
+  if root is some(top) {
+    prove slots == slots_before(slots, top) + [top] + slots_after(slots, top)
+    are_nodes(forest, forest.nodes[top].left, top, forest.position(top), slots_before(slots, top))
+    are_nodes(forest, forest.nodes[top].right, top, forest.position(top), slots_after(slots, top))
+  }
+}
+
+// Every node but the root has its parent in the tree.
+proof fn climbing(
+  forest: Forest,
+  root: Slot?,
+  parent: Slot?,
+  base: Int,
+  slots: [Slot],
+  slot: Slot,
+) {
+  require forest.holds(root, parent, base, slots) and slots.has(slot)
+  decreases slots.size
+  claim slot < forest.nodes.size
+  claim if slot == root {
+    forest.parent(slot) == parent and forest.base(slot) == base
+  } else {
+    forest.parent(slot) is some(above)
+      and slots.has(above)
+      and forest.base(slot) == forest.position(above)
+  }
+
+  if root is some(top) and top != slot {
+    prove slots == slots_before(slots, top) + [top] + slots_after(slots, top)
+    if slots_before(slots, top).has(slot) {
+      climbing(
+        forest,
+        forest.nodes[top].left,
+        top,
+        forest.position(top),
+        slots_before(slots, top),
+        slot,
+      )
+    } else {
+      climbing(
+        forest,
+        forest.nodes[top].right,
+        top,
+        forest.position(top),
+        slots_after(slots, top),
+        slot,
+      )
+    }
+  }
+}
+
+proof fn within_parts(
+  forest: Forest,
+  left: [Slot],
+  top: Slot,
+  right: [Slot],
+  start: Int,
+  end: Int,
+) {
+  require forest.is_ordered(left + [top] + right)
+
+  spec position = forest.position(top)
+  claim forest.slots_within(left + [top] + right, start, end)
+    == (if start <= position { forest.slots_within(left, start, end) } else { [] })
+      + (if start <= position < end { [top] } else { [] })
+      + (if position < end { forest.slots_within(right, start, end) } else { [] })
+
+  ordered_joined(forest, left + [top], right)
+  ordered_joined(forest, left, [top])
+  prove every slot in left { forest.position(slot) <= position }
+  prove every slot in right { forest.position(slot) >= position }
+  if start > position { prove forest.slots_within(left, start, end) == [] }
+  if position >= end { prove forest.slots_within(right, start, end) == [] }
+}
+
+proof fn spanning(
+  forest: Forest,
+  root: Slot?,
+  parent: Slot?,
+  base: Int,
+  slots: [Slot],
+  slot: Slot,
+) {
+  require forest.holds(root, parent, base, slots) and forest.is_ordered(slots) and slots.has(slot)
+  decreases slots.size
+
+  spec span = forest.span(root, slots, slot)
+  claim forest.holds(slot, forest.parent(slot), forest.base(slot), span) and forest.is_ordered(span)
+  claim every below: Slot {
+    if span.has(below) { slots.has(below) }
+  }
+
+  claim if slot == root {
+    span == slots
+  } else {
+    forest.parent(slot) is some(above) and not span.has(above)
+  }
+
+  if root is some(top) and top != slot {
+    parts(forest, slots, top)
+    if slots_before(slots, top).has(slot) {
+      spanning(
+        forest,
+        forest.nodes[top].left,
+        top,
+        forest.position(top),
+        slots_before(slots, top),
+        slot,
+      )
+    } else {
+      spanning(
+        forest,
+        forest.nodes[top].right,
+        top,
+        forest.position(top),
+        slots_after(slots, top),
+        slot,
+      )
+    }
+  }
+}
+
+proof fn without_middle(left: [Slot], top: Slot, right: [Slot]) {
+  claim if not left.has(top) and not right.has(top) {
+    without(left + [top] + right, top) == left + right
+  }
+}
+
+proof fn dropping(forest: Forest, slots: [Slot], slot: Slot) {
+  require forest.is_ordered(slots) and slots.has(slot)
+  claim forest.is_ordered(without(slots, slot))
+
+  parts(forest, slots, slot)
+  without_middle(slots_before(slots, slot), slot, slots_after(slots, slot))
+  ordered_joined(forest, slots_before(slots, slot), slots_after(slots, slot))
+}
+
+// A tree is still a tree once a node's parent links to an heir in its place.
+proof fn replacing(
+  forest: Forest,
+  was: Forest,
+  root: Slot?,
+  parent: Slot?,
+  base: Int,
+  slots: [Slot],
+  slot: Slot,
+  above: Slot,
+  heir: Slot?,
+) {
+  require was.holds(root, parent, base, slots) and was.is_ordered(slots) and slots.has(slot)
+  require slot != root and was.parent(slot) == above and identical(forest.places, was.places)
+
+  spec span = was.span(root, slots, slot)
+
+  require forest.holds(heir, above, forest.position(above), without(span, slot))
+  require was.nodes.get(above) is some(node)
+    and forest.nodes.get(above)
+      == if node.left == slot { Node { ..node, left: heir } } else { Node { ..node, right: heir } }
+  require every other: Slot {
+    other == above or span.has(other) or forest.nodes.get(other) == was.nodes.get(other)
+  }
+
+  decreases slots.size
+
+  claim forest.holds(root, parent, base, without(slots, slot))
+
+  if root is some(top) {
+    spec (node, position) = (was.nodes[top], was.position(top))
+    spec (left, right) = (slots_before(slots, top), slots_after(slots, top))
+    parts(was, slots, top)
+    prove without(slots, slot) == without(left, slot) + [top] + without(right, slot)
+    if left.has(slot) {
+      spanning(was, node.left, top, position, left, slot)
+      climbing(was, node.left, top, position, left, slot)
+      if node.left != slot {
+        replacing(forest, was, node.left, top, position, left, slot, above, heir)
+      }
+
+      moving(forest, was, node.right, top, position, right, 0)
+      prove without(right, slot) == right
+    } else {
+      spanning(was, node.right, top, position, right, slot)
+      climbing(was, node.right, top, position, right, slot)
+      if node.right != slot {
+        replacing(forest, was, node.right, top, position, right, slot, above, heir)
+      }
+
+      moving(forest, was, node.left, top, position, left, 0)
+      prove without(left, slot) == left and node.left != slot
+    }
+
+    assembling(forest, without(left, slot), top, without(right, slot))
+  }
+}
+
+proof fn within_is_ordered(forest: Forest, slots: [Slot], start: Int, end: Int) {
+  require forest.is_ordered(slots)
+  claim forest.is_ordered(forest.slots_within(slots, start, end))
+}
+
+pub proof fn slots_exist(forest: Forest, tree: Treap) {
+  require forest.has(tree)
+  claim every slot: Slot {
+    if tree.slots.has(slot) { slot < forest.size() }
+  }
+
+  are_nodes(forest, tree.root, none, 0, tree.slots)
+}
