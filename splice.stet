@@ -86,6 +86,7 @@ pub fn Volume.create(edit self, name: Str) fails Refusal {
   claim if succeeds { @has(name) and @bytes(name).is_empty() }
   claim @keeps_others(old self, name, name)
   claim every label: Label { @place(label) == (old self).place(label) }
+  claim @data_writes() == (old self).data_writes()
 
   @check_unused(name)
   @trees[name] = Tree.empty()
@@ -105,6 +106,8 @@ pub fn Volume.delete(edit self, name: Str) -> List<Mark> fails Refusal {
   claim if succeeds {
     (old self).lists(result, name, 0, (old self).bytes(name).size)
   }
+
+  claim @data_writes() == (old self).data_writes()
 
   removed = @cut(name, 0, @size(name))
   proof shapes.size_of_sound(@trees[name].shapes)
@@ -207,6 +210,7 @@ pub fn Volume.cut(edit self, name: Str, start: Int, end: Int) -> List<Mark> fail
   }
 
   claim if succeeds { (old self).lists(result, name, start, end) }
+  claim if start == 0 and end == was.size { @data_writes() == (old self).data_writes() }
 
   before = @tree(name)
   check_range(before, start, end)
@@ -472,6 +476,16 @@ pub spec fn Volume.keeps_others(self, before: Volume, first: Str, second: Str) -
 pub spec fn Volume.blocks_in_use(self) -> Int { total_blocks(@trees) }
 
 pub spec fn Volume.free_blocks(self) -> Int { @disk.free() }
+
+// A tree is never tall, so the free blocks that an edit may need are always few.
+pub proof fn levels_are_few(volume: Volume, name: Str) {
+  claim 1 << volume.levels(name) <= max(volume.bytes(name).size, 1)
+
+  if volume.trees.get(name) is some(found) and found.shapes is [top] {
+    shapes.height_is_small(top)
+    shapes.size_of_sound(found.shapes)
+  }
+}
 
 spec fn total_blocks(trees: Map<Text, Tree>) -> Int {
   trees.entry_list().sum(entry => shapes.blocks(entry.value.shapes))

@@ -76,6 +76,7 @@ pub fn cut(edit disk: Disk, tree: Tree, start: Int, end: Int) -> Tree fails Disk
 
   claim if succeeds { result.is_packed(disk) }
   claim disk.data_writes <= old disk.data_writes + 2
+  claim if start == 0 and end == tree.size() { disk.data_writes == old disk.data_writes }
 
   proof stored_are_on(tree.shapes, disk)
   var batch = Batch.new(disk)
@@ -99,6 +100,7 @@ pub fn cut(edit disk: Disk, tree: Tree, start: Int, end: Int) -> Tree fails Disk
   proof adding_piece(draft.row(), rest.row(), disk.block_size)
   draft.append(rest, edit batch)
 
+  proof if start == 0 and end == tree.size() { shapes.silence_has_no_leaves(draft.shapes()) }
   spec plan = Plan { height: tree.height }
   proof {
     spec data = new_blocks(draft.row(), disk.block_size)

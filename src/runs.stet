@@ -284,6 +284,7 @@ fn open_neighbor(
 // Gives parents to all the subtrees of the lowest height.
 fn raise(edit runs: List<Run>, lowest: Size, disk: Disk, edit batch: Batch) {
   proved require batch.is_for(disk) and are_old_above(runs, lowest, disk)
+  proved require every run in runs { run.height != lowest or run.entries.size >= 2 }
   claim if succeeds { leaves(shapes_of(runs)) == leaves(shapes_of(old runs)) }
   claim if succeeds {
     is_balanced(shapes_of(old runs), shapes_of(runs), old batch, batch, disk)
@@ -347,6 +348,7 @@ fn raise(edit runs: List<Run>, lowest: Size, disk: Disk, edit batch: Batch) {
 // Shares a run's subtrees evenly among as few new nodes as will hold them.
 fn write_parents(run: Run, disk: Disk, edit batch: Batch) -> Run {
   proved require batch.is_for(disk)
+  proved require run.entries.size >= 2
   claim if succeeds {
     result.height == run.height + 1 and leaves(result.shapes) == leaves(run.shapes)
   }
@@ -400,7 +402,7 @@ fn Run.push_node(
   below: ProofOnly<List<Shape>>,
 ) {
   proved require batch.is_for(disk)
-    and children.size > 0
+    and children.size >= 2
     and describes(below, children, @height - 1)
   claim @height == old @height
   claim if succeeds { leaves(@shapes) == leaves(old @shapes) + leaves(below) }

@@ -21,6 +21,7 @@ pub spec type Shape {
   claim if @height == 0 { @size <= @bytes.size and @children.is_empty() }
   claim if @height > 0 {
     @block is not none
+      and @children.size >= 2
       and tree.lists(@bytes, @entries)
       and describes(@children, @entries, @height - 1)
       and @size == total_size(@children)
@@ -33,7 +34,7 @@ pub spec fn Shape.data(block: Block?, bytes: [u8], size: Int) -> Shape {
 }
 
 pub spec fn Shape.node(block: Block, bytes: [u8], entries: [Entry], children: [Shape]) -> Shape {
-  require not children.is_empty()
+  require children.size >= 2
   require tree.lists(bytes, entries), describes(children, entries, children[0].height)
 
   Shape {
@@ -355,4 +356,24 @@ pub proof fn stored_are_on(shapes: [Shape], disk: Disk) {
 
 pub proof fn sizes_add_up(row: [Leaf]) {
   claim sizes_of(row).sum() == row.flat_map(leaf => leaf.bytes).size
+}
+
+// Each level at least doubles the bytes.
+pub proof fn height_is_small(shape: Shape) {
+  claim 1 << shape.height <= shape.size
+
+  if shape.height > 0 {
+    height_is_small(shape.children[0])
+    height_is_small(shape.children[1])
+    one_more(shape.children, 0)
+    one_more(shape.children, 1)
+  }
+}
+
+pub proof fn silence_has_no_leaves(shapes: [Shape]) {
+  require sound(shapes).is_empty()
+  claim leaves(shapes).is_empty()
+
+  size_of_sound(shapes)
+  sizes_are_positive(shapes)
 }

@@ -24,7 +24,11 @@ pub type Tree {
   pub readonly height: Size = 0,
   pub readonly shapes: ProofOnly<List<Shape>> = proof_only([]),
 }
-  claim if @root is some(root) { describes(@shapes, [root], @height) } else { @shapes.is_empty() }
+  claim if @root is some(root) {
+    describes(@shapes, [root], @height)
+  } else {
+    @shapes.is_empty() and @height == 0
+  }
 
 pub fn Tree.empty() -> Tree { Tree {} }
 
