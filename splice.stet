@@ -42,6 +42,15 @@ pub type Volume { disk: Disk, trees: Map<Text, Tree>, labels: Labels }
     every label: Label { (old self).place(label) is none or @place(label) is not none }
   }
 
+  // A label that has been removed never comes back, and is never given out again.
+  claim every pub method {
+    every label: Label {
+      if (old self).has_issued(label) {
+        @has_issued(label) and ((old self).place(label) is not none or @place(label) is none)
+      }
+    }
+  }
+
   // A call that's refused has changed nothing.
   claim every pub method {
     if fails { identical(self, old self) }
@@ -350,6 +359,7 @@ pub fn Volume.add_label(edit self, name: Str, at: Int, text: Str) -> Label fails
   }
 
   claim identical(@trees, old @trees) and identical(@disk, old @disk)
+  claim if succeeds { @has_issued(result) and not (old self).has_issued(result) }
 
   size = @size(name)
   if not 0 <= at < size { fail :out_of_range }
@@ -443,6 +453,8 @@ pub spec fn Volume.levels(self, name: Str) -> Int {
 
 // Where a label is, or none if it has been removed. `find_label` says that this is what it returns.
 pub spec fn Volume.place(self, label: Label) -> Place? { @labels.place(label) }
+
+pub spec fn Volume.has_issued(self, label: Label) -> Bool { @labels.has_issued(label) }
 
 // Whether these are all the labels on a range, each once, in order of position.
 pub spec fn Volume.lists(self, marks: [Mark], name: Str, start: Int, end: Int) -> Bool {

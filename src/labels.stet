@@ -45,6 +45,8 @@ pub spec fn Labels.place(self, label: Label) -> Place? {
   Place { text: tag.text, recording, position: @forest.position(label.slot) }
 }
 
+pub spec fn Labels.has_issued(self, label: Label) -> Bool { label.serial < @issued }
+
 pub spec fn is_on(place: Place?, recording: Str, start: Int, end: Int) -> Bool {
   place is some(at) and at.recording == recording and start <= at.position < end
 }
@@ -88,6 +90,7 @@ pub fn Labels.add(edit self, recording: Str, position: Size, text: Str) -> Label
   claim @is_valid() and (old self).place(result) is none
   claim @place(result) == Place { text, recording, position }
   claim every label: Label { label == result or @place(label) == (old self).place(label) }
+  claim not (old self).has_issued(result) and @has_issued(result) and @issued > old @issued
 
   serial = @issued
   @issued += 1
