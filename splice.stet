@@ -9,8 +9,8 @@ pub module
 import ./src/disk { Cell, Disk }
 import ./src/edits
 import ./src/labels { Labels, is_from, is_on, moved }
-import ./src/shapes { are_on, are_stored, count }
 import ./src/tree { Tree }
+import ./src/proofs/shapes { are_on, are_stored, count }
 
 pub type BlockSize = disk.BlockSize
 pub type BlockCount = disk.BlockCount

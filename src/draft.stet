@@ -6,29 +6,29 @@
 // In a finished tree, no two neighboring data blocks would fit in one. That can only stop being
 // true where a block has shrunk or has a new neighbor. So a draft opens the tree down to the blocks
 // on both sides of each such place, and the finish merges those that fit.
-import ./dips {
+
+part proofs/draft
+
+import ./disk { Batch, Cell, Disk }
+import ./packer { Packer }
+import ./runs { Run, shapes_of }
+import ./tree { Entry, Tree }
+import ./proofs/dips {
   data_is_no_worse, descending, dips, dips_joined, dips_of_run, is_no_worse_back, is_no_worse_front,
   parts_are_no_worse,
 }
-import ./disk { Batch, Cell, Disk }
-import ./growth { is_left_of, opening_leaves_less }
-import ./packer { Packer }
-import ./runs { Run, shapes_of }
-import ./seams {
+import ./proofs/growth { is_left_of, opening_leaves_less }
+import ./proofs/seams {
   can_meet, is_packed, is_packed_inside, opening_shows_seams, packed_shows_seams, seams_joined,
   shows_seams,
 }
-import ./shapes {
-  Leaf, Shape, are_kept, are_on, blocks, count, describes, is_balanced, leaves, opened, sound,
-  total_size,
+import ./proofs/shapes {
+  Leaf, Shape, are_kept, are_on, around, blocks, count, describes, is_balanced, joined, leaves,
+  on_joined, opened, opened_within, opening, replaced, size_of_sound, sizes_are_positive, sound,
+  sound_of_one, total_size,
 }
-import ./shapes {
-  around, joined, joined_three, on_joined, opened_within, opening, replaced, sizes_are_positive,
-  size_of_sound, sound_of_one,
-}
-import ./space { Plan, most_nodes, nodes_are_counted, repacking }
-import ./tree { Entry, Tree }
-import ./writes { is_divided, most_writes, new_blocks, new_blocks_joined }
+import ./proofs/space { Plan, most_nodes, nodes_are_counted, repacking }
+import ./proofs/writes { is_divided, most_writes, new_blocks, new_blocks_joined }
 
 pub type Draft { pub readonly disk: read Disk, parts: List<Part>, size: Size }
   claim @size == total_size(in_parts(@parts)) and are_on(in_parts(@parts), @disk)
@@ -46,19 +46,6 @@ fn Part.size(self) -> Size {
     :loose(bytes) => bytes.size
   }
 }
-
-spec fn Part.shapes(self) -> [Shape] {
-  match self {
-    :stored(run) => run.shapes
-    :loose(bytes) => if bytes.is_empty() { [] } else { [Shape.data(none, bytes, bytes.size)] }
-  }
-}
-
-spec fn in_parts(parts: [Part]) -> [Shape] { parts.flat_map(part => part.shapes()) }
-
-pub spec fn Draft.shapes(self) -> [Shape] { in_parts(@parts) }
-
-pub spec fn Draft.row(self) -> [Leaf] { leaves(@shapes()) }
 
 pub fn Draft.of_tree(tree: Tree, disk: Disk, edit batch: Batch) -> Draft {
   proved require are_on(tree.shapes, disk) and are_kept(tree.shapes, batch, disk)
@@ -117,21 +104,6 @@ pub fn Draft.of_bytes(bytes: [u8], disk: Disk) -> Draft {
 // starts. Loose bytes count as one data block.
 data Spot { part: Size, index: Size, start: Size }
 
-// Which of the draft's subtrees a spot is in.
-spec fn Spot.number(self, parts: [Part]) -> Int {
-  in_parts(parts[..min(@part, parts.size)]).size + @index
-}
-
-spec fn Spot.has(self, parts: [Part], position: Int) -> Bool {
-  (all, number) = (in_parts(parts), @number(parts))
-  @part < parts.size
-    and @index < parts[@part].shapes().size
-    and number < all.size
-    and identical(all[number], parts[@part].shapes()[@index])
-    and @start == total_size(all[..number])
-    and @start <= position < @start + all[number].size
-}
-
 fn Draft.find(self, position: Int) -> Spot {
   require 0 <= position < @size
   claim result.has(@parts, position)
@@ -184,16 +156,6 @@ fn Draft.expose(edit self, position: Int, edit batch: Batch) -> Spot {
   }
 
   spot
-}
-
-// Whether a draft has the data blocks and loose bytes that it had, and has released any nodes that
-// it has opened.
-spec fn Draft.is_same_as(self, before: Draft, was: Batch, batch: Batch) -> Bool {
-  identical(@disk, before.disk)
-    and @size == before.size
-    and leaves(@shapes()) == leaves(before.shapes())
-    and is_left_of(@shapes(), before.shapes(), @disk)
-    and is_balanced(before.shapes(), @shapes(), was, batch, @disk)
 }
 
 // Replaces one node with its children.
@@ -490,12 +452,6 @@ pub fn Draft.discard(take self, edit batch: Batch) {
 
     if part is :stored(run) { run.release(@disk, edit batch) }
   }
-}
-
-// The most free blocks that finishing the draft takes.
-pub spec fn Draft.most_blocks(self, plan: Plan) -> Int {
-  data = new_blocks(@row(), @disk.block_size)
-  data + most_nodes(@shapes(), 0, data, plan, tree.max_children(@disk.block_size))
 }
 
 // Writes the blocks that changed, and the nodes above them.

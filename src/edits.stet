@@ -1,17 +1,17 @@
 // The edits, on trees. Each uses up the trees that it's given, unless it fails because the disk is
 // full, and then it has changed nothing.
-import ./dips { dips, dips_at_ends }
 import ./disk { Batch, BlockSize, Disk, DiskFull }
 import ./draft { Draft }
-import ./growth {
+import ./tree { Tree, max_children }
+import ./proofs/dips { dips, dips_at_ends }
+import ./proofs/growth {
   Start, data_blocks_are_leaves, halving_growth, rebuilding, steady_growth, two_trees,
 }
-import ./shapes { Leaf, leaves, are_stored, is_traded, stored_are_on }
-import ./space { Plan, nodes_are_counted }
-import ./tree { Tree, max_children }
-import ./writes { cutting, new_blocks, new_blocks_joined, piece_blocks, stored_blocks }
-import ./writes {
-  adding_front, adding_one, adding_packed, adding_piece, dividing, most_writes, most_writes_before,
+import ./proofs/shapes { Leaf, are_stored, is_traded, leaves, stored_are_on }
+import ./proofs/space { Plan, nodes_are_counted }
+import ./proofs/writes {
+  adding_front, adding_one, adding_packed, adding_piece, cutting, dividing, new_blocks,
+  new_blocks_joined, piece_blocks, stored_blocks,
 }
 
 // The most free blocks that an insert needs: those that its bytes fill, the nodes above them, and

@@ -7,8 +7,8 @@
 //
 // All data blocks are at the same depth. Every node but the root is at least half full.
 import ./disk { Batch, Block, BlockSize, Cell, Disk }
-import ./seams
-import ./shapes {
+import ./proofs/seams
+import ./proofs/shapes {
   Shape, are_kept, are_on, count, describes, is_balanced, leaves, sizes_of, sound, total_size,
 }
 

@@ -3,10 +3,10 @@
 //
 // The subtrees that have lost their parents fitted in the nodes that were released. So at each
 // level, only new subtrees and extra dips need more nodes than that.
-import ./disk { Disk }
+import ../disk { Disk }
+import ../tree
 import ./shapes { Shape, are_on, blocks, blocks_above, joined, leaves, opened, sound_of_one }
 import ./space { Plan, most_nodes, tops }
-import ./tree
 
 // How many more children the nodes just above this level have room for.
 spec fn vacancies_in(shape: Shape, level: Int, width: Int) -> Int {

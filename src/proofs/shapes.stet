@@ -3,8 +3,8 @@
 // A Shape is a whole subtree as a plain value, so what's true of it stays true while the disk
 // changes. Each Tree and Run carries the shapes of its entries, and a Volume's claim ties those to
 // the disk: together they have exactly the disk's cells.
-import ./disk { Batch, Block, Cell, Disk }
-import ./tree { Entry }
+import ../disk { Batch, Block, Cell, Disk }
+import ../tree { Entry }
 
 pub spec type Shape {
   // This is none for loose bytes, which count as a data block.
