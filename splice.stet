@@ -513,7 +513,6 @@ proof fn stored(volume: Volume, name: Str) {
   spec found = volume.trees[name].shapes
   claim are_stored(found, volume.disk) and are_on(found, volume.disk)
 
-  prove are_stored(found, volume.disk)
   shapes.stored_are_on(found, volume.disk)
 }
 

@@ -94,7 +94,6 @@ pub fn Draft.of_bytes(bytes: [u8], disk: Disk) -> Draft {
 
   proof if not bytes.is_empty() {
     prove identical(in_parts([:loose(bytes)]), [Shape.data(none, bytes, bytes.size)])
-    sound_of_one(Shape.data(none, bytes, bytes.size))
   }
 
   Draft { disk, parts: if bytes.is_empty() { [] } else { [:loose(bytes)] }, size: bytes.size }
@@ -196,13 +195,7 @@ fn as_parts(take pieces: List<Run>) -> List<Part> {
   claim every part in result { not part.shapes().is_empty() }
 
   var parts = List<Part>()
-  for done, run in take pieces {
-    invariant identical(in_parts(parts), shapes_of((old pieces)[..done]))
-    invariant every part in parts { not part.shapes().is_empty() }
-
-    proof around(old pieces, done, item => item.shapes)
-    parts.push(:stored(run))
-  }
+  for run in take pieces { parts.push(:stored(run)) }
 
   parts
 }
@@ -214,7 +207,6 @@ fn Draft.expose_first(edit self, edit batch: Batch) {
   claim if @shapes().first() is some(first) { first.height == 0 }
   claim is_no_worse_back(@shapes(), (old self).shapes())
 
-  proof sizes_are_positive(@shapes())
   if @size > 0 { _ = @expose(0, edit batch) }
   proof sizes_are_positive(@shapes())
 }
@@ -226,7 +218,6 @@ fn Draft.expose_last(edit self, edit batch: Batch) {
   claim if @shapes().last() is some(last) { last.height == 0 }
   claim is_no_worse_front(@shapes(), (old self).shapes())
 
-  proof sizes_are_positive(@shapes())
   if @size > 0 { _ = @expose(@size - 1, edit batch) }
   proof sizes_are_positive(@shapes())
 }
@@ -376,8 +367,6 @@ fn Draft.push_block(edit self, entry: Entry, shape: ProofOnly<Shape>) {
 
   @parts.push(:stored(Run.of_block(entry, shape)))
   @size += entry.size
-  prove identical(in_parts(@parts), (old self).shapes() + [shape])
-  proof seams_joined((old self).shapes(), [shape], @disk.block_size)
 }
 
 fn Draft.prepend_bytes(edit self, bytes: [u8]) {
@@ -390,8 +379,6 @@ fn Draft.prepend_bytes(edit self, bytes: [u8]) {
 
   @parts.insert(0, :loose(bytes))
   @size += bytes.size
-  prove identical(in_parts(@parts), [Shape.data(none, bytes, bytes.size)] + (old self).shapes())
-  proof seams_joined([Shape.data(none, bytes, bytes.size)], (old self).shapes(), @disk.block_size)
 }
 
 pub fn Draft.append(edit self, take next: Draft, edit batch: Batch) {
@@ -418,14 +405,10 @@ pub fn Draft.append(edit self, take next: Draft, edit batch: Batch) {
   spec (left, right) = (@shapes(), next.shapes())
   proof sizes_are_positive(left)
   proof sizes_are_positive(right)
-  prove left.is_empty()
-    or right.is_empty()
-    or can_meet(left[left.size - 1], right[0], @disk.block_size)
   @size += next.size
   @parts.append(take next.parts)
   prove identical(in_parts(@parts), left + right)
   proof joined(left, right)
-  proof seams_joined(left, right, @disk.block_size)
   prove every level: Size {
     every after: Bool {
       dips(left + right, level, true, after)
@@ -446,7 +429,6 @@ pub fn Draft.discard(take self, edit batch: Batch) {
 
     proof {
       around(@parts, done, item => item.shapes())
-      joined(in_parts(@parts[..done]), part.shapes())
       on_joined(in_parts(@parts[..done]), part.shapes(), in_parts(@parts[done + 1..]), @disk)
     }
 

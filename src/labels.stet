@@ -124,7 +124,6 @@ pub fn Labels.find(self, label: Label) -> Mark? {
   some(some(tag)) = @tags.get(label.slot) else return none
   if tag.serial != label.serial { return none }
 
-  proof if @home(label.slot) is some(home) { prove @slots_of(home).has(label.slot) }
   (root, position) = @forest.locate(label.slot, proof_only(@tree_with(label.slot)))
   recording = @recordings.get(root) else panic("every root is a recording's")
   Mark { label, text: tag.text, recording, position }
@@ -147,21 +146,9 @@ pub fn Labels.within(self, recording: Str, start: Int, end: Int) -> List<Mark> {
         and @place(marks[at].label) == marks[at].place()
     }
 
-    prove @slots_of(recording).has(found.slot)
     tag = @tags[found.slot] else panic("a tree has no vacant slots")
     label = Label { slot: found.slot, serial: tag.serial }
     marks.push(Mark { label, text: tag.text, recording, position: found.position })
-  }
-
-  prove every label: Label {
-    if is_on(@place(label), recording, start, end) {
-      any mark in marks { mark.label == label }
-    }
-  } by {
-    prove @slots_of(recording).has(label.slot)
-    if all.find_where(found => found.slot == label.slot) is some(at) {
-      prove marks[at].label == label
-    }
   }
 
   marks
@@ -328,7 +315,6 @@ fn Labels.vacate_all(edit self, marks: [Mark]) {
   }
 
   for done, mark in marks {
-    invariant @has_sound_vacancies() and @tags.size == old @tags.size
     invariant every slot: Slot {
       @tag(slot) == if is_listed(marks[..done], slot) { none } else { (old self).tag(slot) }
     }
@@ -350,7 +336,6 @@ fn Labels.take_tree(edit self, recording: Str) -> Treap {
     if @trees.has(name) { (old @trees).has(name) }
   }
 
-  prove every slot: Slot { @slots_of(recording).has(slot) == (@home(slot) == recording) }
   tree = @trees.swap_remove(recording) else return Treap.empty()
   if tree.root is some(root) { _ = @recordings.swap_remove(root) }
   @homes = proof_only(rehomed(@homes, tree.slots, none))

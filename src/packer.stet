@@ -77,7 +77,6 @@ pub fn Packer.add_run(edit self, take run: Run, disk: Disk, edit batch: Batch) {
   claim if succeeds { @budget(batch, disk) >= budget and @has_kept_nodes() }
 
   spec (given, had) = (run.shapes, @stored())
-  proof joined(had, given)
   proof joined(@given, given)
   proof new_blocks_joined(leaves(@given), leaves(given), disk.block_size)
   if run.height > 0 {
@@ -92,7 +91,6 @@ pub fn Packer.add_run(edit self, take run: Run, disk: Disk, edit batch: Batch) {
       packed_shows_seams(given, disk.block_size)
       ends(given)
       if old @given.size > 0 { ends(old @given) }
-      joined(old @given, given)
       prove (old self).row().is_empty()
         or are_apart((old self).row(), leaves(given), disk.block_size)
       packed_joined((old self).row(), leaves(given), disk.block_size)
@@ -114,18 +112,11 @@ pub fn Packer.add_run(edit self, take run: Run, disk: Disk, edit batch: Batch) {
   for done, entry in run.entries {
     invariant @is_ready(disk) and @sound() == (old self).sound() + sound(given[..done])
     invariant is_balanced(had + given[..done], @stored(), old batch, batch, disk)
-    invariant @has_packed(disk) and identical(@given, old @given + given[..done])
-    invariant @excess(batch, disk) <= (old self).excess(old batch, disk)
-    invariant @budget(batch, disk) >= budget and @has_kept_nodes()
 
     proof {
       one_more(given, done)
-      prove identical(@given + [given[done]], (old @given + given)[..@given.size + 1])
       joined(had, given[..done])
-      joined(had, given[..done + 1])
-      joined(@stored(), [given[done]])
       prove identical(old @given + given, @given + [given[done]] + given[done + 1..])
-      joined(@given + [given[done]], given[done + 1..])
       new_blocks_joined(leaves(@given + [given[done]]), leaves(given[done + 1..]), disk.block_size)
     }
 
@@ -171,7 +162,6 @@ fn Packer.add_block(
     if @given.size > 0 { ends(@given) }
     joined(@given, [shape])
     prove leaves(@given + [shape]) == leaves(@given) + [shape.leaves()[0]]
-    adding_one(leaves(@given), shape.leaves()[0], disk.block_size)
     new_blocks_joined(leaves(@given), shape.leaves(), disk.block_size)
     prove identical((@given + [shape])[..@given.size], @given)
     prove @ends_in_data() or @row().is_empty() or are_apart(@row(), shape.leaves(), disk.block_size)
@@ -392,7 +382,6 @@ fn Packer.flush(edit self, disk: Disk, edit batch: Batch) {
   proof {
     prove identical(@stored(), (old self).stored() + [shape])
     joined((old self).stored(), [shape])
-    sound_of_one(shape)
   }
 }
 

@@ -50,10 +50,8 @@ pub fn Run.under(
   claim identical(result.shapes, shape.children) and result.height == height - 1
   claim is_balanced([shape], shape.children, old batch, batch, disk)
 
-  prove count([shape], Cell { block: node.block, bytes: shape.bytes }) > 0
   batch.release(disk, node.block)
   entries = tree.decode_node(disk.bytes_of(node.block))
-  prove entries == shape.entries
   Run { height: height - 1, size: node.size, entries, shapes: proof_only(shape.children) }
 }
 
@@ -129,7 +127,6 @@ pub fn Run.release(self, disk: Disk, edit batch: Batch) {
   for done, top in @entries {
     invariant is_balanced(@shapes[..done], [], old batch, batch, disk)
 
-    proof one_more(@shapes, done)
     tree.release(disk, top.block, @height, edit batch, proof_only(@shapes[done]))
   }
 }
@@ -161,7 +158,6 @@ pub fn build(
   loop {
     invariant leaves(shapes_of(runs)) == leaves(given) and are_old_above(runs, level, disk)
     invariant is_balanced(given, shapes_of(runs), old batch, batch, disk)
-    invariant batch.data_writes() == (old batch).data_writes()
     invariant if has_room {
       plan.suits(shapes_of(runs), level)
         and batch.free(disk) >= spare + most_nodes(shapes_of(runs), level, 0, plan, width)
@@ -300,14 +296,8 @@ fn raise(edit runs: List<Run>, lowest: Size, disk: Disk, edit batch: Batch) {
   }
 
   for at in 0..runs.size {
-    invariant runs.size == old runs.size and identical(runs[at..], (old runs)[at..])
-    invariant leaves(shapes_of(runs)) == leaves(shapes_of(old runs))
     invariant is_balanced(shapes_of(old runs), shapes_of(runs), old batch, batch, disk)
     invariant are_old_above(runs[..at], lowest + 1, disk)
-    invariant batch.data_writes() == (old batch).data_writes()
-    invariant every done in 0..at {
-      runs[done].height == max((old runs)[done].height, lowest + 1)
-    }
 
     invariant batch.free(disk)
       == (old batch).free(disk) - parents_for((old runs)[..at], lowest, width)
@@ -324,7 +314,6 @@ fn raise(edit runs: List<Run>, lowest: Size, disk: Disk, edit batch: Batch) {
       spec before = runs
       runs[at] = write_parents(runs[at], disk, edit batch)
       prove identical(runs, before[..at] + [runs[at]] + before[at + 1..])
-      prove identical(shapes_of([runs[at]]), runs[at].shapes)
       proof around(before, at, run => run.shapes)
       proof replaced(before, at, [runs[at]], run => run.shapes)
       proof raising_run(
@@ -366,23 +355,15 @@ fn write_parents(run: Run, disk: Disk, edit batch: Batch) -> Run {
     invariant parents.height == run.height + 1
       and leaves(parents.shapes) == leaves(run.shapes[..start])
     invariant is_balanced(run.shapes[..start], parents.shapes, old batch, batch, disk)
-    invariant batch.data_writes() == (old batch).data_writes()
     invariant parents.shapes.size == index and batch.free(disk) == (old batch).free(disk) - index
 
     end = share_start(children, nodes, index + 1)
-    proof shares_fit(disk.block_size, children, index)
     spec before = parents.shapes
     parents.push_node(run.entries[start..end], disk, edit batch, proof_only(run.shapes[start..end]))
     prove identical(run.shapes[..end], run.shapes[..start] + run.shapes[start..end])
-    proof joined(run.shapes[..start], run.shapes[start..end])
     start = end
   }
 
-  prove start == children by {
-    if nodes > 0 { shares_fit(disk.block_size, children, 0) }
-  }
-
-  prove identical(run.shapes[..start], run.shapes)
   parents
 }
 
@@ -412,15 +393,9 @@ fn Run.push_node(
   var node = disk.new_buffer()
   tree.encode_node(children, edit node)
   spec bytes = disk.padded(node)
-  prove tree.lists(bytes, children)
   block = batch.write(disk, :tree_node, node)
   spec shape = Shape.node(block, bytes, children, below)
-  proof {
-    sizes_agree(below, children, @height - 1)
-    sound_of_one(shape)
-    joined(@shapes, [shape])
-    joined(@shapes, below)
-  }
+  proof { sound_of_one(shape) }
 
   @push(Entry { block, size: children.sum(child => child.size) }, proof_only(shape))
 }

@@ -91,16 +91,6 @@ pub fn Forest.within(self, tree: Treap, start: Int, end: Int) -> List<Found> {
 
   var out = List<Found>()
   @collect(tree, 0, start, end, edit out)
-  spec slots = @slots_within(tree.slots, start, end)
-  prove out.size == slots.size and every at in 0..out.size { out[at].slot == slots[at] }
-  proof within_is_ordered(self, tree.slots, start, end)
-  prove every slot: Slot {
-    if tree.slots.has(slot) and start <= @position(slot) < end {
-      any found in out { found.slot == slot }
-    }
-  } by {
-    if slots.find(slot) is some(at) { prove out[at].slot == slot }
-  }
 
   out
 }
@@ -152,12 +142,10 @@ pub fn Forest.split(edit self, tree: Treap, at: Int) -> (Treap, Treap) {
   if @nodes[top].offset < at {
     (stem, right) = @take_right(tree, top)
     (before, after) = @split(right, at)
-    proof ordered_joined(self, before.slots, after.slots)
     (@put_right(stem, top, before), after)
   } else {
     (left, stem) = @take_left(tree, top)
     (before, after) = @split(left, at)
-    proof ordered_joined(self, before.slots, after.slots)
     (before, @put_left(after, stem, top))
   }
 }
@@ -213,13 +201,10 @@ pub fn Forest.swap_ranges(edit self, tree: Treap, start: Int, middle: Int, end: 
   (up_to_end, after) = @split(tree, end)
   (up_to_middle, second) = @split(up_to_end, middle)
   (before, first) = @split(up_to_middle, start)
-  prove @has(second) and @has(after) and @is_relinked(old self, tree.slots)
   @shift(first, end - middle)
-  prove @has(before) and @has(second) and @has(after)
   @shift(second, start - middle)
   prove @has(before) and @has(first) and @has(after) and @differs_in(old self, tree.slots)
   head = @merge(before, second)
-  prove @has(first) and @has(after)
   tail = @merge(first, after)
   @merge(head, tail)
 }
@@ -245,7 +230,6 @@ pub fn Forest.remove(edit self, tree: Treap, slot: Slot) -> Treap {
   if node.left == slot { node.left = heir.root } else { node.right = heir.root }
   proof {
     if heir.root is not none { rerooting(self, merged, heir, 0) }
-    prove @holds(heir.root, parent, @position(parent), heir.slots)
     replacing(self, old self, tree.root, none, 0, tree.slots, slot, parent, heir.root)
   }
 
@@ -335,7 +319,6 @@ fn Forest.put_left(edit self, left: Treap, stem: Treap, top: Slot) -> Treap {
   claim @stays(old self, top) and @is_relinked(old self, result.slots)
 
   spec right = slots_after(stem.slots, top)
-  proof parts(self, stem.slots, top)
   proof ordered_joined(self, left.slots, stem.slots)
   @attach(top, left)
   @nodes[top].left = left.root
@@ -363,7 +346,6 @@ fn Forest.put_right(edit self, stem: Treap, top: Slot, right: Treap) -> Treap {
   proof {
     if right.root is not none { rerooting(self, old self, right, 0) }
     moving(self, old self, @nodes[top].left, top, @position(top), left, 0)
-    prove stem.slots + right.slots == left + [top] + right.slots
     assembling(self, left, top, right.slots)
   }
 

@@ -116,7 +116,6 @@ pub fn Tree.bytes(self, disk: Disk, start: Int, end: Int) -> List<u8> {
   var out = List<u8>()
   out.reserve_exact(end - start)
   if @root is some(root) {
-    prove identical(@shapes, [@shapes[0]])
     copy_range(disk, root.block, @height, start, end, edit out, proof_only(@shapes[0]))
   }
 
@@ -171,7 +170,6 @@ pub fn Tree.block_sizes(self, disk: Disk) -> List<Size> {
 
   var sizes = List<Size>()
   if @root is some(root) {
-    prove identical(@shapes, [@shapes[0]])
     list_sizes(disk, root, @height, edit sizes, proof_only(@shapes[0]))
   }
 

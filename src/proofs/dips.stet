@@ -64,12 +64,8 @@ pub proof fn dips_joined(left: [Shape], right: [Shape], level: Int, before: Bool
   claim all <= dips(left, level, before, false) + dips(right, level, false, after)
 
   if right.last() is some(last) {
-    prove identical((left + right)[..left.size + right.size - 1], left + right[..right.size - 1])
     dips_joined(left, right[..right.size - 1], level, before, last.height > level)
   }
-
-  dips_at_ends(left, level, before, false)
-  dips_at_ends(right, level, ends_high(left, level, before), after)
 }
 
 pub proof fn dips_of_run(shapes: [Shape], height: Int, level: Int, before: Bool, after: Bool) {
@@ -95,7 +91,6 @@ pub proof fn dips_within(
       + dips(middle, level, ends_high(left, level, before), starts_high(right, level, after))
       + dips(right, level, false, after)
 
-  dips_joined(left + middle, right, level, before, after)
   dips_joined(left, middle, level, before, starts_high(right, level, after))
 }
 
@@ -104,7 +99,6 @@ pub proof fn parts_are_no_worse(shapes: [Shape], at: Int) {
   claim is_no_worse_front(shapes[..at], shapes) and is_no_worse_back(shapes[at..], shapes)
 
   spec (left, right) = (shapes[..at], shapes[at..])
-  prove identical(shapes, left + right)
   prove is_no_worse_front(left, shapes) by {
     prove every level: Size {
       every before: Bool {
@@ -112,17 +106,8 @@ pub proof fn parts_are_no_worse(shapes: [Shape], at: Int) {
       }
     } by {
       dips_joined(left, right, level, before, false)
-      dips_at_ends(left, level, before, false)
       high_start_dips(right, level)
     }
-  }
-
-  prove every level: Size {
-    every after: Bool {
-      dips(right, level, false, after) <= dips(shapes, level, false, after)
-    }
-  } by {
-    dips_joined(left, right, level, false, after)
   }
 }
 
@@ -137,14 +122,12 @@ pub proof fn data_is_no_worse(shapes: [Shape], block: Shape) {
   require block.height == 0
   claim is_no_worse_front(shapes + [block], shapes) and is_no_worse_back([block] + shapes, shapes)
 
-  prove identical((shapes + [block])[..shapes.size], shapes)
   prove every level: Size {
     every after: Bool {
       dips([block] + shapes, level, false, after) <= dips(shapes, level, false, after)
     }
   } by {
     dips_joined([block], shapes, level, false, after)
-    dips_of_run([block], 0, level, false, false)
   }
 }
 
@@ -166,11 +149,6 @@ pub proof fn descending(shapes: [Shape], was: Int, now: Int, position: Int) {
   prove identical(next[..was], left) and identical(next[..was + children.size], left + children)
   if now < was { sizes_grow(next, now + 1, was) }
   if now >= was + children.size { sizes_grow(next, was + children.size, now) }
-  prove was <= now < was + children.size
-  prove identical(next[..now + 1], left + children[..now - was + 1])
-    and identical(shapes[..was + 1], left + [node])
-  prove identical(next[now..], children[now - was..] + right)
-    and identical(shapes[was..], [node] + right)
   lower_ends(left, node, children[..now - was + 1])
   lower_ends(right, node, children[now - was..])
 }
@@ -191,9 +169,7 @@ proof fn lower_ends(others: [Shape], node: Shape, children: [Shape]) {
     }
   } by {
     dips_joined(others, children, level, before, false)
-    dips_joined(others, [node], level, before, false)
     dips_of_run(children, node.height - 1, level, ends_high(others, level, before), false)
-    dips_of_run([node], node.height, level, ends_high(others, level, before), false)
   }
 
   prove every level: Size {
@@ -204,6 +180,5 @@ proof fn lower_ends(others: [Shape], node: Shape, children: [Shape]) {
     dips_joined(children, others, level, false, after)
     dips_joined([node], others, level, false, after)
     dips_of_run(children, node.height - 1, level, false, starts_high(others, level, after))
-    dips_of_run([node], node.height, level, false, starts_high(others, level, after))
   }
 }

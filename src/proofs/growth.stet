@@ -53,7 +53,6 @@ pub proof fn opening_leaves_less(shapes: [Shape], index: Int, disk: Disk) {
   claim is_left_of(opened(shapes, index), shapes, disk)
 
   prove identical(shapes, shapes[..index] + [shapes[index]] + shapes[index + 1..])
-  prove is_left_of(shapes[index].children, [shapes[index]], disk)
 }
 
 // Each block is either at the top, or takes one of the places in a node. No node on the disk has
@@ -91,8 +90,6 @@ proof fn places(shapes: [Shape], level: Int, disk: Disk, height: Int) {
 
 pub proof fn data_blocks_are_leaves(shapes: [Shape], disk: Disk) {
   claim blocks_at(shapes, 0) == leaves(shapes).count(leaf => not leaf.is_loose)
-
-  places(shapes, 0, disk, shapes.sum(shape => shape.height))
 }
 
 // What an edit starts from: one or two trees, of which `low_roots` may be lower than the plan's
@@ -139,13 +136,11 @@ proof fn growth_above(
   places(shapes, level, disk, plan.height)
   places(trees, level, disk, plan.height)
   spec released = blocks_at(trees, level + 1) - blocks_at(shapes, level + 1)
-  prove vacancies(shapes, level, width) <= vacancies(trees, level, width)
   prove tops(shapes, level) + added <= extra + tops(trees, level) + width * released
   if level < plan.height {
     prove tops(trees, level) <= start.low_roots
     spec parents = (tops(shapes, level) + added).ceil_div(width)
     spec more = (extra + start.low_roots).ceil_div(width)
-    prove parents <= more + released
     growth_above(
       shapes,
       trees,
@@ -179,9 +174,6 @@ pub proof fn rebuilding(
 
   places(trees, 0, disk, plan.height)
   prove blocks_above(shapes, plan.height) == 0
-  prove every shape in shapes { shape.height <= plan.height } by {
-    prove shape.blocks_above(plan.height) == 0
-  }
 
   growth_above(shapes, trees, 0, added, extra, start, plan, disk)
 }
@@ -205,7 +197,6 @@ pub proof fn steady_growth(
 
   if levels > 0 {
     spec parents = (extra + start.low_roots).ceil_div(width)
-    prove 0 <= parents <= (most + start.low_roots).ceil_div(3)
     steady_growth(parents + seams - 1, most, levels - 1, start, seams, width)
   }
 }
@@ -222,7 +213,6 @@ pub proof fn halving_growth(extra: Int, levels: Int, width: Int) {
 
   if levels > 0 {
     spec parents = (extra + 1).ceil_div(width)
-    prove 0 < parents <= (extra + 1).ceil_div(3)
     halving_growth(parents, levels - 1, width)
   }
 }
@@ -246,12 +236,10 @@ pub proof fn two_trees(
       + most_nodes(right, level, right_added, one, width)
     <= most_nodes(left + right, level, left_added + right_added, both, width)
 
-  prove tops(left + right, level) == tops(left, level) + tops(right, level)
   if level < height {
     spec (on_left, on_right) = (tops(left, level) + left_added, tops(right, level) + right_added)
     spec (parents, together) =
       (on_left.ceil_div(width) + on_right.ceil_div(width), (on_left + on_right).ceil_div(width) + 1)
-    prove parents <= together
     two_trees(
       left,
       on_left.ceil_div(width),

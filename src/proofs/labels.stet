@@ -73,12 +73,6 @@ proof fn staying_linked(labels: Labels, was: Labels, changed: [Slot]) {
   }
 
   claim labels.is_linked()
-
-  prove every name: Text {
-    if was.trees.get(name) is some(tree) { labels.forest.has(tree) }
-  } by {
-    prove every slot: Slot { not (was.slots_of(name).has(slot) and changed.has(slot)) }
-  }
 }
 
 // Every slot that belongs to a recording is some label's.
@@ -95,10 +89,7 @@ proof fn unlabeled(labels: Labels, recording: Str) {
   require labels.is_valid(), every label: Label { labels.place(label)?.recording != recording }
   claim not labels.trees.has(recording)
 
-  if labels.trees.get(recording) is some(tree) and tree.root is some(root) {
-    prove labels.slots_of(recording).has(root)
-    labeled(labels, root)
-  }
+  if labels.trees.get(recording) is some(tree) and tree.root is some(root) { labeled(labels, root) }
 }
 
 proof fn listed_slots(labels: Labels, marks: [Mark], recording: Str, start: Int, end: Int) {

@@ -54,12 +54,6 @@ pub proof fn heights_of_runs(runs: [Run], low: Int, high: Int) {
   if runs.last() is some(last) {
     spec front = runs[..runs.size - 1]
     heights_of_runs(front, low, high)
-    around(runs, runs.size - 1, run => run.shapes)
-    prove identical(shapes_of(runs), shapes_of(front) + last.shapes)
-    prove identical(shapes_of(runs)[shapes_of(front).size], last.shapes[0])
-    prove every at in 0..shapes_of(front).size {
-      identical(shapes_of(runs)[at], shapes_of(front)[at])
-    }
   }
 }
 
@@ -72,7 +66,6 @@ proof fn neighbors(runs: [Run], at: Int) {
   claim shapes_of(runs)[next - 1].height == runs[at].height
   claim shapes_of(runs)[next].height == runs[at + 1].height
 
-  around(runs, at, run => run.shapes)
   around(runs, at + 1, run => run.shapes)
 }
 
@@ -90,8 +83,6 @@ proof fn parents_by_dips(runs: [Run], lowest: Int, width: Int) {
     spec front = runs[..runs.size - 1]
     parents_by_dips(front, lowest, width)
     parents_so_far(runs, runs.size - 1, lowest, width)
-    around(runs, runs.size - 1, run => run.shapes)
-    prove identical(all, shapes_of(front) + last.shapes)
     dips_joined(shapes_of(front), last.shapes, lowest, true, true)
     dips_of_run(last.shapes, last.height, lowest, ends_high(shapes_of(front), lowest, true), true)
     space.tops_within(shapes_of(front), last.shapes, [], last.height, lowest)
@@ -110,15 +101,5 @@ proof fn parents_are_allowed(runs: [Run], lowest: Size, plan: Plan, width: Int) 
   claim plan.allows(shapes_of(runs), lowest, parents_for(runs, lowest, width), width)
 
   parents_by_dips(runs, lowest, width)
-  if lowest >= plan.height {
-    prove runs.size == 1 by {
-      if runs.size > 1 { prove runs[0].height != runs[1].height }
-    }
-
-    prove identical(shapes_of(runs), runs[0].shapes)
-    prove tops(runs[0].shapes, lowest) == runs[0].entries.size
-    prove parents_for(runs, lowest, width) == runs[0].entries.size.ceil_div(width)
-  } else {
-    prove dips(shapes_of(runs), lowest, true, true) <= plan.seams
-  }
+  if lowest >= plan.height { prove identical(shapes_of(runs), runs[0].shapes) }
 }

@@ -41,9 +41,6 @@ pub proof fn packed_joined(left: [Leaf], right: [Leaf], block_size: Int) {
     == (is_packed(left, block_size)
       and is_packed(right, block_size)
       and (left.is_empty() or right.is_empty() or are_apart(left, right, block_size)))
-
-  prove every at in 0..left.size { (left + right)[at] == left[at] }
-  prove every at in 0..right.size { (left + right)[left.size + at] == right[at] }
 }
 
 pub proof fn seams_joined(left: [Shape], right: [Shape], block_size: Int) {
@@ -53,9 +50,6 @@ pub proof fn seams_joined(left: [Shape], right: [Shape], block_size: Int) {
       and (left.is_empty()
         or right.is_empty()
         or can_meet(left[left.size - 1], right[0], block_size)))
-
-  prove every at in 0..left.size { identical((left + right)[at], left[at]) }
-  prove every at in 0..right.size { identical((left + right)[left.size + at], right[at]) }
 }
 
 // A row of subtrees starts and ends with the data blocks of its first and last.
@@ -69,11 +63,7 @@ pub proof fn ends(shapes: [Shape]) {
     and row[row.size - 1] == last[last.size - 1]
 
   prove identical(shapes, [shapes[0]] + shapes[1..])
-  joined([shapes[0]], shapes[1..])
-  sound_of_one(shapes[0])
   prove identical(shapes, shapes[..shapes.size - 1] + [shapes[shapes.size - 1]])
-  joined(shapes[..shapes.size - 1], [shapes[shapes.size - 1]])
-  sound_of_one(shapes[shapes.size - 1])
 }
 
 // Subtrees that are packed show their seams, since they have none. Nodes that show theirs are
@@ -87,7 +77,6 @@ pub proof fn packed_shows_seams(shapes: [Shape], block_size: Int) {
   if shapes.last() is some(last) {
     spec front = shapes[..shapes.size - 1]
     packed_shows_seams(front, block_size)
-    prove identical(shapes, front + [last])
     joined(front, [last])
     sound_of_one(last)
     if front.size > 0 { ends(front) }
@@ -101,16 +90,7 @@ pub proof fn opening_shows_seams(shapes: [Shape], index: Int, block_size: Int) {
   claim shows_seams(opened(shapes, index), block_size)
 
   spec (node, children) = (shapes[index], shapes[index].children)
-  sound_of_one(node)
-  prove is_packed_inside(node, block_size)
   packed_shows_seams(children, block_size)
   ends(children)
-  if index > 0 { prove can_meet(shapes[index - 1], children[0], block_size) }
-  if index + 1 < shapes.size {
-    prove can_meet(node, shapes[index + 1], block_size)
-    prove can_meet(children[children.size - 1], shapes[index + 1], block_size)
-  }
-
-  seams_joined(shapes[..index], children, block_size)
-  seams_joined(shapes[..index] + children, shapes[index + 1..], block_size)
+  if index + 1 < shapes.size { prove can_meet(node, shapes[index + 1], block_size) }
 }

@@ -178,9 +178,6 @@ pub proof fn joined_three(first: [Shape], second: [Shape], third: [Shape]) {
   }
 
   claim blocks(all) == blocks(first) + blocks(second) + blocks(third)
-
-  joined(first, second)
-  joined(first + second, third)
 }
 
 // The subtrees of one item of a list, and those on either side of it.
@@ -197,10 +194,6 @@ pub proof fn around<T: Exact>(items: [T], at: Int, shapes: fn(T) -> List<Shape>)
   }
 
   claim blocks(all) == blocks(before) + blocks(own) + blocks(after)
-
-  prove identical(items, items[..at] + [items[at]] + items[at + 1..])
-  prove identical([items[at]].flat_map(shapes), own)
-  replaced(items, at, [items[at]], shapes)
 }
 
 // The same, once that item has been replaced by some others.
@@ -217,8 +210,6 @@ pub proof fn replaced<T: Exact>(items: [T], at: Int, others: [T], shapes: fn(T) 
   }
 
   claim blocks(all) == blocks(before) + blocks(own) + blocks(after)
-
-  joined_three(before, own, after)
 }
 
 pub proof fn sound_of_one(shape: Shape) {
@@ -242,8 +233,6 @@ proof fn size_of_sound_below(shapes: [Shape], height: Int) {
 
   if shapes.last() is some(last) {
     size_of_sound_below(shapes[..shapes.size - 1], height)
-    joined(shapes[..shapes.size - 1], [last])
-    sound_of_one(last)
     if last.height > 0 { size_of_sound_below(last.children, height - 1) }
   }
 }
@@ -261,11 +250,6 @@ pub proof fn one_more(shapes: [Shape], index: Int) {
   }
 
   claim blocks(shapes[..index + 1]) == blocks(done) + blocks([next])
-
-  prove identical(shapes[..index + 1], done + [next])
-  prove identical(shapes, shapes[..index + 1] + shapes[index + 1..])
-  joined(done, [next])
-  joined(shapes[..index + 1], shapes[index + 1..])
 }
 
 // Where one subtree's bytes are among those of all.
@@ -276,11 +260,8 @@ pub proof fn sound_at(shapes: [Shape], index: Int) {
   claim 0 <= start and start + shapes[index].size <= sound(shapes).size
   claim sound(shapes)[start..start + shapes[index].size] == sound([shapes[index]])
 
-  prove identical(shapes, shapes[..index] + [shapes[index]] + shapes[index + 1..])
-  joined(shapes[..index], [shapes[index]])
   joined(shapes[..index] + [shapes[index]], shapes[index + 1..])
   size_of_sound(shapes[..index])
-  size_of_sound([shapes[index]])
 }
 
 pub proof fn counted_is_on(shape: Shape, disk: Disk) {
@@ -294,10 +275,6 @@ pub proof fn counted_is_on(shape: Shape, disk: Disk) {
 pub proof fn on_joined(first: [Shape], second: [Shape], third: [Shape], disk: Disk) {
   require are_on(first + second + third, disk)
   claim are_on(second, disk)
-
-  prove every at in 0..second.size {
-    identical(second[at], (first + second + third)[first.size + at])
-  }
 }
 
 pub proof fn opened_within(first: [Shape], second: [Shape], third: [Shape], index: Int) {
@@ -315,11 +292,8 @@ pub proof fn opening(shapes: [Shape], index: Int, disk: Disk) {
   claim total_size(opened(shapes, index)) == total_size(shapes)
   claim if are_on(shapes, disk) { are_on(opened(shapes, index), disk) }
 
-  prove identical(shapes, shapes[..index] + [shapes[index]] + shapes[index + 1..])
-
   joined_three(shapes[..index], [shapes[index]], shapes[index + 1..])
   joined_three(shapes[..index], shapes[index].children, shapes[index + 1..])
-  sound_of_one(shapes[index])
 }
 
 // No subtree is empty, so only the first has the first byte, and only the last has the last.
@@ -365,8 +339,6 @@ pub proof fn height_is_small(shape: Shape) {
   if shape.height > 0 {
     height_is_small(shape.children[0])
     height_is_small(shape.children[1])
-    one_more(shape.children, 0)
-    one_more(shape.children, 1)
   }
 }
 

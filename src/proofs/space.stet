@@ -53,7 +53,6 @@ pub proof fn fewer(
   if level < plan.height {
     spec parents = (tops(shapes, level) + added).ceil_div(width) + plan.seams - 1
     spec was_parents = (tops(was, level) + was_added).ceil_div(width) + plan.seams - 1
-    prove parents <= was_parents
     fewer(shapes, parents, was, was_parents, level + 1, plan, width)
   }
 }
@@ -120,7 +119,6 @@ proof fn one_opened(
     prove parents <= was_parents + 1
     fewer(shapes, parents, was, was_parents, height, plan, width)
   } else {
-    prove parents <= was_parents
     fewer(shapes, parents, shapes, was_parents, level + 1, plan, width)
     one_opened(shapes, was, height, level + 1, was_parents, plan, width)
   }
@@ -130,8 +128,6 @@ pub proof fn tops_within(left: [Shape], middle: [Shape], right: [Shape], height:
   require every shape in middle { shape.height == height and shape.block is not none }
   claim tops(left + middle + right, level)
     == tops(left, level) + tops(right, level) + if level == height { middle.size } else { 0 }
-
-  prove tops(middle, level) == if level == height { middle.size } else { 0 }
 }
 
 // Opening the node next to one of the lowest subtrees keeps to the plan.
@@ -146,19 +142,11 @@ pub proof fn opening_beside(shapes: [Shape], index: Int, lowest: Int, plan: Plan
   claim most_nodes(next, lowest, 0, plan, width) <= most_nodes(shapes, lowest, 0, plan, width) + 1
 
   spec (left, node, right) = (shapes[..index], shapes[index], shapes[index + 1..])
-  prove identical(shapes, left + [node] + right)
   prove every level: Size {
     dips(next, level, true, true) <= dips(shapes, level, true, true)
   } by {
     dips_within(left, [node], right, level, true, true)
     dips_within(left, node.children, right, level, true, true)
-    dips_of_run(
-      [node],
-      node.height,
-      level,
-      ends_high(left, level, true),
-      starts_high(right, level, true),
-    )
     dips_of_run(
       node.children,
       node.height - 1,
@@ -173,7 +161,6 @@ pub proof fn opening_beside(shapes: [Shape], index: Int, lowest: Int, plan: Plan
       <= tops(shapes, at)
         + if at == node.height - 1 { width } else if at == node.height { -1 } else { 0 }
   } by {
-    tops_within(left, [node], right, node.height, at)
     tops_within(left, node.children, right, node.height - 1, at)
   }
 
@@ -217,7 +204,6 @@ pub proof fn raising_run(
     }
   } by {
     tops_within(left, children, right, lowest, level)
-    tops_within(left, parents, right, lowest + 1, level)
   }
 
   prove every level: Size {
@@ -282,7 +268,6 @@ pub proof fn raising(
     if level <= lowest { no_dips_below(shapes, level) }
   }
 
-  parents_are_counted(was, lowest, parents, plan, width)
   if lowest < plan.height {
     fewer(
       shapes,
@@ -293,8 +278,6 @@ pub proof fn raising(
       plan,
       width,
     )
-  } else {
-    prove tops(was, lowest + 1) == 0
   }
 }
 

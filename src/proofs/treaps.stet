@@ -135,9 +135,6 @@ spec fn Forest.span(self, root: Slot?, slots: [Slot], slot: Slot) -> [Slot] {
 proof fn ordered_joined(forest: Forest, first: [Slot], second: [Slot]) {
   claim forest.is_ordered(first + second)
     == (forest.is_ordered(first) and forest.is_ordered(second) and forest.precedes(first, second))
-
-  prove every at in 0..first.size { (first + second)[at] == first[at] }
-  prove every at in 0..second.size { (first + second)[first.size + at] == second[at] }
 }
 
 // The slots on each side of a tree's top.
@@ -157,10 +154,6 @@ proof fn parts(forest: Forest, slots: [Slot], top: Slot) {
   claim forest.is_ordered(right)
     and forest.is_ordered([top] + right)
     and forest.precedes(left, [top] + right)
-
-  prove slots == left + [top] + right and slots == left + ([top] + right)
-  ordered_joined(forest, left + [top], right)
-  ordered_joined(forest, left, [top] + right)
 }
 
 proof fn assembling(forest: Forest, left: [Slot], top: Slot, right: [Slot]) {
@@ -168,10 +161,6 @@ proof fn assembling(forest: Forest, left: [Slot], top: Slot, right: [Slot]) {
   require forest.holds(forest.nodes[top].left, top, forest.position(top), left)
   require forest.holds(forest.nodes[top].right, top, forest.position(top), right)
   claim forest.holds(top, forest.parent(top), forest.base(top), left + [top] + right)
-
-  prove (left + [top] + right).find(top) == left.size
-  prove slots_before(left + [top] + right, top) == left
-    and slots_after(left + [top] + right, top) == right
 }
 
 // A tree whose nodes are as they were is still a tree, even if all their positions have moved.
@@ -230,7 +219,6 @@ proof fn rerooting(forest: Forest, was: Forest, tree: Treap, distance: Int) {
   claim forest.has_subtree(tree)
 
   if tree.root is some(top) {
-    parts(was, tree.slots, top)
     moving(
       forest,
       was,
@@ -270,7 +258,6 @@ proof fn are_nodes(forest: Forest, root: Slot?, parent: Slot?, base: Int, slots:
   claim every slot in slots { slot < forest.nodes.size }
 
   if root is some(top) {
-    prove slots == slots_before(slots, top) + [top] + slots_after(slots, top)
     are_nodes(forest, forest.nodes[top].left, top, forest.position(top), slots_before(slots, top))
     are_nodes(forest, forest.nodes[top].right, top, forest.position(top), slots_after(slots, top))
   }
@@ -297,7 +284,6 @@ proof fn climbing(
   }
 
   if root is some(top) and top != slot {
-    prove slots == slots_before(slots, top) + [top] + slots_after(slots, top)
     if slots_before(slots, top).has(slot) {
       climbing(
         forest,
@@ -336,12 +322,7 @@ proof fn within_parts(
       + (if start <= position < end { [top] } else { [] })
       + (if position < end { forest.slots_within(right, start, end) } else { [] })
 
-  ordered_joined(forest, left + [top], right)
-  ordered_joined(forest, left, [top])
   prove every slot in left { forest.position(slot) <= position }
-  prove every slot in right { forest.position(slot) >= position }
-  if start > position { prove forest.slots_within(left, start, end) == [] }
-  if position >= end { prove forest.slots_within(right, start, end) == [] }
 }
 
 proof fn spanning(
@@ -368,7 +349,6 @@ proof fn spanning(
   }
 
   if root is some(top) and top != slot {
-    parts(forest, slots, top)
     if slots_before(slots, top).has(slot) {
       spanning(
         forest,
@@ -400,10 +380,6 @@ proof fn without_middle(left: [Slot], top: Slot, right: [Slot]) {
 proof fn dropping(forest: Forest, slots: [Slot], slot: Slot) {
   require forest.is_ordered(slots) and slots.has(slot)
   claim forest.is_ordered(without(slots, slot))
-
-  parts(forest, slots, slot)
-  without_middle(slots_before(slots, slot), slot, slots_after(slots, slot))
-  ordered_joined(forest, slots_before(slots, slot), slots_after(slots, slot))
 }
 
 // A tree is still a tree once a node's parent links to an heir in its place.
@@ -462,11 +438,6 @@ proof fn replacing(
 
     assembling(forest, without(left, slot), top, without(right, slot))
   }
-}
-
-proof fn within_is_ordered(forest: Forest, slots: [Slot], start: Int, end: Int) {
-  require forest.is_ordered(slots)
-  claim forest.is_ordered(forest.slots_within(slots, start, end))
 }
 
 pub proof fn slots_exist(forest: Forest, tree: Treap) {

@@ -88,13 +88,6 @@ pub proof fn dividing(whole: [Leaf], left: [Leaf], right: [Leaf], block_size: In
   require is_divided(whole, left, right) and is_front(whole, block_size)
   claim is_front(left, block_size) and is_middle(right, block_size)
   claim if is_packed(whole, block_size) { is_back(right, block_size) }
-
-  if whole == left + right {
-    prove left == whole[..left.size] and right == whole[left.size..]
-    prove lead(right, block_size) == 0
-  } else {
-    prove lead(right, block_size) == 1
-  }
 }
 
 pub proof fn adding_one(row: [Leaf], next: Leaf, block_size: Int) {
@@ -108,8 +101,6 @@ pub proof fn adding_one(row: [Leaf], next: Leaf, block_size: Int) {
       } else {
         0
       }
-
-  prove (row + [next])[..row.size] == row
 }
 
 // Blocks that are packed cost at most the merge of the first.
@@ -123,8 +114,6 @@ pub proof fn adding_packed(row: [Leaf], more: [Leaf], block_size: Int) {
   if more.last() is some(next) {
     spec front = more[..more.size - 1]
     adding_packed(row, front, block_size)
-    prove row + more == row + front + [next]
-    adding_one(row + front, next, block_size)
   }
 }
 
@@ -133,13 +122,6 @@ pub proof fn adding_front(row: [Leaf], more: [Leaf], block_size: Int) {
 
   spec merge = if row.last() is some(last) and not last.is_loose { 1 } else { 0 }
   claim most_writes_before(row + more, block_size) <= most_writes(row, block_size) + merge + 1
-
-  if more.last() is some(next) {
-    spec front = more[..more.size - 1]
-    adding_packed(row, front, block_size)
-    prove row + more == row + front + [next]
-    adding_one(row + front, next, block_size)
-  }
 }
 
 // Each end of a piece of a recording costs at most one write.
@@ -153,16 +135,6 @@ pub proof fn adding_piece(row: [Leaf], piece: [Leaf], block_size: Int) {
   }
 
   spec start = lead(piece, block_size)
-  prove row + piece == row + piece[..start] + piece[start..]
-  if start == 1 {
-    prove piece[..start] == [piece[0]]
-    adding_one(row, piece[0], block_size)
-    prove piece[0].bytes.size.ceil_div(block_size) <= 1
-  }
-
-  if is_back(piece, block_size) {
-    adding_packed(row + piece[..start], piece[start..], block_size)
-  }
 
   if is_middle(piece, block_size) {
     adding_front(row + piece[..start], piece[start..], block_size)
@@ -199,10 +171,7 @@ pub proof fn new_blocks_joined(row: [Leaf], more: [Leaf], block_size: Int) {
       == before + if more.first() is some(first) { blocks_for(row, first, block_size) } else { 0 }
   }
 
-  if more.size > 0 {
-    new_blocks_joined(row, more[..more.size - 1], block_size)
-    prove (row + more)[..row.size + more.size - 1] == row + more[..more.size - 1]
-  }
+  if more.size > 0 { new_blocks_joined(row, more[..more.size - 1], block_size) }
 }
 
 // A piece of a recording takes at most one free block.
@@ -214,16 +183,11 @@ pub proof fn piece_blocks(row: [Leaf], piece: [Leaf], block_size: Int) {
   claim if piece.first() is not some(first) or blocks_for(row, first, block_size) == 0 {
     added == 0
   }
-
-  new_blocks_joined(row, piece, block_size)
-  if piece.size > 0 { prove piece[0].bytes.size.ceil_div(block_size) <= 1 }
 }
 
 pub proof fn stored_blocks(row: [Leaf], block_size: Int) {
   require block_size > 0 and is_front(row, block_size)
   claim new_blocks(row, block_size) == 0
-
-  new_blocks_joined([], row, block_size)
 }
 
 // A cut only takes a block if it has freed one. Otherwise it began and ended in the same block, and
@@ -241,13 +205,5 @@ pub proof fn cutting(
   claim new_blocks(kept + rest, block_size) <= removed.count(leaf => not leaf.is_loose)
 
   dividing(whole, up_to_end, rest, block_size)
-  dividing(up_to_end, kept, removed, block_size)
-  stored_blocks(kept, block_size)
   piece_blocks(kept, rest, block_size)
-  if removed.last() is some(last) and not last.is_loose {
-    prove removed.count(leaf => not leaf.is_loose) > 0
-  } else if rest.first() is some(first) and first.is_loose {
-    prove removed.size <= 1 and kept.size == up_to_end.size
-    prove blocks_for(kept, first, block_size) == 0
-  }
 }
