@@ -91,11 +91,18 @@ pub fn Volume.new(block_count: BlockCount, block_size: BlockSize = 4096) -> Volu
 
 // Makes an empty recording.
 pub fn Volume.create(edit self, name: Str) fails Refusal {
+  // When it's refused.
   claim fails == (old self).has(name)
+
+  // The bytes.
   claim if succeeds { @has(name) and @bytes(name).is_empty() }
   claim @keeps_others(old self, name, name)
-  claim every label: Label { @place(label) == (old self).place(label) }
+
+  // The data blocks that it writes.
   claim @data_writes() == (old self).data_writes()
+
+  // The labels.
+  claim every label: Label { @place(label) == (old self).place(label) }
 
   @check_unused(name)
   @trees[name] = Tree.empty()
@@ -103,8 +110,16 @@ pub fn Volume.create(edit self, name: Str) fails Refusal {
 
 // Removes a recording, and frees its blocks. Returns the labels that it had.
 pub fn Volume.delete(edit self, name: Str) -> List<Mark> fails Refusal {
+  // When it's refused.
   claim succeeds == (old self).has(name)
+
+  // The bytes.
   claim not @has(name) and @keeps_others(old self, name, name)
+
+  // The data blocks that it writes.
+  claim @data_writes() == (old self).data_writes()
+
+  // The labels.
   claim if succeeds {
     every label: Label {
       place = (old self).place(label)
@@ -115,8 +130,6 @@ pub fn Volume.delete(edit self, name: Str) -> List<Mark> fails Refusal {
   claim if succeeds {
     (old self).lists(result, name, 0, (old self).bytes(name).size)
   }
-
-  claim @data_writes() == (old self).data_writes()
 
   removed = @cut(name, 0, @size(name))
   proof shapes.size_of_sound(@trees[name].shapes)
@@ -151,15 +164,21 @@ pub fn Volume.read(self, name: Str, start: Int, end: Int) -> List<u8> fails Refu
 
 // Puts bytes before the one at `at`, or at the end if `at` is the recording's size.
 pub fn Volume.insert(edit self, name: Str, at: Int, bytes: [u8]) fails Refusal {
+  // When it's refused.
   claim if (old self).has_range(name, at, at) { succeeds or fails :disk_full } else { fails }
-  spec was = (old self).bytes(name)
-  claim if succeeds { @has(name) and @bytes(name) == was[..at] + bytes + was[at..] }
-  claim @keeps_others(old self, name, name)
-  claim @data_writes() <= (old self).data_writes() + bytes.size.ceil_div(@block_size()) + 2
   claim if fails :disk_full {
     @free_blocks() < edits.insert_needs(bytes.size, @levels(name), @block_size())
   }
 
+  // The bytes.
+  spec was = (old self).bytes(name)
+  claim if succeeds { @has(name) and @bytes(name) == was[..at] + bytes + was[at..] }
+  claim @keeps_others(old self, name, name)
+
+  // The data blocks that it writes.
+  claim @data_writes() <= (old self).data_writes() + bytes.size.ceil_div(@block_size()) + 2
+
+  // The labels.
   claim if succeeds {
     every label: Label {
       place = (old self).place(label)
@@ -180,17 +199,23 @@ pub fn Volume.insert(edit self, name: Str, at: Int, bytes: [u8]) fails Refusal {
 }
 
 pub fn Volume.append(edit self, name: Str, bytes: [u8]) fails Refusal {
+  // When it's refused.
   claim if (old self).has(name) { succeeds or fails :disk_full } else { fails }
+  claim if fails :disk_full {
+    @free_blocks() < edits.insert_needs(bytes.size, @levels(name), @block_size())
+  }
+
+  // The bytes.
   claim if succeeds {
     @has(name) and @bytes(name) == (old self).bytes(name) + bytes
   }
 
   claim @keeps_others(old self, name, name)
-  claim @data_writes() <= (old self).data_writes() + bytes.size.ceil_div(@block_size()) + 2
-  claim if fails :disk_full {
-    @free_blocks() < edits.insert_needs(bytes.size, @levels(name), @block_size())
-  }
 
+  // The data blocks that it writes.
+  claim @data_writes() <= (old self).data_writes() + bytes.size.ceil_div(@block_size()) + 2
+
+  // The labels.
   claim every label: Label { @place(label) == (old self).place(label) }
 
   @insert(name, @size(name), bytes)
@@ -199,11 +224,19 @@ pub fn Volume.append(edit self, name: Str, bytes: [u8]) fails Refusal {
 // Removes a range, and closes the gap. Returns the labels that were on it, in order. It works even
 // if the disk is full.
 pub fn Volume.cut(edit self, name: Str, start: Int, end: Int) -> List<Mark> fails Refusal {
+  // When it's refused.
   claim succeeds == (old self).has_range(name, start, end)
+
+  // The bytes.
   spec was = (old self).bytes(name)
   claim if succeeds { @has(name) and @bytes(name) == was[..start] + was[end..] }
   claim @keeps_others(old self, name, name)
+
+  // The data blocks that it writes.
   claim @data_writes() <= (old self).data_writes() + 2
+  claim if start == 0 and end == was.size { @data_writes() == (old self).data_writes() }
+
+  // The labels.
   claim if succeeds {
     every label: Label {
       place = (old self).place(label)
@@ -219,7 +252,6 @@ pub fn Volume.cut(edit self, name: Str, start: Int, end: Int) -> List<Mark> fail
   }
 
   claim if succeeds { (old self).lists(result, name, start, end) }
-  claim if start == 0 and end == was.size { @data_writes() == (old self).data_writes() }
 
   before = @tree(name)
   check_range(before, start, end)
@@ -236,10 +268,14 @@ pub fn Volume.cut(edit self, name: Str, start: Int, end: Int) -> List<Mark> fail
 // Moves a range to just before the byte that's now at `to`, or to the end if `to` is the
 // recording's size.
 pub fn Volume.move(edit self, name: Str, start: Int, end: Int, to: Int) fails Refusal {
+  // When it's refused.
   spec is_valid = (old self).has_range(name, start, end)
     and (old self).has_range(name, to, to)
     and not start < to < end
   claim if is_valid { succeeds or fails :disk_full } else { fails }
+  claim if fails :disk_full { @free_blocks() < 3 * @levels(name) + 6 }
+
+  // The bytes.
   spec was = (old self).bytes(name)
   claim if succeeds and to <= start {
     @bytes(name) == was[..to] + was[start..end] + was[to..start] + was[end..]
@@ -250,8 +286,11 @@ pub fn Volume.move(edit self, name: Str, start: Int, end: Int, to: Int) fails Re
   }
 
   claim @has(name) == (old self).has(name) and @keeps_others(old self, name, name)
+
+  // The data blocks that it writes.
   claim @data_writes() <= (old self).data_writes() + 6
-  claim if fails :disk_full { @free_blocks() < 3 * @levels(name) + 6 }
+
+  // The labels.
   claim if succeeds {
     every label: Label {
       place = (old self).place(label)
@@ -285,14 +324,21 @@ pub fn Volume.move(edit self, name: Str, start: Int, end: Int, to: Int) fails Re
 
 // Moves the bytes from `at` on into a new recording.
 pub fn Volume.split(edit self, name: Str, at: Int, new_name: Str) fails Refusal {
+  // When it's refused.
   spec is_valid = (old self).has_range(name, at, at) and not (old self).has(new_name)
   claim if is_valid { succeeds or fails :disk_full } else { fails }
+  claim if fails :disk_full { @free_blocks() < 2 * @levels(name) + 3 }
+
+  // The bytes.
   spec was = (old self).bytes(name)
   claim if succeeds { @has(name) and @bytes(name) == was[..at] }
   claim if succeeds { @has(new_name) and @bytes(new_name) == was[at..] }
   claim @keeps_others(old self, name, new_name)
+
+  // The data blocks that it writes.
   claim @data_writes() <= (old self).data_writes() + 2
-  claim if fails :disk_full { @free_blocks() < 2 * @levels(name) + 3 }
+
+  // The labels.
   claim if succeeds {
     every label: Label {
       place = (old self).place(label)
@@ -313,16 +359,23 @@ pub fn Volume.split(edit self, name: Str, at: Int, new_name: Str) fails Refusal 
 
 // Moves all of `other` to the end of `name`. The name `other` is then free.
 pub fn Volume.join(edit self, name: Str, other: Str) fails Refusal {
+  // When it's refused.
   spec is_valid = (old self).has(name) and (old self).has(other) and name != other
   claim if is_valid { succeeds or fails :disk_full } else { fails }
+  claim if fails :disk_full { @free_blocks() < max(@levels(name), @levels(other)) + 2 }
+
+  // The bytes.
   claim if succeeds {
     @has(name) and @bytes(name) == (old self).bytes(name) + (old self).bytes(other)
   }
 
   claim if succeeds { not @has(other) }
   claim @keeps_others(old self, name, other)
+
+  // The data blocks that it writes.
   claim @data_writes() <= (old self).data_writes() + 1
-  claim if fails :disk_full { @free_blocks() < max(@levels(name), @levels(other)) + 2 }
+
+  // The labels.
   claim if succeeds {
     every label: Label {
       place = (old self).place(label)

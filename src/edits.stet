@@ -64,7 +64,7 @@ pub fn insert(edit disk: Disk, tree: Tree, at: Int, bytes: [u8]) -> Tree {
 }
 
 // This works on a full disk. A cut leaves one seam, and at each level of the tree, what's written
-// there fits in the blocks that were released before it.
+// there fits in the blocks that were released before it. So it never fails, as its claim proves.
 pub fn cut(edit disk: Disk, tree: Tree, start: Int, end: Int) -> Tree fails DiskFull {
   proved require are_stored(tree.shapes, disk) and 0 <= start <= end <= tree.size()
   proved require tree.is_packed(disk)
