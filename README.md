@@ -54,30 +54,52 @@ bench/main.stet records 24 hours at 48 kHz, which is 8.3 GB with 21,600 labeled 
 A cut also has to free what it removes, which takes about 3 ms for each GB.
 
 ## What's proved
-- A call that's refused has changed nothing.
-- An edit or a new label is refused if its names or positions are wrong. Otherwise the only refusal is `disk_full`, and a cut, a delete, a create or a new label isn't refused at all. Positions are judged by the recording's stored size. That this size is right, and that `disk_full` is justified, are only tested.
-- A node's list of children is written and read in one layout, and reads back as it was written.
-- The formula that shares children among new nodes leaves none out, overfills no node, and fills each at least halfway if there are enough for that.
+These hold for every sequence of calls, at any size. The claims are in splice.stet.
+- **The bytes.** Each edit gives exactly the bytes that it would on a plain array, and leaves other recordings' bytes alone. `read` and `size` return those bytes and their number.
+- **Few writes.** No edit writes more data blocks than the table above says.
+- **No crumbs.** No two neighboring blocks of a recording would fit in one.
+- **Labels.** Each edit moves every label to where its byte went, and `find_label` returns that place. Only `cut`, `delete` and `remove_label` remove labels, and they return just the ones that they removed. A removed label never comes back. `labels_in` lists each label on its range once, in order of position.
+- **Space.** Every block is either free or in one recording, once, and `usage` counts them so. A cut or a delete is never refused for lack of space.
+- **Refusals.** A call that's refused has changed nothing. It's refused if its names or positions are wrong, and otherwise only as `disk_full`, which can't happen with this many blocks free:
 
-These are about calls that return. That none panics is only tested.
+| Edit | Free blocks that are always enough | With three levels of 4096-byte blocks |
+|-|-|-|
+| insert, append | those that the bytes fill, 2 for each node that it takes to list those and two more, and levels + 1 | those that the bytes fill, and about 0.6% and 6 more |
+| move | 3 × levels + 6 | 15 |
+| split | 2 × levels + 3 | 9 |
+| join | levels + 2 | 5 |
+
+The levels are those of nodes in the recording's tree, or for a join the taller one's. Each at least doubles the bytes, so there are never more than 56.
+
+**The proofs stop at calls that return.** That no call panics or runs forever is only tested. Indexes and arithmetic are checked as they run, so a slip there would panic. A panic ends the program, and the recordings with it.
 
 ## What's only tested
-Random runs of edits are made on both the package and plain arrays, with tall trees of tiny blocks and on disks that fill up. After each edit, the tests check that:
-- the bytes are the array's
-- each label is on its byte, or was reported as removed
-- no more data blocks were written than the table says
-- no two neighboring blocks would fit in one
-- the trees' counts are true, and no block is lost or used twice
-- `disk_full` came only when the disk was nearly full
+- **That `disk_full` is no earlier than it has to be.** An insert, a split or a join is refused only if its result wouldn't fit, and a move needs at most one block more.
+- **That edits are quick.** Nodes stay at least half full, an edit writes a few nodes for each level, and the labels' tree stays shallow through every kind of edit.
+- **Which refusal** a wrong name or position gets, that labels on one byte are listed oldest first, what `names` returns, and that an edit which changes no byte writes nothing.
 
-test/whole-day.sh checks the songs, labels and writes of the 8.3 GB recording. That a cut needs no free block is tested on full disks, and checked on every call.
+The tests also check the proved rules by other means, and so look for panics:
+- Random edits are made on both the package and plain arrays, with tall trees of tiny blocks and on disks that fill up. After each, a separate reader audits the disk, and whole recordings and parts of them are read and their labels listed.
+- Cuts are made on full disks, with thousands of tiny blocks and with blocks of up to 4096 bytes.
+- Edits are made across 2^31, 2^32 and 2^33, and on ranges of more than 2^32 bytes, on a disk whose untouched blocks take no memory.
+- test/whole-day.sh checks the songs, labels and writes of the 8.3 GB recording. It skips itself with under 10 GB of memory free.
 
 ## The code
 | File | What it does |
 |-|-|
-| splice.stet | The calls above |
+| splice.stet | The calls above, and their claims |
 | src/edits.stet, src/draft.stet | Each edit, as splits and appends of an opened tree |
 | src/packer.stet | Merges the data blocks at the seams |
 | src/runs.stet | Builds the balanced tree above them |
 | src/tree.stet, src/disk.stet | The layout of a node, and the simulated disk |
-| src/labels.stet | The labels, in a tree of relative positions |
+| src/labels.stet, src/treaps.stet | The labels, in trees of relative positions |
+| src/*.fakes | Helpers that let tests set up and inspect those |
+
+src/proofs has the proofs' definitions and lemmas, none of which is built into a program. A file there that's named after a module is part of it. The others each serve one rule:
+
+| File | What it's for |
+|-|-|
+| shapes.stet | A subtree as a plain value, with its bytes and its blocks. Start here |
+| seams.stet | That neighbors are merged |
+| writes.stet | How many data blocks an edit writes, and how many it takes |
+| dips.stet, space.stet, growth.stet | How many free blocks its nodes need |
