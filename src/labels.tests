@@ -91,6 +91,22 @@ test "the tree stays shallow when it's joined from single labels, at either end"
   expect labels.depth("a") <= 40
 }
 
+// The numbers of SplitMix64 from seed 0, which is a common way to get a shuffle that repeats.
+fn shuffle_key(number: Int) -> u64 {
+  var bits = u64(number) *% 0x9e37_79b9_7f4a_7c15
+  bits = (bits ^ (bits >> 30)) *% 0xbf58_476d_1ce4_e5b9
+  bits = (bits ^ (bits >> 27)) *% 0x94d0_49bb_1331_11eb
+  bits ^ (bits >> 31)
+}
+
+test "the tree stays shallow when labeled clips are joined in a shuffled order" {
+  var labels = Labels.new()
+  clips = List.filled_by(4000, number => number)
+  for clip in clips { _ = labels.add("{clip}", 0, "") }
+  for size, clip in clips.sorted_by(shuffle_key) { labels.join("day", size, "{clip}") }
+  expect labels.depth("day") <= 40
+}
+
 test "a steady turnover of labels needs no more memory" {
   var labels = Labels.new()
   for n in 0..100 {
