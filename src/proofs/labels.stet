@@ -59,6 +59,10 @@ pub spec fn Labels.is_valid(self) -> Bool {
     and every slot: Slot { (@tag(slot) is none) == (@home(slot) is none) }
 }
 
+pub spec fn Labels.are_shallow(self, recording: Str) -> Bool {
+  @trees.get(recording) is not some(tree) or @forest.is_shallow(tree)
+}
+
 spec fn is_listed(marks: [Mark], slot: Slot) -> Bool {
   any mark in marks { mark.label.slot == slot }
 }

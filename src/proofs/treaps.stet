@@ -54,6 +54,25 @@ spec fn Forest.holds(self, root: Slot?, parent: Slot?, base: Int, slots: [Slot])
     and @holds(node.right, top, @position(top), slots_after(slots, top))
 }
 
+// How many nodes are on the longest path from `root` down.
+spec fn Forest.levels(self, root: Slot?, slots: [Slot]) -> Int {
+  decreases slots.size
+  claim result >= 0
+
+  top = root else return 0
+  node = @nodes.get(top) else return 0
+  if not slots.has(top) { return 0 }
+  1 + max(
+    @levels(node.left, slots_before(slots, top)),
+    @levels(node.right, slots_after(slots, top)),
+  )
+}
+
+// Whether a tree has at most about twice the fewest levels that could hold its nodes.
+pub spec fn Forest.is_shallow(self, tree: Treap) -> Bool {
+  1 << (@levels(tree.root, tree.slots) / 2) <= tree.slots.size + 1
+}
+
 // Whether these slots all differ, and are in order of position.
 pub spec fn Forest.is_ordered(self, slots: [Slot]) -> Bool {
   every later in 0..slots.size {
