@@ -59,6 +59,7 @@ These hold for every sequence of calls, at any size. The claims are in splice.st
 - **Few writes.** No edit writes more data blocks than the table above says.
 - **No crumbs.** No two neighboring blocks of a recording would fit in one.
 - **Labels.** Each edit moves every label to where its byte went, and `find_label` returns that place. Only `cut`, `delete` and `remove_label` remove labels, and they return just the ones that they removed. A removed label never comes back. `labels_in` lists each label on its range once, in order of position.
+- **No order of labels is slow.** A recording's n labels are in a tree of at most 2 × log₂(n + 1) + 1 levels, however they were added or moved. The time that it takes to walk it is only measured.
 - **Space.** Every block is either free or in one recording, once, and `usage` counts them so. A cut or a delete is never refused for lack of space.
 - **Refusals.** A call that's refused has changed nothing. It's refused if its names or positions are wrong, and otherwise only as `disk_full`, which can't happen with this many blocks free:
 
@@ -75,7 +76,7 @@ The levels are those of nodes in the recording's tree, or for a join the taller 
 
 ## What's only tested
 - **That `disk_full` is no earlier than it has to be.** An insert, a split or a join is refused only if its result wouldn't fit, and a move needs at most one block more.
-- **That edits are quick.** Nodes stay at least half full, an edit writes a few nodes for each level, and the labels' tree stays shallow through every kind of edit.
+- **That edits are quick.** Nodes stay at least half full, and an edit writes a few nodes for each level.
 - **Which refusal** a wrong name or position gets, that labels on one byte are listed oldest first, what `names` returns, and that an edit which changes no byte writes nothing.
 
 The tests also check the proved rules by other means, and so look for panics:
@@ -92,7 +93,7 @@ The tests also check the proved rules by other means, and so look for panics:
 | src/packer.stet | Merges the data blocks at the seams |
 | src/runs.stet | Builds the balanced tree above them |
 | src/tree.stet, src/disk.stet | The layout of a node, and the simulated disk |
-| src/labels.stet, src/treaps.stet | The labels, in trees of relative positions |
+| src/labels.stet, src/treaps.stet | The labels, in balanced trees of relative positions |
 | src/*.fakes | Helpers that let tests set up and inspect those |
 
 src/proofs has the proofs' definitions and lemmas, none of which is built into a program. A file there that's named after a module is part of it. The others each serve one rule:

@@ -553,7 +553,11 @@ pub proof fn levels_are_few(volume: Volume, name: Str) {
 }
 
 // Nor is the tree of a recording's labels, whatever order they were added or moved in.
-pub proof fn labels_are_shallow(volume: Volume, name: Str) { claim volume.labels.are_shallow(name) }
+pub proof fn labels_are_shallow(volume: Volume, name: Str) {
+  claim volume.labels.are_shallow(name)
+
+  labels.trees_are_shallow(volume.labels, name)
+}
 
 spec fn total_blocks(trees: Map<Text, Tree>) -> Int {
   trees.entry_list().sum(entry => shapes.blocks(entry.value.shapes))

@@ -104,7 +104,7 @@ pub fn Labels.add(edit self, recording: Str, position: Size, text: Str) -> Label
 
   @tags[slot] = Tag { serial, text }
   prove (old self).home(slot) is none and not tree.slots.has(slot)
-  added = @forest.plant(slot, position, scramble(serial))
+  added = @forest.plant(slot, position)
   (before, after) = @forest.split(tree, position + 1)
   head = @forest.merge(before, added)
   whole = @forest.merge(head, after)
@@ -363,12 +363,4 @@ fn Labels.put_tree(edit self, recording: Str, take tree: Treap) {
   @homes = proof_only(rehomed(@homes, tree.slots, recording))
   @trees[recording] = tree
   @recordings[root] = recording
-}
-
-// SplitMix64's output function, which makes consecutive numbers look unrelated.
-fn scramble(serial: Int) -> u64 {
-  var bits = u64(serial) *% 0x9e37_79b9_7f4a_7c15
-  bits = (bits ^ (bits >> 30)) *% 0xbf58_476d_1ce4_e5b9
-  bits = (bits ^ (bits >> 27)) *% 0x94d0_49bb_1331_11eb
-  bits ^ (bits >> 31)
 }

@@ -37,7 +37,7 @@ test "the tree stays shallow when labels come in order, or all on one byte" {
   var labels = Labels.new()
   step = each(1, 0, -1)
   for n in 0..10_000 { _ = labels.add("a", 10_000 + step * n, "") }
-  expect labels.depth("a") <= 45
+  expect labels.depth("a") <= 18
 }
 
 type Edit = insert | cut | move | split_and_join | replace_label
@@ -72,8 +72,8 @@ test "the tree stays shallow through each kind of edit" {
     }
 
     if (round + 1) % 250 == 0 {
-      expect treaps.is_ranked(labels.forest, labels.trees["a"].root)
-      expect labels.depth("a") <= 40
+      expect treaps.is_even(labels.forest, labels.trees["a"].root)
+      expect labels.depth("a") <= 16
     }
   }
 }
@@ -87,8 +87,8 @@ test "the tree stays shallow when it's joined from single labels, at either end"
     labels.join("a", if is_at_end { size } else { 0 }, "b")
   }
 
-  expect treaps.is_ranked(labels.forest, labels.trees["a"].root)
-  expect labels.depth("a") <= 40
+  expect treaps.is_even(labels.forest, labels.trees["a"].root)
+  expect labels.depth("a") <= 16
 }
 
 // The numbers of SplitMix64 from seed 0, which is a common way to get a shuffle that repeats.
@@ -104,7 +104,7 @@ test "the tree stays shallow when labeled clips are joined in a shuffled order" 
   clips = List.filled_by(4000, number => number)
   for clip in clips { _ = labels.add("{clip}", 0, "") }
   for size, clip in clips.sorted_by(shuffle_key) { labels.join("day", size, "{clip}") }
-  expect labels.depth("day") <= 40
+  expect labels.depth("day") <= 16
 }
 
 test "a steady turnover of labels needs no more memory" {

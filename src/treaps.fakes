@@ -5,13 +5,13 @@ pub fn depth(forest: Forest, root: Slot?) -> Int {
   1 + max(depth(forest, forest.nodes[slot].left), depth(forest, forest.nodes[slot].right))
 }
 
-// Whether no node of a tree outranks its parent, which is what keeps it shallow.
-pub fn is_ranked(forest: Forest, root: Slot?) -> Bool {
+// Whether the two sides of every node differ in depth by at most one, which keeps a tree shallow.
+pub fn is_even(forest: Forest, root: Slot?) -> Bool {
   slot = root else return true
   node = forest.nodes[slot]
-  (node.parent is not some(parent) or node.priority <= forest.nodes[parent].priority)
-    and is_ranked(forest, node.left)
-    and is_ranked(forest, node.right)
+  (depth(forest, node.left) - depth(forest, node.right)).abs() <= 1
+    and is_even(forest, node.left)
+    and is_even(forest, node.right)
 }
 
 pub fn are_same(first: Forest, second: Forest) -> Bool { first.nodes == second.nodes }

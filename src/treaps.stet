@@ -1,15 +1,15 @@
 // Search trees of positions, whose nodes are the numbered slots of one forest.
 //
-// A treap is a search tree that's kept shallow by random priorities. Each node stores its distance
-// from its parent, so changing the root shifts all of them. An edit is then a few splits and
-// merges, whose time grows with the logarithm of the number of nodes.
+// They're AVL trees: the heights of a node's two subtrees differ by at most one. Each node stores
+// its distance from its parent, so changing the root shifts all of them. An edit is then a few
+// splits and merges, whose time grows with the logarithm of the number of nodes.
 
 part proofs/treaps
 
 pub type Slot = u32
 
 type Node {
-  priority: u64,
+  height: Size = 1,
 
   // The position, less the parent's. A root has its whole position.
   offset: Int,
@@ -24,6 +24,7 @@ pub type Forest { nodes: List<Node> = [], places: ProofOnly<Places> = proof_only
 // One tree of a forest, and for proofs, its slots in order.
 pub type Treap {
   pub readonly root: Slot? = none,
+  height: Size = 0,
   pub readonly slots: ProofOnly<List<Slot>> = proof_only([]),
 }
 
@@ -36,12 +37,12 @@ pub fn Treap.empty() -> Treap { Treap {} }
 pub fn Forest.size(self) -> Size { @nodes.size }
 
 // Makes a tree of one node, in a slot that no tree has, or in the next new one.
-pub fn Forest.plant(edit self, slot: Slot, position: Int, priority: u64) -> Treap {
+pub fn Forest.plant(edit self, slot: Slot, position: Int) -> Treap {
   require slot <= @nodes.size
   claim @has(result) and result.slots == [slot] and @position(slot) == position
   claim @size() == max((old self).size(), slot + 1) and @differs_in(old self, [slot])
 
-  node = Node { priority, offset: position }
+  node = Node { offset: position }
   if slot == @nodes.size {
     @nodes.push(node)
     @places = proof_only(Places { positions: @places.positions + [position] })
@@ -50,17 +51,19 @@ pub fn Forest.plant(edit self, slot: Slot, position: Int, priority: u64) -> Trea
     @places = proof_only(Places { positions: @places.positions.with_item_at(slot, position) })
   }
 
-  Treap { root: slot, slots: proof_only([slot]) }
+  Treap { root: slot, height: 1, slots: proof_only([slot]) }
 }
 
 // Returns the root above a slot, and the slot's position.
 pub fn Forest.locate(self, slot: Slot, tree: ProofOnly<Treap>) -> (Slot, Int) {
   proved require @has(tree) and tree.slots.has(slot)
+  claim terminates
   claim tree.root == result.0 and result.1 == @position(slot)
 
   var top = slot, position = @nodes[slot].offset
   while @nodes[top].parent is some(parent) {
     invariant tree.slots.has(top) and position == @position(slot) - @base(top)
+    decreases tree.height - @stored_height(top)
 
     proof climbing(self, tree.root, none, 0, tree.slots, top)
     top = parent
@@ -96,10 +99,12 @@ pub fn Forest.within(self, tree: Treap, start: Int, end: Int) -> List<Found> {
 }
 
 // `base` is the position of the subtree's parent.
-// allow(may-not-terminate): Each call goes down a tree that its priorities keep shallow.
+// allow(deep-input): Each call goes a level down, and a tree is shallow.
 fn Forest.collect(self, tree: Treap, base: Int, start: Int, end: Int, edit out: List<Found>) {
   proved require @has_subtree(tree) and (tree.root is not some(top) or @base(top) == base)
   proved require every found in out { found.position == @position(found.slot) }
+  decreases tree.height
+  claim terminates
   claim out.map(found => found.slot)
     == (old out).map(found => found.slot) + @slots_within(tree.slots, start, end)
   claim every found in out { found.position == @position(found.slot) }
@@ -128,9 +133,11 @@ pub fn Forest.shift(edit self, tree: Treap, distance: Int) {
 }
 
 // Splits a tree into the nodes before `at`, and the rest.
-// allow(may-not-terminate): Each call goes down a tree that its priorities keep shallow.
+// allow(deep-input): Each call goes a level down, and a tree is shallow.
 pub fn Forest.split(edit self, tree: Treap, at: Int) -> (Treap, Treap) {
   proved require @has(tree)
+  decreases tree.height
+  claim terminates
   claim @has(result.0) and @has(result.1) and @is_relinked(old self, tree.slots)
   claim result.0.slots + result.1.slots == tree.slots
   claim every slot: Slot {
@@ -138,15 +145,14 @@ pub fn Forest.split(edit self, tree: Treap, at: Int) -> (Treap, Treap) {
       and result.1.slots.has(slot) == (tree.slots.has(slot) and @position(slot) >= at)
   }
 
-  top = tree.root else return (Treap {}, Treap {})
+  if tree.root is none { return (tree, tree) }
+  (left, top, right) = @unlink(tree)
   if @nodes[top].offset < at {
-    (stem, right) = @take_right(tree, top)
     (before, after) = @split(right, at)
-    (@put_right(stem, top, before), after)
+    (@merge_around(left, top, before), after)
   } else {
-    (left, stem) = @take_left(tree, top)
     (before, after) = @split(left, at)
-    (before, @put_left(after, stem, top))
+    (before, @merge_around(after, top, right))
   }
 }
 
@@ -156,28 +162,10 @@ pub fn Forest.merge(edit self, first: Treap, second: Treap) -> Treap {
   claim @has(result) and result.slots == first.slots + second.slots
   claim @is_relinked(old self, result.slots)
 
-  @merge_from(first, second, proof_only(Base {}))
-}
-
-// The offsets of the two roots, and of the result's, are all from `base`.
-// allow(may-not-terminate): Each call goes down a tree that its priorities keep shallow.
-fn Forest.merge_from(edit self, first: Treap, second: Treap, base: ProofOnly<Base>) -> Treap {
-  proved require @has_from(first, base.position) and @has_from(second, base.position)
-  proved require @precedes(first.slots, second.slots)
-  claim @has_from(result, base.position) and result.slots == first.slots + second.slots
-  claim @is_relinked(old self, result.slots)
-
-  a = first.root else return second
-  b = second.root else return first
-  if @nodes[a].priority > @nodes[b].priority {
-    (stem, right) = @take_right(first, a)
-    merged = @merge_from(right, second, base)
-    @put_right(stem, a, merged)
-  } else {
-    (left, stem) = @take_left(second, b)
-    merged = @merge_from(first, left, base)
-    @put_left(merged, stem, b)
-  }
+  if first.root is none { return second }
+  if second.root is none { return first }
+  (top, rest) = @take_first(second)
+  @merge_around(first, top, rest)
 }
 
 // Swaps the nodes from `start` up to `middle` with those from `middle` up to `end`.
@@ -210,149 +198,189 @@ pub fn Forest.swap_ranges(edit self, tree: Treap, start: Int, middle: Int, end: 
 }
 
 // Takes one node out of a tree.
+// allow(deep-input): Each call goes a level down, and a tree is shallow.
 pub fn Forest.remove(edit self, tree: Treap, slot: Slot) -> Treap {
   proved require @has(tree) and tree.slots.has(slot)
+  decreases tree.height
+  claim terminates
   claim @has(result) and @is_relinked(old self, tree.slots)
-  claim result.slots == without(tree.slots, slot)
-
-  subtree = Treap { root: slot, slots: proof_only(@span(tree.root, tree.slots, slot)) }
-  proof spanning(self, tree.root, none, 0, tree.slots, slot)
-  proof climbing(self, tree.root, none, 0, tree.slots, slot)
-  proof dropping(self, tree.slots, slot)
-  above = @nodes[slot].parent
-  heir = @merge_children(subtree, slot)
-  parent = above else return heir
-
-  // The heir's offset is from this parent already.
-  spec merged = self
-  if heir.root is some(child) { @nodes[child].parent = parent }
-  edit node = @nodes[parent]
-  if node.left == slot { node.left = heir.root } else { node.right = heir.root }
-  proof {
-    if heir.root is not none { rerooting(self, merged, heir, 0) }
-    replacing(self, old self, tree.root, none, 0, tree.slots, slot, parent, heir.root)
+  claim every each: Slot {
+    result.slots.has(each) == (tree.slots.has(each) and each != slot)
   }
 
-  Treap { root: tree.root, slots: proof_only(without(tree.slots, slot)) }
+  (left, top, right) = @unlink(tree)
+  if top == slot { return @merge(left, right) }
+
+  // Nodes can share a position, so it takes the links to tell which side this one is on.
+  (root, _) = @locate(slot, proof_only(if left.slots.has(slot) { left } else { right }))
+  if root == left.root {
+    rest = @remove(left, slot)
+    @merge_around(rest, top, right)
+  } else {
+    rest = @remove(right, slot)
+    @merge_around(left, top, rest)
+  }
 }
 
-// Returns one tree of the nodes beneath `top`.
-fn Forest.merge_children(edit self, tree: Treap, top: Slot) -> Treap {
-  proved require @has_subtree(tree) and tree.root == top
-  claim @has_from(result, (old self).base(top)) and @is_relinked(old self, tree.slots)
-  claim result.slots == without(tree.slots, top)
+// Returns a tree's first node, now loose, and a tree of the rest.
+// allow(deep-input): Each call goes a level down, and a tree is shallow.
+fn Forest.take_first(edit self, tree: Treap) -> (Slot, Treap) {
+  proved require @has(tree) and tree.root is not none
+  decreases tree.height
+  claim terminates
+  claim @can_link(Treap {}, result.0, result.1) and [result.0] + result.1.slots == tree.slots
+  claim @is_relinked(old self, tree.slots)
 
-  spec base = Base { position: @base(top) }
-  (left, rest) = @take_left(tree, top)
-  (stem, right) = @take_right(rest, top)
-  prove stem.slots == [top]
-  proof without_middle(left.slots, top, right.slots)
-  @merge_from(left, right, proof_only(base))
+  (left, top, right) = @unlink(tree)
+  if left.root is none { return (top, right) }
+  (first, rest) = @take_first(left)
+  (first, @merge_around(rest, top, right))
+}
+
+// Makes one tree of a loose node and the trees on each side of it, which can be of any heights.
+// allow(deep-input): Each call goes a level down, and a tree is shallow.
+fn Forest.merge_around(edit self, left: Treap, middle: Slot, right: Treap) -> Treap {
+  proved require @can_link(left, middle, right)
+  decreases left.height + right.height
+  claim terminates
+  claim @has(result) and result.slots == left.slots + [middle] + right.slots
+  claim @is_relinked(old self, result.slots)
+  claim 0 <= result.height - max(left.height, right.height) <= 1
+
+  if left.height > right.height + 1 {
+    (outer, top, inner) = @unlink(left)
+    merged = @merge_around(inner, middle, right)
+    @rebalance(outer, top, merged)
+  } else if right.height > left.height + 1 {
+    (inner, top, outer) = @unlink(right)
+    merged = @merge_around(left, middle, inner)
+    @rebalance(merged, top, outer)
+  } else {
+    @link(left, middle, right)
+  }
+}
+
+// The same, for trees whose heights differ by at most two.
+fn Forest.rebalance(edit self, left: Treap, middle: Slot, right: Treap) -> Treap {
+  proved require @can_link(left, middle, right) and -2 <= left.height - right.height <= 2
+  claim @has(result) and result.slots == left.slots + [middle] + right.slots
+  claim @is_relinked(old self, result.slots)
+  claim min(left.height, right.height) < result.height
+  claim 0 <= result.height - max(left.height, right.height) <= 1
+  claim if -1 <= left.height - right.height <= 1 { result.height > max(left.height, right.height) }
+
+  if left.height > right.height + 1 { return @rotate_right(left, middle, right) }
+  if right.height > left.height + 1 { return @rotate_left(left, middle, right) }
+  @link(left, middle, right)
+}
+
+fn Forest.rotate_right(edit self, left: Treap, middle: Slot, right: Treap) -> Treap {
+  proved require @can_link(left, middle, right) and left.height == right.height + 2
+  claim @has(result) and result.slots == left.slots + [middle] + right.slots
+  claim @is_relinked(old self, result.slots) and 0 <= result.height - left.height <= 1
+
+  (outer, top, inner) = @unlink(left)
+  prove @can_link(inner, middle, right) and @separates(outer.slots, middle, right.slots)
+  if inner.height <= outer.height {
+    lowered = @link(inner, middle, right)
+    return @link(outer, top, lowered)
+  }
+
+  (before, pivot, after) = @unlink(inner)
+  prove @can_link(after, middle, right)
+  prove @separates(outer.slots + [top] + before.slots, pivot, after.slots + [middle] + right.slots)
+  head = @link(outer, top, before)
+  prove @can_link(after, middle, right) and @base(pivot) == 0
+  tail = @link(after, middle, right)
+  @link(head, pivot, tail)
+}
+
+fn Forest.rotate_left(edit self, left: Treap, middle: Slot, right: Treap) -> Treap {
+  proved require @can_link(left, middle, right) and right.height == left.height + 2
+  claim @has(result) and result.slots == left.slots + [middle] + right.slots
+  claim @is_relinked(old self, result.slots) and 0 <= result.height - right.height <= 1
+
+  (inner, top, outer) = @unlink(right)
+  prove @can_link(left, middle, inner) and @separates(left.slots, middle, outer.slots)
+  if inner.height <= outer.height {
+    lowered = @link(left, middle, inner)
+    return @link(lowered, top, outer)
+  }
+
+  (before, pivot, after) = @unlink(inner)
+  prove @can_link(after, top, outer)
+  prove @separates(left.slots + [middle] + before.slots, pivot, after.slots + [top] + outer.slots)
+  head = @link(left, middle, before)
+  prove @can_link(after, top, outer) and @base(pivot) == 0
+  tail = @link(after, top, outer)
+  @link(head, pivot, tail)
+}
+
+// Takes a tree apart into its root, now loose, and the two trees that were beneath it.
+fn Forest.unlink(edit self, tree: Treap) -> (Treap, Slot, Treap) {
+  proved require @has(tree) and tree.root is not none
+  claim @can_link(result.0, result.1, result.2) and @is_relinked(old self, tree.slots)
+  claim result.0.slots + [result.1] + result.2.slots == tree.slots
+  claim is_balanced(tree.height, result.0.height, result.2.height)
+
+  top = tree.root else panic("the tree isn't empty")
+  (left, right) = (@left_of(tree, top), @right_of(tree, top))
+  proof parts(self, tree.slots, top)
+  @detach(top, left)
+  @detach(top, right)
+  proof {
+    if left.root is not none { rerooting(self, old self, left, 0) }
+    if right.root is not none { rerooting(self, old self, right, 0) }
+  }
+
+  (left, top, right)
+}
+
+// Puts two trees, whose heights differ by at most one, beneath a loose node.
+fn Forest.link(edit self, left: Treap, top: Slot, right: Treap) -> Treap {
+  proved require @can_link(left, top, right) and -1 <= left.height - right.height <= 1
+  claim @has(result) and result.slots == left.slots + [top] + right.slots
+  claim @is_relinked(old self, result.slots) and result.height == max(left.height, right.height) + 1
+
+  proof ordered_around(self, left.slots, top, right.slots)
+  height = max(left.height, right.height) + 1
+  @attach(top, left)
+  @attach(top, right)
+  @nodes[top] = Node { height, offset: @nodes[top].offset, left: left.root, right: right.root }
+  proof {
+    if left.root is not none { rerooting(self, old self, left, 0) }
+    if right.root is not none { rerooting(self, old self, right, 0) }
+    assembling(self, left.slots, top, right.slots)
+  }
+
+  Treap { root: top, height, slots: proof_only(left.slots + [top] + right.slots) }
 }
 
 fn Forest.left_of(self, tree: Treap, top: Slot) -> Treap {
   proved require @has_subtree(tree) and tree.root == top
   claim @holds(result.root, top, @position(top), result.slots) and @has_subtree(result)
   claim result.root == @nodes[top].left and result.slots == slots_before(tree.slots, top)
+  claim result.height < tree.height
 
-  Treap { root: @nodes[top].left, slots: proof_only(slots_before(tree.slots, top)) }
+  root = @nodes[top].left
+  Treap { root, height: @height(root), slots: proof_only(slots_before(tree.slots, top)) }
 }
 
 fn Forest.right_of(self, tree: Treap, top: Slot) -> Treap {
   proved require @has_subtree(tree) and tree.root == top
   claim @holds(result.root, top, @position(top), result.slots) and @has_subtree(result)
   claim result.root == @nodes[top].right and result.slots == slots_after(tree.slots, top)
+  claim result.height < tree.height
 
-  Treap { root: @nodes[top].right, slots: proof_only(slots_after(tree.slots, top)) }
+  root = @nodes[top].right
+  Treap { root, height: @height(root), slots: proof_only(slots_after(tree.slots, top)) }
 }
 
-// Returns the left subtree as a tree of its own, and what's left.
-fn Forest.take_left(edit self, tree: Treap, top: Slot) -> (Treap, Treap) {
-  proved require @has_subtree(tree) and tree.root == top
-  claim @has_from(result.0, @base(top)) and @has_subtree(result.1) and result.1.root == top
-  claim result.0.slots + result.1.slots == tree.slots and @precedes(result.0.slots, result.1.slots)
-  claim result.1.slots.first() == top
-    and @stays(old self, top)
-    and @is_relinked(old self, tree.slots)
-
-  left = @left_of(tree, top)
-  spec right = slots_after(tree.slots, top)
-  proof parts(self, tree.slots, top)
-  @detach(top, left)
-  @nodes[top].left = none
-  proof {
-    if left.root is not none { rerooting(self, old self, left, 0) }
-    moving(self, old self, @nodes[top].right, top, @position(top), right, 0)
-    assembling(self, [], top, right)
-  }
-
-  (left, Treap { root: top, slots: proof_only([top] + right) })
+fn Forest.height(self, root: Slot?) -> Size {
+  if root is some(slot) { @nodes[slot].height } else { 0 }
 }
 
-// Returns what's left, and the right subtree as a tree of its own.
-fn Forest.take_right(edit self, tree: Treap, top: Slot) -> (Treap, Treap) {
-  proved require @has_subtree(tree) and tree.root == top
-  claim @has_from(result.1, @base(top)) and @has_subtree(result.0) and result.0.root == top
-  claim result.0.slots + result.1.slots == tree.slots and @precedes(result.0.slots, result.1.slots)
-  claim result.0.slots.last() == top
-    and @stays(old self, top)
-    and @is_relinked(old self, tree.slots)
-
-  right = @right_of(tree, top)
-  spec left = slots_before(tree.slots, top)
-  proof parts(self, tree.slots, top)
-  @detach(top, right)
-  @nodes[top].right = none
-  proof {
-    if right.root is not none { rerooting(self, old self, right, 0) }
-    moving(self, old self, @nodes[top].left, top, @position(top), left, 0)
-    assembling(self, left, top, [])
-  }
-
-  (Treap { root: top, slots: proof_only(left + [top]) }, right)
-}
-
-fn Forest.put_left(edit self, left: Treap, stem: Treap, top: Slot) -> Treap {
-  proved require @has_subtree(stem) and stem.root == top and stem.slots.first() == top
-  proved require @has_from(left, @base(top)) and @precedes(left.slots, stem.slots)
-  claim @has_subtree(result) and result.root == top and result.slots == left.slots + stem.slots
-  claim @stays(old self, top) and @is_relinked(old self, result.slots)
-
-  spec right = slots_after(stem.slots, top)
-  proof ordered_joined(self, left.slots, stem.slots)
-  @attach(top, left)
-  @nodes[top].left = left.root
-  proof {
-    if left.root is not none { rerooting(self, old self, left, 0) }
-    moving(self, old self, @nodes[top].right, top, @position(top), right, 0)
-    prove left.slots + stem.slots == left.slots + [top] + right
-    assembling(self, left.slots, top, right)
-  }
-
-  Treap { root: top, slots: proof_only(left.slots + stem.slots) }
-}
-
-fn Forest.put_right(edit self, stem: Treap, top: Slot, right: Treap) -> Treap {
-  proved require @has_subtree(stem) and stem.root == top and stem.slots.last() == top
-  proved require @has_from(right, @base(top)) and @precedes(stem.slots, right.slots)
-  claim @has_subtree(result) and result.root == top and result.slots == stem.slots + right.slots
-  claim @stays(old self, top) and @is_relinked(old self, result.slots)
-
-  spec left = slots_before(stem.slots, top)
-  proof parts(self, stem.slots, top)
-  proof ordered_joined(self, stem.slots, right.slots)
-  @attach(top, right)
-  @nodes[top].right = right.root
-  proof {
-    if right.root is not none { rerooting(self, old self, right, 0) }
-    moving(self, old self, @nodes[top].left, top, @position(top), left, 0)
-    assembling(self, left, top, right.slots)
-  }
-
-  Treap { root: top, slots: proof_only(stem.slots + right.slots) }
-}
-
-// Makes a child a root, at the same position. The caller replaces the parent's link to it.
+// Makes a child a root, at the same position. The parent's link to it is left stale.
 fn Forest.detach(edit self, parent: Slot, child: Treap) {
   slot = child.root else return
   @nodes[slot].offset += @nodes[parent].offset

@@ -109,3 +109,10 @@ proof fn listed_slots(labels: Labels, marks: [Mark], recording: Str, start: Int,
     every at in 0..later { marks[at].label.slot != marks[later].label.slot }
   }
 }
+
+pub proof fn trees_are_shallow(labels: Labels, recording: Str) {
+  require labels.is_valid()
+  claim labels.are_shallow(recording)
+
+  if labels.trees.get(recording) is some(tree) { treaps.trees_are_shallow(labels.forest, tree) }
+}

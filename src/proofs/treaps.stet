@@ -5,8 +5,6 @@ part of treaps
 // Each slot's whole position.
 spec data Places { positions: List<Int> = [] }
 
-spec data Base { position: Int = 0 }
-
 spec fn Places.shifted(self, slots: [Slot], distance: Int) -> Places {
   opaque
 
@@ -38,10 +36,16 @@ spec fn slots_after(slots: [Slot], top: Slot) -> [Slot] {
   if slots.find(top) is some(at) { slots[at + 1..] } else { [] }
 }
 
-pub spec fn without(slots: [Slot], gone: Slot) -> [Slot] { slots.filter(slot => slot != gone) }
+spec fn Forest.stored_height(self, root: Slot?) -> Int {
+  if root is some(slot) and @nodes.get(slot) is some(node) { node.height } else { 0 }
+}
 
-// Whether the links from `root` down make a tree of these slots, and the offsets give their
-// positions.
+spec fn is_balanced(height: Int, left: Int, right: Int) -> Bool {
+  height == max(left, right) + 1 and -1 <= left - right <= 1
+}
+
+// Whether the links from `root` down make a balanced tree of these slots, and the offsets give
+// their positions.
 spec fn Forest.holds(self, root: Slot?, parent: Slot?, base: Int, slots: [Slot]) -> Bool {
   decreases slots.size
 
@@ -50,6 +54,7 @@ spec fn Forest.holds(self, root: Slot?, parent: Slot?, base: Int, slots: [Slot])
   slots.has(top)
     and node.parent == parent
     and @position(top) == base + node.offset
+    and is_balanced(node.height, @stored_height(node.left), @stored_height(node.right))
     and @holds(node.left, top, @position(top), slots_before(slots, top))
     and @holds(node.right, top, @position(top), slots_after(slots, top))
 }
@@ -91,11 +96,25 @@ pub spec fn Forest.precedes(self, first: [Slot], second: [Slot]) -> Bool {
 }
 
 // Whether this is a whole search tree.
-pub spec fn Forest.has(self, tree: Treap) -> Bool { @has_from(tree, 0) }
+pub spec fn Forest.has(self, tree: Treap) -> Bool {
+  @has_subtree(tree) and (tree.root is not some(top) or (@parent(top) is none and @base(top) == 0))
+}
 
-spec fn Forest.has_from(self, tree: Treap, base: Int) -> Bool {
-  @has_subtree(tree)
-    and (tree.root is not some(top) or (@parent(top) is none and @base(top) == base))
+// Whether these are two whole trees, and a loose node that belongs between them. A loose node is in
+// no tree, and has its whole position.
+spec fn Forest.can_link(self, left: Treap, middle: Slot, right: Treap) -> Bool {
+  @has(left)
+    and @has(right)
+    and middle < @nodes.size
+    and @base(middle) == 0
+    and @separates(left.slots, middle, right.slots)
+}
+
+spec fn Forest.separates(self, left: [Slot], middle: Slot, right: [Slot]) -> Bool {
+  not left.has(middle) and not right.has(middle) and every slot: Slot {
+    (not left.has(slot) or (@position(slot) <= @position(middle) and not right.has(slot)))
+      and (not right.has(slot) or @position(middle) <= @position(slot))
+  }
 }
 
 spec fn Forest.has_subtree(self, tree: Treap) -> Bool {
@@ -103,16 +122,18 @@ spec fn Forest.has_subtree(self, tree: Treap) -> Bool {
 
   claim if result {
     if tree.root is some(top) {
-      tree.slots.has(top) and top < @nodes.size
+      tree.slots.has(top) and top < @nodes.size and tree.height > 0
     } else {
-      tree.slots.is_empty()
+      tree.slots.is_empty() and tree.height == 0
     }
   }
 
-  claim if tree.root is none and tree.slots.is_empty() { result }
+  claim if tree.root is none and tree.slots.is_empty() and tree.height == 0 { result }
 
-  top = tree.root else return tree.slots.is_empty()
-  @holds(top, @parent(top), @base(top), tree.slots) and @is_ordered(tree.slots)
+  top = tree.root else return tree.slots.is_empty() and tree.height == 0
+  @holds(top, @parent(top), @base(top), tree.slots)
+    and @is_ordered(tree.slots)
+    and tree.height == @stored_height(top)
 }
 
 spec fn Forest.slots_within(self, slots: [Slot], start: Int, end: Int) -> [Slot] {
@@ -133,27 +154,19 @@ pub spec fn Forest.is_relinked(self, was: Forest, slots: [Slot]) -> Bool {
   @differs_in(was, slots) and identical(@places, was.places)
 }
 
-spec fn Forest.stays(self, was: Forest, slot: Slot) -> Bool {
-  @parent(slot) == was.parent(slot) and @base(slot) == was.base(slot)
-}
-
-// The slots of the subtree whose root is `slot`.
-spec fn Forest.span(self, root: Slot?, slots: [Slot], slot: Slot) -> [Slot] {
-  decreases slots.size
-
-  top = root else return []
-  node = @nodes.get(top) else return []
-  if top == slot or not slots.has(top) { return slots }
-  if slots_before(slots, top).has(slot) {
-    @span(node.left, slots_before(slots, top), slot)
-  } else {
-    @span(node.right, slots_after(slots, top), slot)
-  }
-}
-
 proof fn ordered_joined(forest: Forest, first: [Slot], second: [Slot]) {
   claim forest.is_ordered(first + second)
     == (forest.is_ordered(first) and forest.is_ordered(second) and forest.precedes(first, second))
+}
+
+proof fn ordered_around(forest: Forest, left: [Slot], middle: Slot, right: [Slot]) {
+  claim forest.is_ordered(left + [middle] + right)
+    == (forest.is_ordered(left)
+      and forest.is_ordered(right)
+      and forest.separates(left, middle, right))
+
+  ordered_joined(forest, left, [middle])
+  ordered_joined(forest, left + [middle], right)
 }
 
 // The slots on each side of a tree's top.
@@ -162,23 +175,21 @@ proof fn parts(forest: Forest, slots: [Slot], top: Slot) {
 
   spec left = slots_before(slots, top)
   spec right = slots_after(slots, top)
-  claim slots == left + [top] + right and not left.has(top) and not right.has(top)
-  claim every slot: Slot {
-    slots.has(slot) == (left.has(slot) or slot == top or right.has(slot))
-  }
+  claim slots == left + [top] + right and forest.separates(left, top, right)
 
-  claim forest.is_ordered(left)
-    and forest.is_ordered(left + [top])
-    and forest.precedes(left + [top], right)
-  claim forest.is_ordered(right)
-    and forest.is_ordered([top] + right)
-    and forest.precedes(left, [top] + right)
+  prove slots == left + [top] + right
+  ordered_around(forest, left, top, right)
 }
 
 proof fn assembling(forest: Forest, left: [Slot], top: Slot, right: [Slot]) {
   require top < forest.nodes.size and not left.has(top)
   require forest.holds(forest.nodes[top].left, top, forest.position(top), left)
   require forest.holds(forest.nodes[top].right, top, forest.position(top), right)
+  require is_balanced(
+    forest.nodes[top].height,
+    forest.stored_height(forest.nodes[top].left),
+    forest.stored_height(forest.nodes[top].right),
+  )
   claim forest.holds(top, forest.parent(top), forest.base(top), left + [top] + right)
 }
 
@@ -200,6 +211,7 @@ proof fn moving(
 
   decreases slots.size
   claim forest.holds(root, parent, base + distance, slots)
+  claim forest.stored_height(root) == was.stored_height(root)
 
   if root is some(top) {
     moving(
@@ -228,6 +240,7 @@ proof fn rerooting(forest: Forest, was: Forest, tree: Treap, distance: Int) {
   require was.has_subtree(tree)
   require tree.root is some(top)
     and forest.nodes.get(top) is some(node)
+    and node.height == was.nodes[top].height
     and node.left == was.nodes[top].left
     and node.right == was.nodes[top].right
   require every slot in tree.slots {
@@ -293,13 +306,14 @@ proof fn climbing(
 ) {
   require forest.holds(root, parent, base, slots) and slots.has(slot)
   decreases slots.size
-  claim slot < forest.nodes.size
+  claim slot < forest.nodes.size and forest.stored_height(slot) <= forest.stored_height(root)
   claim if slot == root {
     forest.parent(slot) == parent and forest.base(slot) == base
   } else {
     forest.parent(slot) is some(above)
       and slots.has(above)
       and forest.base(slot) == forest.position(above)
+      and forest.stored_height(slot) < forest.stored_height(above) <= forest.stored_height(root)
   }
 
   if root is some(top) and top != slot {
@@ -344,119 +358,25 @@ proof fn within_parts(
   prove every slot in left { forest.position(slot) <= position }
 }
 
-proof fn spanning(
-  forest: Forest,
-  root: Slot?,
-  parent: Slot?,
-  base: Int,
-  slots: [Slot],
-  slot: Slot,
-) {
-  require forest.holds(root, parent, base, slots) and forest.is_ordered(slots) and slots.has(slot)
+// A node's height is that of its subtree, and every two levels at least double the nodes.
+proof fn growing(forest: Forest, root: Slot?, parent: Slot?, base: Int, slots: [Slot]) {
+  require forest.holds(root, parent, base, slots)
   decreases slots.size
 
-  spec span = forest.span(root, slots, slot)
-  claim forest.holds(slot, forest.parent(slot), forest.base(slot), span) and forest.is_ordered(span)
-  claim every below: Slot {
-    if span.has(below) { slots.has(below) }
-  }
-
-  claim if slot == root {
-    span == slots
-  } else {
-    forest.parent(slot) is some(above) and not span.has(above)
-  }
-
-  if root is some(top) and top != slot {
-    if slots_before(slots, top).has(slot) {
-      spanning(
-        forest,
-        forest.nodes[top].left,
-        top,
-        forest.position(top),
-        slots_before(slots, top),
-        slot,
-      )
-    } else {
-      spanning(
-        forest,
-        forest.nodes[top].right,
-        top,
-        forest.position(top),
-        slots_after(slots, top),
-        slot,
-      )
-    }
-  }
-}
-
-proof fn without_middle(left: [Slot], top: Slot, right: [Slot]) {
-  claim if not left.has(top) and not right.has(top) {
-    without(left + [top] + right, top) == left + right
-  }
-}
-
-proof fn dropping(forest: Forest, slots: [Slot], slot: Slot) {
-  require forest.is_ordered(slots) and slots.has(slot)
-  claim forest.is_ordered(without(slots, slot))
-}
-
-// A tree is still a tree once a node's parent links to an heir in its place.
-proof fn replacing(
-  forest: Forest,
-  was: Forest,
-  root: Slot?,
-  parent: Slot?,
-  base: Int,
-  slots: [Slot],
-  slot: Slot,
-  above: Slot,
-  heir: Slot?,
-) {
-  require was.holds(root, parent, base, slots) and was.is_ordered(slots) and slots.has(slot)
-  require slot != root and was.parent(slot) == above and identical(forest.places, was.places)
-
-  spec span = was.span(root, slots, slot)
-
-  require forest.holds(heir, above, forest.position(above), without(span, slot))
-  require was.nodes.get(above) is some(node)
-    and forest.nodes.get(above)
-      == if node.left == slot { Node { ..node, left: heir } } else { Node { ..node, right: heir } }
-  require every other: Slot {
-    other == above or span.has(other) or forest.nodes.get(other) == was.nodes.get(other)
-  }
-
-  decreases slots.size
-
-  claim forest.holds(root, parent, base, without(slots, slot))
+  spec height = forest.stored_height(root)
+  claim forest.levels(root, slots) == height and 1 << (height / 2) <= slots.size + 1
 
   if root is some(top) {
-    spec (node, position) = (was.nodes[top], was.position(top))
-    spec (left, right) = (slots_before(slots, top), slots_after(slots, top))
-    parts(was, slots, top)
-    prove without(slots, slot) == without(left, slot) + [top] + without(right, slot)
-    if left.has(slot) {
-      spanning(was, node.left, top, position, left, slot)
-      climbing(was, node.left, top, position, left, slot)
-      if node.left != slot {
-        replacing(forest, was, node.left, top, position, left, slot, above, heir)
-      }
-
-      moving(forest, was, node.right, top, position, right, 0)
-      prove without(right, slot) == right
-    } else {
-      spanning(was, node.right, top, position, right, slot)
-      climbing(was, node.right, top, position, right, slot)
-      if node.right != slot {
-        replacing(forest, was, node.right, top, position, right, slot, above, heir)
-      }
-
-      moving(forest, was, node.left, top, position, left, 0)
-      prove without(left, slot) == left and node.left != slot
-    }
-
-    assembling(forest, without(left, slot), top, without(right, slot))
+    growing(forest, forest.nodes[top].left, top, forest.position(top), slots_before(slots, top))
+    growing(forest, forest.nodes[top].right, top, forest.position(top), slots_after(slots, top))
   }
+}
+
+pub proof fn trees_are_shallow(forest: Forest, tree: Treap) {
+  require forest.has(tree)
+  claim forest.is_shallow(tree)
+
+  growing(forest, tree.root, none, 0, tree.slots)
 }
 
 pub proof fn slots_exist(forest: Forest, tree: Treap) {
