@@ -93,7 +93,7 @@ The tests also check the proved rules by other means, and so look for panics:
 | src/packer.stet | Merges the data blocks at the seams |
 | src/runs.stet | Builds the balanced tree above them |
 | src/tree.stet, src/disk.stet | The layout of a node, and the simulated disk |
-| src/labels.stet, src/treaps.stet | The labels, in balanced trees of relative positions |
+| src/labels.stet, src/avl.stet | The labels, in balanced trees of relative positions |
 | src/*.fakes | Helpers that let tests set up and inspect those |
 
 src/proofs has the proofs' definitions and lemmas, none of which is built into a program. A file there that's named after a module is part of it. The others each serve one rule:

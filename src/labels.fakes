@@ -1,6 +1,6 @@
 // Labels have no `==`, since they hold values that only proofs can read.
 pub fn are_same(first: Labels, second: Labels) -> Bool {
-  treaps.are_same(first.forest, second.forest)
+  avl.are_same(first.forest, second.forest)
     and first.tags == second.tags
     and first.vacant == second.vacant
     and first.issued == second.issued

@@ -1,8 +1,8 @@
-// The labels of every recording. Each recording's are one treap, and each label is one slot.
+// The labels of every recording. Each recording's are one tree, and each label is one slot.
 
 part proofs/labels
 
-import ./treaps { Forest, Slot, Treap }
+import ./avl { Forest, Slot, Tree }
 
 // Refers to one label of one volume. The serial number tells it from later labels in the same slot.
 pub type Label { slot: Slot, serial: Int }
@@ -23,7 +23,7 @@ pub type Labels {
   issued: Int = 0,
 
   // Each recording's tree, and each root's recording. A recording that has no labels is in neither.
-  trees: Map<Text, Treap> = Map(),
+  trees: Map<Text, Tree> = Map(),
   recordings: Map<Slot, Text> = Map(),
 
   // The recording that each slot's tree belongs to.
@@ -324,7 +324,7 @@ fn Labels.vacate_all(edit self, marks: [Mark]) {
 }
 
 // Takes a recording's tree from it, which is empty if it has no labels.
-fn Labels.take_tree(edit self, recording: Str) -> Treap {
+fn Labels.take_tree(edit self, recording: Str) -> Tree {
   proved require @is_linked()
   claim @is_linked() and @forest.has(result) and not @trees.has(recording)
   claim every slot: Slot {
@@ -336,14 +336,14 @@ fn Labels.take_tree(edit self, recording: Str) -> Treap {
     if @trees.has(name) { (old @trees).has(name) }
   }
 
-  tree = @trees.swap_remove(recording) else return Treap.empty()
+  tree = @trees.swap_remove(recording) else return Tree.empty()
   if tree.root is some(root) { _ = @recordings.swap_remove(root) }
   @homes = proof_only(rehomed(@homes, tree.slots, none))
   tree
 }
 
 // Gives a tree to a recording that has none.
-fn Labels.put_tree(edit self, recording: Str, take tree: Treap) {
+fn Labels.put_tree(edit self, recording: Str, take tree: Tree) {
   proved require @is_linked() and @forest.has(tree) and not @trees.has(recording)
   proved require every slot: Slot {
     if tree.slots.has(slot) { @home(slot) is none }
@@ -358,7 +358,7 @@ fn Labels.put_tree(edit self, recording: Str, take tree: Treap) {
     name == recording or @trees.has(name) == (old @trees).has(name)
   }
 
-  proof treaps.slots_exist(@forest, tree)
+  proof avl.slots_exist(@forest, tree)
   root = tree.root else return
   @homes = proof_only(rehomed(@homes, tree.slots, recording))
   @trees[recording] = tree

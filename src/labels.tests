@@ -30,7 +30,7 @@ test "labels are found and listed as in a plain list" (steps: List<Step>, start:
 
 fn Labels.depth(self, recording: Str) -> Int {
   tree = @trees.get(recording) else panic("the recording has labels")
-  treaps.depth(@forest, tree.root)
+  avl.depth(@forest, tree.root)
 }
 
 test "the tree stays shallow when labels come in order, or all on one byte" {
@@ -72,7 +72,7 @@ test "the tree stays shallow through each kind of edit" {
     }
 
     if (round + 1) % 250 == 0 {
-      expect treaps.is_even(labels.forest, labels.trees["a"].root)
+      expect avl.is_even(labels.forest, labels.trees["a"].root)
       expect labels.depth("a") <= 16
     }
   }
@@ -87,7 +87,7 @@ test "the tree stays shallow when it's joined from single labels, at either end"
     labels.join("a", if is_at_end { size } else { 0 }, "b")
   }
 
-  expect treaps.is_even(labels.forest, labels.trees["a"].root)
+  expect avl.is_even(labels.forest, labels.trees["a"].root)
   expect labels.depth("a") <= 16
 }
 

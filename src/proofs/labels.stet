@@ -14,8 +14,8 @@ spec fn Labels.slots_of(self, recording: Str) -> [Slot] {
   if @trees.get(recording) is some(tree) { tree.slots } else { [] }
 }
 
-spec fn Labels.tree_with(self, slot: Slot) -> Treap {
-  if @home(slot) is some(home) and @trees.get(home) is some(tree) { tree } else { Treap.empty() }
+spec fn Labels.tree_with(self, slot: Slot) -> Tree {
+  if @home(slot) is some(home) and @trees.get(home) is some(tree) { tree } else { Tree.empty() }
 }
 
 spec fn rehomed(homes: [Text?], slots: [Slot], home: Text?) -> [Text?] {
@@ -114,5 +114,5 @@ pub proof fn trees_are_shallow(labels: Labels, recording: Str) {
   require labels.is_valid()
   claim labels.are_shallow(recording)
 
-  if labels.trees.get(recording) is some(tree) { treaps.trees_are_shallow(labels.forest, tree) }
+  if labels.trees.get(recording) is some(tree) { avl.trees_are_shallow(labels.forest, tree) }
 }

@@ -4,7 +4,7 @@
 // its distance from its parent, so changing the root shifts all of them. An edit is then a few
 // splits and merges, whose time grows with the logarithm of the number of nodes.
 
-part proofs/treaps
+part proofs/avl
 
 pub type Slot = u32
 
@@ -22,7 +22,7 @@ pub type Forest { nodes: List<Node> = [], places: ProofOnly<Places> = proof_only
   claim @places.positions.size == @nodes.size
 
 // One tree of a forest, and for proofs, its slots in order.
-pub type Treap {
+pub type Tree {
   pub readonly root: Slot? = none,
   height: Size = 0,
   pub readonly slots: ProofOnly<List<Slot>> = proof_only([]),
@@ -32,12 +32,12 @@ pub data Found { slot: Slot, position: Int }
 
 pub fn Forest.new() -> Forest { Forest {} }
 
-pub fn Treap.empty() -> Treap { Treap {} }
+pub fn Tree.empty() -> Tree { Tree {} }
 
 pub fn Forest.size(self) -> Size { @nodes.size }
 
 // Makes a tree of one node, in a slot that no tree has, or in the next new one.
-pub fn Forest.plant(edit self, slot: Slot, position: Int) -> Treap {
+pub fn Forest.plant(edit self, slot: Slot, position: Int) -> Tree {
   require slot <= @nodes.size
   claim @has(result) and result.slots == [slot] and @position(slot) == position
   claim @size() == max((old self).size(), slot + 1) and @differs_in(old self, [slot])
@@ -51,11 +51,11 @@ pub fn Forest.plant(edit self, slot: Slot, position: Int) -> Treap {
     @places = proof_only(Places { positions: @places.positions.with_item_at(slot, position) })
   }
 
-  Treap { root: slot, height: 1, slots: proof_only([slot]) }
+  Tree { root: slot, height: 1, slots: proof_only([slot]) }
 }
 
 // Returns the root above a slot, and the slot's position.
-pub fn Forest.locate(self, slot: Slot, tree: ProofOnly<Treap>) -> (Slot, Int) {
+pub fn Forest.locate(self, slot: Slot, tree: ProofOnly<Tree>) -> (Slot, Int) {
   proved require @has(tree) and tree.slots.has(slot)
   claim terminates
   claim tree.root == result.0 and result.1 == @position(slot)
@@ -75,7 +75,7 @@ pub fn Forest.locate(self, slot: Slot, tree: ProofOnly<Treap>) -> (Slot, Int) {
 }
 
 // Returns the nodes on a range, in order.
-pub fn Forest.within(self, tree: Treap, start: Int, end: Int) -> List<Found> {
+pub fn Forest.within(self, tree: Tree, start: Int, end: Int) -> List<Found> {
   proved require @has(tree)
   claim every found in result { tree.slots.has(found.slot) and start <= found.position < end }
   claim every slot: Slot {
@@ -100,7 +100,7 @@ pub fn Forest.within(self, tree: Treap, start: Int, end: Int) -> List<Found> {
 
 // `base` is the position of the subtree's parent.
 // allow(deep-input): Each call goes a level down, and a tree is shallow.
-fn Forest.collect(self, tree: Treap, base: Int, start: Int, end: Int, edit out: List<Found>) {
+fn Forest.collect(self, tree: Tree, base: Int, start: Int, end: Int, edit out: List<Found>) {
   proved require @has_subtree(tree) and (tree.root is not some(top) or @base(top) == base)
   proved require every found in out { found.position == @position(found.slot) }
   decreases tree.height
@@ -118,7 +118,7 @@ fn Forest.collect(self, tree: Treap, base: Int, start: Int, end: Int, edit out: 
   if position < end { @collect(right, position, start, end, edit out) }
 }
 
-pub fn Forest.shift(edit self, tree: Treap, distance: Int) {
+pub fn Forest.shift(edit self, tree: Tree, distance: Int) {
   proved require @has(tree)
   claim @has(tree) and @differs_in(old self, tree.slots) and @size() == (old self).size()
   claim every slot: Slot {
@@ -134,7 +134,7 @@ pub fn Forest.shift(edit self, tree: Treap, distance: Int) {
 
 // Splits a tree into the nodes before `at`, and the rest.
 // allow(deep-input): Each call goes a level down, and a tree is shallow.
-pub fn Forest.split(edit self, tree: Treap, at: Int) -> (Treap, Treap) {
+pub fn Forest.split(edit self, tree: Tree, at: Int) -> (Tree, Tree) {
   proved require @has(tree)
   decreases tree.height
   claim terminates
@@ -157,7 +157,7 @@ pub fn Forest.split(edit self, tree: Treap, at: Int) -> (Treap, Treap) {
 }
 
 // Merges two trees, where no node of the first is past any of the second.
-pub fn Forest.merge(edit self, first: Treap, second: Treap) -> Treap {
+pub fn Forest.merge(edit self, first: Tree, second: Tree) -> Tree {
   proved require @has(first) and @has(second) and @precedes(first.slots, second.slots)
   claim @has(result) and result.slots == first.slots + second.slots
   claim @is_relinked(old self, result.slots)
@@ -169,7 +169,7 @@ pub fn Forest.merge(edit self, first: Treap, second: Treap) -> Treap {
 }
 
 // Swaps the nodes from `start` up to `middle` with those from `middle` up to `end`.
-pub fn Forest.swap_ranges(edit self, tree: Treap, start: Int, middle: Int, end: Int) -> Treap {
+pub fn Forest.swap_ranges(edit self, tree: Tree, start: Int, middle: Int, end: Int) -> Tree {
   proved require @has(tree) and start <= middle <= end
   claim @has(result) and @differs_in(old self, tree.slots) and @size() == (old self).size()
   claim every slot: Slot { result.slots.has(slot) == tree.slots.has(slot) }
@@ -199,7 +199,7 @@ pub fn Forest.swap_ranges(edit self, tree: Treap, start: Int, middle: Int, end: 
 
 // Takes one node out of a tree.
 // allow(deep-input): Each call goes a level down, and a tree is shallow.
-pub fn Forest.remove(edit self, tree: Treap, slot: Slot) -> Treap {
+pub fn Forest.remove(edit self, tree: Tree, slot: Slot) -> Tree {
   proved require @has(tree) and tree.slots.has(slot)
   decreases tree.height
   claim terminates
@@ -224,11 +224,11 @@ pub fn Forest.remove(edit self, tree: Treap, slot: Slot) -> Treap {
 
 // Returns a tree's first node, now loose, and a tree of the rest.
 // allow(deep-input): Each call goes a level down, and a tree is shallow.
-fn Forest.take_first(edit self, tree: Treap) -> (Slot, Treap) {
+fn Forest.take_first(edit self, tree: Tree) -> (Slot, Tree) {
   proved require @has(tree) and tree.root is not none
   decreases tree.height
   claim terminates
-  claim @can_link(Treap {}, result.0, result.1) and [result.0] + result.1.slots == tree.slots
+  claim @can_link(Tree {}, result.0, result.1) and [result.0] + result.1.slots == tree.slots
   claim @is_relinked(old self, tree.slots)
 
   (left, top, right) = @unlink(tree)
@@ -239,7 +239,7 @@ fn Forest.take_first(edit self, tree: Treap) -> (Slot, Treap) {
 
 // Makes one tree of a loose node and the trees on each side of it, which can be of any heights.
 // allow(deep-input): Each call goes a level down, and a tree is shallow.
-fn Forest.merge_around(edit self, left: Treap, middle: Slot, right: Treap) -> Treap {
+fn Forest.merge_around(edit self, left: Tree, middle: Slot, right: Tree) -> Tree {
   proved require @can_link(left, middle, right)
   decreases left.height + right.height
   claim terminates
@@ -261,7 +261,7 @@ fn Forest.merge_around(edit self, left: Treap, middle: Slot, right: Treap) -> Tr
 }
 
 // The same, for trees whose heights differ by at most two.
-fn Forest.rebalance(edit self, left: Treap, middle: Slot, right: Treap) -> Treap {
+fn Forest.rebalance(edit self, left: Tree, middle: Slot, right: Tree) -> Tree {
   proved require @can_link(left, middle, right) and -2 <= left.height - right.height <= 2
   claim @has(result) and result.slots == left.slots + [middle] + right.slots
   claim @is_relinked(old self, result.slots)
@@ -274,7 +274,7 @@ fn Forest.rebalance(edit self, left: Treap, middle: Slot, right: Treap) -> Treap
   @link(left, middle, right)
 }
 
-fn Forest.rotate_right(edit self, left: Treap, middle: Slot, right: Treap) -> Treap {
+fn Forest.rotate_right(edit self, left: Tree, middle: Slot, right: Tree) -> Tree {
   proved require @can_link(left, middle, right) and left.height == right.height + 2
   claim @has(result) and result.slots == left.slots + [middle] + right.slots
   claim @is_relinked(old self, result.slots) and 0 <= result.height - left.height <= 1
@@ -295,7 +295,7 @@ fn Forest.rotate_right(edit self, left: Treap, middle: Slot, right: Treap) -> Tr
   @link(head, pivot, tail)
 }
 
-fn Forest.rotate_left(edit self, left: Treap, middle: Slot, right: Treap) -> Treap {
+fn Forest.rotate_left(edit self, left: Tree, middle: Slot, right: Tree) -> Tree {
   proved require @can_link(left, middle, right) and right.height == left.height + 2
   claim @has(result) and result.slots == left.slots + [middle] + right.slots
   claim @is_relinked(old self, result.slots) and 0 <= result.height - right.height <= 1
@@ -317,7 +317,7 @@ fn Forest.rotate_left(edit self, left: Treap, middle: Slot, right: Treap) -> Tre
 }
 
 // Takes a tree apart into its root, now loose, and the two trees that were beneath it.
-fn Forest.unlink(edit self, tree: Treap) -> (Treap, Slot, Treap) {
+fn Forest.unlink(edit self, tree: Tree) -> (Tree, Slot, Tree) {
   proved require @has(tree) and tree.root is not none
   claim @can_link(result.0, result.1, result.2) and @is_relinked(old self, tree.slots)
   claim result.0.slots + [result.1] + result.2.slots == tree.slots
@@ -337,7 +337,7 @@ fn Forest.unlink(edit self, tree: Treap) -> (Treap, Slot, Treap) {
 }
 
 // Puts two trees, whose heights differ by at most one, beneath a loose node.
-fn Forest.link(edit self, left: Treap, top: Slot, right: Treap) -> Treap {
+fn Forest.link(edit self, left: Tree, top: Slot, right: Tree) -> Tree {
   proved require @can_link(left, top, right) and -1 <= left.height - right.height <= 1
   claim @has(result) and result.slots == left.slots + [top] + right.slots
   claim @is_relinked(old self, result.slots) and result.height == max(left.height, right.height) + 1
@@ -353,27 +353,27 @@ fn Forest.link(edit self, left: Treap, top: Slot, right: Treap) -> Treap {
     assembling(self, left.slots, top, right.slots)
   }
 
-  Treap { root: top, height, slots: proof_only(left.slots + [top] + right.slots) }
+  Tree { root: top, height, slots: proof_only(left.slots + [top] + right.slots) }
 }
 
-fn Forest.left_of(self, tree: Treap, top: Slot) -> Treap {
+fn Forest.left_of(self, tree: Tree, top: Slot) -> Tree {
   proved require @has_subtree(tree) and tree.root == top
   claim @holds(result.root, top, @position(top), result.slots) and @has_subtree(result)
   claim result.root == @nodes[top].left and result.slots == slots_before(tree.slots, top)
   claim result.height < tree.height
 
   root = @nodes[top].left
-  Treap { root, height: @height(root), slots: proof_only(slots_before(tree.slots, top)) }
+  Tree { root, height: @height(root), slots: proof_only(slots_before(tree.slots, top)) }
 }
 
-fn Forest.right_of(self, tree: Treap, top: Slot) -> Treap {
+fn Forest.right_of(self, tree: Tree, top: Slot) -> Tree {
   proved require @has_subtree(tree) and tree.root == top
   claim @holds(result.root, top, @position(top), result.slots) and @has_subtree(result)
   claim result.root == @nodes[top].right and result.slots == slots_after(tree.slots, top)
   claim result.height < tree.height
 
   root = @nodes[top].right
-  Treap { root, height: @height(root), slots: proof_only(slots_after(tree.slots, top)) }
+  Tree { root, height: @height(root), slots: proof_only(slots_after(tree.slots, top)) }
 }
 
 fn Forest.height(self, root: Slot?) -> Size {
@@ -381,13 +381,13 @@ fn Forest.height(self, root: Slot?) -> Size {
 }
 
 // Makes a child a root, at the same position. The parent's link to it is left stale.
-fn Forest.detach(edit self, parent: Slot, child: Treap) {
+fn Forest.detach(edit self, parent: Slot, child: Tree) {
   slot = child.root else return
   @nodes[slot].offset += @nodes[parent].offset
   @nodes[slot].parent = none
 }
 
-fn Forest.attach(edit self, parent: Slot, child: Treap) {
+fn Forest.attach(edit self, parent: Slot, child: Tree) {
   slot = child.root else return
   @nodes[slot].offset -= @nodes[parent].offset
   @nodes[slot].parent = parent
