@@ -165,7 +165,6 @@ proof fn ordered_around(forest: Forest, left: [Slot], middle: Slot, right: [Slot
       and forest.is_ordered(right)
       and forest.separates(left, middle, right))
 
-  ordered_joined(forest, left, [middle])
   ordered_joined(forest, left + [middle], right)
 }
 
@@ -176,9 +175,6 @@ proof fn parts(forest: Forest, slots: [Slot], top: Slot) {
   spec left = slots_before(slots, top)
   spec right = slots_after(slots, top)
   claim slots == left + [top] + right and forest.separates(left, top, right)
-
-  prove slots == left + [top] + right
-  ordered_around(forest, left, top, right)
 }
 
 proof fn assembling(forest: Forest, left: [Slot], top: Slot, right: [Slot]) {
