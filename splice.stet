@@ -55,7 +55,11 @@ pub type Volume { disk: Disk, trees: Map<Text, Tree>, labels: Labels }
   claim every pub method {
     if fails { identical(self, old self) }
   }
-  claim every pub method { @block_size() == (old self).block_size() }
+
+  // The disk keeps its size, so a block that leaves a recording is free again.
+  claim every pub method {
+    @block_size() == (old self).block_size() and @disk.block_count == old @disk.block_count
+  }
 
 pub type Refusal =
   | no_such_recording(Text)
