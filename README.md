@@ -41,6 +41,8 @@ Positions count bytes from 0, and a range runs from `start` up to but not includ
 
 An edit also writes a few nodes for each level of the tree, and a day's sound has three levels. A call can fail with a `Refusal`: `no_such_recording`, `name_taken`, `out_of_range`, `into_itself` or `disk_full`. The disk, the names and the labels all live in memory, and nothing is saved.
 
+Use a `Label` only with the volume that made it. Another volume can't tell it from one of its own, and may find or remove an unrelated label. So may a copy of the volume that was made before the label was.
+
 ## Speed
 bench/main.stet records 24 hours at 48 kHz, which is 8.3 GB with 21,600 labeled songs, and cuts out the silence. Build and run it with `stet build bench/main.stet -o tmp/bench && tmp/bench`. It needs 9 GB of memory, and `tmp/bench 1` does just an hour. These are mean times on one core:
 
@@ -59,7 +61,7 @@ These hold for every sequence of calls, at any size. The claims are in splice.st
 - **Few writes.** No edit writes more data blocks than the table above says.
 - **No crumbs.** No two neighboring blocks of a recording would fit in one.
 - **Labels.** Each edit moves every label to where its byte went, and `find_label` returns that place. Only `cut`, `delete` and `remove_label` remove labels, and they return just the ones that they removed. A removed label never comes back. `labels_in` lists each label on its range once, in order of position.
-- **No order of labels is slow.** A recording's n labels are in a tree of at most 2 × log₂(n + 1) + 1 levels, however they were added or moved. The time that it takes to walk it is only measured.
+- **The labels' tree stays shallow.** A recording's n labels are in a tree of at most 2 × log₂(n + 1) + 1 levels, in whatever order they were added or moved.
 - **Space.** Every block is either free or in one recording, once, and `usage` counts them so. A cut or a delete is never refused for lack of space.
 - **Refusals.** A call that's refused has changed nothing. It's refused if its names or positions are wrong, and otherwise only as `disk_full`, which can't happen with this many blocks free:
 
@@ -75,9 +77,9 @@ The levels are those of nodes in the recording's tree, or for a join the taller 
 **The proofs stop at calls that return.** That no call panics or runs forever is only tested. Indexes and arithmetic are checked as they run, so a slip there would panic. A panic ends the program, and the recordings with it.
 
 ## What's only tested
-- **That `disk_full` is no earlier than it has to be.** An insert, a split or a join is refused only if its result wouldn't fit, and a move needs at most one block more.
+- **That `disk_full` comes only when blocks run out.** An insert, a split or a join is refused only if it would leave more blocks in use than the disk has, and a move needs at most one more. Spare room in other, partly filled blocks isn't used.
 - **That edits are quick.** Nodes stay at least half full, and an edit writes a few nodes for each level.
-- **Which refusal** a wrong name or position gets, that labels on one byte are listed oldest first, what `names` returns, and that an edit which changes no byte writes nothing.
+- **Which refusal** a wrong name or position gets, that labels on one byte are listed oldest first, what `names` returns, and that an empty insert, cut or move, or a move to the same place, writes nothing.
 
 The tests also check the proved rules by other means, and so look for panics:
 - Random edits are made on both the package and plain arrays, with tall trees of tiny blocks and on disks that fill up. After each, a separate reader audits the disk, and whole recordings and parts of them are read and their labels listed.

@@ -143,7 +143,7 @@ test "a range moves to before the byte that's named, in either direction" {
   expect volume.move("tape", 1, 3, 8) fails :out_of_range
 }
 
-test "an edit that changes no byte writes nothing" {
+test "an empty edit, or a move to the same place, writes nothing" {
   var volume = volume_with("x".repeat(200))
   before = volume.usage()
   volume.insert("tape", 7, "")
