@@ -4,7 +4,7 @@
 - **Does the disk have to outlive the program?** SPEC.md asks for a simulated disk, and says nothing of mounting or crashes. So each recording's bytes and tree nodes are in the disk's blocks, while the names, the labels and the list of free blocks are in memory beside it. There's no disk image to save.
 - **How many is "a few" data blocks?** The numbers in rule 2 are our reading.
 - **Should a volume refuse a label that it didn't make?** Today the first labels of any two volumes are equal, so `remove_label` on the wrong volume removes an unrelated one. Going back to an earlier copy of a volume does the same to labels that were made since. To refuse them, callers would have to give each volume an id or let the package use random numbers, and volumes couldn't be copied.
-- **Should a full disk be repacked?** Today one more byte is refused at a full block, even if the block before it is nearly empty, and blocks may be only half full on average. A separate call could repack a recording, at the cost of rewriting it.
+- **Should a full disk be repacked?** Today a full disk refuses to append a byte to a full last block, even if the block before it is nearly empty. Edits can leave blocks only half full on average. A separate call could repack a recording, at the cost of rewriting it.
 - **Must a move work on a full disk if its result fits?** Today it may need one free block for a moment. Keeping a block in reserve would cure that, and make the disk one block smaller.
 
 ## Rules that must always hold
