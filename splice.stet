@@ -452,6 +452,18 @@ pub fn Volume.remove_label(edit self, label: Label) -> Mark? {
 
   claim identical(@trees, old @trees) and identical(@disk, old @disk)
 
+  // The others are listed in the order that they were, even on one byte.
+  claim every name: Text {
+    every was: List<Mark> {
+      every now: List<Mark> {
+        size = @bytes(name).size
+        if (old self).lists(was, name, 0, size) and @lists(now, name, 0, size) {
+          are_in_same_order(was, now)
+        }
+      }
+    }
+  }
+
   @labels.remove(label)
 }
 
@@ -513,9 +525,23 @@ pub spec fn Volume.place(self, label: Label) -> Place? { @labels.place(label) }
 
 pub spec fn Volume.has_issued(self, label: Label) -> Bool { @labels.has_issued(label) }
 
-// Whether these are all the labels on a range, each once, in order of position.
+// Whether these are all the labels on a range, each once, in order of position, and oldest first on
+// the same byte.
 pub spec fn Volume.lists(self, marks: [Mark], name: Str, start: Int, end: Int) -> Bool {
   @labels.lists(marks, name, start, end)
+}
+
+// Whether any two labels that are in both lists come in the same order in each.
+pub spec fn are_in_same_order(was: [Mark], now: [Mark]) -> Bool {
+  every a, first in was {
+    every b, second in was {
+      every c, third in now {
+        every d, fourth in now {
+          if first.label == third.label and second.label == fourth.label { (a < b) == (c < d) }
+        }
+      }
+    }
+  }
 }
 
 pub spec fn Volume.keeps_labeled_bytes(self, before: Volume) -> Bool {

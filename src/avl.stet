@@ -19,7 +19,7 @@ type Node {
 }
 
 pub type Forest { nodes: List<Node> = [], places: ProofOnly<Places> = proof_only(Places {}) }
-  claim @places.positions.size == @nodes.size
+  claim @places.positions.size == @nodes.size and @places.ranks.size == @nodes.size
 
 // One tree of a forest, and for proofs, its slots in order.
 pub type Tree {
@@ -37,18 +37,26 @@ pub fn Tree.empty() -> Tree { Tree {} }
 pub fn Forest.size(self) -> Size { @nodes.size }
 
 // Makes a tree of one node, in a slot that no tree has, or in the next new one.
-pub fn Forest.plant(edit self, slot: Slot, position: Int) -> Tree {
+pub fn Forest.plant(edit self, slot: Slot, position: Int, rank: ProofOnly<Int>) -> Tree {
   require slot <= @nodes.size
-  claim @has(result) and result.slots == [slot] and @position(slot) == position
+  claim @has(result) and result.slots == [slot]
+  claim @position(slot) == position and @rank(slot) == rank
   claim @size() == max((old self).size(), slot + 1) and @differs_in(old self, [slot])
 
   node = Node { offset: position }
   if slot == @nodes.size {
     @nodes.push(node)
-    @places = proof_only(Places { positions: @places.positions + [position] })
+    @places = proof_only(
+      Places { positions: @places.positions + [position], ranks: @places.ranks + [rank] }
+    )
   } else {
     @nodes[slot] = node
-    @places = proof_only(Places { positions: @places.positions.with_item_at(slot, position) })
+    @places = proof_only(
+      Places {
+        positions: @places.positions.with_item_at(slot, position),
+        ranks: @places.ranks.with_item_at(slot, rank),
+      }
+    )
   }
 
   Tree { root: slot, height: 1, slots: proof_only([slot]) }
@@ -85,9 +93,7 @@ pub fn Forest.within(self, tree: Tree, start: Int, end: Int) -> List<Found> {
   }
 
   claim every later in 0..result.size {
-    every at in 0..later {
-      result[at].slot != result[later].slot and result[at].position <= result[later].position
-    }
+    every at in 0..later { @is_before(result[at].slot, result[later].slot) }
   }
 
   claim every found in result { found.position == @position(found.slot) }
@@ -121,6 +127,7 @@ fn Forest.collect(self, tree: Tree, base: Int, start: Int, end: Int, edit out: L
 pub fn Forest.shift(edit self, tree: Tree, distance: Int) {
   proved require @has(tree)
   claim @has(tree) and @differs_in(old self, tree.slots) and @size() == (old self).size()
+  claim @keeps_ranks(old self)
   claim every slot: Slot {
     @position(slot) == (old self).position(slot) + if tree.slots.has(slot) { distance } else { 0 }
   }
@@ -172,6 +179,7 @@ pub fn Forest.merge(edit self, first: Tree, second: Tree) -> Tree {
 pub fn Forest.swap_ranges(edit self, tree: Tree, start: Int, middle: Int, end: Int) -> Tree {
   proved require @has(tree) and start <= middle <= end
   claim @has(result) and @differs_in(old self, tree.slots) and @size() == (old self).size()
+  claim @keeps_ranks(old self)
   claim every slot: Slot { result.slots.has(slot) == tree.slots.has(slot) }
   claim every slot: Slot {
     was = (old self).position(slot)
@@ -197,7 +205,7 @@ pub fn Forest.swap_ranges(edit self, tree: Tree, start: Int, middle: Int, end: I
   @merge(head, tail)
 }
 
-// Takes one node out of a tree.
+// Takes one node out of a tree, and leaves the rest in the order that they were in.
 // allow(deep-input): Each call goes a level down, and a tree is shallow.
 pub fn Forest.remove(edit self, tree: Tree, slot: Slot) -> Tree {
   proved require @has(tree) and tree.slots.has(slot)
@@ -207,6 +215,8 @@ pub fn Forest.remove(edit self, tree: Tree, slot: Slot) -> Tree {
   claim every each: Slot {
     result.slots.has(each) == (tree.slots.has(each) and each != slot)
   }
+
+  claim result.slots == tree.slots.filter(each => each != slot)
 
   (left, top, right) = @unlink(tree)
   if top == slot { return @merge(left, right) }

@@ -61,7 +61,12 @@ pub spec fn moved(place: Place?, recording: Text, distance: Int) -> Place? {
   Place { text: at.text, recording, position: at.position + distance }
 }
 
-// Whether these are all the labels on a range, each once, in order of position.
+// Whether a mark is listed before another: by position, and on one byte, oldest first.
+pub spec fn Mark.is_before(self, other: Mark) -> Bool {
+  @position < other.position or (@position == other.position and @label.serial < other.label.serial)
+}
+
+// Whether these are all the labels on a range, each once, in order.
 pub spec fn Labels.lists(self, marks: [Mark], recording: Str, start: Int, end: Int) -> Bool {
   (every mark in marks {
     @place(mark.label) == mark.place() and is_on(mark.place(), recording, start, end)
@@ -73,7 +78,7 @@ pub spec fn Labels.lists(self, marks: [Mark], recording: Str, start: Int, end: I
     })
     and every later in 0..marks.size {
       every at in 0..later {
-        marks[at].label != marks[later].label and marks[at].position <= marks[later].position
+        marks[at].label != marks[later].label and marks[at].is_before(marks[later])
       }
     }
 }
@@ -104,7 +109,7 @@ pub fn Labels.add(edit self, recording: Str, position: Size, text: Str) -> Label
 
   @tags[slot] = Tag { serial, text }
   prove (old self).home(slot) is none and not tree.slots.has(slot)
-  added = @forest.plant(slot, position)
+  added = @forest.plant(slot, position, proof_only(serial))
   (before, after) = @forest.split(tree, position + 1)
   head = @forest.merge(before, added)
   whole = @forest.merge(head, after)

@@ -2,13 +2,13 @@
 
 part of avl
 
-// Each slot's whole position.
-spec data Places { positions: List<Int> = [] }
+// Each slot's whole position, and the rank that orders it among others at that position.
+spec data Places { positions: List<Int> = [], ranks: List<Int> = [] }
 
 spec fn Places.shifted(self, slots: [Slot], distance: Int) -> Places {
   opaque
 
-  claim result.positions.size == @positions.size
+  claim result.positions.size == @positions.size and result.ranks == @ranks
   claim every slot: Slot {
     if slot < @positions.size {
       result.positions[slot] == @positions[slot] + if slots.has(slot) { distance } else { 0 }
@@ -18,10 +18,19 @@ spec fn Places.shifted(self, slots: [Slot], distance: Int) -> Places {
   Places {
     positions: range_list(0, @positions.size)
       .map(at => @positions[at] + if slots.any(slot => slot == at) { distance } else { 0 }),
+    ranks: @ranks,
   }
 }
 
 pub spec fn Forest.position(self, slot: Slot) -> Int { @places.positions.get(slot) else 0 }
+
+pub spec fn Forest.rank(self, slot: Slot) -> Int { @places.ranks.get(slot) else 0 }
+
+// Whether one node belongs before another: by position, and then by rank.
+pub spec fn Forest.is_before(self, first: Slot, second: Slot) -> Bool {
+  @position(first) < @position(second)
+    or (@position(first) == @position(second) and @rank(first) < @rank(second))
+}
 
 // The position that a node's offset is from.
 spec fn Forest.base(self, slot: Slot) -> Int { @position(slot) - (@nodes.get(slot)?.offset else 0) }
@@ -78,19 +87,17 @@ pub spec fn Forest.is_shallow(self, tree: Tree) -> Bool {
   1 << (@levels(tree.root, tree.slots) / 2) <= tree.slots.size + 1
 }
 
-// Whether these slots all differ, and are in order of position.
+// Whether these slots all differ, and are in order of position and rank.
 pub spec fn Forest.is_ordered(self, slots: [Slot]) -> Bool {
   every later in 0..slots.size {
-    every at in 0..later {
-      slots[at] != slots[later] and @position(slots[at]) <= @position(slots[later])
-    }
+    every at in 0..later { @is_before(slots[at], slots[later]) }
   }
 }
 
 pub spec fn Forest.precedes(self, first: [Slot], second: [Slot]) -> Bool {
   every a: Slot {
     every b: Slot {
-      if first.has(a) and second.has(b) { a != b and @position(a) <= @position(b) }
+      if first.has(a) and second.has(b) { @is_before(a, b) }
     }
   }
 }
@@ -112,8 +119,8 @@ spec fn Forest.can_link(self, left: Tree, middle: Slot, right: Tree) -> Bool {
 
 spec fn Forest.separates(self, left: [Slot], middle: Slot, right: [Slot]) -> Bool {
   not left.has(middle) and not right.has(middle) and every slot: Slot {
-    (not left.has(slot) or (@position(slot) <= @position(middle) and not right.has(slot)))
-      and (not right.has(slot) or @position(middle) <= @position(slot))
+    (not left.has(slot) or (@is_before(slot, middle) and not right.has(slot)))
+      and (not right.has(slot) or @is_before(middle, slot))
   }
 }
 
@@ -144,10 +151,14 @@ spec fn Forest.slots_within(self, slots: [Slot], start: Int, end: Int) -> [Slot]
 pub spec fn Forest.differs_in(self, was: Forest, slots: [Slot]) -> Bool {
   every slot: Slot {
     if not slots.has(slot) {
-      @nodes.get(slot) == was.nodes.get(slot) and @position(slot) == was.position(slot)
+      @nodes.get(slot) == was.nodes.get(slot)
+        and @position(slot) == was.position(slot)
+        and @rank(slot) == was.rank(slot)
     }
   }
 }
+
+pub spec fn Forest.keeps_ranks(self, was: Forest) -> Bool { @places.ranks == was.places.ranks }
 
 // Whether only the links of these slots may have changed, and no position.
 pub spec fn Forest.is_relinked(self, was: Forest, slots: [Slot]) -> Bool {
@@ -242,6 +253,7 @@ proof fn rerooting(forest: Forest, was: Forest, tree: Tree, distance: Int) {
   require every slot in tree.slots {
     (slot == tree.root or forest.nodes.get(slot) == was.nodes.get(slot))
       and forest.position(slot) == was.position(slot) + distance
+      and forest.rank(slot) == was.rank(slot)
   }
 
   claim forest.has_subtree(tree)

@@ -56,7 +56,10 @@ pub spec fn Labels.is_valid(self) -> Bool {
   @is_linked()
     and @has_sound_vacancies()
     and @tags.size == @homes.size
-    and every slot: Slot { (@tag(slot) is none) == (@home(slot) is none) }
+    and (every slot: Slot { (@tag(slot) is none) == (@home(slot) is none) })
+    and every slot: Slot {
+      if @tag(slot) is some(tag) { @forest.rank(slot) == tag.serial and tag.serial < @issued }
+    }
 }
 
 pub spec fn Labels.are_shallow(self, recording: Str) -> Bool {
