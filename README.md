@@ -36,6 +36,7 @@ Positions count bytes from 0, and a range runs from `start` up to but not includ
 | `read(name, start, end)`, `size(name)`, `has(name)`, `names()` | Read the recordings. | |
 | `add_label(name, at, text)`, `remove_label(label)` | Puts a `Label` on a byte, or takes it off. | |
 | `find_label(label)` | Returns a `Mark` with its text, recording and position, or none if it was removed. | |
+| `label.number`, `look_up_label(number)` | Labels are numbered 1, 2, 3 and so on as they're made. A number is `found` with its `Mark`, or was `removed`, or was `never_made`. | |
 | `labels_in(name, start, end)` | Returns the marks on a range, in order. | |
 | `usage()`, `block_sizes(name)` | Show the blocks used and written, and how full each data block is. | |
 

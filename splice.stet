@@ -15,6 +15,7 @@ import ./src/proofs/shapes { are_on, are_stored, count }
 pub type BlockSize = disk.BlockSize
 pub type BlockCount = disk.BlockCount
 pub type Label = labels.Label
+pub type Lookup = labels.Lookup
 pub type Mark = labels.Mark
 pub type Place = labels.Place
 
@@ -50,6 +51,9 @@ pub type Volume { disk: Disk, trees: Map<Text, Tree>, labels: Labels }
       }
     }
   }
+
+  // Only `add_label` uses up a number.
+  claim every pub method except [add_label] { @labels_made() == (old self).labels_made() }
 
   // A call that's refused has changed nothing.
   claim every pub method {
@@ -89,6 +93,7 @@ pub fn Volume.new(block_count: BlockCount, block_size: BlockSize = 4096) -> Volu
   claim result.block_size() == block_size
   claim result.free_blocks() == block_count
   claim every label: Label { result.place(label) is none }
+  claim result.labels_made() == 0
 
   Volume { disk: Disk.new(block_count, block_size), trees: Map(), labels: Labels.new() }
 }
@@ -417,6 +422,9 @@ pub fn Volume.add_label(edit self, name: Str, at: Int, text: Str) -> Label fails
 
   claim identical(@trees, old @trees) and identical(@disk, old @disk)
   claim if succeeds { @has_issued(result) and not (old self).has_issued(result) }
+  claim if succeeds {
+    result.number == @labels_made() == (old self).labels_made() + 1
+  }
 
   size = @size(name)
   if not 0 <= at < size { fail :out_of_range }
@@ -428,6 +436,18 @@ pub fn Volume.find_label(self, label: Label) -> Mark? {
   claim result?.place() == @place(label) and (result is not some(mark) or mark.label == label)
 
   @labels.find(label)
+}
+
+// Returns the label that has a number and where it is now, or else why there's none.
+pub fn Volume.look_up_label(self, number: Int) -> Lookup {
+  claim (result is :never_made) == not 1 <= number <= @labels_made()
+  claim if result is :found(mark) {
+    mark.label.number == number and @place(mark.label) == mark.place()
+  } else {
+    every label: Label { label.number != number or @place(label) is none }
+  }
+
+  @labels.look_up(number)
 }
 
 // Returns the labels on a range, in order of position, and oldest first on the same byte.
@@ -522,6 +542,8 @@ pub spec fn Volume.levels(self, name: Str) -> Int {
 
 // Where a label is, or none if it has been removed. `find_label` says that this is what it returns.
 pub spec fn Volume.place(self, label: Label) -> Place? { @labels.place(label) }
+
+pub spec fn Volume.labels_made(self) -> Int { @labels.issued }
 
 pub spec fn Volume.has_issued(self, label: Label) -> Bool { @labels.has_issued(label) }
 

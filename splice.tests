@@ -4,7 +4,7 @@ import ./src/audit
 import ./src/runs
 import ./tests/model { Model, Step }
 
-// The package and the plain version. `labels` has the package's handle for each label's number.
+// The package and the plain version. `labels` has the package's handles, from number 1 on.
 type Pair { volume: Volume, plain: Model = Model {}, labels: List<Label> = [] }
 
 // Takes a step in the package, and returns the labels that it reports as removed.
@@ -17,8 +17,8 @@ fn Pair.edit_volume(edit self, step: Step) -> List<Mark> {
     :move(name, start, end, to) => @volume.move(name, start, end, to)
     :split(name, at, new_name) => @volume.split(name, at, new_name)
     :join(name, other) => @volume.join(name, other)
-    :add_label(name, at) => @labels.push(@volume.add_label(name, at, "{@labels.size}"))
-    :remove_label(number) => if @volume.remove_label(@labels[number]) is some(mark) {
+    :add_label(name, at) => @labels.push(@volume.add_label(name, at, "{@labels.size + 1}"))
+    :remove_label(number) => if @volume.remove_label(@labels[number - 1]) is some(mark) {
       return [mark]
     }
   }
@@ -29,7 +29,7 @@ fn Pair.edit_volume(edit self, step: Step) -> List<Mark> {
 // Returns what the package should say of each label that the plain version has.
 fn Pair.expected_marks(self) -> List<Mark> {
   @plain.places().map(place => Mark {
-    label: @labels[place.label],
+    label: @labels[place.label - 1],
     text: "{place.label}",
     recording: place.recording,
     position: place.position,
@@ -87,9 +87,14 @@ fn Pair.take_step(edit self, step: Step) {
   marks = @expected_marks()
   expect reported == marks_before.filter(was => not marks.any(mark => mark.label == was.label))
   expect @volume.names().flat_map(name => @volume.labels_in(name, 0, @volume.size(name))) == marks
-  for label in @labels {
-    expect @volume.find_label(label) == marks.first_where(mark => mark.label == label)
+  for earlier, label in @labels {
+    found = marks.first_where(mark => mark.label == label)
+    expect label.number == earlier + 1 and @volume.find_label(label) == found
+    expect @volume.look_up_label(label.number)
+      == (found.map(mark => Lookup.found(mark)) else :removed)
   }
+
+  expect @volume.look_up_label(@plain.labels_made + 1) == :never_made
 }
 
 // A Volume has no `==`, since it holds values that only proofs can read.
@@ -157,7 +162,7 @@ fn some_step(edit rng: Rng, plain: Model) -> Step {
     15..=18 => :join(name, some_other_name(edit rng))
     19..=26 => :move(name, start, end, some_position(edit rng, size, near))
     27..=38 => :add_label(name, at)
-    39..=40 if plain.labels_made > 0 => :remove_label(rng.below(plain.labels_made))
+    39..=40 if plain.labels_made > 0 => :remove_label(1 + rng.below(plain.labels_made))
     else => {
       most = [3, 50, 130, 900][rng.below(4)]
       count = rng.below(most)
@@ -304,7 +309,7 @@ test "edits keep bytes and labels across 2^31 and 2^32, and beyond" {
     expect volume.read("tape", base, end) == plain.bytes("tape")
     marks = plain.places().map(place => {
       Mark {
-        label: labels[place.label],
+        label: labels[place.label - 1],
         text: "",
         recording: "tape",
         position: base + place.position,

@@ -4,15 +4,18 @@ part proofs/labels
 
 import ./avl { Forest, Slot, Tree }
 
-// Refers to one label of one volume. The serial number tells it from later labels in the same slot.
-pub type Label { slot: Slot, serial: Int }
+// Refers to one label of one volume. They're numbered from 1, as they're made.
+pub type Label { pub readonly number: Int }
 
 Label is Equal
 
 // A label as it is now or, if it's reported as removed, as it was just before that.
 pub data Mark { label: Label, text: Text, recording: Text, position: Int }
 
-type Tag { serial: Int, text: Text }
+// What has become of the label that has some number.
+pub type Lookup = found(Mark) | removed | never_made
+
+type Tag { number: Int, text: Text }
 
 pub type Labels {
   forest: Forest = Forest.new(),
@@ -20,7 +23,10 @@ pub type Labels {
   // A slot has none while it's vacant.
   tags: List<Tag?> = [],
   vacant: List<Slot> = [],
-  issued: Int = 0,
+
+  // The latest label's number, and the slot of each number that hasn't been removed.
+  pub readonly issued: Int = 0,
+  slots: Map<Int, Slot> = Map(),
 
   // Each recording's tree, and each root's recording. A recording that has no labels is in neither.
   trees: Map<Text, Tree> = Map(),
@@ -39,13 +45,13 @@ pub spec fn Mark.place(self) -> Place {
 
 // This is none if the label has been removed.
 pub spec fn Labels.place(self, label: Label) -> Place? {
-  tag = try @tag(label.slot)
-  recording = try @home(label.slot)
-  if tag.serial != label.serial { return none }
-  Place { text: tag.text, recording, position: @forest.position(label.slot) }
+  slot = try @slot(label)
+  tag = try @tag(slot)
+  recording = try @home(slot)
+  Place { text: tag.text, recording, position: @forest.position(slot) }
 }
 
-pub spec fn Labels.has_issued(self, label: Label) -> Bool { label.serial < @issued }
+pub spec fn Labels.has_issued(self, label: Label) -> Bool { 1 <= label.number <= @issued }
 
 pub spec fn is_on(place: Place?, recording: Str, start: Int, end: Int) -> Bool {
   place is some(at) and at.recording == recording and start <= at.position < end
@@ -63,7 +69,7 @@ pub spec fn moved(place: Place?, recording: Text, distance: Int) -> Place? {
 
 // Whether a mark is listed before another: by position, and on one byte, oldest first.
 pub spec fn Mark.is_before(self, other: Mark) -> Bool {
-  @position < other.position or (@position == other.position and @label.serial < other.label.serial)
+  @position < other.position or (@position == other.position and @label.number < other.label.number)
 }
 
 // Whether these are all the labels on a range, each once, in order.
@@ -85,6 +91,7 @@ pub spec fn Labels.lists(self, marks: [Mark], recording: Str, start: Int, end: I
 
 pub fn Labels.new() -> Labels {
   claim result.is_valid() and every label: Label { result.place(label) is none }
+  claim result.issued == 0
 
   Labels {}
 }
@@ -95,10 +102,11 @@ pub fn Labels.add(edit self, recording: Str, position: Size, text: Str) -> Label
   claim @is_valid() and (old self).place(result) is none
   claim @place(result) == Place { text, recording, position }
   claim every label: Label { label == result or @place(label) == (old self).place(label) }
-  claim not (old self).has_issued(result) and @has_issued(result) and @issued > old @issued
+  claim not (old self).has_issued(result) and @has_issued(result)
+  claim result.number == @issued and @issued == old @issued + 1
 
-  serial = @issued
   @issued += 1
+  number = @issued
   tree = @take_tree(recording)
   spec opened = self
   slot = @vacant.pop() else {
@@ -107,15 +115,16 @@ pub fn Labels.add(edit self, recording: Str, position: Size, text: Str) -> Label
     u32(@tags.size - 1)
   }
 
-  @tags[slot] = Tag { serial, text }
+  @tags[slot] = Tag { number, text }
+  @slots[number] = slot
   prove (old self).home(slot) is none and not tree.slots.has(slot)
-  added = @forest.plant(slot, position, proof_only(serial))
+  added = @forest.plant(slot, position, proof_only(number))
   (before, after) = @forest.split(tree, position + 1)
   head = @forest.merge(before, added)
   whole = @forest.merge(head, after)
   proof staying_linked(self, opened, whole.slots)
   @put_tree(recording, whole)
-  Label { slot, serial }
+  Label { number }
 }
 
 // Returns none if the label has been removed.
@@ -126,12 +135,24 @@ pub fn Labels.find(self, label: Label) -> Mark? {
     none => @place(label) is none
   }
 
-  some(some(tag)) = @tags.get(label.slot) else return none
-  if tag.serial != label.serial { return none }
-
-  (root, position) = @forest.locate(label.slot, proof_only(@tree_with(label.slot)))
+  slot = try @slots.get(label.number)
+  tag = @tags[slot] else panic("a label's slot isn't vacant")
+  (root, position) = @forest.locate(slot, proof_only(@tree_with(slot)))
   recording = @recordings.get(root) else panic("every root is a recording's")
   Mark { label, text: tag.text, recording, position }
+}
+
+pub fn Labels.look_up(self, number: Int) -> Lookup {
+  proved require @is_valid()
+  claim (result is :never_made) == not 1 <= number <= @issued
+  claim if result is :found(mark) {
+    mark.label.number == number and @place(mark.label) == mark.place()
+  } else {
+    every label: Label { label.number != number or @place(label) is none }
+  }
+
+  if not 1 <= number <= @issued { return :never_made }
+  if @find(Label { number }) is some(mark) { :found(mark) } else { :removed }
 }
 
 // Returns the labels on a range, in order.
@@ -145,14 +166,14 @@ pub fn Labels.within(self, recording: Str, start: Int, end: Int) -> List<Mark> {
   marks.reserve_exact(all.size)
   for done, found in all {
     invariant marks.size == done and every at in 0..done {
-      marks[at].label.slot == all[at].slot
+      @slot(marks[at].label) == all[at].slot
         and marks[at].position == all[at].position
         and marks[at].recording == recording
         and @place(marks[at].label) == marks[at].place()
     }
 
     tag = @tags[found.slot] else panic("a tree has no vacant slots")
-    label = Label { slot: found.slot, serial: tag.serial }
+    label = Label { number: tag.number }
     marks.push(Mark { label, text: tag.text, recording, position: found.position })
   }
 
@@ -172,10 +193,10 @@ pub fn Labels.remove(edit self, label: Label) -> Mark? {
   mark = try @find(label)
   tree = @take_tree(mark.recording)
   spec opened = self
-  rest = @forest.remove(tree, label.slot)
+  rest = @forest.remove(tree, @slots[label.number])
   proof staying_linked(self, opened, tree.slots)
   @put_tree(mark.recording, rest)
-  @vacate(label.slot)
+  @vacate(label)
   mark
 }
 
@@ -224,7 +245,7 @@ pub fn Labels.cut(edit self, recording: Str, start: Int, end: Int) -> List<Mark>
   proof staying_linked(self, opened, tree.slots)
   @put_tree(recording, whole)
   proof listed_slots(old self, removed, recording, start, end)
-  prove every slot: Slot { _gone.slots.has(slot) == is_listed(removed, slot) }
+  prove every slot: Slot { _gone.slots.has(slot) == (old self).is_listed(removed, slot) }
   @vacate_all(removed)
   removed
 }
@@ -302,29 +323,32 @@ pub fn Labels.join(edit self, recording: Str, size: Size, other: Str) {
   @put_tree(recording, whole)
 }
 
-fn Labels.vacate(edit self, slot: Slot) {
+fn Labels.vacate(edit self, label: Label) {
+  slot = @slots.swap_remove(label.number) else panic("a label is only removed once")
   @tags[slot] = none
   @vacant.push(slot)
 }
 
 fn Labels.vacate_all(edit self, marks: [Mark]) {
-  proved require @has_sound_vacancies()
-    and every mark in marks { @tag(mark.label.slot) is not none }
+  proved require @has_sound_vacancies() and @is_numbered()
+  proved require every mark in marks { @slot(mark.label) is not none }
   proved require every later in 0..marks.size {
-    every at in 0..later { marks[at].label.slot != marks[later].label.slot }
+    every at in 0..later { marks[at].label != marks[later].label }
   }
 
-  claim @has_sound_vacancies() and @tags.size == old @tags.size
+  claim @has_sound_vacancies() and @is_numbered() and @tags.size == old @tags.size
   claim every slot: Slot {
-    @tag(slot) == if is_listed(marks, slot) { none } else { (old self).tag(slot) }
+    @tag(slot) == if (old self).is_listed(marks, slot) { none } else { (old self).tag(slot) }
   }
 
   for done, mark in marks {
+    invariant @has_sound_vacancies() and @is_numbered()
     invariant every slot: Slot {
-      @tag(slot) == if is_listed(marks[..done], slot) { none } else { (old self).tag(slot) }
+      @tag(slot)
+        == if (old self).is_listed(marks[..done], slot) { none } else { (old self).tag(slot) }
     }
 
-    @vacate(mark.label.slot)
+    @vacate(mark.label)
   }
 }
 

@@ -60,3 +60,17 @@ test "a label needs a byte" {
   expect volume.add_label("reel", -1, "x") fails :no_such_recording("reel")
   expect volume.labels_in("tape", 0, 4) fails :out_of_range
 }
+
+test "labels are numbered as they're made, and a number says what became of its label" {
+  var (volume, labels) = labeled("abc")
+  _ = volume.cut("tape", 1, 2)
+  expect labels.map(label => label.number) == [1, 2, 3]
+  expect volume.look_up_label(2) == :removed
+  expect volume.look_up_label(3)
+    == :found(Mark { label: labels[2], text: "c", recording: "tape", position: 1 })
+  expect volume.look_up_label(each(Int.min_value(), -1, 0, 4, Int.max_value())) == :never_made
+
+  // Neither a removed label nor a refused one changes the next number.
+  expect volume.add_label("tape", 2, "d") fails :out_of_range
+  expect volume.add_label("tape", 0, "d").number == 4
+}

@@ -14,7 +14,7 @@ pub type Step =
   | remove_label(Int)
 
 // A byte carries its labels with it, so no edit has to think about them. Here a label is a number,
-// which counts the labels that were made before it.
+// which counts the labels that were made up to and including it.
 pub data Cell { byte: u8, labels: List<Int> = [] }
 pub data Place { label: Int, recording: Text, position: Int }
 
@@ -83,8 +83,8 @@ pub fn Model.apply(edit self, step: Step) fails Refusal {
     :add_label(name, at) => {
       edit cells = @recordings.get(name) else fail :no_such_recording(name)
       edit cell = cells.get(at) else fail :out_of_range
-      cell.labels.push(@labels_made)
       @labels_made += 1
+      cell.labels.push(@labels_made)
     }
     :remove_label(label) => for _, edit cells in @recordings {
       for edit cell in cells { cell.labels.retain(other => other != label) }

@@ -2,6 +2,8 @@
 
 part of labels
 
+spec fn Labels.slot(self, label: Label) -> Slot? { @slots.get(label.number) }
+
 spec fn Labels.tag(self, slot: Slot) -> Tag? {
   if slot < @tags.size { @tags[slot] } else { none }
 }
@@ -52,13 +54,27 @@ spec fn Labels.has_sound_vacancies(self) -> Bool {
   }
 }
 
+// Whether each number leads to the slot that has it, and each slot's number leads back.
+spec fn Labels.is_numbered(self) -> Bool {
+  (every number: Int {
+    @slots.get(number) is not some(slot) or @tag(slot)?.number == number
+  })
+    and every slot: Slot {
+      @tag(slot) is not some(tag) or @slots.get(tag.number) == slot
+    }
+}
+
 pub spec fn Labels.is_valid(self) -> Bool {
   @is_linked()
     and @has_sound_vacancies()
+    and @is_numbered()
+    and @issued >= 0
     and @tags.size == @homes.size
     and (every slot: Slot { (@tag(slot) is none) == (@home(slot) is none) })
     and every slot: Slot {
-      if @tag(slot) is some(tag) { @forest.rank(slot) == tag.serial and tag.serial < @issued }
+      if @tag(slot) is some(tag) {
+        @forest.rank(slot) == tag.number and 1 <= tag.number <= @issued
+      }
     }
 }
 
@@ -66,8 +82,8 @@ pub spec fn Labels.are_shallow(self, recording: Str) -> Bool {
   @trees.get(recording) is not some(tree) or @forest.is_shallow(tree)
 }
 
-spec fn is_listed(marks: [Mark], slot: Slot) -> Bool {
-  any mark in marks { mark.label.slot == slot }
+spec fn Labels.is_listed(self, marks: [Mark], slot: Slot) -> Bool {
+  any mark in marks { @slot(mark.label) == slot }
 }
 
 // A change to slots that belong to no recording leaves every recording's tree alone.
@@ -87,7 +103,7 @@ proof fn labeled(labels: Labels, slot: Slot) {
   require labels.is_valid()
   claim if labels.home(slot) is some(recording) {
     labels.tag(slot) is some(tag)
-      and labels.place(Label { slot, serial: tag.serial })
+      and labels.place(Label { number: tag.number })
         == Place { text: tag.text, recording, position: labels.forest.position(slot) }
   }
 }
@@ -102,14 +118,10 @@ proof fn unlabeled(labels: Labels, recording: Str) {
 proof fn listed_slots(labels: Labels, marks: [Mark], recording: Str, start: Int, end: Int) {
   require labels.is_valid() and labels.lists(marks, recording, start, end)
   claim every slot: Slot {
-    is_listed(marks, slot)
+    labels.is_listed(marks, slot)
       == (labels.home(slot) == recording and start <= labels.forest.position(slot) < end)
   } by {
     labeled(labels, slot)
-  }
-
-  claim every later in 0..marks.size {
-    every at in 0..later { marks[at].label.slot != marks[later].label.slot }
   }
 }
 
