@@ -4,7 +4,7 @@ pub fn are_same(first: Labels, second: Labels) -> Bool {
     and first.tags == second.tags
     and first.vacant == second.vacant
     and first.issued == second.issued
-    and first.slots == second.slots
+    and first.displaced == second.displaced
     and first.recordings == second.recordings
     and roots_of(first) == roots_of(second)
 }

@@ -24,9 +24,11 @@ pub type Labels {
   tags: List<Tag?> = [],
   vacant: List<Slot> = [],
 
-  // The latest label's number, and the slot of each number that hasn't been removed.
+  // The latest label's number.
   pub readonly issued: Int = 0,
-  slots: Map<Int, Slot> = Map(),
+
+  // Label n is in slot n - 1 unless it's listed here, so this is empty until a slot is used again.
+  displaced: Map<Int, Slot> = Map(),
 
   // Each recording's tree, and each root's recording. A recording that has no labels is in neither.
   trees: Map<Text, Tree> = Map(),
@@ -115,8 +117,7 @@ pub fn Labels.add(edit self, recording: Str, position: Size, text: Str) -> Label
     u32(@tags.size - 1)
   }
 
-  @tags[slot] = Tag { number, text }
-  @slots[number] = slot
+  @occupy(slot, Tag { number, text })
   prove (old self).home(slot) is none and not tree.slots.has(slot)
   added = @forest.plant(slot, position, proof_only(number))
   (before, after) = @forest.split(tree, position + 1)
@@ -135,7 +136,7 @@ pub fn Labels.find(self, label: Label) -> Mark? {
     none => @place(label) is none
   }
 
-  slot = try @slots.get(label.number)
+  slot = try @slot(label)
   tag = @tags[slot] else panic("a label's slot isn't vacant")
   (root, position) = @forest.locate(slot, proof_only(@tree_with(slot)))
   recording = @recordings.get(root) else panic("every root is a recording's")
@@ -190,10 +191,11 @@ pub fn Labels.remove(edit self, label: Label) -> Mark? {
     none => (old self).place(label) is none
   }
 
+  slot = try @slot(label)
   mark = try @find(label)
   tree = @take_tree(mark.recording)
   spec opened = self
-  rest = @forest.remove(tree, @slots[label.number])
+  rest = @forest.remove(tree, slot)
   proof staying_linked(self, opened, tree.slots)
   @put_tree(mark.recording, rest)
   @vacate(label)
@@ -323,8 +325,30 @@ pub fn Labels.join(edit self, recording: Str, size: Size, other: Str) {
   @put_tree(recording, whole)
 }
 
+// Returns none if the label has been removed.
+fn Labels.slot(self, label: Label) -> Slot? {
+  if 1 <= label.number <= @tags.size and Slot.of(label.number - 1) is some(usual) {
+    if @tags[usual]?.number == label.number { return usual }
+  }
+
+  @displaced.get(label.number)
+}
+
+fn Labels.occupy(edit self, slot: Slot, take tag: Tag) {
+  proved require @is_numbered() and slot < @tags.size and @tag(slot) is none and tag.number >= 1
+  proved require every other: Slot { @tag(other)?.number != tag.number }
+  claim @is_numbered() and @tags == (old @tags).with_item_at(slot, tag)
+  claim every label: Label {
+    @slot(label) == if label.number == tag.number { slot } else { (old self).slot(label) }
+  }
+
+  if slot != tag.number - 1 { @displaced[tag.number] = slot }
+  @tags[slot] = tag
+}
+
 fn Labels.vacate(edit self, label: Label) {
-  slot = @slots.swap_remove(label.number) else panic("a label is only removed once")
+  slot = @slot(label) else panic("a label is only removed once")
+  _ = @displaced.swap_remove(label.number)
   @tags[slot] = none
   @vacant.push(slot)
 }

@@ -115,5 +115,5 @@ test "a steady turnover of labels needs no more memory" {
   }
 
   expect labels.forest.size() == 1 and labels.trees.is_empty() and labels.recordings.is_empty()
-  expect labels.slots.is_empty()
+  expect labels.displaced.is_empty()
 }

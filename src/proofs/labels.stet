@@ -2,8 +2,6 @@
 
 part of labels
 
-spec fn Labels.slot(self, label: Label) -> Slot? { @slots.get(label.number) }
-
 spec fn Labels.tag(self, slot: Slot) -> Tag? {
   if slot < @tags.size { @tags[slot] } else { none }
 }
@@ -57,10 +55,10 @@ spec fn Labels.has_sound_vacancies(self) -> Bool {
 // Whether each number leads to the slot that has it, and each slot's number leads back.
 spec fn Labels.is_numbered(self) -> Bool {
   (every number: Int {
-    @slots.get(number) is not some(slot) or @tag(slot)?.number == number
+    @displaced.get(number) is not some(slot) or @tag(slot)?.number == number
   })
     and every slot: Slot {
-      @tag(slot) is not some(tag) or @slots.get(tag.number) == slot
+      @tag(slot) is not some(tag) or @slot(Label { number: tag.number }) == slot
     }
 }
 
