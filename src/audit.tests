@@ -6,11 +6,17 @@ import ./tree { Entry, Tree }
 // What one tree holds: its bytes, the size of each data block, and all of its blocks.
 pub data Contents { bytes: List<u8> = [], sizes: List<Int> = [], blocks: List<Block> = [] }
 
-// Expects true counts, and nodes that are at least half full, apart from the root.
-pub fn contents_of(disk: Disk, tree: Tree) -> Contents {
+// Expects true counts, and nodes that are at least half full, apart from the root. Blocks have
+// to be padded to their full size, unless the disk has some that were loaded from a file.
+pub fn contents_of(disk: Disk, tree: Tree, was_loaded: Bool = false) -> Contents {
   var contents = Contents {}
   if tree.root is some(root) {
     gather(disk, root.block, root.size, tree.height, 2, edit contents)
+  }
+
+  for block in contents.blocks {
+    size = disk.bytes_of(block).size
+    expect size == disk.block_size or (was_loaded and size < disk.block_size)
   }
 
   contents
@@ -18,7 +24,7 @@ pub fn contents_of(disk: Disk, tree: Tree) -> Contents {
 
 fn gather(disk: Disk, block: Block, size: Int, height: Int, fewest: Int, edit into: Contents) {
   bytes = disk.bytes_of(block)
-  expect bytes.size == disk.block_size and size > 0
+  expect size > 0
   into.blocks.push(block)
   if height == 0 {
     into.sizes.push(size)

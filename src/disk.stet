@@ -1,7 +1,7 @@
 // A simulated disk of equal blocks, and the record of which ones are free.
 //
-// The disk only changes by a whole Batch. Filling a batch only reads the disk, so an edit can go on
-// reading the blocks that it's replacing, and one that runs out of room has changed nothing.
+// An edit changes the disk by a whole Batch. Filling a batch only reads the disk, so an edit can go
+// on reading the blocks that it's replacing, and one that runs out of room has changed nothing.
 
 part proofs/disk
 
@@ -101,6 +101,22 @@ pub fn Disk.apply(edit self, take batch: Batch) {
       :tree_node => @node_writes += 1
     }
   }
+}
+
+// Puts bytes from a file in a block that has never been used, or returns none if there isn't one.
+// It doesn't count as a write. The bytes aren't padded, so that a small file can't take a great
+// deal of memory by having large blocks.
+pub fn Disk.load(edit self, take bytes: List<u8>) -> Block? {
+  require bytes.size <= @block_size
+  claim if result is some(block) {
+    @free() == (old self).free() - 1 and every cell: Cell {
+      @count(cell) == (old self).count(cell) + cell.count(Cell { block, bytes })
+    }
+  }
+
+  if @blocks.size == @block_count { return none }
+  @blocks.push(bytes)
+  Block(u32(@blocks.size - 1))
 }
 
 pub fn Batch.new(disk: Disk) -> Batch {

@@ -349,3 +349,15 @@ pub proof fn silence_has_no_leaves(shapes: [Shape]) {
   size_of_sound(shapes)
   sizes_are_positive(shapes)
 }
+
+// Only a shape that stands alone can be loose bytes, since a node lists its children's blocks.
+pub proof fn none_are_loose(shape: Shape) {
+  require shape.block is not none
+  claim every leaf in shape.leaves() { not leaf.is_loose }
+
+  prove every child in shape.children {
+    every leaf in child.leaves() { not leaf.is_loose }
+  } by {
+    none_are_loose(child)
+  }
+}

@@ -1,0 +1,106 @@
+import random
+import system { FakeDisk }
+import ./audit
+import ./edits
+import ./header { Stamp }
+
+with Fs, system.Disk, FileInfo, FileControl = FakeDisk.new()
+
+// Saves a file with one tree, and loads that onto a disk of 40-byte blocks, whose nodes have two or
+// three children.
+fn round_trip(height: Int, edit disk: Disk, fill: fn(edit Writer) -> Link fails io.Error) -> Tree
+    fails OpenError | io.Error {
+  var root = no_root
+  _ = header.write_file("tape", Stamp(1), (edit out) => {
+    root = fill(edit out)
+    root.location
+  })
+
+  file = io.open("tape")
+  var reader = Reader.new(file, header.records_start, file.size())
+  load(root, height, edit reader, edit disk)
+}
+
+test "a tree is loaded with the bytes and blocks that it was saved with" (seed: Int, size: u16) {
+  var rng = random.new(seed), saved = Disk.new(1000, 40)
+  var recording = edits.insert(edit saved, Tree.empty(), 0, rng.bytes(Int(size) % 2000))
+  for _ in 0..5 {
+    start = rng.below(recording.size() + 1)
+    recording = edits.cut(edit saved, recording, start, min(start + 50, recording.size()))
+  }
+
+  var disk = Disk.new(saved.used_blocks(), 40)
+  loaded = round_trip(recording.height, edit disk, (edit out) => write(recording, saved, edit out))
+  (was, now) = (audit.contents_of(saved, recording), audit.contents_of(disk, loaded, true))
+  expect now.bytes == was.bytes and now.sizes == was.sizes
+  expect disk.data_writes == 0 and disk.node_writes == 0
+  audit.expect_only_used(disk, now.blocks)
+}
+
+// A tree that needn't keep the rules. `resized` gives a subtree's link a size of its own.
+type Forged = block(Int) | node(List<Forged>) | resized(Int, Box<Forged>)
+
+fn forge(tree: Forged, edit out: Writer) -> Link fails io.Error {
+  match tree {
+    :block(size) => Link { location: records.add(edit out, List.filled(size, u8(1))), size }
+    :resized(size, inner) => Link { ..forge(inner.value, edit out), size }
+    :node(children) => {
+      links = children.map(child => forge(child, edit out))
+      var node = List<u8>()
+      for link in links { link.put(edit node) }
+      Link { location: records.add(edit out, node), size: links.sum(link => link.size) }
+    }
+  }
+}
+
+fn blocks(sizes: [Int]) -> Forged { :node(sizes.map(size => Forged.block(size))) }
+
+fn is_loaded(tree: Forged, height: Int, block_size: Int = 40, block_count: Int = 100) -> Bool {
+  var disk = Disk.new(block_count, block_size)
+  _ = round_trip(height, edit disk, (edit out) => forge(tree, edit out)) catch OpenError(reason) {
+    expect reason == :damaged
+    return false
+  }
+
+  true
+}
+
+test "a data block has from one byte to a block's worth" {
+  expect is_loaded(:block(each(1, 40)), 0) and not is_loaded(:block(each(0, 41)), 0)
+  expect is_loaded(:resized(9, Box.of(:block(10))), 0)
+  expect not is_loaded(:resized(11, Box.of(:block(10))), 0)
+}
+
+test "neighbors that would fit in one block are refused, even under different nodes" {
+  expect is_loaded(blocks([20, 21]), 1) and not is_loaded(blocks([20, 20]), 1)
+  expect is_loaded(:node([blocks([40, 20]), blocks([21, 40])]), 2)
+  expect not is_loaded(:node([blocks([40, 20]), blocks([20, 40])]), 2)
+}
+
+test "a node has to fit in a block, and be half full unless it's the root" {
+  expect not is_loaded(blocks(List.filled(each(0, 1, 4), 40)), 1)
+  (two, three) = (blocks([64, 64]), blocks([64, 64, 64]))
+  expect is_loaded(:node([three, three]), 2, block_size: 64)
+  expect not is_loaded(:node([three, two]), 2, block_size: 64)
+}
+
+test "a tree's counts and height have to be true, and its blocks have to fit on the disk" {
+  tree = blocks([40, 40])
+  expect not is_loaded(:resized(each(79, 81), Box.of(tree)), 1)
+  expect not is_loaded(tree, each(0, 2, 32))
+  expect is_loaded(tree, 1, block_count: 3) and not is_loaded(tree, 1, block_count: each(0..3))
+}
+
+test "a small file can't make a huge tree by linking to its records many times" {
+  var disk = Disk.new(1 << 32, 40)
+  expect round_trip(30, edit disk, (edit out) => {
+    var link = forge(:block(40), edit out)
+    for _ in 0..30 {
+      var node = List<u8>()
+      for _ in 0..2 { link.put(edit node) }
+      link = Link { location: records.add(edit out, node), size: 2 * link.size }
+    }
+
+    link
+  }) fails OpenError.damaged
+}
