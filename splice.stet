@@ -6,11 +6,16 @@
 
 pub module
 
+import grants
+import io
 import ./src/disk { Cell, Disk }
 import ./src/edits
 import ./src/labels { Labels, is_from, is_on, moved }
+import ./src/opening { Loaded }
+import ./src/records
+import ./src/saves
 import ./src/tree { Tree }
-import ./src/proofs/shapes { are_on, are_stored, count }
+import ./src/proofs/shapes { are_on, are_stored, total_blocks, total_count }
 
 pub type BlockSize = disk.BlockSize
 pub type BlockCount = disk.BlockCount
@@ -18,6 +23,8 @@ pub type Label = labels.Label
 pub type Lookup = labels.Lookup
 pub type Mark = labels.Mark
 pub type Place = labels.Place
+pub type OpenError = records.OpenError
+pub type SaveError = saves.SaveError
 
 pub type Volume { disk: Disk, trees: Map<Text, Tree>, labels: Labels }
   // Every block in use is in just one recording, once, and holds what that recording put there.
@@ -84,7 +91,8 @@ Refusal is Shown {
   }
 }
 
-// How full the disk is, and how many blocks of each kind have been written since it was new.
+// How full the disk is, and how many blocks of each kind have been written since it was new or
+// opened.
 pub data Usage { used_blocks: Int, free_blocks: Int, data_writes: Int, node_writes: Int }
 
 // Makes an empty volume. A block takes no memory until it's first written.
@@ -96,6 +104,30 @@ pub fn Volume.new(block_count: BlockCount, block_size: BlockSize = 4096) -> Volu
   claim result.labels_made() == 0
 
   Volume { disk: Disk.new(block_count, block_size), trees: Map(), labels: Labels.new() }
+}
+
+// Loads the latest save in a file, which it never changes.
+pub fn Volume.open(take folder: grants.Readable, name: Str) -> Volume fails OpenError
+    uses files.read {
+  claim never uses files except [files.read]
+  claim if succeeds {
+    result.usage().data_writes == 0 and result.usage().node_writes == 0
+  }
+
+  Loaded { disk, trees, labels } = opening.load(folder.open(name)) catch io.Error(cause) {
+    if cause.reason is :missing | :not_folder { fail OpenError.missing }
+    fail OpenError.unreadable(cause)
+  }
+
+  Volume { disk, trees, labels }
+}
+
+// Saves the volume to a new file, and returns how many bytes that wrote.
+pub fn Volume.save(edit self, folder: grants.Writable, name: Str) -> Size fails SaveError
+    uses Random, files {
+  saves.save(folder, name, @disk, @trees, @labels) catch io.Error(cause) {
+    fail SaveError.failed(cause)
+  }
 }
 
 // Makes an empty recording.
@@ -609,14 +641,6 @@ pub proof fn labels_are_shallow(volume: Volume, name: Str) {
   claim volume.labels.are_shallow(name)
 
   labels.trees_are_shallow(volume.labels, name)
-}
-
-spec fn total_blocks(trees: Map<Text, Tree>) -> Int {
-  trees.entry_list().sum(entry => shapes.blocks(entry.value.shapes))
-}
-
-spec fn total_count(trees: Map<Text, Tree>, cell: Cell) -> Int {
-  trees.entry_list().sum(entry => count(entry.value.shapes, cell))
 }
 
 proof fn stored(volume: Volume, name: Str) {

@@ -4,7 +4,7 @@
 // whole page. A copy is the signature, the fields of a Header in order, and the XXH64 of all that.
 // Its numbers are little-endian u64s.
 import cursor
-import file_changes { Writer }
+import grants
 import io
 import xxh
 import ./records { Location, OpenError }
@@ -22,7 +22,7 @@ pub type Stamp = distinct u64
 
 pub data Header {
   // Counts the copies that have been written, and wraps. They go in the two pages by turns.
-  turn: u64,
+  turn: u64 = 0,
   stamp: Stamp,
 
   // The file's size. Any bytes past that are from an unfinished save.
@@ -37,29 +37,29 @@ fn Header.encoded(self) -> List<u8> {
   out.put_le64(@turn)
   out.put_le64(u64(@stamp))
   out.put_le64(u64(@end))
-  @catalog.put(edit out)
+  @catalog.encode_to(edit out)
   out.put_le64(xxh.xxh64(out))
   out
 }
 
 // Reads the copy in one of the two pages.
-fn read_copy(file: io.File, offset: Size) -> Header fails OpenError | io.Error {
-  var page = List.filled(copy_size, u8(0))
-  found = page[..file.read_at(offset, edit page)]
-  var input = cursor.new(found.strip_prefix(signature) else fail OpenError.not_a_volume)
+fn decode_copy(start: [u8], offset: Size) -> Header fails OpenError {
+  if start.size < offset { fail :not_a_volume }
+  page = start[offset..]
+  var input = cursor.new(page.strip_prefix(signature) else fail :not_a_volume)
   turn = records.next_u64(edit input)
   stamp = Stamp(records.next_u64(edit input))
   end = records.next_size(edit input)
   header = Header { turn, stamp, end, catalog: records.next_location(edit input) }
-  if header.encoded() != found or header.offset() != offset { fail OpenError.damaged }
+  if not page.starts_with(header.encoded()) or header.offset() != offset { fail :damaged }
   header
 }
 
-// Returns the newer of the copies that are whole.
-pub fn read(file: io.File) -> Header fails OpenError | io.Error {
+// Returns the newer of the copies that are whole, given the start of a file.
+pub fn decode(start: [u8]) -> Header fails OpenError {
   var newest: Header? = none, problem = OpenError.not_a_volume
   for offset in [0, page_size] {
-    header = read_copy(file, offset) catch OpenError(reason) {
+    header = decode_copy(start, offset) catch reason {
       if reason is :damaged { problem = reason }
       continue
     }
@@ -71,33 +71,22 @@ pub fn read(file: io.File) -> Header fails OpenError | io.Error {
 }
 
 // Returns the size of a file whose records end here.
-pub fn padded(size: Size) -> Size { size.round_up(page_size) }
+pub fn padded(end: Size) -> Size { end.round_up(page_size) }
 
-// Writes a whole file, in place of any that's there, and returns how many bytes it wrote. `fill`
-// adds the records, and returns the catalog's location.
+// Writes a whole file, in place of any that's there. `fill` adds everything from `records_start`
+// on.
 pub fn write_file(
-  path: Path,
-  stamp: Stamp,
-  fill: fn(edit Writer) -> Location fails io.Error,
-) -> Size fails io.Error {
-  var written = 0
-  file_changes.save_by_writer(path, (edit out) => {
-    out.add(List.filled(records_start, u8(0)))
-    catalog = fill(edit out)
-    end = pad(edit out)
+  folder: grants.Writable,
+  name: Str,
+  header: Header,
+  fill: fn(fn([u8]) fails io.Error) fails io.Error,
+) fails io.Error {
+  folder.save_with(name, put => {
     for turn in 0..2 {
-      header = Header { turn: u64(turn), stamp, end, catalog }
-      out.rewrite(header.offset(), header.encoded())
+      put(Header { ..header, turn: u64(turn) }.encoded())
+      put(List.filled(page_size - copy_size, u8(0)))
     }
 
-    written = end + 2 * copy_size
+    fill(put)
   })
-
-  written
-}
-
-// Returns the file's new size.
-fn pad(edit out: Writer) -> Size fails io.Error {
-  out.add(List.filled(padded(out.position()) - out.position(), u8(0)))
-  out.position()
 }

@@ -3,30 +3,37 @@ import ./records { Reader }
 
 with Fs, Disk, FileInfo, FileControl = FakeDisk.new()
 
-fn write_sample() -> Size {
-  write_file("tape", Stamp(7), (edit out) => records.add(edit out, "song"))
+fn write_sample() {
+  var end: Size = records_start
+  catalog = records.add("song", edit end, _ => {})
+  write_file(
+    grants.fake_folder(),
+    "tape",
+    Header { stamp: Stamp(7), end, catalog },
+    put => put("song"),
+  )
 }
 
 fn read_catalog() -> Text {
   file = io.open("tape")
-  header = read(file)
+  header = decode(Fs.files["tape"])
   var reader = Reader.new(file, records_start, header.end)
   reader.read(header.catalog).utf8_lossy()
 }
 
 test "a file has the layout that's documented" {
-  expect write_sample() == 3 * 4096 + 2 * 72
+  write_sample()
   bytes = Fs.files["tape"]
-  expect bytes.size == 3 * 4096 and bytes[8192..8196] == "song".bytes
+  expect bytes[8192..] == "song".bytes
   turn = each(0, 1)
   page = bytes[4096 * turn..]
   expect page[..16] == "splice volume 1\0".bytes
   expect List.filled_by(7, field => page.load_le64(16 + 8 * field))
-    == [u64(turn), 7, 3 * 4096, 8192, 4, xxh.xxh64("song"), xxh.xxh64(page[..64])]
+    == [u64(turn), 7, 8196, 8192, 4, xxh.xxh64("song"), xxh.xxh64(page[..64])]
 }
 
 test "either copy of the header is enough" {
-  _ = write_sample()
+  write_sample()
   at = each(0..copy_size)
   first = each(0, page_size)
   Fs.files["tape"][first + at] ^= 1
@@ -41,9 +48,9 @@ test "either copy of the header is enough" {
 }
 
 test "a record is refused if it's changed, out of bounds or read more than the file could hold" {
-  _ = write_sample()
+  write_sample()
   file = io.open("tape")
-  song = read(file).catalog
+  song = decode(Fs.files["tape"]).catalog
   (start, end) = each((8193, 8200), (8190, 8195))
   var reader = Reader.new(file, start, end)
   expect reader.read(song) fails OpenError.damaged

@@ -128,6 +128,15 @@ pub fn Labels.add(edit self, recording: Str, position: Size, text: Str) -> Label
   Label { number }
 }
 
+// Uses up the numbers through this one, as if their labels had been made and removed.
+pub fn Labels.skip_through(edit self, number: Int) {
+  proved require @is_valid() and number >= @issued
+  claim @is_valid() and @issued == number
+  claim every label: Label { @place(label) == (old self).place(label) }
+
+  @issued = number
+}
+
 // Returns none if the label has been removed.
 pub fn Labels.find(self, label: Label) -> Mark? {
   proved require @is_valid()

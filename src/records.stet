@@ -3,7 +3,6 @@
 // A record has no frame of its own. Whatever refers to it holds its Location, checksum and all, so
 // the header's checksum covers everything that can be reached from the header.
 import cursor { Cursor }
-import file_changes { Writer }
 import io
 import xxh
 
@@ -25,7 +24,7 @@ pub data Location { offset: Size, length: Size, checksum: u64 }
 
 pub const location_size = 24
 
-pub fn Location.put(self, edit out: List<u8>) {
+pub fn Location.encode_to(self, edit out: List<u8>) {
   out.put_le64(u64(@offset))
   out.put_le64(u64(@length))
   out.put_le64(@checksum)
@@ -45,9 +44,11 @@ pub fn next_u64(edit input: Cursor) -> u64 fails OpenError {
   input.le64() catch _ { fail :damaged }
 }
 
-pub fn add(edit out: Writer, record: [u8]) -> Location fails io.Error {
-  offset = out.position()
-  out.add(record)
+// Passes a record to `put`, whose bytes go in the file at `end`.
+pub fn add(record: [u8], edit end: Size, put: fn([u8]) fails io.Error) -> Location fails io.Error {
+  offset = end
+  put(record)
+  end += record.size
   Location { offset, length: record.size, checksum: xxh.xxh64(record) }
 }
 

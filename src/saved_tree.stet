@@ -4,7 +4,6 @@
 // link to each of its children. The file has no block numbers, so blocks get new ones as they're
 // loaded, and a file needs no room for those that are free.
 import cursor { Cursor }
-import file_changes { Writer }
 import io
 import ./disk { Disk }
 import ./records { Location, OpenError, Reader }
@@ -23,8 +22,8 @@ const no_root = Link { location: Location { offset: 0, length: 0, checksum: 0 },
 // Each level at least doubles the blocks, and a disk has at most 2^32.
 pub type Height = Int where 0 <= it <= 32
 
-pub fn Link.put(self, edit out: List<u8>) {
-  @location.put(edit out)
+pub fn Link.encode_to(self, edit out: List<u8>) {
+  @location.encode_to(edit out)
   out.put_le64(u64(@size))
 }
 
@@ -38,26 +37,34 @@ pub fn decode_links(bytes: [u8]) -> List<Link> fails OpenError {
   links
 }
 
-// Adds a tree's records to a file, and returns the link to its root.
-pub fn write(recording: Tree, disk: Disk, edit out: Writer) -> Link fails io.Error {
+// Lays out the records of one save, from `end` on.
+pub data Writer { end: Size }
+
+// Passes a tree's records to `put`, and returns the link to its root.
+pub fn Writer.add_tree(edit self, recording: Tree, disk: Disk, put: fn([u8]) fails io.Error) -> Link
+    fails io.Error {
   root = recording.root else return no_root
-  Link { location: write_subtree(root, recording.height, disk, edit out), size: root.size }
+  Link { location: @add_subtree(root, recording.height, disk, put), size: root.size }
 }
 
 // allow(deep-input): Each level at least doubles the blocks, so the height is at most 32.
-fn write_subtree(top: Entry, height: Size, disk: Disk, edit out: Writer) -> Location
-    fails io.Error {
+fn Writer.add_subtree(
+  edit self,
+  top: Entry,
+  height: Size,
+  disk: Disk,
+  put: fn([u8]) fails io.Error,
+) -> Location fails io.Error {
   bytes = disk.bytes_of(top.block)
-  if height == 0 { return records.add(edit out, bytes[..top.size]) }
+  if height == 0 { return records.add(bytes[..top.size], edit @end, put) }
 
   var node = List<u8>()
   for child in tree.decode_node(bytes) {
-    Link { location: write_subtree(child, height - 1, disk, edit out), size: child.size }.put(
-      edit node
-    )
+    location = @add_subtree(child, height - 1, disk, put)
+    Link { location, size: child.size }.encode_to(edit node)
   }
 
-  records.add(edit out, node)
+  records.add(node, edit @end, put)
 }
 
 // Copies a tree from a file to the disk. It fails as damaged unless the tree keeps every rule that

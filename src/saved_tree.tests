@@ -2,23 +2,23 @@ import random
 import system { FakeDisk }
 import ./audit
 import ./edits
-import ./header { Stamp }
 
 with Fs, system.Disk, FileInfo, FileControl = FakeDisk.new()
 
-// Saves a file with one tree, and loads that onto a disk of 40-byte blocks, whose nodes have two or
-// three children.
-fn round_trip(height: Int, edit disk: Disk, fill: fn(edit Writer) -> Link fails io.Error) -> Tree
+// Saves a file that's just the records of one tree, and loads that onto a disk.
+fn round_trip(height: Int, edit disk: Disk, fill: fn(edit List<u8>) -> Link fails io.Error) -> Tree
     fails OpenError | io.Error {
-  var root = no_root
-  _ = header.write_file("tape", Stamp(1), (edit out) => {
-    root = fill(edit out)
-    root.location
-  })
-
+  var bytes = List<u8>()
+  root = fill(edit bytes)
+  Fs.files["tape"] = bytes
   file = io.open("tape")
-  var reader = Reader.new(file, header.records_start, file.size())
+  var reader = Reader.new(file, 0, file.size())
   load(root, height, edit reader, edit disk)
+}
+
+fn add_record(edit out: List<u8>, record: [u8]) -> Location fails io.Error {
+  var end: Size = out.size
+  records.add(record, edit end, bytes => out.extend(bytes))
 }
 
 test "a tree is loaded with the bytes and blocks that it was saved with" (seed: Int, size: u16) {
@@ -30,7 +30,11 @@ test "a tree is loaded with the bytes and blocks that it was saved with" (seed: 
   }
 
   var disk = Disk.new(saved.used_blocks(), 40)
-  loaded = round_trip(recording.height, edit disk, (edit out) => write(recording, saved, edit out))
+  loaded = round_trip(recording.height, edit disk, (edit out) => {
+    var writer = Writer { end: 0 }
+    writer.add_tree(recording, saved, bytes => out.extend(bytes))
+  })
+
   (was, now) = (audit.contents_of(saved, recording), audit.contents_of(disk, loaded, true))
   expect now.bytes == was.bytes and now.sizes == was.sizes
   expect disk.data_writes == 0 and disk.node_writes == 0
@@ -40,15 +44,15 @@ test "a tree is loaded with the bytes and blocks that it was saved with" (seed: 
 // A tree that needn't keep the rules. `resized` gives a subtree's link a size of its own.
 type Forged = block(Int) | node(List<Forged>) | resized(Int, Box<Forged>)
 
-fn forge(tree: Forged, edit out: Writer) -> Link fails io.Error {
+fn forge(tree: Forged, edit out: List<u8>) -> Link fails io.Error {
   match tree {
-    :block(size) => Link { location: records.add(edit out, List.filled(size, u8(1))), size }
+    :block(size) => Link { location: add_record(edit out, List.filled(size, u8(1))), size }
     :resized(size, inner) => Link { ..forge(inner.value, edit out), size }
     :node(children) => {
       links = children.map(child => forge(child, edit out))
       var node = List<u8>()
-      for link in links { link.put(edit node) }
-      Link { location: records.add(edit out, node), size: links.sum(link => link.size) }
+      for link in links { link.encode_to(edit node) }
+      Link { location: add_record(edit out, node), size: links.sum(link => link.size) }
     }
   }
 }
@@ -97,8 +101,8 @@ test "a small file can't make a huge tree by linking to its records many times" 
     var link = forge(:block(40), edit out)
     for _ in 0..30 {
       var node = List<u8>()
-      for _ in 0..2 { link.put(edit node) }
-      link = Link { location: records.add(edit out, node), size: 2 * link.size }
+      for _ in 0..2 { link.encode_to(edit node) }
+      link = Link { location: add_record(edit out, node), size: 2 * link.size }
     }
 
     link

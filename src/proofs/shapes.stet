@@ -4,7 +4,7 @@
 // changes. Each Tree and Run carries the shapes of its entries, and a Volume's claim ties those to
 // the disk: together they have exactly the disk's cells.
 import ../disk { Batch, Block, Cell, Disk }
-import ../tree { Entry }
+import ../tree { Entry, Tree }
 
 pub spec type Shape {
   // This is none for loose bytes, which count as a data block.
@@ -107,6 +107,14 @@ pub spec fn blocks_above(shapes: [Shape], level: Int) -> Int {
 }
 
 pub spec fn blocks(shapes: [Shape]) -> Int { blocks_above(shapes, -1) }
+
+pub spec fn total_blocks(trees: Map<Text, Tree>) -> Int {
+  trees.entry_list().sum(entry => blocks(entry.value.shapes))
+}
+
+pub spec fn total_count(trees: Map<Text, Tree>, cell: Cell) -> Int {
+  trees.entry_list().sum(entry => count(entry.value.shapes, cell))
+}
 
 // Whether a subtree can be read from the disk. One that a batch has just written can't be.
 pub spec fn Shape.is_on(self, disk: Disk) -> Bool {

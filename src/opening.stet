@@ -1,0 +1,75 @@
+// Loads the latest save in a file.
+import io
+import ./catalog { Catalog }
+import ./disk { Cell, Disk }
+import ./header
+import ./labels { Label, Labels }
+import ./records { OpenError, Reader }
+import ./saved_tree
+import ./tree { Tree }
+import ./proofs/shapes { total_blocks, total_count }
+
+// The parts of a Volume, whose claims `load` proves of them.
+pub data Loaded { disk: Disk, trees: Map<Text, Tree>, labels: Labels }
+
+pub fn load(file: io.File) -> Loaded fails OpenError | io.Error {
+  claim if succeeds { are_all_of(result.trees, result.disk) }
+  claim if succeeds {
+    result.labels.is_valid() and are_on_bytes(result.labels, result.trees)
+  }
+
+  var start = List.filled(header.records_start, u8(0))
+  start.truncate(file.read_at(0, edit start))
+  latest = header.decode(start)
+  if file.size() < latest.end { fail OpenError.damaged }
+  var reader = Reader.new(file, header.records_start, latest.end)
+  (listing, roots) = catalog.decode(reader.read(latest.catalog))
+
+  var disk = Disk.new(listing.block_count, listing.block_size), trees = Map<Text, Tree>()
+  for index, recording in listing.recordings {
+    invariant are_all_of(trees, disk)
+
+    if trees.has(recording.name) { fail OpenError.damaged }
+    trees[recording.name] = saved_tree.load(roots[index], recording.height, edit reader, edit disk)
+  }
+
+  labels = labels_of(listing, trees)
+  Loaded { disk, trees, labels }
+}
+
+// Adds the labels in order of number, as they were first added.
+fn labels_of(listing: Catalog, trees: Map<Text, Tree>) -> Labels fails OpenError {
+  claim if succeeds { result.is_valid() and are_on_bytes(result, trees) }
+
+  var labels = Labels.new()
+  for saved in listing.labels {
+    invariant labels.is_valid() and are_on_bytes(labels, trees)
+    invariant labels.issued <= listing.labels_made
+
+    recording = listing.recordings.get(saved.recording) else fail :damaged
+    if saved.position >= trees[recording.name].size() { fail :damaged }
+    if not labels.issued < saved.number <= listing.labels_made { fail :damaged }
+    labels.skip_through(saved.number - 1)
+    _ = labels.add(recording.name, saved.position, saved.text)
+  }
+
+  labels.skip_through(listing.labels_made)
+  labels
+}
+
+// Whether the trees are packed, and are all that has been put on the disk.
+pub spec fn are_all_of(trees: Map<Text, Tree>, disk: Disk) -> Bool {
+  (every cell: Cell { total_count(trees, cell) == disk.count(cell) })
+    and total_blocks(trees) + disk.free() == disk.block_count
+    and (every _, recording in trees { recording.is_packed(disk) })
+    and disk.data_writes == 0
+    and disk.node_writes == 0
+}
+
+pub spec fn are_on_bytes(labels: Labels, trees: Map<Text, Tree>) -> Bool {
+  every label: Label {
+    if labels.place(label) is some(at) {
+      trees.get(at.recording) is some(recording) and 0 <= at.position < recording.sound().size
+    }
+  }
+}

@@ -1,0 +1,25 @@
+// Volumes and helpers that the tests of saving share.
+import grants
+import ../splice { Volume }
+
+pub fn folder() -> grants.Writable { grants.fake_folder() }
+
+pub fn open(name: Str) -> Volume { Volume.open(grants.readable("."), name) }
+
+// Dawn reads "tweet.trill", with labels 1 and 3 on byte 6. Label 2 was cut, and dusk is empty.
+pub fn dawn_and_dusk() -> Volume {
+  var volume = Volume.new(1000)
+  volume.create("dawn")
+  volume.append("dawn", "tweet..........trill")
+  for earlier, (at, text) in [(15, "wren"), (8, "cough"), (15, "loud")] {
+    expect volume.add_label("dawn", at, text).number == earlier + 1
+  }
+
+  _ = volume.cut("dawn", 5, 14)
+  volume.create("dusk")
+  volume
+}
+
+pub fn text_of(volume: Volume, name: Str) -> Text {
+  volume.read(name, 0, volume.size(name)).utf8_lossy()
+}
