@@ -10,6 +10,7 @@ import grants
 import io
 import ./src/disk { Cell, Disk }
 import ./src/edits
+import ./src/known_files { KnownFiles }
 import ./src/labels { Labels, is_from, is_on, moved }
 import ./src/opening { Loaded }
 import ./src/records
@@ -24,9 +25,9 @@ pub type Lookup = labels.Lookup
 pub type Mark = labels.Mark
 pub type Place = labels.Place
 pub type OpenError = records.OpenError
-pub type SaveError = saves.SaveError
+pub type SaveError = known_files.SaveError
 
-pub type Volume { disk: Disk, trees: Map<Text, Tree>, labels: Labels }
+pub type Volume { disk: Disk, trees: Map<Text, Tree>, labels: Labels, files: KnownFiles }
   // Every block in use is in just one recording, once, and holds what that recording put there.
   claim every cell: Cell { total_count(@trees, cell) == @disk.count(cell) }
   claim total_blocks(@trees) + @disk.free() == @disk.block_count
@@ -62,8 +63,9 @@ pub type Volume { disk: Disk, trees: Map<Text, Tree>, labels: Labels }
   // Only `add_label` uses up a number.
   claim every pub method except [add_label] { @labels_made() == (old self).labels_made() }
 
-  // A call that's refused has changed nothing.
-  claim every pub method {
+  // A call that's refused has changed nothing. A failed save remembers that it may have reached the
+  // file, and has its own claim.
+  claim every pub method except [save] {
     if fails { identical(self, old self) }
   }
 
@@ -103,7 +105,12 @@ pub fn Volume.new(block_count: BlockCount, block_size: BlockSize = 4096) -> Volu
   claim every label: Label { result.place(label) is none }
   claim result.labels_made() == 0
 
-  Volume { disk: Disk.new(block_count, block_size), trees: Map(), labels: Labels.new() }
+  Volume {
+    disk: Disk.new(block_count, block_size),
+    trees: Map(),
+    labels: Labels.new(),
+    files: KnownFiles.new(),
+  }
 }
 
 // Loads the latest save in a file, which it never changes.
@@ -114,18 +121,22 @@ pub fn Volume.open(take folder: grants.Readable, name: Str) -> Volume fails Open
     result.usage().data_writes == 0 and result.usage().node_writes == 0
   }
 
-  Loaded { disk, trees, labels } = opening.load(folder.open(name)) catch io.Error(cause) {
+  Loaded { disk, trees, labels, files } = opening.load(folder, name) catch io.Error(cause) {
     if cause.reason is :missing | :not_folder { fail OpenError.missing }
     fail OpenError.unreadable(cause)
   }
 
-  Volume { disk, trees, labels }
+  Volume { disk, trees, labels, files }
 }
 
-// Saves the volume to a new file, and returns how many bytes that wrote.
+// Saves the volume, and returns how many bytes that wrote. A file that exists has to be one that
+// this volume opened or wrote, and that nobody else has saved to since.
 pub fn Volume.save(edit self, folder: grants.Writable, name: Str) -> Size fails SaveError
     uses Random, files {
-  saves.save(folder, name, @disk, @trees, @labels) catch io.Error(cause) {
+  claim identical(@trees, old @trees) and identical(@labels, old @labels)
+  claim identical(@disk, old @disk)
+
+  saves.save(folder, name, @disk, @trees, @labels, edit @files) catch io.Error(cause) {
     fail SaveError.failed(cause)
   }
 }

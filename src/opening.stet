@@ -1,8 +1,10 @@
 // Loads the latest save in a file.
+import grants
 import io
 import ./catalog { Catalog }
 import ./disk { Cell, Disk }
 import ./header
+import ./known_files { Address, KnownFiles }
 import ./labels { Label, Labels }
 import ./records { OpenError, Reader }
 import ./saved_tree
@@ -10,14 +12,15 @@ import ./tree { Tree }
 import ./proofs/shapes { total_blocks, total_count }
 
 // The parts of a Volume, whose claims `load` proves of them.
-pub data Loaded { disk: Disk, trees: Map<Text, Tree>, labels: Labels }
+pub data Loaded { disk: Disk, trees: Map<Text, Tree>, labels: Labels, files: KnownFiles }
 
-pub fn load(file: io.File) -> Loaded fails OpenError | io.Error {
+pub fn load(take folder: grants.Readable, name: Str) -> Loaded fails OpenError | io.Error {
   claim if succeeds { are_all_of(result.trees, result.disk) }
   claim if succeeds {
     result.labels.is_valid() and are_on_bytes(result.labels, result.trees)
   }
 
+  file = folder.open(name)
   var start = List.filled(header.records_start, u8(0))
   start.truncate(file.read_at(0, edit start))
   latest = header.decode(start)
@@ -34,7 +37,9 @@ pub fn load(file: io.File) -> Loaded fails OpenError | io.Error {
   }
 
   labels = labels_of(listing, trees)
-  Loaded { disk, trees, labels }
+  var files = KnownFiles.new()
+  files.add(latest.stamp, Address.of_open(folder, name, file))
+  Loaded { disk, trees, labels, files }
 }
 
 // Adds the labels in order of number, as they were first added.

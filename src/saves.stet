@@ -4,21 +4,11 @@ import io
 import ./catalog { Catalog }
 import ./disk { Disk }
 import ./header { Header, Stamp }
+import ./known_files { Address, KnownFiles, SaveError }
 import ./labels { Labels }
 import ./records { Location }
 import ./saved_tree { Writer }
 import ./tree { Tree }
-
-pub type SaveError = not_ours | failed(io.Error)
-
-pub SaveError is Shown {
-  fn text(self) -> Text {
-    match self {
-      :not_ours => "the file holds somebody else's work"
-      :failed(cause) => "the file can't be saved: {cause}"
-    }
-  }
-}
 
 // What a save writes. `listing` is its encoded Catalog.
 type Contents { disk: read Disk, trees: read Map<Text, Tree>, listing: List<u8> }
@@ -33,17 +23,22 @@ pub fn save(
   disk: Disk,
   trees: Map<Text, Tree>,
   labels: Labels,
+  edit files: KnownFiles,
 ) -> Size fails SaveError | io.Error {
   proved require labels.is_valid()
 
-  if folder.readable.exists(name) { fail SaveError.not_ours }
+  address = Address.of(folder.readable, name)
+  previous = files.header_at(folder.readable, address)
   listing = Catalog.of(disk, trees, labels) else fail io.Error { path: name, reason: :too_large }
   contents = Contents { disk, trees, listing: listing.encoded() }
 
   // The header comes first and covers the rest, so it takes a trial run to work it out.
   start = Writer { end: header.records_start }
   layout = contents.write(start, _ => {})
+
+  // A save that fails may still have reached the file, which mustn't stop it being tried again.
   stamp = Stamp(Random.bytes(8).load_le64(0))
+  files.add(stamp, address)
   header.write_file(
     folder,
     name,
@@ -51,6 +46,8 @@ pub fn save(
     put => { _ = contents.write(start, put) },
   )
 
+  files.add(stamp, Address.of(folder.readable, name))
+  if previous is some(replaced) { files.forget(replaced.stamp) }
   layout.end
 }
 

@@ -23,3 +23,12 @@ pub fn dawn_and_dusk() -> Volume {
 pub fn text_of(volume: Volume, name: Str) -> Text {
   volume.read(name, 0, volume.size(name)).utf8_lossy()
 }
+
+// Saves a file where dawn reads "tweet.", late reads "trill", and labels 1 and 3 are at late 0.
+pub fn save_dawn_and_late(name: Str) {
+  var first = dawn_and_dusk()
+  _ = first.save(folder(), name)
+  var second = open(name)
+  second.split("dawn", 6, "late")
+  _ = second.save(folder(), name)
+}

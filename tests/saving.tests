@@ -30,6 +30,23 @@ test "an opened volume has the recordings, labels and numbers that were saved" {
   expect volume.add_label("dawn", 0, "next").number == 4
 }
 
+test "edits reach the file only by a save, and a label that's held still works" {
+  var volume = dawn_and_dusk()
+  _ = volume.save(folder(), "birds")
+  before = copy Fs.files["birds"]
+  volume = open("birds")
+  volume.insert("dawn", 0, "xx")
+  volume = open("birds")
+  expect text_of(volume, "dawn") == "tweet.trill" and Fs.files["birds"] == before
+
+  :found(wren) = volume.look_up_label(1) else panic("wren was saved")
+  volume.split("dawn", 6, "late")
+  _ = volume.save(folder(), "birds")
+  volume = open("birds")
+  expect text_of(volume, "dawn") == "tweet." and text_of(volume, "late") == "trill"
+  expect volume.find_label(wren.label) == splice.Mark { ..wren, recording: "late", position: 0 }
+}
+
 test "the number of a removed label isn't given out again, even if it was the last" {
   var saved = dawn_and_dusk()
   _ = saved.delete("dawn")

@@ -1,0 +1,62 @@
+// The files that a volume has opened or written, which are the only ones that it may save over.
+import grants
+import io
+import ./header { Header, Stamp }
+
+pub type SaveError = not_ours | failed(io.Error)
+
+pub SaveError is Shown {
+  fn text(self) -> Text {
+    match self {
+      :not_ours => "the file holds somebody else's work"
+      :failed(cause) => "the file can't be saved: {cause}"
+    }
+  }
+}
+
+// A stamp says that nobody else has saved to a file. It doesn't tell the file from a copy of it,
+// such as a backup, so each is kept with the address of the file that has it.
+pub type KnownFiles { addresses: Map<Stamp, Address> = Map() }
+
+// A file by its name in a folder, and by what the system calls it, which outlasts a rename.
+pub type Address { folder: io.Stat?, name: Text, file: io.Stat? }
+
+pub fn KnownFiles.new() -> KnownFiles { KnownFiles {} }
+
+// The file needn't exist.
+pub fn Address.of(folder: grants.Readable, name: Str) -> Address fails io.Error {
+  Address { folder: folder.stat("."), name, file: folder.stat(name) }
+}
+
+pub fn Address.of_open(folder: grants.Readable, name: Str, file: io.File) -> Address
+    fails io.Error {
+  Address { folder: folder.stat("."), name, file: file.stat() }
+}
+
+fn Address.is_same(self, other: Address) -> Bool {
+  are_same(@file, other.file) or (are_same(@folder, other.folder) and @name == other.name)
+}
+
+fn are_same(first: io.Stat?, second: io.Stat?) -> Bool {
+  first is some(a) and second is some(b) and a.is_same_file(b)
+}
+
+pub fn KnownFiles.add(edit self, stamp: Stamp, take address: Address) {
+  @addresses[stamp] = address
+}
+
+pub fn KnownFiles.forget(edit self, stamp: Stamp) { _ = @addresses.swap_remove(stamp) }
+
+// Returns the header of the file at an address in this folder, or none if there's no file. It fails
+// unless that's a save that this volume opened or wrote there.
+pub fn KnownFiles.header_at(self, folder: grants.Readable, address: Address) -> Header?
+    fails SaveError | io.Error {
+  found = address.file else return none
+  if found.kind is not :file | :link { fail SaveError.not_ours }
+
+  start = folder.read_bytes_at(address.name, 0, header.records_start)
+  latest = header.decode(start) catch _ { fail SaveError.not_ours }
+  known = @addresses.get(latest.stamp) else fail SaveError.not_ours
+  if not known.is_same(address) { fail SaveError.not_ours }
+  latest
+}

@@ -1,0 +1,92 @@
+// Which files a volume may save over.
+import grants
+import io
+import system { FakeDisk }
+import ../splice { Volume }
+import ./samples { dawn_and_dusk, folder, open, save_dawn_and_late, text_of }
+
+with Fs, Disk, FileInfo, FileControl = FakeDisk.new()
+
+fn texts_in(name: Str) -> List<Text> { ["dawn", "late"].map(each => text_of(open(name), each)) }
+
+fn expect_refused(edit volume: Volume, name: Str) {
+  before = copy Fs.files
+  expect volume.save(folder(), name) fails :not_ours
+  expect Fs.files == before
+}
+
+test "of two volumes that opened a file, only the first to save to it may" {
+  save_dawn_and_late("birds")
+  var first = open("birds"), second = open("birds")
+  _ = first.cut("dawn", 0, 1)
+  _ = first.save(folder(), "birds")
+  second.append("late", "!")
+  expect_refused(edit second, "birds")
+  expect texts_in("birds") == ["weet.", "trill"]
+
+  _ = second.save(folder(), "others")
+  expect texts_in("others") == ["tweet.", "trill!"]
+  expect_refused(edit second, "birds")
+}
+
+test "another's save counts even if it changed nothing, or came from a copy of the volume" {
+  var volume = dawn_and_dusk()
+  _ = volume.save(folder(), "birds")
+  var other = if each(true, false) { open("birds") } else { copy volume }
+  _ = other.save(folder(), "birds")
+  expect_refused(edit volume, "birds")
+}
+
+test "a file that isn't this volume's is left alone" {
+  Fs.files["notes"] = copy each("a wren at dawn", "").bytes
+  save_dawn_and_late("birds")
+  io.make_folders("week")
+  var volume = Volume.new(10)
+  expect_refused(edit volume, each("notes", "birds", "week"))
+}
+
+test "a file that was ours is left alone once it has been replaced" {
+  var volume = dawn_and_dusk(), twin = dawn_and_dusk()
+  _ = volume.save(folder(), "birds")
+  io.remove("birds")
+  _ = twin.save(folder(), "birds")
+  expect_refused(edit volume, "birds")
+
+  io.remove("birds")
+  _ = volume.save(folder(), "birds")
+  expect_refused(edit twin, "birds")
+}
+
+test "a volume can go back to any file that it wrote, even after a save that failed" {
+  var volume = dawn_and_dusk()
+  for name in ["a", "b"] { _ = volume.save(folder(), name) }
+  volume.append("dusk", "hoot")
+  _ = volume.save(folder(), "a")
+  expect text_of(open("a"), "dusk") == "hoot" and text_of(open("b"), "dusk") == ""
+
+  volume.append("dusk", "!")
+  expect volume.save(folder(), "nowhere/a") fails :failed(io.Error { reason: :missing, .. })
+  for name in ["a", "b"] {
+    _ = volume.save(folder(), name)
+    expect text_of(open(name), "dusk") == "hoot!"
+  }
+}
+
+test "a backup isn't the file that it was copied from, even by the same name" {
+  var volume = dawn_and_dusk()
+  _ = volume.save(folder(), "birds")
+  io.make_folders("backups")
+  io.copy_file("birds", "backups/birds")
+  expect_refused(edit volume, "backups/birds")
+  expect volume.save(grants.writable("backups"), "birds") fails :not_ours
+}
+
+test "a file is still ours after a rename, or by way of another folder" {
+  var volume = dawn_and_dusk()
+  _ = volume.save(folder(), "birds")
+  if each(true, false) { volume = open("birds") }
+  io.make_folders("week")
+  io.rename("birds", "week/monday")
+  expect volume.save(folder(), "week/monday") succeeds
+  expect volume.save(grants.writable("week"), "monday") succeeds
+}
