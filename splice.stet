@@ -134,9 +134,9 @@ pub fn Volume.open(take folder: grants.Readable, name: Str) -> Volume fails Open
 pub fn Volume.save(edit self, folder: grants.Writable, name: Str) -> Size fails SaveError
     uses Random, files {
   claim identical(@trees, old @trees) and identical(@labels, old @labels)
-  claim identical(@disk, old @disk)
+  claim @disk.has_blocks_of(old @disk)
 
-  saves.save(folder, name, @disk, @trees, @labels, edit @files) catch io.Error(cause) {
+  saves.save(folder, name, edit @disk, @trees, @labels, edit @files) catch io.Error(cause) {
     fail SaveError.failed(cause)
   }
 }

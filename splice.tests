@@ -1,11 +1,18 @@
 // Runs the package beside plain arrays, and checks the rules of NOTES.md after every step.
+import grants
 import random { Rng }
+import system { FakeDisk }
 import ./src/audit
 import ./src/runs
 import ./tests/model { Model, Step }
 
 // The package and the plain version. `labels` has the package's handles, from number 1 on.
-type Pair { volume: Volume, plain: Model = Model {}, labels: List<Label> = [] }
+type Pair {
+  volume: Volume,
+  plain: Model = Model {},
+  labels: List<Label> = [],
+  was_opened: Bool = false,
+}
 
 // Takes a step in the package, and returns the labels that it reports as removed.
 fn Pair.edit_volume(edit self, step: Step) -> List<Mark> {
@@ -82,10 +89,14 @@ fn Pair.take_step(edit self, step: Step) {
 
   @plain.apply(step)
   expect @volume.disk.data_writes - before.disk.data_writes <= most_data_writes(step, block_size)
-  expect_same_recordings(@volume, @plain)
-
   marks = @expected_marks()
   expect reported == marks_before.filter(was => not marks.any(mark => mark.label == was.label))
+  @expect_same()
+}
+
+fn Pair.expect_same(self) {
+  expect_same_recordings(@volume, @plain, @was_opened)
+  marks = @expected_marks()
   expect @volume.names().flat_map(name => @volume.labels_in(name, 0, @volume.size(name))) == marks
   for earlier, label in @labels {
     found = marks.first_where(mark => mark.label == label)
@@ -112,12 +123,12 @@ fn refusal_of(action: fn() fails Refusal) -> Refusal? {
   none
 }
 
-fn expect_same_recordings(volume: Volume, plain: Model) {
+fn expect_same_recordings(volume: Volume, plain: Model, was_opened: Bool) {
   expect volume.names() == plain.recordings.keys().sorted()
   var blocks = List<disk.Block>()
   for name, stored in volume.trees {
     bytes = plain.bytes(name)
-    contents = audit.contents_of(volume.disk, stored)
+    contents = audit.contents_of(volume.disk, stored, was_opened)
     expect contents.bytes == bytes
     expect volume.size(name) == bytes.size and volume.read(name, 0, bytes.size) == bytes
     expect volume.block_sizes(name) == contents.sizes
@@ -254,6 +265,36 @@ test "every move within a few uneven blocks keeps every rule" {
 
 test "a long run of edits keeps every rule, with blocks of a real size too" {
   run_steps(7, 1500, 100_000, each(40, 512, 4096))
+}
+
+// Returns the pair with the volume that's in a file, which has to be what this one has.
+fn Pair.reopened(self, name: Str) -> Pair {
+  opened = Pair { ..self, volume: Volume.open(grants.readable("."), name), was_opened: true }
+  opened.expect_same()
+  expect opened.volume.usage() == Usage { ..@volume.usage(), data_writes: 0, node_writes: 0 }
+  expect opened.volume.disk.block_size == @volume.disk.block_size
+  opened
+}
+
+test "saving and opening between edits keeps every rule" (
+  seed: Int,
+  block_size: SmallBlock,
+  is_small: Bool,
+) with Fs, system.Disk, FileInfo, FileControl = FakeDisk.new() {
+  var rng = random.new(seed)
+  var pair = Pair { volume: Volume.new(if is_small { 40 } else { 100_000 }, block_size) }
+  for _ in 0..15 {
+    for _ in 0..rng.below(10) { pair.take_step(some_step(edit rng, pair.plain)) }
+    name = if rng.chance(0.8) { "main" } else { "spare" }
+    _ = pair.volume.save(grants.fake_folder(), name)
+    opened = pair.reopened(name)
+    if rng.chance(0.3) {
+      pair = opened
+
+      // The opened volume has no right to the other file.
+      _ = Fs.files.swap_remove(if name == "main" { "spare" } else { "main" })
+    }
+  }
 }
 
 const huge_block = 16_384

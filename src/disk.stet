@@ -5,6 +5,8 @@
 
 part proofs/disk
 
+import ./records { Location }
+
 // The smallest block holds a tree node of three children. With the largest, the bytes of a whole
 // disk can still be counted in a Size.
 pub type BlockSize = Int where 40 <= it <= 1 << 24
@@ -24,6 +26,10 @@ pub type Disk {
 
   // Those of them that are free again. The last is the next to be used.
   freed: List<Block> = [],
+
+  // Where each block is in the file that was last opened or saved, unless it has been written
+  // since. This is empty if there's no such file.
+  locations: List<Location?> = [],
 }
   claim @blocks.size <= @block_count
   claim every bytes in @blocks { bytes.size <= @block_size }
@@ -53,6 +59,16 @@ pub fn Disk.new(block_count: BlockCount, block_size: BlockSize) -> Disk {
 pub fn Disk.used_blocks(self) -> Int { @blocks.size - @freed.size }
 
 pub fn Disk.bytes_of(self, block: Block) -> [u8] { @blocks[u32(block)] }
+
+pub fn Disk.location(self, block: Block) -> Location? { try @locations.get(u32(block)) }
+
+// Notes where some blocks have been saved.
+pub fn Disk.set_locations(edit self, placed: [(Block, Location)]) {
+  claim @has_blocks_of(old self)
+
+  @locations.grow_to(@blocks.size, none)
+  for (block, location) in placed { @locations[u32(block)] = location }
+}
 
 // Returns an empty list with room for one block, which a Batch can store without copying it.
 pub fn Disk.new_buffer(self) -> List<u8> {
@@ -96,6 +112,7 @@ pub fn Disk.apply(edit self, take batch: Batch) {
 
     Write { block, content, bytes } = take write
     @blocks[u32(block)] = bytes
+    if u32(block) < @locations.size { @locations[u32(block)] = none }
     match content {
       :data_block => @data_writes += 1
       :tree_node => @node_writes += 1
@@ -106,7 +123,7 @@ pub fn Disk.apply(edit self, take batch: Batch) {
 // Puts bytes from a file in a block that has never been used, or returns none if there isn't one.
 // It doesn't count as a write. The bytes aren't padded, so that a small file can't take a great
 // deal of memory by having large blocks.
-pub fn Disk.load(edit self, take bytes: List<u8>) -> Block? {
+pub fn Disk.load(edit self, take bytes: List<u8>, location: Location) -> Block? {
   require bytes.size <= @block_size
   claim if result is some(block) {
     @free() == (old self).free() - 1 and every cell: Cell {
@@ -115,6 +132,8 @@ pub fn Disk.load(edit self, take bytes: List<u8>) -> Block? {
   }
 
   if @blocks.size == @block_count { return none }
+  @locations.grow_to(@blocks.size, none)
+  @locations.push(location)
   @blocks.push(bytes)
   Block(u32(@blocks.size - 1))
 }

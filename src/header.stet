@@ -3,6 +3,10 @@
 // A file is two pages that each start with a copy of the header, and then records, padded to a
 // whole page. A copy is the signature, the fields of a Header in order, and the XXH64 of all that.
 // Its numbers are little-endian u64s.
+//
+// A later save only adds records. Once they're durable it changes one copy, and then the other. So
+// an interruption leaves at least one copy whole, and after a save that has finished, damage to
+// either copy can't bring back an older one.
 import cursor
 import grants
 import io
@@ -15,6 +19,7 @@ const page_size = 4096
 pub const records_start = 2 * page_size
 
 const signature = "splice volume 1\0"
+const buffer_size = 1 << 20
 const copy_size = signature.size + 3 * 8 + records.location_size + 8
 
 // A random number that tells one save from every other.
@@ -89,4 +94,51 @@ pub fn write_file(
 
     fill(put)
   })
+}
+
+// Adds a save to a file whose header is `previous`, and returns how many bytes that wrote. `fill`
+// adds everything from the end of that save on.
+pub fn append(
+  folder: grants.Writable,
+  name: Str,
+  previous: Header,
+  next: Header,
+  fill: fn(fn([u8]) fails io.Error) fails io.Error,
+) -> Size fails io.Error {
+  copies = [
+    Header { ..next, turn: previous.turn +% 1 },
+    Header { ..next, turn: previous.turn +% 2 },
+  ]
+
+  // Opening the file also makes its name durable, which an interrupted save may not have done.
+  folder.with_open(name, file => {
+    // Writing over an unfinished save wouldn't do. A page whose sync failed can stay lost until
+    // it's cut off.
+    file.resize(previous.end)
+    write_from(file, previous.end, fill)
+    file.sync()
+
+    for header in copies {
+      file.write_at(header.offset(), header.encoded())
+      file.sync()
+    }
+  })
+
+  next.end - previous.end + copies.size * copy_size
+}
+
+fn write_from(file: grants.File, start: Size, fill: fn(fn([u8]) fails io.Error) fails io.Error)
+    fails io.Error {
+  var at = start, buffer = List<u8>()
+  fill(bytes => {
+    if buffer.size >= buffer_size {
+      file.write_at(at, buffer)
+      at += buffer.size
+      buffer.clear()
+    }
+
+    buffer.extend(bytes)
+  })
+
+  file.write_at(at, buffer)
 }

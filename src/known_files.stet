@@ -16,7 +16,13 @@ pub SaveError is Shown {
 
 // A stamp says that nobody else has saved to a file. It doesn't tell the file from a copy of it,
 // such as a backup, so each is kept with the address of the file that has it.
-pub type KnownFiles { addresses: Map<Stamp, Address> = Map() }
+pub type KnownFiles {
+  addresses: Map<Stamp, Address> = Map(),
+
+  // The save that the disk's locations are from, and any that have since failed to be added to it.
+  // A file with one of these stamps has the blocks at those locations.
+  latest: List<Stamp> = [],
+}
 
 // A file by its name in a folder, and by what the system calls it, which outlasts a rename.
 pub type Address { folder: io.Stat?, name: Text, file: io.Stat? }
@@ -45,7 +51,19 @@ pub fn KnownFiles.add(edit self, stamp: Stamp, take address: Address) {
   @addresses[stamp] = address
 }
 
-pub fn KnownFiles.forget(edit self, stamp: Stamp) { _ = @addresses.swap_remove(stamp) }
+// Notes a save that's about to be appended to the latest one.
+pub fn KnownFiles.add_after(edit self, stamp: Stamp, previous: Stamp) {
+  @addresses[stamp] = copy @addresses[previous]
+  @latest.push(stamp)
+}
+
+// Notes that the disk's locations are now those of this save, which took the place of `previous`.
+pub fn KnownFiles.set_latest(edit self, stamp: Stamp, previous: Stamp?) {
+  if previous is some(replaced) { _ = @addresses.swap_remove(replaced) }
+  @latest = [stamp]
+}
+
+pub fn KnownFiles.is_latest(self, stamp: Stamp) -> Bool { @latest.has(stamp) }
 
 // Returns the header of the file at an address in this folder, or none if there's no file. It fails
 // unless that's a save that this volume opened or wrote there.

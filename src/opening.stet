@@ -39,6 +39,7 @@ pub fn load(take folder: grants.Readable, name: Str) -> Loaded fails OpenError |
   labels = labels_of(listing, trees)
   var files = KnownFiles.new()
   files.add(latest.stamp, Address.of_open(folder, name, file))
+  files.set_latest(latest.stamp, none)
   Loaded { disk, trees, labels, files }
 }
 

@@ -5,7 +5,7 @@
 // loaded, and a file needs no room for those that are free.
 import cursor { Cursor }
 import io
-import ./disk { Disk }
+import ./disk { Block, Disk }
 import ./records { Location, OpenError, Reader }
 import ./runs { Run }
 import ./tree { Entry, Tree }
@@ -15,6 +15,8 @@ import ./proofs/shapes { Shape, is_traded, leaves }
 // A subtree's record, and then the number of bytes beneath it as a little-endian u64. That can be
 // less than a data block's record has, since a cut can shorten a block without writing it.
 pub data Link { location: Location, size: Size }
+
+pub const link_size = records.location_size + 8
 
 // An empty recording's link is all zeros.
 const no_root = Link { location: Location { offset: 0, length: 0, checksum: 0 }, size: 0 }
@@ -37,8 +39,18 @@ pub fn decode_links(bytes: [u8]) -> List<Link> fails OpenError {
   links
 }
 
+pub type Placed = List<(Block, Location)>
+
 // Lays out the records of one save, from `end` on.
-pub data Writer { end: Size }
+pub data Writer {
+  end: Size,
+
+  // Whether the file already has the blocks whose locations the disk knows.
+  is_appending: Bool = false,
+
+  // The blocks that it has added.
+  placed: Placed = [],
+}
 
 // Passes a tree's records to `put`, and returns the link to its root.
 pub fn Writer.add_tree(edit self, recording: Tree, disk: Disk, put: fn([u8]) fails io.Error) -> Link
@@ -55,16 +67,26 @@ fn Writer.add_subtree(
   disk: Disk,
   put: fn([u8]) fails io.Error,
 ) -> Location fails io.Error {
-  bytes = disk.bytes_of(top.block)
-  if height == 0 { return records.add(bytes[..top.size], edit @end, put) }
+  // An edit rewrites every node above a block that it changes, so if this one is as it was saved,
+  // then so is all beneath it.
+  if @is_appending and disk.location(top.block) is some(saved) { return saved }
 
-  var node = List<u8>()
-  for child in tree.decode_node(bytes) {
-    location = @add_subtree(child, height - 1, disk, put)
-    Link { location, size: child.size }.encode_to(edit node)
+  bytes = disk.bytes_of(top.block)
+  location = if height == 0 {
+    records.add(bytes[..top.size], edit @end, put)
+  } else {
+    var node = List<u8>()
+    for child in tree.decode_node(bytes) {
+      Link { location: @add_subtree(child, height - 1, disk, put), size: child.size }.encode_to(
+        edit node
+      )
+    }
+
+    records.add(node, edit @end, put)
   }
 
-  records.add(node, edit @end, put)
+  @placed.push((top.block, location))
+  location
 }
 
 // Copies a tree from a file to the disk. It fails as damaged unless the tree keeps every rule that
@@ -112,7 +134,7 @@ fn load_subtree(link: Link, fewest: Int, edit run: Run, edit reader: Reader, edi
   if run.height == 0 {
     if not 0 < link.size <= record.size <= disk.block_size { fail OpenError.damaged }
     spec bytes = record
-    block = disk.load(record) else fail OpenError.damaged
+    block = disk.load(record, link.location) else fail OpenError.damaged
     spec shape = Shape.data(block, bytes, link.size)
     proof shapes.joined(run.shapes, [shape])
     return run.push(Entry { block, size: link.size }, proof_only(shape))
@@ -133,7 +155,7 @@ fn load_subtree(link: Link, fewest: Int, edit run: Run, edit reader: Reader, edi
   var node = List<u8>()
   tree.encode_node(children.entries, edit node)
   spec bytes = node
-  block = disk.load(node) else fail OpenError.damaged
+  block = disk.load(node, link.location) else fail OpenError.damaged
   spec shape = Shape.node(block, bytes, children.entries, children.shapes)
   proof shapes.joined(run.shapes, [shape])
   proof shapes.sound_of_one(shape)

@@ -1,4 +1,4 @@
-// Saves a volume's recordings and labels to a file.
+// Saves a volume's recordings and labels, by appending to a file or by writing it whole.
 import grants
 import io
 import ./catalog { Catalog }
@@ -6,54 +6,101 @@ import ./disk { Disk }
 import ./header { Header, Stamp }
 import ./known_files { Address, KnownFiles, SaveError }
 import ./labels { Labels }
-import ./records { Location }
-import ./saved_tree { Writer }
+import ./records
+import ./saved_tree { Placed, Writer }
 import ./tree { Tree }
 
-// What a save writes. `listing` is its encoded Catalog.
-type Contents { disk: read Disk, trees: read Map<Text, Tree>, listing: List<u8> }
+// How much larger than twice a new file's size a file may grow.
+const slack = 1_000_000
 
-// Where its records go.
-type Layout { catalog: Location, end: Size }
+// What a save writes. `listing` is its encoded Catalog.
+type Save { stamp: Stamp, disk: read Disk, trees: read Map<Text, Tree>, listing: List<u8> }
 
 // Returns how many bytes it wrote.
 pub fn save(
   folder: grants.Writable,
   name: Str,
-  disk: Disk,
+  edit disk: Disk,
   trees: Map<Text, Tree>,
   labels: Labels,
   edit files: KnownFiles,
 ) -> Size fails SaveError | io.Error {
   proved require labels.is_valid()
+  claim disk.has_blocks_of(old disk)
 
   address = Address.of(folder.readable, name)
   previous = files.header_at(folder.readable, address)
   listing = Catalog.of(disk, trees, labels) else fail io.Error { path: name, reason: :too_large }
-  contents = Contents { disk, trees, listing: listing.encoded() }
-
-  // The header comes first and covers the rest, so it takes a trial run to work it out.
-  start = Writer { end: header.records_start }
-  layout = contents.write(start, _ => {})
-
-  // A save that fails may still have reached the file, which mustn't stop it being tried again.
   stamp = Stamp(Random.bytes(8).load_le64(0))
-  files.add(stamp, address)
-  header.write_file(
-    folder,
-    name,
-    Header { stamp, end: layout.end, catalog: layout.catalog },
-    put => { _ = contents.write(start, put) },
-  )
+  next = Save { stamp, disk, trees, listing: listing.encoded() }
 
-  files.add(stamp, Address.of(folder.readable, name))
-  if previous is some(replaced) { files.forget(replaced.stamp) }
-  layout.end
+  // The stamp is noted before it's written. A save that fails may still have reached the file,
+  // which mustn't stop it being tried again.
+  (written, placed) = if previous is some(last)
+      and files.is_latest(last.stamp)
+      and has_end(folder, name, last)
+      and next.plan_after(last) is some(planned) {
+    files.add_after(stamp, last.stamp)
+    next.append(folder, name, last, planned)
+  } else {
+    files.add(stamp, address)
+    outcome = next.write_whole(folder, name)
+    files.add(stamp, Address.of(folder.readable, name))
+    outcome
+  }
+
+  files.set_latest(stamp, previous?.stamp)
+  disk.set_locations(placed)
+  written
+}
+
+// These two return how many bytes they wrote, and where they put each block that they wrote.
+
+fn Save.write_whole(self, folder: grants.Writable, name: Str) -> (Size, Placed) fails io.Error {
+  var writer = Writer { end: header.records_start }
+  planned = @plan(writer)
+  header.write_file(folder, name, planned, put => { _ = @write(edit writer, put) })
+  (planned.end, writer.placed)
+}
+
+fn Save.append(
+  self,
+  folder: grants.Writable,
+  name: Str,
+  previous: Header,
+  planned: Header,
+) -> (Size, Placed) fails io.Error {
+  var writer = Writer { end: previous.end, is_appending: true }
+  written = header.append(folder, name, previous, planned, put => { _ = @write(edit writer, put) })
+  (written, writer.placed)
+}
+
+// Whether a file still reaches to the end of its save.
+fn has_end(folder: grants.Writable, name: Str, latest: Header) -> Bool fails io.Error {
+  not folder.readable.read_bytes_at(name, latest.end - 1, 1).is_empty()
+}
+
+// Returns the header for appending this save, or none if that would make the file too large.
+fn Save.plan_after(self, previous: Header) -> Header? fails io.Error {
+  planned = @plan(Writer { end: previous.end, is_appending: true })
+  if planned.end <= 2 * @size_of_new_file() + slack { planned } else { none }
+}
+
+// A header covers all of the records, so it takes a trial run to work one out.
+fn Save.plan(self, take writer: Writer) -> Header fails io.Error {
+  @write(edit writer, _ => {})
+}
+
+// Each block has one link to it, and so does each empty recording.
+fn Save.size_of_new_file(self) -> Size {
+  links = @disk.used_blocks() + @trees.count((_, recording) => recording.root is none)
+  var end = header.records_start + @listing.size + links * saved_tree.link_size
+  for _, recording in @trees { end += recording.size() }
+  header.padded(end)
 }
 
 // Passes the trees' records to `put`, then the catalog, and then zeros to the end of the page.
-fn Contents.write(self, take writer: Writer, put: fn([u8]) fails io.Error) -> Layout
-    fails io.Error {
+fn Save.write(self, edit writer: Writer, put: fn([u8]) fails io.Error) -> Header fails io.Error {
   var record = copy @listing
   for _, recording in @trees {
     writer.add_tree(recording, @disk, put).encode_to(edit record)
@@ -62,5 +109,5 @@ fn Contents.write(self, take writer: Writer, put: fn([u8]) fails io.Error) -> La
   catalog = records.add(record, edit writer.end, put)
   end = header.padded(writer.end)
   put(List.filled(end - writer.end, u8(0)))
-  Layout { catalog, end }
+  Header { stamp: @stamp, end, catalog }
 }

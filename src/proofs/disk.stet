@@ -31,6 +31,11 @@ pub spec fn Disk.padded(self, bytes: [u8]) -> [u8] {
   bytes + repeated_byte(0, max(@block_size - bytes.size, 0))
 }
 
+// Whether the disks differ only in what they know of a file.
+pub spec fn Disk.has_blocks_of(self, other: Disk) -> Bool {
+  identical(self, Disk { ..other, locations: @locations })
+}
+
 // What `Disk.count` will be once the batch has been carried out.
 pub spec fn Batch.count(self, disk: Disk, cell: Cell) -> Int {
   opaque
