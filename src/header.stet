@@ -105,7 +105,11 @@ pub fn append(
   next: Header,
   fill: fn(fn([u8]) fails io.Error) fails io.Error,
 ) -> Size fails io.Error {
+  // The older copy is mended first. If it were torn, and the sync of its new contents failed, it
+  // would read back as the newest and yet be garbage on the disk. A later save would then overwrite
+  // the only good one.
   copies = [
+    Header { ..previous, turn: previous.turn -% 1 },
     Header { ..next, turn: previous.turn +% 1 },
     Header { ..next, turn: previous.turn +% 2 },
   ]
@@ -116,6 +120,8 @@ pub fn append(
     // it's cut off.
     file.resize(previous.end)
     write_from(file, previous.end, fill)
+
+    // This also syncs a copy that a killed save had just written, before the other is touched.
     file.sync()
 
     for header in copies {
