@@ -108,3 +108,37 @@ test "a small file can't make a huge tree by linking to its records many times" 
     link
   }) fails OpenError.damaged
 }
+
+// Returns a tree of about this height, which now and then breaks a rule.
+fn some_tree(edit rng: random.Rng, height: Int) -> Forged {
+  if rng.chance(0.01) {
+    return :resized(rng.below(100), Box.of(some_tree(edit rng, height)))
+  }
+
+  if height == 0 or rng.chance(0.01) {
+    return :block(if rng.chance(0.1) { rng.below(70) } else { 33 + rng.below(32) })
+  }
+
+  count = if rng.chance(0.1) { rng.below(7) } else { 3 + rng.below(3) }
+  :node(List.filled_by(count, _ => some_tree(edit rng, height - 1)))
+}
+
+test "a forged tree is refused, or passes the audit and can be edited" (seed: Int) {
+  var rng = random.new(seed), disk = Disk.new(200, 64)
+  height = rng.below(4)
+  forged = some_tree(edit rng, height)
+  loaded = round_trip(
+    height,
+    edit disk,
+    (edit out) => forge(forged, edit out),
+  ) catch OpenError(reason) {
+    expect reason == :damaged
+    return
+  }
+
+  contents = audit.contents_of(disk, loaded, true)
+  audit.expect_only_used(disk, contents.blocks)
+  for at in 1..contents.sizes.size { expect contents.sizes[at - 1] + contents.sizes[at] > 64 }
+  rest = edits.cut(edit disk, loaded, loaded.size() / 3, loaded.size() / 2)
+  audit.expect_only_used(disk, audit.contents_of(disk, rest, true).blocks)
+}
