@@ -67,6 +67,8 @@ fn Writer.add_subtree(
   disk: Disk,
   put: fn([u8]) fails io.Error,
 ) -> Location fails io.Error {
+  decreases height
+
   // An edit rewrites every node above a block that it changes, so if this one is as it was saved,
   // then so is all beneath it.
   if @is_appending and disk.location(top.block) is some(saved) { return saved }
@@ -122,6 +124,7 @@ fn are_packed(sizes: [Size], block_size: Int) -> Bool {
 fn load_subtree(link: Link, fewest: Int, edit run: Run, edit reader: Reader, edit disk: Disk)
     fails OpenError | io.Error {
   proved require fewest >= 2
+  decreases run.height
   claim run.height == old run.height
   claim if succeeds {
     run.entries.size == old run.entries.size + 1
