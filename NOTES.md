@@ -1,7 +1,8 @@
 # Notes
 
 ## Open questions
-- **Is a copy of a file the file that "this volume opened or wrote"?** We say no, so that a save never overwrites a backup. A file is the same one if it has the same path, or if the system says so, as it does of a link or after a rename.
+- **Is a copy of a file the file that "this volume opened or wrote"?** We say no, so that a save never overwrites a backup. A file is the same one if it has the same name in the same folder, or if the system says so, as it does of a hard link or after a rename.
+- **Is a folder and a name an acceptable way to name a file?** Stet lets a package open a plain path only if its importer trusts it fully, and every importer would have to, even one that never saves. So `save` and `open` take a granted folder.
 
 ## Rules that must always hold
 1. **My sound is never damaged.** Every edit gives exactly the bytes that the same edit on a plain array would give, and leaves other recordings alone.
@@ -33,3 +34,4 @@
 - A save with no edits still counts as a save, so others who had opened that file are refused.
 - A save to a file that has been deleted makes it again, and one to a file that has lost its end rewrites it whole.
 - The 1 MB is 1,000,000 bytes.
+- A file can count at most 2^62 labels as made. Only a forged one gets near that, and a save past it fails as `too_large`.

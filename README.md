@@ -1,9 +1,10 @@
 # splice
 A file system for huge recordings that are edited in the middle. Cut, insert, move, split and join at any byte, and labels follow their sounds. Each recording is a tree on a simulated disk, whose nodes count the bytes beneath them. Any block may be partly filled, so an edit rewrites only the blocks beside it.
 
-Add it to a Stet program with `stet add PATH/TO/THIS/FOLDER lab/splice`, and then:
+Add it to a Stet program with `stet add PATH/TO/THIS/FOLDER lab/splice`. If the program saves or opens volumes, put `may use Random, files` below that entry in its package.stet, and `stet check` will say what its own limits have to allow. Then:
 
 ```stet
+import grants
 import lab/splice { Volume }
 
 fn main() {
@@ -14,8 +15,16 @@ fn main() {
   _ = volume.add_label("dawn", 8, "cough")
 
   for lost in volume.cut("dawn", 5, 14) { Console.print("lost {lost.text}") }  // lost cough
-  Console.print(volume.read("dawn", 0, volume.size("dawn")).utf8_lossy())  // tweet.trill
   if volume.find_label(trill) is some(mark) { Console.print("wren at {mark.position}") }  // wren at 6
+
+  // This is refused if the file is already there, as it will be if you run this twice.
+  _ = volume.save(grants.writable("."), "monday.splice")
+
+  // Tomorrow, in another run:
+  var opened = Volume.open(grants.readable("."), "monday.splice")
+  Console.print(opened.read("dawn", 0, opened.size("dawn")).utf8_lossy())  // tweet.trill
+  if opened.look_up_label(1) is :found(wren) { opened.split("dawn", wren.position, "late") }
+  _ = opened.save(grants.writable("."), "monday.splice")  // This writes just what has changed.
 }
 ```
 
@@ -38,11 +47,31 @@ Positions count bytes from 0, and a range runs from `start` up to but not includ
 | `find_label(label)` | Returns a `Mark` with its text, recording and position, or none if it was removed. | |
 | `label.number`, `look_up_label(number)` | Labels are numbered 1, 2, 3 and so on as they're made. A number is `found` with its `Mark`, or was `removed`, or was `never_made`. | |
 | `labels_in(name, start, end)` | Returns the marks on a range, in order. | |
+| `save(folder, name)` | Saves the volume to a file in a folder, and returns how many bytes it wrote. | |
+| `Volume.open(folder, name)` | Loads the latest save in a file, and never changes the file. | |
 | `usage()`, `block_sizes(name)` | Show the blocks used and written, and how full each data block is. | |
 
-An edit also writes a few nodes for each level of the tree, and a day's sound has three levels. A call can fail with a `Refusal`: `no_such_recording`, `name_taken`, `out_of_range`, `into_itself` or `disk_full`. The disk, the names and the labels all live in memory, and nothing is saved.
+An edit also writes a few nodes for each level of the tree, and a day's sound has three levels. A call can fail with a `Refusal`: `no_such_recording`, `name_taken`, `out_of_range`, `into_itself` or `disk_full`. A volume lives wholly in memory, and edits reach a file only by a save.
 
-Use a `Label` only with the volume that made it. Another volume can't tell it from one of its own, and may find or remove an unrelated label. So may a copy of the volume that was made before the label was.
+Use a `Label` only with the volume that made it, or one opened from a save that has it. Another volume can't tell it from one of its own, and may find or remove an unrelated label. So may a copy or a save that was made before the label was, since that gives its number out again.
+
+## Saving
+An opened volume has the block size and count, the recordings, the labels and their numbers, and the free blocks that were saved. Its counts of writes start at zero.
+
+**What's written.** A new file has only what's in use. A save to the file last opened or saved appends the blocks that have changed, and all of the names and labels. If that would make the file more than twice the size of a new one, plus 1 MB, it's rewritten whole instead, as is an earlier file that the volume goes back to. A rewrite needs room for both files for a moment.
+
+**Other people's work.** A save to a file that exists is refused as `not_ours`, unless this volume opened or wrote that file and nobody else has saved to it since. **Never let two saves to one file overlap,** from one program or from several. Nothing locks the file, so one could be lost or the file damaged. Opening a file during a save is safe.
+
+**Interruptions.** A save that has returned survives a power cut. After one that's cut short, the file opens as the save before or as that one, and an unfinished first save leaves no file or a whole one. A save that fails gives its reason as `failed(io.Error)`, leaves the recordings and labels as they were, and can be tried again. A kill while a whole file is being written can leave a hidden file beside it, until that name is next written whole or the program calls `file_changes.remove_temps`.
+
+**Bad files.** Opening fails as `missing`, `unreadable(io.Error)`, `not_a_volume` or `damaged`. It checks every byte that it uses, so a file that's been changed or shortened is refused, or else opens exactly as saved. The limits are these:
+- The header is kept twice. If both copies are put back as they were at an earlier save, that can't be told from an unfinished save, and the earlier one opens. Nor can damage to the one copy that an interrupted save had reached, which gives the save before it. No change of a single byte and no shortening does this to a save that finished.
+- A file that has lost the signatures of both copies, or has fewer than 16 bytes left, is `not_a_volume`.
+- The checksums are for accidents. Someone who works out new ones can make a different volume, though not one that breaks the rules.
+- A save that appends doesn't read what's already there. If that was damaged while the volume was open, the save succeeds and the file is still damaged. A save to a new name is whole.
+- Opening takes memory in proportion to the file, so one that's too large for the machine ends the program, as recording that much would.
+
+A name can lead through subfolders, but not out of the folder. Save by a file's own name and not by a symbolic link, through which a rewrite fails as `denied`. A new file is private to its user, unless the folder is `grants.writable(path, new_files: :default)`.
 
 ## Speed
 bench/main.stet records 24 hours at 48 kHz, which is 8.3 GB with 21,600 labeled songs, and cuts out the silence. Build and run it with `stet build bench/main.stet -o tmp/bench && tmp/bench`. It needs 9 GB of memory, and `tmp/bench 1` does just an hour. These are mean times on one core:
@@ -56,15 +85,27 @@ bench/main.stet records 24 hours at 48 kHz, which is 8.3 GB with 21,600 labeled 
 
 A cut also has to free what it removes, which takes about 3 ms for each GB.
 
+bench/saving.stet times saving and opening, and `sh test/saving.sh 24` runs it for a day. These times include the syncs, and the files were opened from the system's cache. Saving or opening a day takes at most 8.7 GB of memory in all, about 1% more than just recording it.
+
+| | 1 hour | 24 hours |
+|-|-:|-:|
+| Save to a new file | 0.3 s, 348 MB | 8 s, 8.36 GB |
+| Open it | 0.2 s | 6 s |
+| Save after one cut | 1 ms, 41 KB | 4 ms, 340 KB |
+| Save with all the silence cut, which rewrites it | 0.2 s, 87 MB | 5 s, 2.09 GB |
+| Open that | 0.1 s | 1.5 s |
+
 ## What's proved
 These hold for every sequence of calls, at any size. The claims are in splice.stet.
 - **The bytes.** Each edit gives exactly the bytes that it would on a plain array, and leaves other recordings' bytes alone. `read` and `size` return those bytes and their number.
 - **Few writes.** No edit writes more data blocks than the table above says.
 - **No crumbs.** No two neighboring blocks of a recording would fit in one.
 - **Labels.** Each edit moves every label to where its byte went, and `find_label` returns that place. Only `cut`, `delete` and `remove_label` remove labels, and they return just the ones that they removed. A removed label never comes back. `labels_in` lists each label on its range once, in order of position, and oldest first on one byte. Taking a label off keeps the others in order.
+- **Label numbers.** A new volume's labels are numbered 1, 2, 3 and so on, and only `add_label` uses a number up. `look_up_label` gives that number's label and place, or says rightly that it was removed or never made.
 - **The labels' tree stays shallow.** A recording's n labels are in a tree of at most 2 × log₂(n + 1) + 1 levels, in whatever order they were added or moved.
 - **Space.** Every block is either free or in one recording, once, and `usage` counts them so. A cut or a delete is never refused for lack of space.
-- **Refusals.** A call that's refused has changed nothing. It's refused if its names or positions are wrong, and otherwise only as `disk_full`, which can't happen with this many blocks free:
+- **Opening and saving.** Whatever is in a file, a volume that opens from it keeps all of these rules, and its counts of writes start at zero. The file is checked for that on every call. Opening only reads. A save leaves the recordings, the labels and the free blocks as they were, even if it fails. That what opens is what was saved is only tested.
+- **Refusals.** An edit that's refused has changed nothing. It's refused if its names or positions are wrong, and otherwise only as `disk_full`, which can't happen with this many blocks free:
 
 | Edit | Free blocks that are always enough | With three levels of 4096-byte blocks |
 |-|-|-|
@@ -80,13 +121,17 @@ The levels are those of nodes in the recording's tree, or for a join the taller 
 ## What's only tested
 - **That `disk_full` comes only when blocks run out.** An insert, a split or a join is refused only if it would leave more blocks in use than the disk has, and a move needs at most one more. Spare room in other, partly filled blocks isn't used.
 - **That edits are quick.** Nodes stay at least half full, and an edit writes a few nodes for each level.
+- **Everything else under Saving:** that what's opened is what was saved, numbers included, how much is written, whose files are refused, and what interruptions and bad files do. So is that an opened tree's nodes are at least half full, which opening checks.
 - **Which refusal** a wrong name or position gets, what `names` returns, and that an empty insert, cut or move, or a move to the same place, writes nothing.
 
 The tests also check the proved rules by other means, and so look for panics:
 - Random edits are made on both the package and plain arrays, with tall trees of tiny blocks and on disks that fill up. After each, a separate reader audits the disk, and whole recordings and parts of them are read and their labels listed.
+- Those edits are also mixed with saves and opens, and each opened volume is audited and compared in the same way.
+- Saves of each kind are stopped at each write by a kill, a power cut and a failed write, on a simulated disk that garbles torn writes, and then by runs of several such faults.
+- A file is changed at each byte and shortened to each length. Trees and catalogs are forged with true checksums.
 - Cuts are made on full disks, with thousands of tiny blocks and with blocks of up to 4096 bytes.
 - Edits are made across 2^31, 2^32 and 2^33, and on ranges of more than 2^32 bytes, on a disk whose untouched blocks take no memory.
-- test/whole-day.sh checks the songs, labels and writes of the 8.3 GB recording. It skips itself with under 10 GB of memory free.
+- test/whole-day.sh checks the songs, labels and writes of the 8.3 GB recording. It then saves, opens and edits a day on a real file, as test/saving.sh does an hour. It skips itself with under 10 GB of memory free, and skips the saving with under 12 GB of disk.
 
 ## The code
 | File | What it does |
@@ -97,6 +142,10 @@ The tests also check the proved rules by other means, and so look for panics:
 | src/runs.stet | Builds the balanced tree above them |
 | src/tree.stet, src/disk.stet | The layout of a node, and the simulated disk |
 | src/labels.stet, src/avl.stet | The labels, in balanced trees of relative positions |
+| src/saves.stet, src/opening.stet | Saving and opening a volume |
+| src/known_files.stet | Which files a volume may save over |
+| src/header.stet, src/records.stet | A file's layout, its checksums, and the order of writes that survives a crash |
+| src/saved_tree.stet, src/catalog.stet | The trees, and the names and labels, as records. saved/ has the catalog's types, from `stet accept` |
 | src/*.fakes | Helpers that let tests set up and inspect those |
 
 src/proofs has the proofs' definitions and lemmas, none of which is built into a program. A file there that's named after a module is part of it. The others each serve one rule:
