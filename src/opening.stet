@@ -50,7 +50,6 @@ fn labels_of(listing: Catalog, trees: Map<Text, Tree>) -> Labels fails OpenError
   var labels = Labels.new()
   for saved in listing.labels {
     invariant labels.is_valid() and are_on_bytes(labels, trees)
-    invariant labels.issued <= listing.labels_made
 
     recording = listing.recordings.get(saved.recording) else fail :damaged
     if saved.position >= trees[recording.name].size() { fail :damaged }

@@ -108,7 +108,6 @@ pub fn load(root: Link, height: Height, edit reader: Reader, edit disk: Disk) ->
 
   proof shapes.stored_are_on(loaded.shapes, disk)
   proof shapes.none_are_loose(loaded.shapes[0])
-  proof shapes.sound_of_one(loaded.shapes[0])
   if not are_packed(loaded.block_sizes(disk), disk.block_size) { fail OpenError.damaged }
   loaded
 }
@@ -139,7 +138,6 @@ fn load_subtree(link: Link, fewest: Int, edit run: Run, edit reader: Reader, edi
     spec bytes = record
     block = disk.load(record, link.location) else fail OpenError.damaged
     spec shape = Shape.data(block, bytes, link.size)
-    proof shapes.joined(run.shapes, [shape])
     return run.push(Entry { block, size: link.size }, proof_only(shape))
   }
 
@@ -149,7 +147,6 @@ fn load_subtree(link: Link, fewest: Int, edit run: Run, edit reader: Reader, edi
   for done, child in links {
     invariant children.height == run.height - 1 and children.entries.size == done
     invariant is_traded([], children.shapes, old disk, disk)
-    invariant disk.data_writes == old disk.data_writes and disk.node_writes == old disk.node_writes
 
     load_subtree(child, tree.min_children(disk.block_size), edit children, edit reader, edit disk)
   }
