@@ -1,20 +1,21 @@
 # Notes
 
 ## Open questions
-- **Is a copy of a file the file that "this volume opened or wrote"?** We say no, so that a save never overwrites a backup. A file is the same one if it has the same name in the same folder, or if the system says so, as it does of a hard link or after a rename.
-- **Is a folder and a name an acceptable way to name a file?** Stet lets a package open a plain path only if its importer trusts it fully, and every importer would have to, even one that never saves. So `save` and `open` take a granted folder.
+None.
 
 ## Rules that must always hold
 1. **My sound is never damaged.** Every edit gives exactly the bytes that the same edit on a plain array would give, and leaves other recordings alone.
-2. **An edit is cheap, however long the recording is.** A join writes at most 1 data block, a cut or a split 2, and a move 6. An insert writes at most 2 more than its new bytes would fill.
+2. **An edit is cheap, however long the recording is.** A join writes at most 1 data block, a cut or a split 2, and a move 6. An insert writes at most 2 more than its new bytes would fill, and an overwrite no more than its stretch lies in.
 3. **Cutting doesn't leave crumbs.** No two neighboring blocks of a recording would fit in one.
-4. **A label stays with its byte, or I'm told that it was removed.**
+4. **A label stays with its byte, or I'm told that it was removed.** Only an overwrite may change the value of a labeled byte.
 5. **An edit that's refused changes nothing.**
 6. **I get my space back.** Every block is either free or in one recording, and a full disk never stops a cut or a delete.
 7. **What I saved is what I open:** one whole save, never older than the last that finished, or else a refusal if the file was damaged afterward.
 8. **An opened volume keeps every rule that a new one does,** however its file was made.
 9. **A save never overwrites other people's work.** A file that exists is left untouched, unless this volume opened or wrote it and nobody else has saved to it since.
 10. **Saving is cheap.** A save to the file last opened or saved writes in proportion to the edits since, plus all names and labels. After a save, the file is at most twice the size of a new one, plus 1 MB.
+11. **An overwrite changes just the bytes that I gave it, and moves or removes no label.** The recording keeps its size, and each label its text, number and order.
+12. **A full disk never stops an overwrite.** It leaves no more blocks in use than before.
 
 ## Other rules
 - A label is on a byte, so there can't be one at the very end of a recording, or in an empty one.
@@ -23,13 +24,15 @@
 - Labels are numbered from 1 as they're made. A number is given out again only if its label was abandoned unsaved.
 - A `Label` is only for the volume that made it, and for those opened from its later saves. In another, or in a copy or a save that's older than the label, it finds or removes whichever label has its number.
 - A move stays within one recording. To move a range to another, split and join.
-- Moving a range to its own start or end, or an empty cut, insert or move, is allowed and writes nothing.
+- Moving a range to its own start or end, or an empty cut, insert, move or overwrite, is allowed and writes nothing.
+- An overwrite writes every block of its stretch, even one whose bytes it leaves the same.
 - A split at either end leaves an empty recording. That, or a join with an empty one, may still rewrite nodes.
 - Any text is a name. A wrong name is reported before a wrong position, apart from a split's new name.
 - An insert, a split or a join is refused as `disk_full` only if it would leave more blocks in use than the disk has. A full disk isn't repacked. A move may need one free block more than its result keeps.
 - A block has from 40 bytes to 16 MiB, and a disk has up to 2^32 blocks. `Volume.new` panics on other sizes.
 - Freed blocks aren't wiped, and keep their memory for reuse. No call shows what was cut.
-- Bytes that were cut can stay in a file until a save rewrites it whole.
+- Bytes that were cut or overwritten can stay in a file until a save rewrites it whole.
+- A copy of a file, such as a backup, isn't the file that a volume opened or wrote. A file is the same one if it has the same name in the same folder, or if the system says so, as it does of a hard link or after a rename.
 - A copy of a `Volume` value counts as somebody else once either of the two has saved.
 - A save with no edits still counts as a save, so others who had opened that file are refused.
 - A save to a file that has been deleted makes it again, and one to a file that has lost its end rewrites it whole.
