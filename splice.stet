@@ -43,8 +43,9 @@ pub type Volume { disk: Disk, trees: Map<Text, Tree>, labels: Labels, files: Kno
     }
   }
 
-  // No call leaves a label on a byte of another value, or changes its text.
-  claim every pub method { @keeps_labeled_bytes(old self) }
+  // No call but `overwrite` leaves a label on a byte of another value, or changes its text. That
+  // one claims which bytes it changes, and that every label keeps its text and place.
+  claim every pub method except [overwrite] { @keeps_labeled_bytes(old self) }
 
   // Only three calls remove labels, and they each claim to report them.
   claim every pub method except [cut, delete, remove_label] {
@@ -271,6 +272,22 @@ pub fn Volume.append(edit self, name: Str, bytes: [u8]) fails Refusal {
   claim every label: Label { @place(label) == (old self).place(label) }
 
   @insert(name, @size(name), bytes)
+}
+
+// Puts bytes in place of as many from `at` on, which all have to be in the recording. Labels stay
+// where they are, even on those bytes. It works even if the disk is full.
+pub fn Volume.overwrite(edit self, name: Str, at: Int, bytes: [u8]) fails Refusal {
+  // The labels.
+  claim identical(@labels, old @labels)
+  claim every label: Label { @place(label) == (old self).place(label) }
+
+  before = @tree(name)
+  if not 0 <= at <= before.size() - bytes.size { fail :out_of_range }
+  if bytes.is_empty() { return }
+
+  @trees[name] = edits.overwrite(edit @disk, before, at, bytes) catch disk.DiskFull(_) {
+    fail :disk_full
+  }
 }
 
 // Removes a range, and closes the gap. Returns the labels that were on it, in order. It works even

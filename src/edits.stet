@@ -2,6 +2,8 @@
 // full, and then it has changed nothing.
 import ./disk { Batch, BlockSize, Disk, DiskFull }
 import ./draft { Draft }
+import ./overwriting { overwritten }
+import ./runs { Run }
 import ./tree { Tree, max_children }
 import ./proofs/dips { dips, dips_at_ends }
 import ./proofs/growth {
@@ -61,6 +63,14 @@ pub fn insert(edit disk: Disk, tree: Tree, at: Int, bytes: [u8]) -> Tree {
   edited = draft.finish(edit batch, proof_only(plan))
   disk.apply(batch)
   edited
+}
+
+// This works on a full disk, since it writes one block for each that it releases.
+pub fn overwrite(edit disk: Disk, tree: Tree, at: Int, bytes: [u8]) -> Tree fails DiskFull {
+  var batch = Batch.new(disk)
+  top = overwritten(Run.of_root(tree), at, bytes, disk, edit batch)
+  disk.apply(batch)
+  Tree.new(top.entries[0], top.height, top.shapes)
 }
 
 // This works on a full disk. A cut leaves one seam, and at each level of the tree, what's written

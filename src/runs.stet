@@ -18,7 +18,7 @@ import ./proofs/space {
 }
 
 // Neighboring subtrees of one height that have no parent yet. Their nodes are all at least half
-// full, so a root can't be one of them.
+// full, so a root can't be one of them if they're given to `build`.
 pub type Run {
   pub readonly height: Size,
   pub readonly size: Size = 0,
@@ -34,6 +34,14 @@ pub fn Run.of_block(entry: Entry, shape: ProofOnly<Shape>) -> Run {
   claim identical(result.shapes, [shape])
 
   Run { height: 0, size: entry.size, entries: [entry], shapes: proof_only([shape]) }
+}
+
+// Returns a run of just a tree's root, or an empty one if it has none.
+pub fn Run.of_root(whole: Tree) -> Run {
+  claim identical(result.shapes, whole.shapes) and result.height == whole.height
+
+  root = whole.root else return Run.empty(0)
+  Run { height: whole.height, size: root.size, entries: [root], shapes: whole.shapes }
 }
 
 // Releases a node, and returns its children.
@@ -368,7 +376,7 @@ fn write_parents(run: Run, disk: Disk, edit batch: Batch) -> Run {
 }
 
 // Writes a node that has these children, and adds it to the run.
-fn Run.push_node(
+pub fn Run.push_node(
   edit self,
   children: [Entry],
   disk: Disk,
