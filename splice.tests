@@ -20,6 +20,7 @@ fn Pair.edit_volume(edit self, step: Step) -> List<Mark> {
     :create(name) => @volume.create(name)
     :delete(name) => return @volume.delete(name)
     :insert(name, at, bytes) => @volume.insert(name, at, bytes)
+    :overwrite(name, at, bytes) => @volume.overwrite(name, at, bytes)
     :cut(name, start, end) => return @volume.cut(name, start, end)
     :move(name, start, end, to) => @volume.move(name, start, end, to)
     :split(name, at, new_name) => @volume.split(name, at, new_name)
@@ -43,10 +44,17 @@ fn Pair.expected_marks(self) -> List<Mark> {
   })
 }
 
-fn most_data_writes(step: Step, block_size: Int) -> Int {
+// Counts the data blocks that have some byte of a range.
+fn blocks_with(sizes: [Size], start: Int, end: Int) -> Int {
+  owners = List.filled_by(sizes.size, index => List.filled(sizes[index], index)).flatten()
+  Set.of(owners[start..end]).size
+}
+
+fn most_data_writes(step: Step, before: Volume) -> Int {
   match step {
     :create(_) | :delete(_) | :add_label(_, _) | :remove_label(_) => 0
-    :insert(_, _, bytes) => bytes.size.ceil_div(block_size) + 2
+    :insert(_, _, bytes) => bytes.size.ceil_div(before.disk.block_size) + 2
+    :overwrite(name, at, bytes) => blocks_with(before.block_sizes(name), at, at + bytes.size)
     :cut(_, _, _) | :split(_, _, _) => 2
     :join(_, _) => 1
     :move(_, _, _, _) => 6
@@ -57,6 +65,7 @@ fn most_data_writes(step: Step, block_size: Int) -> Int {
 fn most_new_blocks(step: Step, block_size: Int) -> Int {
   match step {
     :create(_) | :delete(_) | :add_label(_, _) | :remove_label(_) | :cut(_, _, _) => 0
+    :overwrite(_, _, _) => 0
     :insert(_, _, bytes) => 2 * bytes.size.ceil_div(block_size) + 8
     :split(_, _, _) | :join(_, _) => 8
     :move(_, _, _, _) => 16
@@ -88,7 +97,11 @@ fn Pair.take_step(edit self, step: Step) {
   }
 
   @plain.apply(step)
-  expect @volume.disk.data_writes - before.disk.data_writes <= most_data_writes(step, block_size)
+  expect @volume.disk.data_writes - before.disk.data_writes <= most_data_writes(step, before)
+  if step is :overwrite(_, _, _) {
+    expect @volume.usage().used_blocks <= before.usage().used_blocks
+  }
+
   marks = @expected_marks()
   expect reported == marks_before.filter(was => not marks.any(mark => mark.label == was.label))
   @expect_same()
@@ -165,7 +178,7 @@ fn some_step(edit rng: Rng, plain: Model) -> Step {
   at = some_position(edit rng, size, size)
   near = some_position(edit rng, size, at)
   (start, end) = if rng.chance(0.95) { (min(at, near), max(at, near)) } else { (at, near) }
-  match rng.below(54) {
+  match rng.below(62) {
     0 => :create(name)
     1 => :delete(name)
     2..=10 => :cut(name, start, end)
@@ -174,6 +187,10 @@ fn some_step(edit rng: Rng, plain: Model) -> Step {
     19..=26 => :move(name, start, end, some_position(edit rng, size, near))
     27..=38 => :add_label(name, at)
     39..=40 if plain.labels_made > 0 => :remove_label(1 + rng.below(plain.labels_made))
+    41..=48 => {
+      count = if rng.chance(0.9) { (end - start).abs() } else { max(size - start, 0) + 1 }
+      :overwrite(name, start, rng.bytes(count))
+    }
     else => {
       most = [3, 50, 130, 900][rng.below(4)]
       count = rng.below(most)
@@ -219,14 +236,14 @@ fn run_steps(seed: Int, steps: Int, block_count: BlockCount, block_size: BlockSi
 type SmallBlock = Int where it == 40 or it == 53 or it == 64
 
 test "edits keep every rule" (seed: Int, block_size: SmallBlock) {
-  run_steps(seed, 80, 100_000, block_size)
+  run_steps(seed, 92, 100_000, block_size)
 }
 
 test "edits keep every rule on a disk that fills up" (seed: Int, block_count: u8) {
-  run_steps(seed, 80, Int(block_count) % 64, 40)
+  run_steps(seed, 92, Int(block_count) % 64, 40)
 }
 
-test "every cut works on a full disk" (seed: Int, block_size: SmallBlock) {
+test "every cut and overwrite works on a full disk" (seed: Int, block_size: SmallBlock) {
   var rng = random.new(seed), pair = Pair { volume: Volume.new(90, block_size) }
   pair.take_step(:create("a"))
   for _ in 0..25 {
@@ -245,12 +262,16 @@ test "every cut works on a full disk" (seed: Int, block_size: SmallBlock) {
     start = rng.below(pair.volume.size("a") + 1)
     cut = Step.cut("a", start, min(start + rng.below(100), pair.volume.size("a")))
     expect full.volume.usage().free_blocks == 0
+    full.take_step(:overwrite("a", start, rng.bytes(rng.below(pair.volume.size("a") - start + 1))))
     full.take_step(cut)
     pair.take_step(cut)
   }
 }
 
-test "every move within a few uneven blocks keeps every rule" {
+// Positions at and beside the edges of `uneven_pair`'s blocks, and within them.
+const places: List<Int> = [0, 1, 9, 10, 11, 30, 49, 50, 51, 65, 75, 76, 90, 99, 100]
+
+fn uneven_pair() -> Pair {
   var pair = Pair { volume: Volume.new(100, 40) }
   bytes = List.filled_by(145, n => u8(n))
   for step in [Step.create("a"), :insert("a", 0, bytes), :cut("a", 10, 40), :cut("a", 75, 90)] {
@@ -258,13 +279,22 @@ test "every move within a few uneven blocks keeps every rule" {
   }
 
   expect pair.volume.block_sizes("a") == [10, 40, 25, 25]
-  places = [0, 1, 9, 10, 11, 30, 49, 50, 51, 65, 75, 76, 90, 99, 100]
   for at in [0, 9, 10, 29, 30, 50, 75, 99] { pair.take_step(:add_label("a", at)) }
+  pair
+}
+
+test "every move within a few uneven blocks keeps every rule" {
+  var pair = uneven_pair()
   pair.take_step(:move("a", each(places), each(places), each(places)))
 }
 
+test "every overwrite within a few uneven blocks keeps every rule" {
+  var pair = uneven_pair()
+  pair.take_step(:overwrite("a", each(0..=101), List.filled(each(places), u8(255))))
+}
+
 test "a long run of edits keeps every rule, with blocks of a real size too" {
-  run_steps(7, 1500, 100_000, each(40, 512, 4096))
+  run_steps(7, 1725, 100_000, each(40, 512, 4096))
 }
 
 // Returns the pair with the volume that's in a file, which has to be what this one has.
@@ -284,7 +314,7 @@ test "saving and opening between edits keeps every rule" (
   var rng = random.new(seed)
   var pair = Pair { volume: Volume.new(if is_small { 40 } else { 100_000 }, block_size) }
   for _ in 0..15 {
-    for _ in 0..rng.below(10) { pair.take_step(some_step(edit rng, pair.plain)) }
+    for _ in 0..rng.below(12) { pair.take_step(some_step(edit rng, pair.plain)) }
     name = if rng.chance(0.8) { "main" } else { "spare" }
     _ = pair.volume.save(grants.fake_folder(), name)
     opened = pair.reopened(name)
@@ -345,6 +375,11 @@ test "edits keep bytes and labels across 2^31 and 2^32, and beyond" {
         volume.join("tape", "rest")
       }
     }
+
+    // This often spans the power of two.
+    patch = rng.bytes(at[2] - at[0])
+    volume.overwrite("tape", base + at[0], patch)
+    plain.apply(:overwrite("tape", at[0], patch))
 
     end = volume.size("tape")
     expect volume.read("tape", base, end) == plain.bytes("tape")

@@ -3,7 +3,7 @@
 import random
 import ../splice { Volume }
 
-type Edit = insert | cut | move | split | join
+type Edit = insert | overwrite | cut | move | split | join
 
 test "an edit writes few blocks, however long the recording is" {
   // A node has five to ten children, so these trees have at most this many levels of nodes.
@@ -20,6 +20,10 @@ test "an edit writes few blocks, however long the recording is" {
         :insert => {
           volume.insert("tape", at[0], [2, 3, 4])
           (3, 1)
+        }
+        :overwrite => {
+          volume.overwrite("tape", max(at[1] - 2, 0), [5, 6])
+          (2, 1)
         }
         :cut => {
           _ = volume.cut("tape", max(at[1] - 3, 0), at[1])

@@ -6,6 +6,7 @@ pub type Step =
   | create(Text)
   | delete(Text)
   | insert(Text, Int, List<u8>)
+  | overwrite(Text, Int, List<u8>)
   | cut(Text, Int, Int)
   | split(Text, Int, Text)
   | join(Text, Text)
@@ -52,6 +53,11 @@ pub fn Model.apply(edit self, step: Step) fails Refusal {
       cells = @cells(name)
       if at < 0 or at > cells.size { fail :out_of_range }
       @recordings[name] = cells[..at] + bytes.map(byte => Cell { byte }) + cells[at..]
+    }
+    :overwrite(name, at, bytes) => {
+      edit cells = @recordings.get(name) else fail :no_such_recording(name)
+      if at < 0 or at > cells.size or at + bytes.size > cells.size { fail :out_of_range }
+      for offset, byte in bytes { cells[at + offset].byte = byte }
     }
     :cut(name, start, end) => {
       cells = @cells(name)

@@ -42,6 +42,20 @@ test "a save writes about as much as the edits since did, however long the recor
   expect bytes_of(open("tape")) == bytes_of(volume)
 }
 
+test "a save after an overwrite has the new bytes, and writes little else" {
+  var volume = tape_of(3_000_000, 512)
+  _ = volume.save(folder(), "tape")
+  if each(true, false) { volume = open("tape") }
+
+  // The last block is partly filled, and isn't padded if it was opened.
+  at = each(0, 1_500_000, 2_999_000)
+  var expected = bytes_of(volume)
+  expected[at..at + 1000].fill(7)
+  volume.overwrite("tape", at, expected[at..at + 1000])
+  expect volume.save(folder(), "tape") < 13_000
+  expect bytes_of(open("tape")) == expected
+}
+
 test "a save returns how many bytes it wrote" {
   var volume = tape_of(10_000)
   first = volume.save(folder(), "tape")
