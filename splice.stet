@@ -17,6 +17,7 @@ import ./src/records
 import ./src/saves
 import ./src/tree { Tree }
 import ./src/proofs/shapes { are_on, are_stored, total_blocks, total_count }
+import ./src/proofs/stretches { blocks_under }
 
 pub type BlockSize = disk.BlockSize
 pub type BlockCount = disk.BlockCount
@@ -277,6 +278,28 @@ pub fn Volume.append(edit self, name: Str, bytes: [u8]) fails Refusal {
 // Puts bytes in place of as many from `at` on, which all have to be in the recording. Labels stay
 // where they are, even on those bytes. It works even if the disk is full.
 pub fn Volume.overwrite(edit self, name: Str, at: Int, bytes: [u8]) fails Refusal {
+  // When it's refused.
+  spec end = at + bytes.size
+  claim succeeds == (old self).has_range(name, at, end)
+  claim if not (old self).has(name) {
+    fails :no_such_recording(_)
+  } else {
+    succeeds or fails :out_of_range
+  }
+
+  // The bytes.
+  spec was = (old self).bytes(name)
+  claim if succeeds {
+    @has(name) and @bytes(name) == was[..at] + bytes + was[end..]
+  }
+
+  claim @keeps_others(old self, name, name)
+
+  // The data blocks that it writes, and the blocks that it uses.
+  claim @data_writes() <= (old self).data_writes() + blocks_under((old self).sizes(name), at, end)
+  claim if bytes.is_empty() { identical(self, old self) }
+  claim @blocks_in_use() == (old self).blocks_in_use()
+
   // The labels.
   claim identical(@labels, old @labels)
   claim every label: Label { @place(label) == (old self).place(label) }
@@ -285,8 +308,9 @@ pub fn Volume.overwrite(edit self, name: Str, at: Int, bytes: [u8]) fails Refusa
   if not 0 <= at <= before.size() - bytes.size { fail :out_of_range }
   if bytes.is_empty() { return }
 
+  proof stored(self, name)
   @trees[name] = edits.overwrite(edit @disk, before, at, bytes) catch disk.DiskFull(_) {
-    fail :disk_full
+    fail :disk_full  // The claims prove that this can't happen.
   }
 }
 
@@ -563,7 +587,7 @@ pub fn Volume.usage(self) -> Usage {
 // Returns how many bytes each of a recording's data blocks holds, in order.
 pub fn Volume.block_sizes(self, name: Str) -> List<Size> fails Refusal {
   claim succeeds == @has(name)
-  claim if succeeds { result.sum() == @bytes(name).size }
+  claim if succeeds { result == @sizes(name) and result.sum() == @bytes(name).size }
   claim if succeeds {
     every at in 1..result.size { result[at - 1] + result[at] > @block_size() }
   }
@@ -589,6 +613,11 @@ fn check_range(recording: Tree, start: Int, end: Int) fails Refusal {
 // A recording as a plain array. `read` and `size` say that this is what's on the disk.
 pub spec fn Volume.bytes(self, name: Str) -> [u8] {
   if @trees.get(name) is some(found) { found.sound() } else { [] }
+}
+
+// How many bytes each of a recording's data blocks holds. `block_sizes` says that it returns this.
+pub spec fn Volume.sizes(self, name: Str) -> [Int] {
+  if @trees.get(name) is some(found) { shapes.sizes_of(shapes.leaves(found.shapes)) } else { [] }
 }
 
 pub spec fn Volume.block_size(self) -> BlockSize { @disk.block_size }

@@ -9,8 +9,9 @@ import ./proofs/dips { dips, dips_at_ends }
 import ./proofs/growth {
   Start, data_blocks_are_leaves, halving_growth, rebuilding, steady_growth, two_trees,
 }
-import ./proofs/shapes { Leaf, are_stored, is_traded, leaves, stored_are_on }
+import ./proofs/shapes { Leaf, are_stored, is_traded, leaves, sizes_of, stored_are_on }
 import ./proofs/space { Plan, nodes_are_counted }
+import ./proofs/stretches { blocks_under, stays_packed }
 import ./proofs/writes {
   adding_front, adding_one, adding_packed, adding_piece, cutting, dividing, new_blocks,
   new_blocks_joined, piece_blocks, stored_blocks,
@@ -67,8 +68,24 @@ pub fn insert(edit disk: Disk, tree: Tree, at: Int, bytes: [u8]) -> Tree {
 
 // This works on a full disk, since it writes one block for each that it releases.
 pub fn overwrite(edit disk: Disk, tree: Tree, at: Int, bytes: [u8]) -> Tree fails DiskFull {
+  proved require are_stored(tree.shapes, disk) and 0 <= at < at + bytes.size <= tree.size()
+  proved require tree.is_packed(disk)
+
+  spec sizes = sizes_of(leaves(tree.shapes))
+  claim succeeds and disk.free() == (old disk).free()
+  claim if succeeds { is_traded(tree.shapes, result.shapes, old disk, disk) }
+  claim if succeeds {
+    result.sound() == tree.sound()[..at] + bytes + tree.sound()[at + bytes.size..]
+  }
+
+  claim if succeeds { result.is_packed(disk) }
+  claim disk.data_writes <= old disk.data_writes + blocks_under(sizes, at, at + bytes.size)
+
+  proof stored_are_on(tree.shapes, disk)
   var batch = Batch.new(disk)
   top = overwritten(Run.of_root(tree), at, bytes, disk, edit batch)
+  prove identical(top.shapes, [top.shapes[0]])
+  proof stays_packed(top.shapes[0], tree.shapes, disk.block_size)
   disk.apply(batch)
   Tree.new(top.entries[0], top.height, top.shapes)
 }

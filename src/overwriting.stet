@@ -5,18 +5,62 @@
 import ./disk { Batch, Disk, DiskFull }
 import ./runs { Run }
 import ./tree { Entry }
-import ./proofs/shapes { Shape }
+import ./proofs/shapes {
+  Shape, are_kept, are_on, describes, is_balanced, joined, leaves, one_more, size_of_sound,
+  sound_of_one,
+}
+import ./proofs/stretches { are_overwritten, overwritten_joined }
 
 // Returns the run with these bytes from `at` on. Any that fall outside it are left out, so `at` is
 // negative if they start in an earlier run.
 // allow(deep-input): Each level at least doubles the blocks, so the height is at most 32.
 pub fn overwritten(run: Run, at: Int, bytes: [u8], disk: Disk, edit batch: Batch) -> Run
     fails DiskFull {
+  proved require are_on(run.shapes, disk) and are_kept(run.shapes, batch, disk)
   decreases run.height
+  claim succeeds
+  claim if succeeds {
+    result.height == run.height and result.shapes.size == run.shapes.size
+  }
+
+  claim if succeeds {
+    are_overwritten(
+      result.shapes,
+      run.shapes,
+      at,
+      bytes,
+      batch.data_writes() - (old batch).data_writes(),
+    )
+  }
+
+  claim if succeeds {
+    is_balanced(run.shapes, result.shapes, old batch, batch, disk)
+  }
+
+  claim if succeeds { batch.free(disk) == (old batch).free(disk) }
 
   var done = Run.empty(run.height)
   for index, entry in run.entries {
+    invariant done.height == run.height and done.shapes.size == index
+    invariant are_overwritten(
+      done.shapes,
+      run.shapes[..index],
+      at,
+      bytes,
+      batch.data_writes() - (old batch).data_writes(),
+    )
+    invariant is_balanced(run.shapes[..index], done.shapes, old batch, batch, disk)
+    invariant batch.free(disk) == (old batch).free(disk)
+
     shape: ProofOnly<Shape> = proof_only(run.shapes[index])
+    spec (before, written) = (done.shapes, batch.data_writes())
+    proof {
+      one_more(run.shapes, index)
+      sound_of_one(shape)
+      size_of_sound([shape])
+      prove are_kept([shape], batch, disk)
+    }
+
     start = at - done.size
     if max(start, 0) >= min(start + bytes.size, entry.size) {
       done.push(entry, shape)
@@ -28,6 +72,24 @@ pub fn overwritten(run: Run, at: Int, bytes: [u8], disk: Disk, edit batch: Batch
       children = Run.under(entry, run.height, disk, edit batch, shape)
       changed = overwritten(children, start, bytes, disk, edit batch)
       done.push_node(changed.entries, disk, edit batch, changed.shapes)
+    }
+
+    proof {
+      spec last = done.shapes[index]
+      prove identical(done.shapes, before + [last])
+      prove identical(run.shapes[..index + 1], run.shapes[..index] + [shape])
+      joined(before, [last])
+      prove are_overwritten([last], [shape], start, bytes, batch.data_writes() - written)
+      overwritten_joined(
+        before,
+        run.shapes[..index],
+        written - (old batch).data_writes(),
+        [last],
+        [shape],
+        batch.data_writes() - written,
+        at,
+        bytes,
+      )
     }
   }
 
@@ -44,6 +106,23 @@ fn push_block(
   edit batch: Batch,
   shape: ProofOnly<Shape>,
 ) fails DiskFull {
+  proved require run.height == 0 and describes([shape], [entry], 0)
+  proved require shape.is_on(disk) and are_kept([shape], batch, disk)
+  proved require max(at, 0) < min(at + bytes.size, entry.size)
+
+  spec count = old run.shapes.size
+  claim succeeds and run.height == 0
+  claim run.shapes.size == count + 1 and identical(run.shapes, old run.shapes + [run.shapes[count]])
+  claim are_overwritten(
+    [run.shapes[count]],
+    [shape],
+    at,
+    bytes,
+    batch.data_writes() - (old batch).data_writes(),
+  )
+  claim is_balanced([shape], [run.shapes[count]], old batch, batch, disk)
+  claim batch.free(disk) == (old batch).free(disk)
+
   (start, end) = (max(at, 0), min(at + bytes.size, entry.size))
   was = disk.bytes_of(entry.block)
   var buffer = disk.new_buffer()
@@ -54,5 +133,8 @@ fn push_block(
   spec padded = disk.padded(buffer)
   batch.release(disk, entry.block)
   block = batch.write(disk, :data_block, buffer)
-  run.push(Entry { block, size: entry.size }, proof_only(Shape.data(block, padded, entry.size)))
+  spec new_shape = Shape.data(block, padded, entry.size)
+  proof sound_of_one(shape)
+  proof sound_of_one(new_shape)
+  run.push(Entry { block, size: entry.size }, proof_only(new_shape))
 }

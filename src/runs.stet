@@ -398,6 +398,12 @@ pub fn Run.push_node(
     @shapes.size == old @shapes.size + 1 and batch.free(disk) == (old batch).free(disk) - 1
   }
 
+  claim if succeeds {
+    @shapes.last() is some(last)
+      and identical(@shapes, old @shapes + [last])
+      and identical(last.children, below)
+  }
+
   var node = disk.new_buffer()
   tree.encode_node(children, edit node)
   spec bytes = disk.padded(node)
