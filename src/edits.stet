@@ -84,7 +84,6 @@ pub fn overwrite(edit disk: Disk, tree: Tree, at: Int, bytes: [u8]) -> Tree fail
   proof stored_are_on(tree.shapes, disk)
   var batch = Batch.new(disk)
   top = overwritten(Run.of_root(tree), at, bytes, disk, edit batch)
-  prove identical(top.shapes, [top.shapes[0]])
   proof stays_packed(top.shapes[0], tree.shapes, disk.block_size)
   disk.apply(batch)
   Tree.new(top.entries[0], top.height, top.shapes)

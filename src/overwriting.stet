@@ -50,7 +50,6 @@ pub fn overwritten(run: Run, at: Int, bytes: [u8], disk: Disk, edit batch: Batch
       batch.data_writes() - (old batch).data_writes(),
     )
     invariant is_balanced(run.shapes[..index], done.shapes, old batch, batch, disk)
-    invariant batch.free(disk) == (old batch).free(disk)
 
     shape: ProofOnly<Shape> = proof_only(run.shapes[index])
     spec (before, written) = (done.shapes, batch.data_writes())
@@ -76,8 +75,6 @@ pub fn overwritten(run: Run, at: Int, bytes: [u8], disk: Disk, edit batch: Batch
 
     proof {
       spec last = done.shapes[index]
-      prove identical(done.shapes, before + [last])
-      prove identical(run.shapes[..index + 1], run.shapes[..index] + [shape])
       joined(before, [last])
       prove are_overwritten([last], [shape], start, bytes, batch.data_writes() - written)
       overwritten_joined(
