@@ -77,6 +77,19 @@ fn main() -> u8 {
     },
   )
 
+  // Each song gets other notes, which the check at the end looks for. The blocks are still full.
+  sound[..song_size].reverse()
+  measure(
+    "overwrite a song",
+    edit volume,
+    songs,
+    song_size.ceil_div(block_size) + 1,
+    (edit tape, number) => {
+      number_song(edit sound, number)
+      tape.overwrite("day", number * period, sound[..song_size])
+    },
+  )
+
   // These undo themselves, so the check at the end covers them too.
   size = songs * period
   measure("move there and back", edit volume, random_edits, 12, (edit tape, _) => {
