@@ -1,5 +1,5 @@
 # splice
-A file system for huge recordings that are edited in the middle. Cut, insert, move, split and join at any byte, and labels follow their sounds. Each recording is a tree on a simulated disk, whose nodes count the bytes beneath them. Any block may be partly filled, so an edit rewrites only the blocks beside it.
+A file system for huge recordings that are edited in the middle. Cut, insert, overwrite, move, split and join at any byte, and labels follow their sounds. Each recording is a tree on a simulated disk, whose nodes count the bytes beneath them. Any block may be partly filled, so an edit rewrites only the blocks beside it.
 
 Add it to a Stet program with `stet add PATH/TO/THIS/FOLDER lab/splice`. If the program saves or opens volumes, put `may use Random, files` below that entry in its package.stet, and `stet check` will say what its own limits have to allow. Then:
 
@@ -38,6 +38,7 @@ Positions count bytes from 0, and a range runs from `start` up to but not includ
 | `Volume.new(block_count, block_size = 4096)` | Makes an empty disk. A block takes no memory until it's written. | |
 | `create(name)`, `delete(name)` | Makes an empty recording, or removes one and returns its labels. | 0 |
 | `insert(name, at, bytes)`, `append(name, bytes)` | Adds bytes before the one at `at`, or at the end. | 2 more than the bytes fill |
+| `overwrite(name, at, bytes)` | Puts bytes in place of as many from `at` on, which all have to be in the recording. Every label stays, even on those bytes. It works on a full disk. | those that the stretch lies in |
 | `cut(name, start, end)` | Removes a range, and returns the labels that were on it. | 2 |
 | `move(name, start, end, to)` | Moves a range to just before the byte that's now at `to`. | 6 |
 | `split(name, at, new_name)` | Moves the bytes from `at` on into a new recording. | 2 |
@@ -51,7 +52,7 @@ Positions count bytes from 0, and a range runs from `start` up to but not includ
 | `Volume.open(folder, name)` | Loads the latest save in a file, and never changes the file. | |
 | `usage()`, `block_sizes(name)` | Show the blocks used and written, and how full each data block is. | |
 
-An edit also writes a few nodes for each level of the tree, and a day's sound has three levels. A call can fail with a `Refusal`: `no_such_recording`, `name_taken`, `out_of_range`, `into_itself` or `disk_full`. A volume lives wholly in memory, and edits reach a file only by a save.
+An edit also writes a few nodes for each level of the tree, and a day's sound has three levels. An overwrite writes the nodes above its stretch. A call can fail with a `Refusal`: `no_such_recording`, `name_taken`, `out_of_range`, `into_itself` or `disk_full`. A volume lives wholly in memory, and edits reach a file only by a save.
 
 Use a `Label` only with the volume that made it, or one opened from a save that has it. Another volume can't tell it from one of its own, and may find or remove an unrelated label. So may a copy or a save that was made before the label was, since that gives its number out again.
 
@@ -78,12 +79,13 @@ bench/main.stet records 24 hours at 48 kHz, which is 8.3 GB with 21,600 labeled 
 
 | | 1 hour | 24 hours |
 |-|-:|-:|
-| Cut 3 seconds | 8 µs | 8 µs |
-| Insert 100 bytes, and cut them | 9 µs | 10 µs |
-| Split, and join | 11 µs | 16 µs |
-| Move a random range, and move it back | 21 µs | 38 µs |
+| Cut 3 seconds | 12 µs | 13 µs |
+| Overwrite 1 second | 30 µs | 31 µs |
+| Insert 100 bytes, and cut them | 16 µs | 18 µs |
+| Split, and join | 22 µs | 24 µs |
+| Move a random range, and move it back | 40 µs | 46 µs |
 
-A cut also has to free what it removes, which takes about 3 ms for each GB.
+A cut also has to free what it removes, which takes about 3 ms for each GB. An overwrite takes about 0.5 s for each GB, and holds a copy of the stretch's blocks until it returns, so give it hours of sound in pieces if memory is short.
 
 bench/saving.stet times saving and opening, and `sh test/saving.sh 24` runs it for a day. These times include the syncs, and the files were opened from the system's cache. Saving or opening a day takes at most 8.7 GB of memory in all, about 1% more than just recording it.
 
@@ -100,10 +102,10 @@ These hold for every sequence of calls, at any size. The claims are in splice.st
 - **The bytes.** Each edit gives exactly the bytes that it would on a plain array, and leaves other recordings' bytes alone. `read` and `size` return those bytes and their number.
 - **Few writes.** No edit writes more data blocks than the table above says.
 - **No crumbs.** No two neighboring blocks of a recording would fit in one.
-- **Labels.** Each edit moves every label to where its byte went, and `find_label` returns that place. Only `cut`, `delete` and `remove_label` remove labels, and they return just the ones that they removed. A removed label never comes back. `labels_in` lists each label on its range once, in order of position, and oldest first on one byte. Taking a label off keeps the others in order.
+- **Labels.** Each edit moves every label to where its byte went, and `find_label` returns that place. Only `cut`, `delete` and `remove_label` remove labels, and they return just the ones that they removed. A removed label never comes back. `labels_in` lists each label on its range once, in order of position, and oldest first on one byte. Taking a label off keeps the others in order. Only an overwrite changes the value of a labeled byte, and it leaves every label's place, text, number and order as they were.
 - **Label numbers.** A new volume's labels are numbered 1, 2, 3 and so on, and only `add_label` uses a number up. `look_up_label` gives that number's label and place, or says rightly that it was removed or never made.
 - **The labels' tree stays shallow.** A recording's n labels are in a tree of at most 2 × log₂(n + 1) + 1 levels, in whatever order they were added or moved.
-- **Space.** Every block is either free or in one recording, once, and `usage` counts them so. A cut or a delete is never refused for lack of space.
+- **Space.** Every block is either free or in one recording, once, and `usage` counts them so. A cut, a delete or an overwrite is never refused for lack of space, and an overwrite leaves as many blocks in use as before.
 - **Opening and saving.** Whatever is in a file, a volume that opens from it keeps all of these rules, and its counts of writes start at zero. The file is checked for that on every call. Opening only reads. A save leaves the recordings, the labels and the free blocks as they were, even if it fails. That what opens is what was saved is only tested.
 - **Refusals.** An edit that's refused has changed nothing. It's refused if its names or positions are wrong, and otherwise only as `disk_full`, which can't happen with this many blocks free:
 
@@ -122,14 +124,14 @@ The levels are those of nodes in the recording's tree, or for a join the taller 
 - **That `disk_full` comes only when blocks run out.** An insert, a split or a join is refused only if it would leave more blocks in use than the disk has, and a move needs at most one more. Spare room in other, partly filled blocks isn't used.
 - **That edits are quick.** Nodes stay at least half full, and an edit writes a few nodes for each level.
 - **Everything else under Saving:** that what's opened is what was saved, numbers included, how much is written, whose files are refused, and what interruptions and bad files do. So is that an opened tree's nodes are at least half full, which opening checks.
-- **Which refusal** a wrong name or position gets, what `names` returns, and that an empty insert, cut or move, or a move to the same place, writes nothing.
+- **Which refusal** a wrong name or position gets, what `names` returns, and that an empty insert, cut or move, or a move to the same place, writes nothing. For an overwrite, the kind of refusal is proved, as is that an empty one changes nothing.
 
 The tests also check the proved rules by other means, and so look for panics:
 - Random edits are made on both the package and plain arrays, with tall trees of tiny blocks and on disks that fill up. After each, a separate reader audits the disk, and whole recordings and parts of them are read and their labels listed.
 - Those edits are also mixed with saves and opens, and each opened volume is audited and compared in the same way.
 - Saves of each kind are stopped at each write by a kill, a power cut and a failed write, on a simulated disk that garbles torn writes, and then by runs of several such faults.
 - A file is changed at each byte and shortened to each length. Trees and catalogs are forged with true checksums.
-- Cuts are made on full disks, with thousands of tiny blocks and with blocks of up to 4096 bytes.
+- Cuts are made on full disks, with thousands of tiny blocks and with blocks of up to 4096 bytes. Overwrites are made on small full disks.
 - Edits are made across 2^31, 2^32 and 2^33, and on ranges of more than 2^32 bytes, on a disk whose untouched blocks take no memory.
 - test/whole-day.sh checks the songs, labels and writes of the 8.3 GB recording. It then saves, opens and edits a day on a real file, as test/saving.sh does an hour. It skips itself with under 10 GB of memory free, and skips the saving with under 12 GB of disk.
 
@@ -138,6 +140,7 @@ The tests also check the proved rules by other means, and so look for panics:
 |-|-|
 | splice.stet | The calls above, and their claims |
 | src/edits.stet, src/draft.stet | Each edit, as splits and appends of an opened tree |
+| src/overwriting.stet | Rewrites a stretch's blocks and the nodes above them, with no draft |
 | src/packer.stet | Merges the data blocks at the seams |
 | src/runs.stet | Builds the balanced tree above them |
 | src/tree.stet, src/disk.stet | The layout of a node, and the simulated disk |
@@ -155,4 +158,5 @@ src/proofs has the proofs' definitions and lemmas, none of which is built into a
 | shapes.stet | A subtree as a plain value, with its bytes and its blocks. Start here |
 | seams.stet | That neighbors are merged |
 | writes.stet | How many data blocks an edit writes, and how many it takes |
+| stretches.stet | Which bytes an overwrite changes, and how many data blocks it writes |
 | dips.stet, space.stet, growth.stet | How many free blocks its nodes need |
