@@ -98,32 +98,35 @@ bench/saving.stet times saving and opening, and `sh test/saving.sh 24` runs it f
 | Open that | 0.1 s | 1.5 s |
 
 ## What's proved
-These hold for every sequence of calls, at any size. The claims are in splice.stet.
+These hold for every sequence of calls on a volume, at any size. They're about the volume in memory: **that a saved file opens, and has what was saved, is only tested.** The claims are in splice.stet.
 - **The bytes.** Each edit gives exactly the bytes that it would on a plain array, and leaves other recordings' bytes alone. `read` and `size` return those bytes and their number.
 - **Few writes.** No edit writes more data blocks than the table above says.
 - **No crumbs.** No two neighboring blocks of a recording would fit in one.
-- **Labels.** Each edit moves every label to where its byte went, and `find_label` returns that place. Only `cut`, `delete` and `remove_label` remove labels, and they return just the ones that they removed. A removed label never comes back. `labels_in` lists each label on its range once, in order of position, and oldest first on one byte. Taking a label off keeps the others in order. Only an overwrite changes the value of a labeled byte, and it leaves every label's place, text, number and order as they were.
+- **Labels.** Each edit moves every label to where its byte went, and `find_label` returns that place. Only an overwrite changes the value of a labeled byte, and it leaves every label's place, text, number and order as they were.
+- **Removed labels.** Only `cut`, `delete` and `remove_label` remove labels, and they return just the ones that they removed. A removed label never comes back.
+- **The order of labels.** `labels_in` lists each label on its range once, in order of position, and oldest first on one byte. Taking a label off keeps the others in order.
 - **Label numbers.** A new volume's labels are numbered 1, 2, 3 and so on, and only `add_label` uses a number up. `look_up_label` gives that number's label and place, or says rightly that it was removed or never made.
 - **The labels' tree stays shallow.** A recording's n labels are in a tree of at most 2 × log₂(n + 1) + 1 levels, in whatever order they were added or moved.
 - **Space.** Every block is either free or in one recording, once, and `usage` counts them so. A cut, a delete or an overwrite is never refused for lack of space, and an overwrite leaves as many blocks in use as before.
-- **Opening and saving.** Whatever is in a file, a volume that opens from it keeps all of these rules, and its counts of writes start at zero. The file is checked for that on every call. Opening only reads. A save leaves the recordings, the labels and the free blocks as they were, even if it fails. That what opens is what was saved is only tested.
+- **Opening.** Whatever is in a file, a volume that opens from it keeps all of these rules, because each `open` checks the file and refuses one that breaks them. Its counts of writes start at zero. Opening changes no file.
+- **Saving.** A save leaves the recordings, the labels and the free blocks in memory as they were, even if it fails.
 - **Refusals.** An edit that's refused has changed nothing. It's refused if its names or positions are wrong, and otherwise only as `disk_full`, which can't happen with this many blocks free:
 
 | Edit | Free blocks that are always enough | With three levels of 4096-byte blocks |
 |-|-|-|
-| insert, append | those that the bytes fill, 2 for each node that it takes to list those and two more, and levels + 1 | those that the bytes fill, and about 0.6% and 6 more |
+| insert, append | filled + 2 × nodes + levels + 1 | about 1.006 × filled + 6 |
 | move | 3 × levels + 6 | 15 |
 | split | 2 × levels + 3 | 9 |
 | join | levels + 2 | 5 |
 
-The levels are those of nodes in the recording's tree, or for a join the taller one's. Each at least doubles the bytes, so there are never more than 56.
+*Filled* is how many blocks the new bytes would fill, and *nodes* is how many nodes it takes to list filled + 2 blocks. A node of 4096 bytes lists 341. *Levels* is how many levels of nodes the recording's tree has, or for a join the taller tree. Each level at least doubles the bytes, so there are never more than 56.
 
 **The proofs stop at calls that return.** That no call panics or runs forever is only tested. Indexes and arithmetic are checked as they run, so a slip there would panic. A panic ends the program, and the recordings with it.
 
 ## What's only tested
 - **That `disk_full` comes only when blocks run out.** An insert, a split or a join is refused only if it would leave more blocks in use than the disk has, and a move needs at most one more. Spare room in other, partly filled blocks isn't used.
 - **That edits are quick.** Nodes stay at least half full, and an edit writes a few nodes for each level.
-- **Everything else under Saving:** that what's opened is what was saved, numbers included, how much is written, whose files are refused, and what interruptions and bad files do. So is that an opened tree's nodes are at least half full, which opening checks.
+- **Everything else under Saving:** that a file opens with the sound, labels and numbers that were saved, how much is written, whose files are refused, and what interruptions and bad files do. REVIEWS.md has cases where a save goes wrong. It's also only tested that opening refuses a tree whose nodes are less than half full.
 - **Which refusal** a wrong name or position gets, what `names` returns, and that an empty insert, cut or move, or a move to the same place, writes nothing. For an overwrite, the kind of refusal is proved, as is that an empty one changes nothing.
 
 The tests also check the proved rules by other means, and so look for panics:
