@@ -3,7 +3,7 @@ import grants
 import io
 import system { FakeDisk }
 import ../splice { Volume }
-import ./samples { dawn_and_dusk, folder, open, save_dawn_and_late, text_of }
+import ./samples { dawn_and_dusk, folder, open, save_dawn_and_late, save_text, text_of }
 
 with Fs, Disk, FileInfo, FileControl = FakeDisk.new()
 
@@ -89,4 +89,21 @@ test "a file is still ours after a rename, or by way of another folder" {
   io.rename("birds", "week/monday")
   expect volume.save(folder(), "week/monday") succeeds
   expect volume.save(grants.writable("week"), "monday") succeeds
+}
+
+test "a backup is left alone once the file that it was copied from is replaced or deleted" {
+  var volume = save_text("tweet", "day")
+  _ = volume.cut("a", 0, 5)
+  io.copy_file("day", "t")
+  if each(true, false) {
+    io.rename("t", "day")
+    io.copy_file("day", "backup")
+  } else {
+    io.remove("day")
+    io.copy_file("t", "backup")
+  }
+
+  expect_refused(edit volume, "backup")
+  _ = volume.save(folder(), "day")
+  expect text_of(open("backup"), "a") == "tweet" and text_of(open("day"), "a") == ""
 }

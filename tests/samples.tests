@@ -32,3 +32,12 @@ pub fn save_dawn_and_late(name: Str) {
   second.split("dawn", 6, "late")
   _ = second.save(folder(), name)
 }
+
+// Saves a file whose one recording, a, reads this text. Returns the volume that saved it.
+pub fn save_text(text: Str, name: Str) -> Volume {
+  var volume = Volume.new(10_000)
+  volume.create("a")
+  volume.append("a", text)
+  _ = volume.save(folder(), name)
+  volume
+}
