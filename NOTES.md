@@ -12,7 +12,7 @@ None.
 6. **I get my space back.** Every block is either free or in one recording, and a full disk never stops a cut or a delete.
 7. **What I saved is what I open:** one whole save, never older than the last that finished, or else a refusal if the file was damaged afterward.
 8. **An opened volume keeps every rule that a new one does,** however its file was made.
-9. **A save never overwrites other people's work.** A file that exists is left untouched, unless this volume opened or wrote it and nobody else has saved to it since.
+9. **A save never overwrites other people's work.** A file that exists is left untouched, unless this volume opened or wrote it under that name in that folder, and nobody else has saved to it since.
 10. **Saving is cheap.** A save to the file last opened or saved writes in proportion to the edits since, plus all names and labels. After a save, the file is at most twice the size of a new one, plus 1 MB.
 11. **An overwrite changes just the bytes that I gave it, and moves or removes no label.** The recording keeps its size, and each label its text, number and order.
 12. **A full disk never stops an overwrite.** It leaves no more blocks in use than before.
@@ -32,7 +32,6 @@ None.
 - A block has from 40 bytes to 16 MiB, and a disk has up to 2^32 blocks. `Volume.new` panics on other sizes.
 - Freed blocks aren't wiped, and keep their memory for reuse. No call shows what was cut.
 - Bytes that were cut or overwritten can stay in a file until a save rewrites it whole.
-- A copy of a file, such as a backup, isn't the file that a volume opened or wrote. A file is the same one if it has the same name in the same folder, or if the system says so, as it does of a hard link or after a rename.
 - A copy of a `Volume` value counts as somebody else once either of the two has saved.
 - A save with no edits still counts as a save, so others who had opened that file are refused.
 - A save to a file that has been deleted makes it again, and one to a file that has lost its end rewrites it whole.

@@ -61,7 +61,9 @@ An opened volume has the block size and count, the recordings, the labels and th
 
 **What's written.** A new file has only what's in use. A save to the file last opened or saved appends the blocks that have changed, and all of the names and labels. If that would make the file more than twice the size of a new one, plus 1 MB, it's rewritten whole instead, as is an earlier file that the volume goes back to. A rewrite needs room for both files for a moment.
 
-**Other people's work.** A save to a file that exists is refused as `not_ours`, unless this volume opened or wrote that file and nobody else has saved to it since. **Never let two saves to one file overlap,** from one program or from several. Nothing locks the file, so one could be lost or the file damaged. Opening a file during a save is safe.
+**Other people's work.** A save to a file that exists is refused as `not_ours`, unless this volume opened or wrote that file and nobody else has saved to it since. **A file is this volume's only under a name by which it opened or saved it, in that same folder, however the folder is reached.** Under any other name it's refused, even after a rename or by a link. A file replaced by a copy of itself under the same name is still ours. **Never let two saves to one file overlap,** from one program or from several. Nothing locks the file, so one could be lost or the file damaged. Opening a file during a save is safe. The limits are these:
+- A folder is known by the system's number for it. If it's deleted, a copy that's made later may be given that number, and pass for it.
+- If a name's last folder is a symbolic link, everything below the handle is searched for the folder that it leads to. Making the handle from the link is quicker. The search fails at a folder that can't be read, or if two folders have hard links to the file by one name, and a handle from `restrict_to` can't see its subfolders at all. The file is then ours only by the same name from the same handle's folder.
 
 **Interruptions.** A save that has returned survives a power cut. After one that's cut short, the file opens as the save before or as that one, and an unfinished first save leaves no file or a whole one. A save that fails gives its reason as `failed(io.Error)`, leaves the recordings and labels as they were, and can be tried again. A kill while a whole file is being written can leave a hidden file beside it, until that name is next written whole or the program calls `file_changes.remove_temps`.
 
@@ -149,7 +151,7 @@ The tests also check the proved rules by other means, and so look for panics:
 | src/tree.stet, src/disk.stet | The layout of a node, and the simulated disk |
 | src/labels.stet, src/avl.stet | The labels, in balanced trees of relative positions |
 | src/saves.stet, src/opening.stet | Saving and opening a volume |
-| src/known_files.stet | Which files a volume may save over |
+| src/known_files.stet, src/address.stet | Which files a volume may save over, and whether two names are one |
 | src/header.stet, src/records.stet | A file's layout, its checksums, and the order of writes that survives a crash |
 | src/saved_tree.stet, src/catalog.stet | The trees, and the names and labels, as records. saved/ has the catalog's types, from `stet accept` |
 | src/*.fakes | Helpers that let tests set up and inspect those |

@@ -1,6 +1,7 @@
 // The files that a volume has opened or written, which are the only ones that it may save over.
 import grants
 import io
+import ./address { Address }
 import ./header { Header, Stamp }
 
 pub type SaveError = not_ours | failed(io.Error)
@@ -24,28 +25,7 @@ pub type KnownFiles {
   latest: List<Stamp> = [],
 }
 
-// A file by its name in a folder, and by what the system calls it, which outlasts a rename.
-pub type Address { folder: io.Stat?, name: Text, file: io.Stat? }
-
 pub fn KnownFiles.new() -> KnownFiles { KnownFiles {} }
-
-// The file needn't exist.
-pub fn Address.of(folder: grants.Readable, name: Str) -> Address fails io.Error {
-  Address { folder: folder.stat("."), name, file: folder.stat(name) }
-}
-
-pub fn Address.of_open(folder: grants.Readable, name: Str, file: io.File) -> Address
-    fails io.Error {
-  Address { folder: folder.stat("."), name, file: file.stat() }
-}
-
-fn Address.is_same(self, other: Address) -> Bool {
-  are_same(@file, other.file) or (are_same(@folder, other.folder) and @name == other.name)
-}
-
-fn are_same(first: io.Stat?, second: io.Stat?) -> Bool {
-  first is some(a) and second is some(b) and a.is_same_file(b)
-}
 
 pub fn KnownFiles.add(edit self, stamp: Stamp, take address: Address) {
   @addresses[stamp] = address
@@ -69,7 +49,7 @@ pub fn KnownFiles.is_latest(self, stamp: Stamp) -> Bool { @latest.has(stamp) }
 // unless that's a save that this volume opened or wrote there.
 pub fn KnownFiles.header_at(self, folder: grants.Readable, address: Address) -> Header?
     fails SaveError | io.Error {
-  found = address.file else return none
+  found = folder.stat(address.name) else return none
   if found.kind is not :file | :link { fail SaveError.not_ours }
 
   start = folder.read_bytes_at(address.name, 0, header.records_start)

@@ -1,10 +1,11 @@
 // Loads the latest save in a file.
 import grants
 import io
+import ./address { Address }
 import ./catalog { Catalog }
 import ./disk { Cell, Disk }
 import ./header
-import ./known_files { Address, KnownFiles }
+import ./known_files { KnownFiles }
 import ./labels { Label, Labels }
 import ./records { OpenError, Reader }
 import ./saved_tree
@@ -21,6 +22,7 @@ pub fn load(take folder: grants.Readable, name: Str) -> Loaded fails OpenError |
   }
 
   file = folder.open(name)
+  address = Address.of(folder, name)
   var start = List.filled(header.records_start, u8(0))
   start.truncate(file.read_at(0, edit start))
   latest = header.decode(start)
@@ -38,7 +40,7 @@ pub fn load(take folder: grants.Readable, name: Str) -> Loaded fails OpenError |
 
   labels = labels_of(listing, trees)
   var files = KnownFiles.new()
-  files.add(latest.stamp, Address.of_open(folder, name, file))
+  files.add(latest.stamp, address)
   files.set_latest(latest.stamp, none)
   Loaded { disk, trees, labels, files }
 }

@@ -1,10 +1,11 @@
 // Saves a volume's recordings and labels, by appending to a file or by writing it whole.
 import grants
 import io
+import ./address { Address }
 import ./catalog { Catalog }
 import ./disk { Disk }
 import ./header { Header, Stamp }
-import ./known_files { Address, KnownFiles, SaveError }
+import ./known_files { KnownFiles, SaveError }
 import ./labels { Labels }
 import ./records
 import ./saved_tree { Placed, Writer }
@@ -45,7 +46,9 @@ pub fn save(
   } else {
     files.add(stamp, address)
     outcome = next.write_whole(folder, name)
-    files.add(stamp, Address.of(folder.readable, name))
+
+    // The folder behind a link can only be found once the file is in it.
+    if previous is none { files.add(stamp, Address.of(folder.readable, name)) }
     outcome
   }
 

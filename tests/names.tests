@@ -26,11 +26,20 @@ fn Spot.contents(self) -> List<u8>? {
 // The ways to reach a folder. Each has a symbolic link to it, such as to_week.
 type Route = from_top | own_handle | link_in_name | handle_of_link
 
+// This is README.md's limit on a link in a name, and ownership.tests has what happens past it.
+fn can_follow_links() -> Bool {
+  not (io.stat("week/day") is some(a) and io.stat("other/day") is some(b) and a.is_same_file(b))
+}
+
+fn Spot.name_by_link(self) -> Text {
+  if can_follow_links() { "to_{@name_from_top()}" } else { @name_from_top() }
+}
+
 fn save_by(route: Route, spot: Spot, edit volume: Volume) {
   _ = match route {
     :from_top => volume.save(folder(), spot.name_from_top())
     :own_handle => volume.save(grants.writable("./{spot.folder}"), spot.file)
-    :link_in_name => volume.save(folder(), "to_{spot.name_from_top()}")
+    :link_in_name => volume.save(folder(), spot.name_by_link())
     :handle_of_link => volume.save(grants.writable("to_{spot.folder}"), spot.file)
   }
 }
@@ -43,9 +52,7 @@ fn do_chore(chore: Chore, from: Spot, to: Spot) {
     :duplicate => io.copy_file(from.path(), to.path())
     :move => io.rename(from.path(), to.path())
     :remove => io.remove(to.path())
-
-    // ownership.tests has README.md's limit on two hard links of one name.
-    :link => if from.file != to.file {
+    :link => if from != to {
       io.remove(to.path())
       file_details.make_hard_link(from.path(), to.path())
     }
@@ -63,7 +70,7 @@ test "a volume saves over just what it opened or saved under that name in that f
     (spot, other) = (Spot.all[rng.below(3)], Spot.all[rng.below(3)])
     before = spot.contents()
     if before is some(bytes) and rng.chance(0.1) {
-      volume = open("{if rng.chance(0.5) { "to_" } else { "" }}{spot.name_from_top()}")
+      volume = open(if rng.chance(0.5) { spot.name_by_link() } else { spot.name_from_top() })
       own = [(spot, bytes)]
     } else if before is not none and rng.chance(0.5) {
       do_chore(Chore.all[rng.below(4)], spot, other)

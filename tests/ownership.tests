@@ -1,4 +1,5 @@
 // Which files a volume may save over.
+import file_details
 import grants
 import io
 import system { FakeDisk }
@@ -81,14 +82,47 @@ test "a backup isn't the file that it was copied from, even by the same name" {
   expect volume.save(grants.writable("backups"), "birds") fails :not_ours
 }
 
-test "a file is still ours after a rename, or by way of another folder" {
-  var volume = dawn_and_dusk()
-  _ = volume.save(folder(), "birds")
-  if each(true, false) { volume = open("birds") }
+test "a file is ours only under a name that we opened or saved it by, and not a link or a new one" {
+  var volume = save_text("tweet", "a")
+  if each(true, false) { volume = open("a") }
+  io.rename("a", "b")
+  expect_refused(edit volume, "b")
+
+  volume = open("b")
+  expect volume.save(folder(), "b") succeeds
+  file_details.make_hard_link("b", "c")
+  file_details.make_symlink("b", "d")
+  expect_refused(edit volume, each("c", "d"))
+}
+
+test "a file is still ours by way of another folder" {
   io.make_folders("week")
-  io.rename("birds", "week/monday")
-  expect volume.save(folder(), "week/monday") succeeds
+  var volume = save_text("tweet", "week/monday")
+  if each(true, false) { volume = open("week/monday") }
   expect volume.save(grants.writable("week"), "monday") succeeds
+  expect volume.save(folder(), "week/monday") succeeds
+}
+
+test "a link to a folder doesn't make a copy of that folder ours" {
+  for name in ["week", "backups"] { io.make_folders("./{name}") }
+  file_details.make_symlink("week", "current")
+  var volume = save_text("tweet", "current/day")
+  io.copy_file("week/day", "backups/day")
+  io.remove("current")
+  file_details.make_symlink("backups", "current")
+  expect_refused(edit volume, "current/day")
+}
+
+test "a file whose folder can't be told is still ours by the name that reached it" {
+  for name in ["week", "other"] { io.make_folders("./{name}") }
+  file_details.make_symlink("week", "current")
+  var volume = save_text("tweet", "week/day")
+  expect volume.save(folder().restrict_to(["week/day"]), "week/day") succeeds
+
+  file_details.make_hard_link("week/day", "other/day")
+  volume = open("current/day")
+  expect volume.save(folder(), "current/day") succeeds
+  expect_refused(edit volume, each("week/day", "other/day"))
 }
 
 test "a backup is left alone once the file that it was copied from is replaced or deleted" {
