@@ -9,3 +9,13 @@ test "a new file's size is known without laying it out" (sizes: List<u16>, paddi
   next = Save { stamp: Stamp(1), disk, trees, listing: List.filled(padding, u8(0)) }
   expect next.size_of_new_file() == next.plan(Writer { end: header.records_start }).end
 }
+
+// Only a sparse file can be as long as some of these, and a fake disk has none.
+test "a save is appended only if the file stays small, however long it was" (end: Size) {
+  disk = Disk.new(10, 64)
+  trees = Map<Text, Tree>()
+  next = Save { stamp: Stamp(1), disk, trees, listing: "songs".bytes }
+  new = next.plan(Writer { end: header.records_start })
+  planned = next.plan_after(Header { ..new, end })
+  expect (planned is not none) == ((end + 5).round_up(4096) <= 2 * new.end + 1_000_000)
+}
