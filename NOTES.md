@@ -16,6 +16,7 @@ None.
 10. **Saving is cheap.** A save to the file last opened or saved writes in proportion to the edits since, plus all names and labels. After a save, the file is at most twice the size of a new one, plus 1 MB.
 11. **An overwrite changes just the bytes that I gave it, and moves or removes no label.** The recording keeps its size, and each label its text, number and order.
 12. **A full disk never stops an overwrite.** It leaves no more blocks in use than before.
+13. **No file makes a save panic.**
 
 ## Other rules
 - A label is on a byte, so there can't be one at the very end of a recording, or in an empty one.
@@ -35,5 +36,6 @@ None.
 - A copy of a `Volume` value counts as somebody else once either of the two has saved.
 - A save with no edits still counts as a save, so others who had opened that file are refused.
 - A save to a file that has been deleted makes it again, and one to a file that has lost its end rewrites it whole.
+- A file whose header was changed since this volume opened or wrote it, checksums and all, counts as somebody else's.
 - The 1 MB is 1,000,000 bytes.
 - A file can count at most 2^62 labels as made. Only a forged one gets near that, and a save past it fails as `too_large`.

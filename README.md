@@ -135,7 +135,7 @@ The tests also check the proved rules by other means, and so look for panics:
 - Random edits are made on both the package and plain arrays, with tall trees of tiny blocks and on disks that fill up. After each, a separate reader audits the disk, and whole recordings and parts of them are read and their labels listed.
 - Those edits are also mixed with saves and opens, and each opened volume is audited and compared in the same way.
 - Saves of each kind are stopped at each write by a kill, a power cut and a failed write, on a simulated disk that garbles torn writes, and then by runs of several such faults.
-- A file is changed at each byte and shortened to each length. Trees and catalogs are forged with true checksums.
+- A file is changed at each byte and shortened to each length. Trees, catalogs and headers are forged with true checksums, and files with forged headers are saved to.
 - Cuts are made on full disks, with thousands of tiny blocks and with blocks of up to 4096 bytes. Overwrites are made on small full disks.
 - Edits are made across 2^31, 2^32 and 2^33, and on ranges of more than 2^32 bytes, on a disk whose untouched blocks take no memory.
 - test/whole-day.sh checks the songs, labels and writes of the 8.3 GB recording. It then saves, opens and edits a day on a real file, as test/saving.sh does an hour. It skips itself with under 10 GB of memory free, and skips the saving with under 12 GB of disk.

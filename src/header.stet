@@ -35,6 +35,10 @@ pub data Header {
   catalog: Location,
 }
 
+pub fn Header.is_same_save(self, other: Header) -> Bool {
+  Header { ..self, turn: other.turn } == other
+}
+
 fn Header.offset(self) -> Size { Int(@turn % 2) * page_size }
 
 fn Header.encoded(self) -> List<u8> {

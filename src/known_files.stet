@@ -16,30 +16,32 @@ pub SaveError is Shown {
 }
 
 // A stamp says that nobody else has saved to a file. It doesn't tell the file from a copy of it,
-// such as a backup, so each is kept with the address of the file that has it.
+// such as a backup, or say that the rest of the header is true. So each is kept with those.
 pub type KnownFiles {
-  addresses: Map<Stamp, Address> = Map(),
+  saves: Map<Stamp, KnownSave> = Map(),
 
   // The save that the disk's locations are from, and any that have since failed to be added to it.
   // A file with one of these stamps has the blocks at those locations.
   latest: List<Stamp> = [],
 }
 
+type KnownSave { header: Header, address: Address }
+
 pub fn KnownFiles.new() -> KnownFiles { KnownFiles {} }
 
-pub fn KnownFiles.add(edit self, stamp: Stamp, take address: Address) {
-  @addresses[stamp] = address
+pub fn KnownFiles.add(edit self, saved: Header, take address: Address) {
+  @saves[saved.stamp] = KnownSave { header: saved, address }
 }
 
 // Notes a save that's about to be appended to the latest one.
-pub fn KnownFiles.add_after(edit self, stamp: Stamp, previous: Stamp) {
-  @addresses[stamp] = copy @addresses[previous]
-  @latest.push(stamp)
+pub fn KnownFiles.add_after(edit self, next: Header, previous: Stamp) {
+  @add(next, @saves[previous].address)
+  @latest.push(next.stamp)
 }
 
 // Notes that the disk's locations are now those of this save, which took the place of `previous`.
 pub fn KnownFiles.set_latest(edit self, stamp: Stamp, previous: Stamp?) {
-  if previous is some(replaced) { _ = @addresses.swap_remove(replaced) }
+  if previous is some(replaced) { _ = @saves.swap_remove(replaced) }
   @latest = [stamp]
 }
 
@@ -54,7 +56,10 @@ pub fn KnownFiles.header_at(self, folder: grants.Readable, address: Address) -> 
 
   start = folder.read_bytes_at(address.name, 0, header.records_start)
   latest = header.decode(start) catch _ { fail SaveError.not_ours }
-  known = @addresses.get(latest.stamp) else fail SaveError.not_ours
-  if not known.is_same(address) { fail SaveError.not_ours }
+  known = @saves.get(latest.stamp) else fail SaveError.not_ours
+  if not (known.header.is_same_save(latest) and known.address.is_same(address)) {
+    fail SaveError.not_ours
+  }
+
   latest
 }

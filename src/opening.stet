@@ -40,7 +40,7 @@ pub fn load(take folder: grants.Readable, name: Str) -> Loaded fails OpenError |
 
   labels = labels_of(listing, trees)
   var files = KnownFiles.new()
-  files.add(latest.stamp, address)
+  files.add(latest, address)
   files.set_latest(latest.stamp, none)
   Loaded { disk, trees, labels, files }
 }

@@ -35,20 +35,21 @@ pub fn save(
   stamp = Stamp(Random.bytes(8).load_le64(0))
   next = Save { stamp, disk, trees, listing: listing.encoded() }
 
-  // The stamp is noted before it's written. A save that fails may still have reached the file,
+  // The header is noted before it's written. A save that fails may still have reached the file,
   // which mustn't stop it being tried again.
   (written, placed) = if previous is some(last)
       and files.is_latest(last.stamp)
       and has_end(folder, name, last)
       and next.plan_after(last) is some(planned) {
-    files.add_after(stamp, last.stamp)
+    files.add_after(planned, last.stamp)
     next.append(folder, name, last, planned)
   } else {
-    files.add(stamp, address)
-    outcome = next.write_whole(folder, name)
+    planned = next.plan(Writer { end: header.records_start })
+    files.add(planned, address)
+    outcome = next.write_whole(folder, name, planned)
 
     // The folder behind a link can only be found once the file is in it.
-    if previous is none { files.add(stamp, Address.of(folder.readable, name)) }
+    if previous is none { files.add(planned, Address.of(folder.readable, name)) }
     outcome
   }
 
@@ -59,9 +60,9 @@ pub fn save(
 
 // These two return how many bytes they wrote, and where they put each block that they wrote.
 
-fn Save.write_whole(self, folder: grants.Writable, name: Str) -> (Size, Placed) fails io.Error {
+fn Save.write_whole(self, folder: grants.Writable, name: Str, planned: Header) -> (Size, Placed)
+    fails io.Error {
   var writer = Writer { end: header.records_start }
-  planned = @plan(writer)
   header.write_file(folder, name, planned, put => { _ = @write(edit writer, put) })
   (planned.end, writer.placed)
 }
@@ -85,8 +86,12 @@ fn has_end(folder: grants.Writable, name: Str, latest: Header) -> Bool fails io.
 
 // Returns the header for appending this save, or none if that would make the file too large.
 fn Save.plan_after(self, previous: Header) -> Header? fails io.Error {
+  limit = 2 * @size_of_new_file() + slack
+
+  // A forged file can open, and yet be so long that adding to its length would overflow.
+  if previous.end > limit { return none }
   planned = @plan(Writer { end: previous.end, is_appending: true })
-  if planned.end <= 2 * @size_of_new_file() + slack { planned } else { none }
+  if planned.end <= limit { planned } else { none }
 }
 
 // A header covers all of the records, so it takes a trial run to work one out.
