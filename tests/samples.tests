@@ -1,5 +1,7 @@
 // Volumes and helpers that the tests of saving share.
 import grants
+import io
+import sim
 import ../splice { Volume }
 
 pub fn folder() -> grants.Writable { grants.fake_folder() }
@@ -40,4 +42,42 @@ pub fn save_text(text: Str, name: Str) -> Volume {
   volume.append("a", text)
   _ = volume.save(folder(), name)
   volume
+}
+
+// Each recording's name and bytes.
+pub fn sounds_of(volume: Volume) -> List<(Text, List<u8>)> {
+  volume.names().map(name => (name, volume.read(name, 0, volume.size(name))))
+}
+
+pub fn record(edit volume: Volume, name: Str, size: Size) {
+  volume.create(name)
+  volume.append(name, List.filled(size, name[0]))
+}
+
+pub type Outcome = saved | refused | busy
+
+// Any other failure fails the test.
+pub fn try_save(edit volume: Volume, name: Str) -> Outcome {
+  _ = volume.save(folder(), name) catch reason {
+    expect reason is :not_ours | :failed(io.Error { reason: :busy, .. })
+    return if reason is :not_ours { :refused } else { :busy }
+  }
+
+  :saved
+}
+
+// More than the calls that any save here makes on the disk.
+pub const most_calls = 80
+
+// Runs `program` as a process, and `meanwhile` just before its nth call on the disk, or else after
+// its last. Returns how the program's save ended, and the other's result.
+pub fn before_call<T: Owned>(
+  n: Int,
+  program: concurrent fn() -> Outcome,
+  meanwhile: concurrent fn() -> T,
+) -> (Outcome, T) {
+  (code, result) =
+    sim.pause_at_file_operation(n, 1m, () => sim.process(() => u8(Int(program()))), _ => meanwhile())
+  expect n < most_calls or result is none
+  (Outcome.all[code else panic("nothing kills the program")], result else meanwhile())
 }
