@@ -57,8 +57,8 @@ pub fn record(edit volume: Volume, name: Str, size: Size) {
 pub type Outcome = saved | refused | busy
 
 // Any other failure fails the test.
-pub fn try_save(edit volume: Volume, name: Str) -> Outcome {
-  _ = volume.save(folder(), name) catch reason {
+pub fn try_save(edit volume: Volume, handle: grants.Writable, name: Str) -> Outcome {
+  _ = volume.save(handle, name) catch reason {
     expect reason is :not_ours | :failed(io.Error { reason: :busy, .. })
     return if reason is :not_ours { :refused } else { :busy }
   }
