@@ -17,6 +17,7 @@ None.
 11. **An overwrite changes just the bytes that I gave it, and moves or removes no label.** The recording keeps its size, and each label its text, number and order.
 12. **A full disk never stops an overwrite.** It leaves no more blocks in use than before.
 13. **No file makes a save panic.**
+14. **A save that succeeds has my work in a file that opens, and has destroyed nobody else's,** within README.md's limits. Of saves to one file that overlap, exactly one succeeds.
 
 ## Other rules
 - A label is on a byte, so there can't be one at the very end of a recording, or in an empty one.

@@ -61,11 +61,13 @@ An opened volume has the block size and count, the recordings, the labels and th
 
 **What's written.** A new file has only what's in use. A save to the file last opened or saved appends the blocks that have changed, and all of the names and labels. If that would make the file more than twice the size of a new one, plus 1 MB, it's rewritten whole instead, as is an earlier file that the volume goes back to. A rewrite needs room for both files for a moment.
 
-**Other people's work.** A save to a file that exists is refused as `not_ours`, unless this volume opened or wrote that file and nobody else has saved to it since. **A file is this volume's only under a name by which it opened or saved it, in that same folder, however the folder is reached.** Under any other name it's refused, even after a rename or by a link. A file replaced by a copy of itself under the same name is still ours. **Never let two saves to one file overlap,** from one program or from several. Nothing locks the file, so one could be lost or the file damaged. Opening a file during a save is safe. The limits are these:
+**Other people's work.** A save to a file that exists is refused as `not_ours`, unless this volume opened or wrote that file and nobody else has saved to it since. **A file is this volume's only under a name by which it opened or saved it, in that same folder, however the folder is reached.** Under any other name it's refused, even after a rename or by a link. A file replaced by a copy of itself under the same name is still ours. The limits are these:
 - A folder is known by the system's number for it. If it's deleted, a copy that's made later may be given that number, and pass for it.
 - If a name's last folder is a symbolic link, everything below the handle is searched for the folder that it leads to. Making the handle from the link is quicker. The search fails at a folder that can't be read, or if two folders have hard links to the file by one name, and a handle from `restrict_to` can't see its subfolders at all. The file is then ours only by the same name from the same handle's folder.
 
-**Interruptions.** A save that has returned survives a power cut. After one that's cut short, the file opens as the save before or as that one, and an unfinished first save leaves no file or a whole one. A save that fails gives its reason as `failed(io.Error)`, leaves the recordings and labels as they were, and can be tried again. A kill while a whole file is being written can leave a hidden file beside it, until that name is next written whole or the program calls `file_changes.remove_temps`.
+**Two saves at once.** If saves to one file overlap, from one program or from several, just one succeeds. The others are refused as `not_ours` or fail as `busy`, without waiting, and can save to another name. A killed save doesn't hold up later ones, and opening a file during a save is safe. A save to a file that exists locks it, so on a disk that has no locks it fails as `unsupported`.
+
+**Interruptions.** A save that has returned survives a power cut. After one that's cut short, the file opens as the save before or as that one, and an unfinished first save leaves no file or a whole one. A save that fails gives its reason as `failed(io.Error)`, leaves the recordings and labels as they were, and can be tried again. A kill while a whole file is being written can leave a hidden file beside it, until that name is next written in the same way, as a first save or as a rewrite. `file_changes.remove_temps` removes it too, unless a first save had finished writing it, when it's named `.splice-` and 16 hex digits.
 
 **Bad files.** Opening fails as `missing`, `unreadable(io.Error)`, `not_a_volume` or `damaged`. It checks every byte that it uses, so a file that's been changed or shortened is refused, or else opens exactly as saved. The limits are these:
 - The header is kept twice. If both copies are put back as they were at an earlier save, that can't be told from an unfinished save, and the earlier one opens. Nor can damage to the one copy that an interrupted save had reached, which gives the save before it. No change of a single byte and no shortening does this to a save that finished.
@@ -74,7 +76,7 @@ An opened volume has the block size and count, the recordings, the labels and th
 - A save that appends doesn't read what's already there. If that was damaged while the volume was open, the save succeeds and the file is still damaged. A save to a new name is whole.
 - Opening takes memory in proportion to the file, so one that's too large for the machine ends the program, as recording that much would.
 
-A name can lead through subfolders, but not out of the folder. Save by a file's own name and not by a symbolic link, through which a rewrite fails as `denied`. A new file is private to its user, unless the folder is `grants.writable(path, new_files: :default)`.
+A name can lead through subfolders, but not out of the folder. Save by a file's own name and not by a symbolic link, through which a rewrite fails as `denied`. A new file is private to its user, unless the folder is `grants.writable(path, new_files: :default)`. A handle from `restrict_to` doesn't allow the hidden file, so a first save through one holds a copy of the whole file in memory.
 
 ## Speed
 bench/main.stet records 24 hours at 48 kHz, which is 8.3 GB with 21,600 labeled songs, and cuts out the silence. Build and run it with `stet build bench/main.stet -o tmp/bench && tmp/bench`. It needs 9 GB of memory, and `tmp/bench 1` does just an hour. These are mean times on one core:
@@ -135,6 +137,7 @@ The tests also check the proved rules by other means, and so look for panics:
 - Random edits are made on both the package and plain arrays, with tall trees of tiny blocks and on disks that fill up. After each, a separate reader audits the disk, and whole recordings and parts of them are read and their labels listed.
 - Those edits are also mixed with saves and opens, and each opened volume is audited and compared in the same way.
 - Saves of each kind are stopped at each write by a kill, a power cut and a failed write, on a simulated disk that garbles torn writes, and then by runs of several such faults.
+- A second save is started before each call that a save of each kind makes on the disk, and three are run in shuffled orders.
 - A file is changed at each byte and shortened to each length. Trees, catalogs and headers are forged with true checksums, and files with forged headers are saved to.
 - Cuts are made on full disks, with thousands of tiny blocks and with blocks of up to 4096 bytes. Overwrites are made on small full disks.
 - Edits are made across 2^31, 2^32 and 2^33, and on ranges of more than 2^32 bytes, on a disk whose untouched blocks take no memory.
@@ -152,6 +155,7 @@ The tests also check the proved rules by other means, and so look for panics:
 | src/labels.stet, src/avl.stet | The labels, in balanced trees of relative positions |
 | src/saves.stet, src/opening.stet | Saving and opening a volume |
 | src/known_files.stet, src/address.stet | Which files a volume may save over, and whether two names are one |
+| src/new_file.stet, src/locked_file.stet | Making a file and changing one, while others may be using the folder |
 | src/header.stet, src/records.stet | A file's layout, its checksums, and the order of writes that survives a crash |
 | src/saved_tree.stet, src/catalog.stet | The trees, and the names and labels, as records. saved/ has the catalog's types, from `stet accept` |
 | src/*.fakes | Helpers that let tests set up and inspect those |

@@ -23,7 +23,7 @@ pub fn Address.is_same(self, other: Address) -> Bool {
 }
 
 // Returns a name's folder, and its name in that folder.
-fn split(name: Str) -> (Str, Str) {
+pub fn split(name: Str) -> (Str, Str) {
   if name.cut_last('/') is (parent, some(last)) { (parent, last) } else { (".", name) }
 }
 

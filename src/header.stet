@@ -19,8 +19,7 @@ const page_size = 4096
 pub const records_start = 2 * page_size
 
 const signature = "splice volume 1\0"
-const buffer_size = 1 << 20
-const copy_size = signature.size + 3 * 8 + records.location_size + 8
+pub const copy_size = signature.size + 3 * 8 + records.location_size + 8
 
 // A random number that tells one save from every other.
 pub type Stamp = distinct u64
@@ -39,9 +38,9 @@ pub fn Header.is_same_save(self, other: Header) -> Bool {
   Header { ..self, turn: other.turn } == other
 }
 
-fn Header.offset(self) -> Size { Int(@turn % 2) * page_size }
+pub fn Header.offset(self) -> Size { Int(@turn % 2) * page_size }
 
-fn Header.encoded(self) -> List<u8> {
+pub fn Header.encoded(self) -> List<u8> {
   var out = copy signature.bytes
   out.put_le64(@turn)
   out.put_le64(u64(@stamp))
@@ -82,73 +81,36 @@ pub fn decode(start: [u8]) -> Header fails OpenError {
 // Returns the size of a file whose records end here.
 pub fn padded(end: Size) -> Size { end.round_up(page_size) }
 
-// Writes a whole file, in place of any that's there. `fill` adds everything from `records_start`
-// on.
-pub fn write_file(
-  folder: grants.Writable,
-  name: Str,
-  header: Header,
-  fill: fn(fn([u8]) fails io.Error) fails io.Error,
-) fails io.Error {
-  folder.save_with(name, put => {
-    for turn in 0..2 {
-      put(Header { ..header, turn: u64(turn) }.encoded())
-      put(List.filled(page_size - copy_size, u8(0)))
-    }
+// Returns a new file's bytes up to `records_start`.
+pub fn Header.pages(self) -> List<u8> {
+  var out = List<u8>()
+  for turn in 0..2 {
+    out.extend(Header { ..self, turn: u64(turn) }.encoded())
+    out.grow_by(page_size - copy_size, 0)
+  }
 
-    fill(put)
-  })
+  out
 }
 
-// Adds a save to a file whose header is `previous`, and returns how many bytes that wrote. `fill`
-// adds everything from the end of that save on.
-pub fn append(
-  folder: grants.Writable,
-  name: Str,
-  previous: Header,
-  next: Header,
-  fill: fn(fn([u8]) fails io.Error) fails io.Error,
-) -> Size fails io.Error {
-  // The older copy is mended first. If it were torn, and the sync of its new contents failed, it
-  // would read back as the newest and yet be garbage on the disk. A later save would then overwrite
-  // the only good one.
-  copies = [
+// Returns the copies that take a file from one save to the next. Each has to be durable before the
+// one after it is written.
+//
+// The older copy is mended first. If it were torn, and the sync of its new contents failed, it
+// would read back as the newest and yet be garbage on the disk. A later save would then overwrite
+// the only good one.
+pub fn copies_to_write(previous: Header, next: Header) -> [Header; 3] {
+  [
     Header { ..previous, turn: previous.turn -% 1 },
     Header { ..next, turn: previous.turn +% 1 },
     Header { ..next, turn: previous.turn +% 2 },
   ]
-
-  // Opening the file also makes its name durable, which an interrupted save may not have done.
-  folder.with_open(name, file => {
-    // Writing over an unfinished save wouldn't do. A page whose sync failed can stay lost until
-    // it's cut off.
-    file.resize(previous.end)
-    write_from(file, previous.end, fill)
-
-    // This also syncs a copy that a killed save had just written, before the other is touched.
-    file.sync()
-
-    for header in copies {
-      file.write_at(header.offset(), header.encoded())
-      file.sync()
-    }
-  })
-
-  next.end - previous.end + copies.size * copy_size
 }
 
-fn write_from(file: grants.File, start: Size, fill: fn(fn([u8]) fails io.Error) fails io.Error)
-    fails io.Error {
-  var at = start, buffer = List<u8>()
-  fill(bytes => {
-    if buffer.size >= buffer_size {
-      file.write_at(at, buffer)
-      at += buffer.size
-      buffer.clear()
-    }
+// Whether there's a file with this name, whose latest save is this one.
+pub fn is_at(folder: grants.Readable, name: Str, expected: Header) -> Bool fails io.Error {
+  start = folder.read_bytes_at(name, 0, records_start) catch io.Error { reason: :missing, .. } {
+    return false
+  }
 
-    buffer.extend(bytes)
-  })
-
-  file.write_at(at, buffer)
+  decode(start).is_same_save(expected) catch _ { false }
 }

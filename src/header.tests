@@ -6,12 +6,7 @@ with Fs, Disk, FileInfo, FileControl = FakeDisk.new()
 fn write_sample() {
   var end: Size = records_start
   catalog = records.add("song", edit end, _ => {})
-  write_file(
-    grants.fake_folder(),
-    "tape",
-    Header { stamp: Stamp(7), end, catalog },
-    put => put("song"),
-  )
+  Fs.files["tape"] = Header { stamp: Stamp(7), end, catalog }.pages() + "song".bytes
 }
 
 fn read_catalog() -> Text {

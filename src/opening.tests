@@ -32,12 +32,7 @@ fn open_forged(listing: Catalog, change: fn(edit List<u8>)) -> Volume fails Open
 
   change(edit record)
   location = records.add(record, edit end, bytes => body.extend(bytes))
-  header.write_file(
-    grants.fake_folder(),
-    "forged",
-    Header { stamp: Stamp(1), end, catalog: location },
-    put => put(body),
-  )
+  io.save("forged", Header { stamp: Stamp(1), end, catalog: location }.pages() + body)
   Volume.open(grants.readable("."), "forged")
 }
 

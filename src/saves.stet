@@ -7,6 +7,8 @@ import ./disk { Disk }
 import ./header { Header, Stamp }
 import ./known_files { KnownFiles, SaveError }
 import ./labels { Labels }
+import ./locked_file { LockedFile }
+import ./new_file
 import ./records
 import ./saved_tree { Placed, Writer }
 import ./tree { Tree }
@@ -35,22 +37,16 @@ pub fn save(
   stamp = Stamp(Random.bytes(8).load_le64(0))
   next = Save { stamp, disk, trees, listing: listing.encoded() }
 
-  // The header is noted before it's written. A save that fails may still have reached the file,
-  // which mustn't stop it being tried again.
-  (written, placed) = if previous is some(last)
-      and files.is_latest(last.stamp)
-      and has_end(folder, name, last)
-      and next.plan_after(last) is some(planned) {
-    files.add_after(planned, last.stamp)
-    next.append(folder, name, last, planned)
+  (written, placed) = if previous is some(last) {
+    locked_file.with_lock(folder, name, last, file => {
+      if files.is_latest(last.stamp) and file.has_end() and next.plan_after(last) is some(planned) {
+        next.append(file, planned, edit files)
+      } else {
+        next.rewrite(file, address, edit files)
+      }
+    })
   } else {
-    planned = next.plan(Writer { end: header.records_start })
-    files.add(planned, address)
-    outcome = next.write_whole(folder, name, planned)
-
-    // The folder behind a link can only be found once the file is in it.
-    if previous is none { files.add(planned, Address.of(folder.readable, name)) }
-    outcome
+    next.create(folder, address, edit files)
   }
 
   files.set_latest(stamp, previous?.stamp)
@@ -58,30 +54,41 @@ pub fn save(
   written
 }
 
-// These two return how many bytes they wrote, and where they put each block that they wrote.
+// These three return how many bytes they wrote, and where they put each block that they wrote. Each
+// notes its header first. A save that fails may still have reached the file, which mustn't stop it
+// being tried again.
 
-fn Save.write_whole(self, folder: grants.Writable, name: Str, planned: Header) -> (Size, Placed)
-    fails io.Error {
+fn Save.create(
+  self,
+  folder: grants.Writable,
+  address: Address,
+  edit files: KnownFiles,
+) -> (Size, Placed) fails SaveError | io.Error {
   var writer = Writer { end: header.records_start }
-  header.write_file(folder, name, planned, put => { _ = @write(edit writer, put) })
+  planned = @plan(writer)
+  files.add(planned, address)
+  new_file.create(folder, address.name, planned, put => @write_whole(planned, edit writer, put))
+
+  // The folder behind a link can only be found once the file is in it.
+  files.add(planned, Address.of(folder.readable, address.name))
   (planned.end, writer.placed)
 }
 
-fn Save.append(
-  self,
-  folder: grants.Writable,
-  name: Str,
-  previous: Header,
-  planned: Header,
-) -> (Size, Placed) fails io.Error {
-  var writer = Writer { end: previous.end, is_appending: true }
-  written = header.append(folder, name, previous, planned, put => { _ = @write(edit writer, put) })
-  (written, writer.placed)
+fn Save.rewrite(self, file: LockedFile, address: Address, edit files: KnownFiles) -> (Size, Placed)
+    fails SaveError | io.Error {
+  var writer = Writer { end: header.records_start }
+  planned = @plan(writer)
+  files.add(planned, address)
+  file.rewrite(put => @write_whole(planned, edit writer, put))
+  (planned.end, writer.placed)
 }
 
-// Whether a file still reaches to the end of its save.
-fn has_end(folder: grants.Writable, name: Str, latest: Header) -> Bool fails io.Error {
-  not folder.readable.read_bytes_at(name, latest.end - 1, 1).is_empty()
+fn Save.append(self, file: LockedFile, planned: Header, edit files: KnownFiles) -> (Size, Placed)
+    fails SaveError | io.Error {
+  var writer = Writer { end: file.previous.end, is_appending: true }
+  files.add_after(planned, file.previous.stamp)
+  written = file.append(planned, put => { _ = @write(edit writer, put) })
+  (written, writer.placed)
 }
 
 // Returns the header for appending this save, or none if that would make the file too large.
@@ -105,6 +112,12 @@ fn Save.size_of_new_file(self) -> Size {
   var end = header.records_start + @listing.size + links * saved_tree.link_size
   for _, recording in @trees { end += recording.size() }
   header.padded(end)
+}
+
+fn Save.write_whole(self, planned: Header, edit writer: Writer, put: fn([u8]) fails io.Error)
+    fails io.Error {
+  put(planned.pages())
+  _ = @write(edit writer, put)
 }
 
 // Passes the trees' records to `put`, then the catalog, and then zeros to the end of the page.

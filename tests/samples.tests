@@ -76,8 +76,12 @@ pub fn before_call<T: Owned>(
   program: concurrent fn() -> Outcome,
   meanwhile: concurrent fn() -> T,
 ) -> (Outcome, T) {
-  (code, result) =
-    sim.pause_at_file_operation(n, 1m, () => sim.process(() => u8(Int(program()))), _ => meanwhile())
+  (code, result) = sim.pause_at_file_operation(
+    n,
+    1m,
+    () => sim.process(() => u8(Int(program()))),
+    _ => meanwhile(),
+  )
   expect n < most_calls or result is none
   (Outcome.all[code else panic("nothing kills the program")], result else meanwhile())
 }
