@@ -12,6 +12,7 @@ with Fs, Disk, FileInfo, FileControl = FakeDisk.new()
 // Saves to day, or if that doesn't succeed, to the spare name.
 fn save_to_day(take volume: Volume, spare: Str) -> Outcome {
   outcome = try_save(edit volume, folder(), "day")
+  expect outcome != :failed
   if outcome != :saved { expect volume.save(folder(), spare) succeeds }
   outcome
 }
@@ -120,5 +121,7 @@ test "just one of two first saves succeeds through handles that allow only that 
 }
 
 fn save_restricted(take volume: Volume) -> Outcome {
-  try_save(edit volume, folder().restrict_to(["day"]), "day")
+  outcome = try_save(edit volume, folder().restrict_to(["day"]), "day")
+  expect outcome != :failed
+  outcome
 }

@@ -54,13 +54,15 @@ pub fn record(edit volume: Volume, name: Str, size: Size) {
   volume.append(name, List.filled(size, name[0]))
 }
 
-pub type Outcome = saved | refused | busy
+pub type Outcome = saved | refused | busy | failed
 
-// Any other failure fails the test.
 pub fn try_save(edit volume: Volume, handle: grants.Writable, name: Str) -> Outcome {
   _ = volume.save(handle, name) catch reason {
-    expect reason is :not_ours | :failed(io.Error { reason: :busy, .. })
-    return if reason is :not_ours { :refused } else { :busy }
+    return match reason {
+      :not_ours => :refused
+      :failed(io.Error { reason: :busy, .. }) => :busy
+      :failed(_) => :failed
+    }
   }
 
   :saved
