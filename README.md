@@ -67,6 +67,11 @@ An opened volume has the block size and count, the recordings, the labels and th
 
 **Two saves at once.** If saves to one file overlap, from one program or from several, just one succeeds. The others are refused as `not_ours` or fail as `busy`, without waiting, and can save to another name. A killed save doesn't hold up later ones, and opening a file during a save is safe. A save to a file that exists locks it, so on a disk that has no locks it fails as `unsupported`.
 
+**A file that's moved during a save.** If the file is renamed, removed or replaced meanwhile, the save fails, usually as `busy`, and can be tried again. A renamed file opens as the save before or as that one, and a file that has arrived is left alone. A first save is refused if anything has taken its name. The last instants can't be guarded:
+- **A rewrite replaces a file that arrives during its final sync.** It checks the name once all of its bytes are written, or before that if they're under 256 KiB. The sync that follows took 1 ms for an hour's songs, and 0.3 s for a day's.
+- A file that's written over in place, as `cp` does, can get the one write that an appending save was just about to make.
+- If the file goes just as the save opens it, the save makes an empty one and removes it. A kill could leave that behind, and somebody else's empty file that arrived just then would be removed.
+
 **Interruptions.** A save that has returned survives a power cut. After one that's cut short, the file opens as the save before or as that one, and an unfinished first save leaves no file or a whole one. A save that fails gives its reason as `failed(io.Error)`, leaves the recordings and labels as they were, and can be tried again. A kill while a whole file is being written can leave a hidden file beside it, until that name is next written in the same way, as a first save or as a rewrite. `file_changes.remove_temps` removes it too, unless a first save had finished writing it, when it's named `.splice-` and 16 hex digits.
 
 **Bad files.** Opening fails as `missing`, `unreadable(io.Error)`, `not_a_volume` or `damaged`. It checks every byte that it uses, so a file that's been changed or shortened is refused, or else opens exactly as saved. The limits are these:
@@ -137,7 +142,7 @@ The tests also check the proved rules by other means, and so look for panics:
 - Random edits are made on both the package and plain arrays, with tall trees of tiny blocks and on disks that fill up. After each, a separate reader audits the disk, and whole recordings and parts of them are read and their labels listed.
 - Those edits are also mixed with saves and opens, and each opened volume is audited and compared in the same way.
 - Saves of each kind are stopped at each write by a kill, a power cut and a failed write, on a simulated disk that garbles torn writes, and then by runs of several such faults.
-- A second save is started before each call that a save of each kind makes on the disk, and three are run in shuffled orders.
+- A second save is started before each call that a save of each kind makes on the disk, and three are run in shuffled orders. Before each call, the file is also renamed, removed or replaced.
 - A file is changed at each byte and shortened to each length. Trees, catalogs and headers are forged with true checksums, and files with forged headers are saved to.
 - Cuts are made on full disks, with thousands of tiny blocks and with blocks of up to 4096 bytes. Overwrites are made on small full disks.
 - Edits are made across 2^31, 2^32 and 2^33, and on ranges of more than 2^32 bytes, on a disk whose untouched blocks take no memory.

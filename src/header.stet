@@ -92,18 +92,24 @@ pub fn Header.pages(self) -> List<u8> {
   out
 }
 
-// Returns the copies that take a file from one save to the next. Each has to be durable before the
-// one after it is written.
+// Returns the copies that take a file from one save to the next, each with the copy that's in the
+// other page meanwhile. Each has to be durable before the one after it is written.
 //
 // The older copy is mended first. If it were torn, and the sync of its new contents failed, it
 // would read back as the newest and yet be garbage on the disk. A later save would then overwrite
 // the only good one.
-pub fn copies_to_write(previous: Header, next: Header) -> [Header; 3] {
-  [
-    Header { ..previous, turn: previous.turn -% 1 },
-    Header { ..next, turn: previous.turn +% 1 },
-    Header { ..next, turn: previous.turn +% 2 },
-  ]
+pub fn copies_to_write(previous: Header, next: Header) -> [(Header, Header); 3] {
+  mended = Header { ..previous, turn: previous.turn -% 1 }
+  first = Header { ..next, turn: previous.turn +% 1 }
+  second = Header { ..next, turn: previous.turn +% 2 }
+  [(mended, previous), (first, previous), (second, first)]
+}
+
+// Returns a file's bytes up to `records_start`, with zeros for any that it lacks.
+pub fn start_of(file: grants.File) -> List<u8> fails io.Error {
+  var start = List.filled(records_start, u8(0))
+  _ = file.read_at(0, edit start)
+  start
 }
 
 // Whether there's a file with this name, whose latest save is this one.

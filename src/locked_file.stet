@@ -1,17 +1,23 @@
 // Changes a file that has an earlier save, while other saves are kept out.
+//
+// The lock means nothing to a program such as mv or cp. So before each change, and after the last,
+// a save checks that the name still leads to its file.
 import grants
 import io
 import ./header { Header }
-import ./known_files { SaveError }
 
 // How much is gathered for each write.
 const buffer_size = 1 << 20
 
-// An open file whose latest save is `previous`.
+// `save_with` writes out all that it has gathered when it's given this much at once.
+const flush_size = 1 << 18
+
+// An open file whose latest save is `previous`. `found` is what had its name when it was opened.
 pub type LockedFile {
   folder: read grants.Writable,
   name: Str,
   file: read grants.File,
+  found: io.Stat,
   pub readonly previous: Header,
 }
 
@@ -21,24 +27,68 @@ pub fn with_lock<T: Owned>(
   folder: grants.Writable,
   name: Str,
   previous: Header,
-  change: fn(LockedFile) -> T fails SaveError | io.Error,
-) -> T fails SaveError | io.Error {
-  // Opening the file also makes its name durable, which an interrupted save may not have done.
-  folder.with_open(name, file => {
+  change: fn(LockedFile) -> T fails io.Error,
+) -> T fails io.Error {
+  found = find(folder.readable, name, previous)
+  with_existing(folder, name, file => {
     file.lock(:exclusive)
-
-    // This goes by the name, since a rewrite that has just ended has put another file there.
-    if not header.is_at(folder.readable, name, previous) { fail SaveError.not_ours }
-    change(LockedFile { folder, name, file, previous })
+    locked = LockedFile { folder, name, file, found, previous }
+    locked.check(previous)
+    change(locked)
   })
+}
+
+// A handle can't open a file to write without making it if it's missing. So if one that had a save
+// a moment ago is empty, it has been moved, and this has made another.
+fn with_existing<T: Owned>(
+  folder: grants.Writable,
+  name: Str,
+  use: fn(grants.File) -> T fails io.Error,
+) -> T fails io.Error {
+  folder.with_open(name, durable: false, file => {
+    if file.size() == 0 {
+      if folder.readable.stat(name)?.size == 0 { as_cleanup(() => folder.remove(name)) }
+      fail file.error(:busy)
+    }
+
+    use(file)
+  })
+}
+
+// Returns what has this name, which has to hold the expected save.
+fn find(folder: grants.Readable, name: Str, expected: Header) -> io.Stat fails io.Error {
+  if header.is_at(folder, name, expected) and folder.stat(name) is some(found) { return found }
+  fail io.Error { path: name, reason: :busy }
+}
+
+// Fails unless the name still leads to this file, and that holds the expected save. A copy won't
+// do, since it isn't locked and wouldn't get what's written.
+fn LockedFile.check(self, expected: Header) fails io.Error {
+  if not find(@folder.readable, @name, expected).is_same_file(@found) { fail @file.error(:busy) }
 }
 
 // Whether the file still reaches to the end of its save.
 pub fn LockedFile.has_end(self) -> Bool fails io.Error { @file.size() >= @previous.end }
 
-// Puts another file in this one's place. `fill` adds all of it.
-pub fn LockedFile.rewrite(self, fill: fn(fn([u8]) fails io.Error) fails io.Error) fails io.Error {
-  @folder.save_with(@name, fill)
+// Puts another file in this one's place. `fill` adds all `size` bytes of it.
+//
+// Only `save_with` can give the new file this one's permissions, and it allows no check between its
+// sync and its rename. So the last bytes are held back until they can be written at once, which
+// leaves just those two steps after the check.
+pub fn LockedFile.rewrite(self, size: Size, fill: fn(fn([u8]) fails io.Error) fails io.Error)
+    fails io.Error {
+  @folder.save_with(@name, put => {
+    var before_tail = max(size - flush_size, 0), tail = List<u8>()
+    fill(bytes => {
+      count = min(before_tail, bytes.size)
+      put(bytes[..count])
+      tail.extend(bytes[count..])
+      before_tail -= count
+    })
+
+    put(tail)
+    @check(@previous)
+  })
 }
 
 // Adds a save, and returns how many bytes that wrote. `fill` adds everything from the end of the
@@ -48,29 +98,41 @@ pub fn LockedFile.append(
   next: Header,
   fill: fn(fn([u8]) fails io.Error) fails io.Error,
 ) -> Size fails io.Error {
+  // An interrupted save may not have made the file's name durable.
+  @folder.sync_parent(@name)
+
   // Writing over an unfinished save wouldn't do. A page whose sync failed can stay lost until it's
   // cut off.
+  @check(@previous)
   @file.resize(@previous.end)
-  @write_from(@previous.end, fill)
+  @write_records(fill)
 
   // This also syncs a copy of the header that a killed save had just written, before the other is
   // touched.
   @file.sync()
 
   copies = header.copies_to_write(@previous, next)
-  for each_copy in copies {
-    @file.write_at(each_copy.offset(), each_copy.encoded())
+  @check(@previous)
+  for (written, other) in copies {
+    @file.write_at(written.offset(), written.encoded())
     @file.sync()
+
+    // If the file was written over just now, the copy that we've put in it could pass the check.
+    if not header.start_of(@file)[other.offset()..].starts_with(other.encoded()) {
+      fail @file.error(:busy)
+    }
+
+    @check(written)
   }
 
   next.end - @previous.end + copies.size * header.copy_size
 }
 
-fn LockedFile.write_from(self, start: Size, fill: fn(fn([u8]) fails io.Error) fails io.Error)
-    fails io.Error {
-  var at = start, buffer = List<u8>()
+fn LockedFile.write_records(self, fill: fn(fn([u8]) fails io.Error) fails io.Error) fails io.Error {
+  var at = @previous.end, buffer = List<u8>()
   fill(bytes => {
     if buffer.size >= buffer_size {
+      @check(@previous)
       @file.write_at(at, buffer)
       at += buffer.size
       buffer.clear()
@@ -79,5 +141,6 @@ fn LockedFile.write_from(self, start: Size, fill: fn(fn([u8]) fails io.Error) fa
     buffer.extend(bytes)
   })
 
+  @check(@previous)
   @file.write_at(at, buffer)
 }

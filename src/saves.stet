@@ -75,16 +75,16 @@ fn Save.create(
 }
 
 fn Save.rewrite(self, file: LockedFile, address: Address, edit files: KnownFiles) -> (Size, Placed)
-    fails SaveError | io.Error {
+    fails io.Error {
   var writer = Writer { end: header.records_start }
   planned = @plan(writer)
   files.add(planned, address)
-  file.rewrite(put => @write_whole(planned, edit writer, put))
+  file.rewrite(planned.end, put => @write_whole(planned, edit writer, put))
   (planned.end, writer.placed)
 }
 
 fn Save.append(self, file: LockedFile, planned: Header, edit files: KnownFiles) -> (Size, Placed)
-    fails SaveError | io.Error {
+    fails io.Error {
   var writer = Writer { end: file.previous.end, is_appending: true }
   files.add_after(planned, file.previous.stamp)
   written = file.append(planned, put => { _ = @write(edit writer, put) })

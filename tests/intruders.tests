@@ -1,4 +1,5 @@
 // Files that are moved, replaced or made while a save is under way.
+import file_details
 import io
 import system { FakeDisk }
 import ../splice { Volume }
@@ -124,3 +125,10 @@ test "a save stops within one write of its file being written over in place" {
 }
 
 fn changes_made() -> Int { Disk.write_at.calls.size + Disk.resize.calls.size }
+
+test "a rewrite keeps the file's permissions" {
+  var volume = ready_for(:rewrite)
+  file_details.chmod("day", 0o640)
+  _ = volume.save(folder(), "day")
+  expect file_details.metadata("day", false)?.mode == 0o640
+}

@@ -69,7 +69,7 @@ pub fn try_save(edit volume: Volume, handle: grants.Writable, name: Str) -> Outc
 }
 
 // More than the calls that any save here makes on the disk.
-pub const most_calls = 80
+pub const most_calls = 100
 
 // Runs `program` as a process, and `meanwhile` just before its nth call on the disk, or else after
 // its last. Returns how the program's save ended, and the other's result.
