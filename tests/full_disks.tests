@@ -2,7 +2,7 @@
 import io
 import system { FakeDisk }
 import ../splice { Volume }
-import ./samples { folder, open, record, sounds_of }
+import ./samples { folder, open, record, sounds_of, try_save }
 
 with Fs, Disk, FileInfo, FileControl = FakeDisk.new()
 
@@ -22,4 +22,62 @@ test "a save that fills the disk gives the room back, so that smaller ones fit" 
     _ = volume.save(folder(), name)
     expect sounds_of(open(name)) == sounds_of(volume) and volume.size("tape") == 500_000
   }
+}
+
+type Kind = first | append | rewrite
+
+// Returns a volume whose next save to day is of this kind.
+fn ready_for(kind: Kind) -> Volume {
+  var volume = Volume.new(10_000)
+  record(edit volume, "tape", 10_000)
+  if kind != :first { _ = volume.save(folder(), "day") }
+  if kind == :rewrite { _ = volume.save(folder(), "other") }
+  record(edit volume, "more", 1_200_000)
+  volume
+}
+
+test "however much room there is, a save succeeds or leaves the disk as it was" (room: u32) {
+  set_time_limit(120s)
+  var volume = ready_for(each(Kind.all))
+  Fs.free_bytes = room % 1_400_000
+  before = (copy Fs.files, Fs.free_bytes)
+  _ = volume.save(folder(), "day") catch :failed(io.Error { reason: :full, .. }) {
+    expect (Fs.files, Fs.free_bytes) == before
+    return
+  }
+
+  expect sounds_of(open("day")) == sounds_of(volume)
+}
+
+// Some disks only find that they're full at a sync or a rename.
+test "whichever change fails, a save that isn't in the file takes no room, even after a power cut" {
+  var volume = ready_for(each(Kind.all))
+  before = Fs.files.map((name, bytes) => (name, bytes.size))
+  changes = each(0..=20)
+  Fs.failing_changes = [changes]
+  outcome = try_save(edit volume, folder(), "day")
+  Fs.failing_changes = []
+  expect outcome == :saved or changes < 20
+  if io.exists("day") and sounds_of(open("day")) == sounds_of(volume) { return }
+
+  expect Fs.files.map((name, bytes) => (name, bytes.size)) == before
+  Fs.restart(0)
+  expect Fs.files.get("day")?.size == before.first_where(file => file.0 == "day")?.1
+}
+
+test "what a killed save left doesn't stop a later one from fitting" {
+  kind = each(Kind.all)
+  var volume = ready_for(kind), room = Fs.free_bytes
+  Fs.power_loss_after = each(0..12)
+  _ = try_save(edit volume, folder(), "day")
+  Fs.power_loss_after = -1
+  Fs.kill_process()
+  if io.exists("day") and open("day").has("more") { return }
+
+  // The disk has just the room that a whole file would have needed before the kill.
+  _ = volume.delete("more")
+  if kind == :append { _ = volume.save(folder(), "other") }
+  io.remove("other")
+  Fs.free_bytes -= room - 30_000
+  expect volume.save(folder(), "day") succeeds
 }
