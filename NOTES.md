@@ -18,6 +18,7 @@ None.
 12. **A full disk never stops an overwrite.** It leaves no more blocks in use than before.
 13. **No file makes a save panic.**
 14. **A save that succeeds has my work in a file that opens, and has destroyed nobody else's,** within README.md's limits. Of saves to one file that overlap, exactly one succeeds.
+15. **A save that runs out of room never stops a later one that would have fitted.**
 
 ## Other rules
 - A label is on a byte, so there can't be one at the very end of a recording, or in an empty one.

@@ -72,7 +72,7 @@ An opened volume has the block size and count, the recordings, the labels and th
 - A file that's written over in place, as `cp` does, can get the one write that an appending save was just about to make.
 - If the file goes just as the save opens it, the save makes an empty one and removes it. A kill could leave that behind, and somebody else's empty file that arrived just then would be removed.
 
-**Interruptions.** A save that has returned survives a power cut. After one that's cut short, the file opens as the save before or as that one, and an unfinished first save leaves no file or a whole one. A save that fails gives its reason as `failed(io.Error)`, leaves the recordings and labels as they were, and can be tried again. A kill while a whole file is being written can leave a hidden file beside it, until that name is next written in the same way, as a first save or as a rewrite. `file_changes.remove_temps` removes it too, unless a first save had finished writing it, when it's named `.splice-` and 16 hex digits.
+**Interruptions.** A save that has returned survives a power cut. After one that's cut short, the file opens as the save before or as that one, and an unfinished first save leaves no file or a whole one. A save that fails gives its reason as `failed(io.Error)`, leaves the recordings and labels as they were, and can be tried again. It gives back the room that it took, unless it had got so far that the file opens as that save. A kill while a whole file is being written can leave a hidden file beside it, until that name is next written in the same way, as a first save or as a rewrite. `file_changes.remove_temps` removes it too, unless a first save had finished writing it, when it's named `.splice-` and 16 hex digits.
 
 **Bad files.** Opening fails as `missing`, `unreadable(io.Error)`, `not_a_volume` or `damaged`. It checks every byte that it uses, so a file that's been changed or shortened is refused, or else opens exactly as saved. The limits are these:
 - The header is kept twice. If both copies are put back as they were at an earlier save, that can't be told from an unfinished save, and the earlier one opens. Nor can damage to the one copy that an interrupted save had reached, which gives the save before it. No change of a single byte and no shortening does this to a save that finished.
@@ -141,7 +141,7 @@ These hold for every sequence of calls on a volume, at any size. They're about t
 The tests also check the proved rules by other means, and so look for panics:
 - Random edits are made on both the package and plain arrays, with tall trees of tiny blocks and on disks that fill up. After each, a separate reader audits the disk, and whole recordings and parts of them are read and their labels listed.
 - Those edits are also mixed with saves and opens, and each opened volume is audited and compared in the same way.
-- Saves of each kind are stopped at each write by a kill, a power cut and a failed write, on a simulated disk that garbles torn writes, and then by runs of several such faults.
+- Saves of each kind are stopped at each write by a kill, a power cut and a failed write, on a simulated disk that garbles torn writes, and then by runs of several such faults. They're also made with any amount of room.
 - A second save is started before each call that a save of each kind makes on the disk, and three are run in shuffled orders. Before each call, the file is also renamed, removed or replaced.
 - A file is changed at each byte and shortened to each length. Trees, catalogs and headers are forged with true checksums, and files with forged headers are saved to.
 - Cuts are made on full disks, with thousands of tiny blocks and with blocks of up to 4096 bytes. Overwrites are made on small full disks.

@@ -78,6 +78,10 @@ pub fn decode(start: [u8]) -> Header fails OpenError {
   newest else fail problem
 }
 
+pub fn Header.is_latest_in(self, start: [u8]) -> Bool {
+  decode(start).is_same_save(self) catch _ { false }
+}
+
 // Returns the size of a file whose records end here.
 pub fn padded(end: Size) -> Size { end.round_up(page_size) }
 
@@ -118,5 +122,5 @@ pub fn is_at(folder: grants.Readable, name: Str, expected: Header) -> Bool fails
     return false
   }
 
-  decode(start).is_same_save(expected) catch _ { false }
+  expected.is_latest_in(start)
 }

@@ -34,7 +34,10 @@ pub fn with_lock<T: Owned>(
     file.lock(:exclusive)
     locked = LockedFile { folder, name, file, found, previous }
     locked.check(previous)
-    change(locked)
+    change(locked) catch cause {
+      locked.give_room_back() catch _ {}  // The caller needs the first failure.
+      fail cause
+    }
   })
 }
 
@@ -67,6 +70,22 @@ fn LockedFile.check(self, expected: Header) fails io.Error {
   if not find(@folder.readable, @name, expected).is_same_file(@found) { fail @file.error(:busy) }
 }
 
+fn LockedFile.give_room_back(self) fails io.Error {
+  cut_off_unfinished(@file, @previous) catch _ {
+    // Once its sync has failed, an open file takes no more changes. It still has the lock.
+    @check(@previous)
+    with_existing(@folder, @name, again => cut_off_unfinished(again, @previous))
+  }
+}
+
+// Cuts off what follows a save, unless the header has moved on to a later one.
+fn cut_off_unfinished(file: grants.File, saved: Header) fails io.Error {
+  if file.size() > saved.end and saved.is_latest_in(header.start_of(file)) {
+    file.resize(saved.end)
+    file.sync()
+  }
+}
+
 // Whether the file still reaches to the end of its save.
 pub fn LockedFile.has_end(self) -> Bool fails io.Error { @file.size() >= @previous.end }
 
@@ -77,6 +96,9 @@ pub fn LockedFile.has_end(self) -> Bool fails io.Error { @file.size() >= @previo
 // leaves just those two steps after the check.
 pub fn LockedFile.rewrite(self, size: Size, fill: fn(fn([u8]) fails io.Error) fails io.Error)
     fails io.Error {
+  // A killed save may have left this file holding the room that the new one needs.
+  cut_off_unfinished(@file, @previous)
+
   @folder.save_with(@name, put => {
     var before_tail = max(size - flush_size, 0), tail = List<u8>()
     fill(bytes => {
