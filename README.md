@@ -146,6 +146,7 @@ The tests also check the proved rules by other means, and so look for panics:
 - A file is changed at each byte and shortened to each length. Trees, catalogs and headers are forged with true checksums, and files with forged headers are saved to.
 - Cuts are made on full disks, with thousands of tiny blocks and with blocks of up to 4096 bytes. Overwrites are made on small full disks.
 - Edits are made across 2^31, 2^32 and 2^33, and on ranges of more than 2^32 bytes, on a disk whose untouched blocks take no memory.
+- test/colleagues.sh has two programs save to one real file at once, kills saves, and saves to a forged sparse file of 2^56 bytes.
 - test/whole-day.sh checks the songs, labels and writes of the 8.3 GB recording. It then saves, opens and edits a day on a real file, as test/saving.sh does an hour. It skips itself with under 10 GB of memory free, and skips the saving with under 12 GB of disk.
 
 ## The code
