@@ -141,3 +141,12 @@ test "a backup is left alone once the file that it was copied from is replaced o
   _ = volume.save(folder(), "day")
   expect text_of(open("backup"), "a") == "tweet" and text_of(open("day"), "a") == ""
 }
+
+test "a file that was opened by a symbolic link can be added to by it" {
+  _ = save_text("tweet", "day")
+  file_details.make_symlink("day", "latest")
+  var volume = open("latest")
+  volume.append("a", "!")
+  _ = volume.save(folder(), "latest")
+  expect text_of(open("day"), "a") == "tweet!"
+}

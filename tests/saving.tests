@@ -102,3 +102,19 @@ test "opening says whether a file is missing, unreadable or not a volume" {
   expect open("notes") fails :unreadable(io.Error { reason: :denied, .. })
   expect open("week") fails :unreadable(io.Error { reason: :is_folder, .. })
 }
+
+test "every kind of save works with the longest name, and through a handle that has limits" {
+  name = "n".repeat(255)
+  handle = if each(true, false) {
+    folder().restrict_to([name, "b"])
+  } else {
+    folder().with_max_file_size(20_000)
+  }
+
+  var volume = dawn_and_dusk()
+  for target in [name[..], name[..], "b", name[..]] {
+    volume.append("dusk", "hoot")
+    _ = volume.save(handle, target)
+    expect text_of(open(target), "dusk") == text_of(volume, "dusk")
+  }
+}
