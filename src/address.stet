@@ -10,8 +10,12 @@ import io
 pub type Address { top: io.Stat?, pub readonly name: Text, parent: io.Stat? }
 
 pub fn Address.of(folder: grants.Readable, name: Str) -> Address fails io.Error {
-  // A handle can allow a file and not the folders above it.
-  parent = parent_of(folder, name) catch io.Error { reason: :denied, .. } { none }
+  parent = parent_of(folder, name) catch cause {
+    // A handle can allow a file and not the folders above it.
+    if cause.reason is not :denied { fail io.Error { ..cause, path: name } }
+    none
+  }
+
   Address { top: folder.stat("."), name, parent }
 }
 

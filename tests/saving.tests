@@ -118,3 +118,11 @@ test "every kind of save works with the longest name, and through a handle that 
     expect text_of(open(target), "dusk") == text_of(volume, "dusk")
   }
 }
+
+test "a save that fails names the file as its caller did" {
+  var volume = dawn_and_dusk()
+  name = each("nowhere/day", "/day", "../day")
+  var path: Text = ""
+  _ = volume.save(folder(), name) catch :failed(cause) { path = cause.path }
+  expect path == name
+}
