@@ -1,7 +1,8 @@
 # Notes
 
 ## Open questions
-None.
+- **Is a rewrite's last sync short enough to be a "last instant"?** A file that's moved onto the name during it is replaced, and for a day's songs it took 0.3 s. Renaming a finished file instead would cut that to microseconds, but each rewrite would then reset the file's permissions and group. I kept the permissions.
+- **May a first save through a `restrict_to` handle hold a copy of the file in memory?** That's the only way such a handle has to make a file without replacing one. I put other people's work before memory, so a day would take about twice as much there.
 
 ## Rules that must always hold
 1. **My sound is never damaged.** Every edit gives exactly the bytes that the same edit on a plain array would give, and leaves other recordings alone.

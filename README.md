@@ -135,13 +135,14 @@ These hold for every sequence of calls on a volume, at any size. They're about t
 ## What's only tested
 - **That `disk_full` comes only when blocks run out.** An insert, a split or a join is refused only if it would leave more blocks in use than the disk has, and a move needs at most one more. Spare room in other, partly filled blocks isn't used.
 - **That edits are quick.** Nodes stay at least half full, and an edit writes a few nodes for each level.
-- **Everything else under Saving:** that a file opens with the sound, labels and numbers that were saved, how much is written, whose files are refused, and what interruptions and bad files do. REVIEWS.md has cases where a save goes wrong. It's also only tested that opening refuses a tree whose nodes are less than half full.
+- **Everything else under Saving:** that a file opens with the sound, labels and numbers that were saved, how much is written, whose files are refused, and what overlapping saves, moved files, full disks, interruptions and bad files do. It's also only tested that opening refuses a tree whose nodes are less than half full.
 - **Which refusal** a wrong name or position gets, what `names` returns, and that an empty insert, cut or move, or a move to the same place, writes nothing. For an overwrite, the kind of refusal is proved, as is that an empty one changes nothing.
 
 The tests also check the proved rules by other means, and so look for panics:
 - Random edits are made on both the package and plain arrays, with tall trees of tiny blocks and on disks that fill up. After each, a separate reader audits the disk, and whole recordings and parts of them are read and their labels listed.
 - Those edits are also mixed with saves and opens, and each opened volume is audited and compared in the same way.
 - Saves of each kind are stopped at each write by a kill, a power cut and a failed write, on a simulated disk that garbles torn writes, and then by runs of several such faults. They're also made with any amount of room.
+- Saves are mixed with random copies, moves, links and removals of their files.
 - A second save is started before each call that a save of each kind makes on the disk, and three are run in shuffled orders. Before each call, the file is also renamed, removed or replaced.
 - A file is changed at each byte and shortened to each length. Trees, catalogs and headers are forged with true checksums, and files with forged headers are saved to.
 - Cuts are made on full disks, with thousands of tiny blocks and with blocks of up to 4096 bytes. Overwrites are made on small full disks.

@@ -1,4 +1,5 @@
 # Reviews
+Each review describes the commit that it names. Bugs 1, 2, 4 and 6 have since been fixed, as have two saves at once and a link to a folder that's pointed at a copy. README.md's rule of names settles bug 3. The owner has said that the rest need no change.
 
 ## 2027-01-07, at a1d8363
 I found no fault in the edits or the labels. There are three in saving, all when something else handles the file. Each was seen with a small caller of the built package, on a real disk.

@@ -132,7 +132,8 @@ pub fn Volume.open(take folder: grants.Readable, name: Str) -> Volume fails Open
 }
 
 // Saves the volume, and returns how many bytes that wrote. A file that exists has to be one that
-// this volume opened or wrote, and that nobody else has saved to since.
+// this volume opened or wrote under that name, and that nobody else has saved to since. Of saves to
+// one file that overlap, just one succeeds.
 pub fn Volume.save(edit self, folder: grants.Writable, name: Str) -> Size fails SaveError
     uses Random, files {
   claim identical(@trees, old @trees) and identical(@labels, old @labels)
