@@ -57,6 +57,23 @@ test "the number of a removed label isn't given out again, even if it was the la
   expect place_of(volume, 3) == "removed" and volume.add_label("dusk", 0, "owl").number == 4
 }
 
+test "any text is saved as a recording's name or a label's text" {
+  names: List<Text> = ["", "a/b", "wren é"]
+  var saved = Volume.new(10_000)
+  for name in names {
+    saved.create(name)
+    saved.append(name, "tweet")
+  }
+
+  _ = saved.add_label("", 0, "")
+  _ = saved.add_label("a/b", 4, "two\nlines")
+  _ = saved.save(folder(), "day")
+
+  volume = open("day")
+  expect volume.names() == names and names.all(name => text_of(volume, name) == "tweet")
+  expect place_of(volume, 1) == " at  0" and place_of(volume, 2) == "two\nlines at a/b 4"
+}
+
 test "a new file has only what's in use" {
   var volume = Volume.new(1 << 32, each(4096, 1 << 24))
   volume.create("tape")

@@ -65,6 +65,14 @@ test "a save returns how many bytes it wrote" {
   expect bytes_of(open("tape")) == bytes_of(volume)
 }
 
+test "a save with no edits writes a page and three copies of the header" {
+  var volume = Volume.new(10_000)
+  volume.create("a")
+  volume.append("a", "tweet")
+  expect volume.save(folder(), "day") == 12_288
+  expect volume.save(folder(), "day") == 4312 and Fs.files["day"].size == 16_384
+}
+
 test "a file is rewritten just when it would pass twice the size of a new one, plus 1 MB" {
   var volume = tape_of(60_000, 512), rewrites = 0
   _ = volume.save(folder(), "tape")
