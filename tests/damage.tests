@@ -1,14 +1,9 @@
 // Files that have been changed or shortened since they were saved.
 import system { FakeDisk }
-import ../splice { Mark, Volume }
-import ./samples { open, save_dawn_and_late, text_of }
+import ../splice { Volume }
+import ./samples { open, save_dawn_and_late, state_of }
 
 with Fs, Disk, FileInfo, FileControl = FakeDisk.new()
-
-fn state_of(volume: Volume) -> List<(Text, Text, List<Mark>)> {
-  volume.names()
-    .map(name => (name, text_of(volume, name), volume.labels_in(name, 0, volume.size(name))))
-}
 
 test "a file with any one byte changed is refused, or opens exactly as saved" {
   set_time_limit(120s)

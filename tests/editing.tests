@@ -1,15 +1,12 @@
 // Examples of each edit, as a user of the package sees them.
 import ../splice { Refusal, Volume }
+import ./samples { text_of }
 
 fn volume_with(text: Str) -> Volume {
   var volume = Volume.new(1000, 40)
   volume.create("tape")
   volume.append("tape", text)
   volume
-}
-
-fn text_of(volume: Volume, name: Str) -> Text {
-  volume.read(name, 0, volume.size(name)).utf8_lossy()
 }
 
 test "bytes are inserted at the start, in the middle and at the end" {

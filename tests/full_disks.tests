@@ -2,7 +2,7 @@
 import io
 import system { FakeDisk }
 import ../splice { Volume }
-import ./samples { folder, open, record, sounds_of, try_save }
+import ./samples { folder, open, record, state_of, try_save }
 
 with Fs, Disk, FileInfo, FileControl = FakeDisk.new()
 
@@ -20,7 +20,7 @@ test "a save that fills the disk gives the room back, so that smaller ones fit" 
   _ = volume.cut("tape", 250_000, 7_750_000)
   for name in ["day", "new"] {
     _ = volume.save(folder(), name)
-    expect sounds_of(open(name)) == sounds_of(volume) and volume.size("tape") == 500_000
+    expect state_of(open(name)) == state_of(volume) and volume.size("tape") == 500_000
   }
 }
 
@@ -46,7 +46,7 @@ test "however much room there is, a save succeeds or leaves the disk as it was" 
     return
   }
 
-  expect sounds_of(open("day")) == sounds_of(volume)
+  expect state_of(open("day")) == state_of(volume)
 }
 
 // Some disks only find that they're full at a sync or a rename.
@@ -58,7 +58,7 @@ test "whichever change fails, a save that isn't in the file takes no room, even 
   outcome = try_save(edit volume, folder(), "day")
   Fs.failing_changes = []
   expect outcome == :saved or changes < 20
-  if io.exists("day") and sounds_of(open("day")) == sounds_of(volume) { return }
+  if io.exists("day") and state_of(open("day")) == state_of(volume) { return }
 
   expect Fs.files.map((name, bytes) => (name, bytes.size)) == before
   Fs.restart(0)

@@ -3,8 +3,8 @@ import io
 import random
 import system { FakeDisk }
 import tasks
-import ../splice { Mark, Volume }
-import ./samples { folder, open }
+import ../splice { Volume }
+import ./samples { State, folder, open, state_of }
 
 with Fs, Disk, FileInfo, FileControl = harsh_disk()
 
@@ -19,11 +19,6 @@ const most_changes = 14
 
 type Kind = first | append | rewrite
 type Fault = kill | power_cut | failed_write
-
-fn state_of(volume: Volume) -> (List<u8>, List<Mark>) {
-  size = volume.size("tape")
-  (volume.read("tape", 0, size), volume.labels_in("tape", 0, size))
-}
 
 // Cuts a range, and appends enough to use the blocks that that freed.
 fn edit_tape(edit volume: Volume, seed: Int) {
@@ -140,7 +135,7 @@ test "a save that follows an interrupted one can be interrupted too" {
 
 test "no run of faults loses the last save that finished" (steps: List<(Fault, u8, u8)>) {
   var volume = ready_for(:append)
-  var allowed: List<(List<u8>, List<Mark>)> = [state_of(volume)]
+  var allowed: List<State> = [state_of(volume)]
   for round, (fault, changes, seed) in steps.first_items(8) {
     edit_tape(edit volume, round + 1)
     if save_with_fault(edit volume, fault, changes % most_changes, seed) { allowed.clear() }
@@ -154,7 +149,7 @@ test "no run of faults loses the last save that finished" (steps: List<(Fault, u
 
 test "a torn copy of the header, a failed sync and a power cut together don't lose the file" {
   var volume = ready_for(:append)
-  var allowed: List<(List<u8>, List<Mark>)> = [state_of(volume)]
+  var allowed: List<State> = [state_of(volume)]
   at = each(20, 4096 + 20)
   Fs.files["tape"][at] ^= 1
   for round, fault in [Fault.failed_write, :power_cut] {

@@ -3,7 +3,10 @@ import file_details
 import io
 import system { FakeDisk }
 import ../splice { Volume }
-import ./samples { before_call, folder, most_calls, open, record, save_text, sounds_of, try_save }
+import ./samples {
+  before_call, folder, most_calls, open, record, save_text, size_of_new_file, state_of, try_save,
+  with_text,
+}
 
 with Fs, Disk, FileInfo, FileControl = FakeDisk.new()
 
@@ -12,14 +15,14 @@ fn save_to_day(take volume: Volume) -> samples.Outcome { try_save(edit volume, f
 test "a save to a file that's renamed meanwhile fails, or is in a file that opens" {
   _ = save_text("tweet", "day")
   var volume = open("day")
-  before = sounds_of(volume)
+  before = state_of(volume)
   record(edit volume, "b", 2_500_000)
   (outcome, _) =
     before_call(each(1..=most_calls), () => save_to_day(volume), () => io.rename("day", "archive"))
 
-  found = Fs.files.keys().map(name => sounds_of(open(name)))
-  expect found.all(sounds => sounds == before or sounds == sounds_of(volume))
-  expect outcome != :saved or found.has(sounds_of(volume))
+  found = Fs.files.keys().map(name => state_of(open(name)))
+  expect found.all(state => state == before or state == state_of(volume))
+  expect outcome != :saved or found.has(state_of(volume))
 }
 
 type Kind = first | append | rewrite
@@ -39,7 +42,7 @@ fn ready_for(kind: Kind) -> Volume {
 }
 
 fn day_has(volume: Volume) -> Bool {
-  io.exists("day") and sounds_of(open("day")) == sounds_of(volume)
+  io.exists("day") and state_of(open("day")) == state_of(volume)
 }
 
 type Chore = rename | remove | replace_by_copy
@@ -66,9 +69,9 @@ test "a save whose file is moved, removed or copied keeps its work or fails, and
     },
   )
 
-  found = Fs.files.keys().map(name => sounds_of(open(name)))
-  expect found.all(sounds => sounds == sounds_of(volume) or sounds == [("a", copy "tweet".bytes)])
-  expect outcome != :saved or found.has(sounds_of(volume)) or (chore == :remove and was_saved)
+  found = Fs.files.keys().map(name => state_of(open(name)))
+  expect found.all(state => state == state_of(volume) or state == state_of(with_text("tweet")))
+  expect outcome != :saved or found.has(state_of(volume)) or (chore == :remove and was_saved)
 }
 
 test "a file that's moved to the name during a save is left alone, until a rewrite is all written" {
@@ -99,12 +102,6 @@ test "a file that's moved to the name during a save is left alone, until a rewri
   expect kind != :first or was_saved or outcome == :refused
   expect Fs.files.all((name, _) => name is "day" | "archive" | "other" | "text")
   if io.exists("archive") { expect open("archive") succeeds }
-}
-
-fn size_of_new_file(take volume: Volume) -> Size {
-  size = volume.save(folder(), "new")
-  io.remove("new")
-  size
 }
 
 test "a save stops within one write of its file being written over in place" {

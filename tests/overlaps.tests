@@ -4,7 +4,7 @@ import system { FakeDisk }
 import tasks
 import ../splice { Volume }
 import ./samples {
-  Outcome, before_call, folder, most_calls, open, record, save_text, sounds_of, try_save,
+  Outcome, before_call, folder, most_calls, open, record, save_text, state_of, try_save,
 }
 
 with Fs, Disk, FileInfo, FileControl = FakeDisk.new()
@@ -23,8 +23,8 @@ fn expect_one_saves(first: Volume, second: Volume, n: Int) {
     before_call(n, () => save_to_day(first, "spare"), () => save_to_day(second, "spare"))
   expect (one == :saved) != (other == :saved)
   (winner, loser) = if one == :saved { (first, second) } else { (second, first) }
-  expect sounds_of(open("day")) == sounds_of(winner)
-  expect sounds_of(open("spare")) == sounds_of(loser)
+  expect state_of(open("day")) == state_of(winner)
+  expect state_of(open("spare")) == state_of(loser)
   expect Fs.files.keys().sorted() == ["day", "spare"]
 }
 
@@ -78,16 +78,16 @@ test "just one of three saves succeeds in any order of their calls, and opening 
   kinds =
     each([Kind.first, :first, :first], [:append, :rewrite, :append], [:rewrite, :rewrite, :append])
   volumes = rivals(kinds, 1_600_000)
-  before = if kinds[0] == :first { none } else { some(sounds_of(open("day"))) }
+  before = if kinds[0] == :first { none } else { some(state_of(open("day"))) }
   endings = simulate(only: [], () => tasks.map_index(3, number => sim.process(() => {
     outcome = save_to_day(volumes[number], "spare {number}")
-    found = sounds_of(open("day")) catch :missing { return u8(Int(outcome)) }
-    expect found == before or volumes.any(volume => sounds_of(volume) == found)
+    found = state_of(open("day")) catch :missing { return u8(Int(outcome)) }
+    expect found == before or volumes.any(volume => state_of(volume) == found)
     u8(Int(outcome))
   })))
 
   winners = [0, 1, 2].filter(number => endings[number] == u8(Int(Outcome.saved)))
-  expect winners.size == 1 and sounds_of(open("day")) == sounds_of(volumes[winners[0]])
+  expect winners.size == 1 and state_of(open("day")) == state_of(volumes[winners[0]])
   expect Fs.files.size == 3
 }
 
@@ -117,7 +117,7 @@ test "just one of two first saves succeeds through handles that allow only that 
     () => save_restricted(volumes[1]),
   )
   expect (one == :saved) != (other == :saved)
-  expect sounds_of(open("day")) == sounds_of(volumes[if one == :saved { 0 } else { 1 }])
+  expect state_of(open("day")) == state_of(volumes[if one == :saved { 0 } else { 1 }])
 }
 
 fn save_restricted(take volume: Volume) -> Outcome {

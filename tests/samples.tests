@@ -1,8 +1,8 @@
-// Volumes and helpers that the tests of saving share.
+// Volumes and helpers that the tests share.
 import grants
 import io
 import sim
-import ../splice { Volume }
+import ../splice { Mark, Volume }
 
 pub fn folder() -> grants.Writable { grants.fake_folder() }
 
@@ -35,18 +35,37 @@ pub fn save_dawn_and_late(name: Str) {
   _ = second.save(folder(), name)
 }
 
-// Saves a file whose one recording, a, reads this text. Returns the volume that saved it.
-pub fn save_text(text: Str, name: Str) -> Volume {
+// A volume whose one recording, a, reads this text.
+pub fn with_text(text: Str) -> Volume {
   var volume = Volume.new(10_000)
   volume.create("a")
   volume.append("a", text)
+  volume
+}
+
+// Saves such a volume, and returns it.
+pub fn save_text(text: Str, name: Str) -> Volume {
+  var volume = with_text(text)
   _ = volume.save(folder(), name)
   volume
 }
 
-// Each recording's name and bytes.
-pub fn sounds_of(volume: Volume) -> List<(Text, List<u8>)> {
-  volume.names().map(name => (name, volume.read(name, 0, volume.size(name))))
+// Each recording's name, bytes and labels.
+pub type State = List<(Text, List<u8>, List<Mark>)>
+
+pub fn state_of(volume: Volume) -> State {
+  volume.names().map(name => {
+    size = volume.size(name)
+    (name, volume.read(name, 0, size), volume.labels_in(name, 0, size))
+  })
+}
+
+// Measures it by saving a copy of the volume, which leaves no file behind.
+pub fn size_of_new_file(take volume: Volume) -> Size {
+  size = volume.save(folder(), "new")
+  expect io.stat("new")?.size == size
+  io.remove("new")
+  size
 }
 
 pub fn record(edit volume: Volume, name: Str, size: Size) {

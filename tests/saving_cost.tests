@@ -2,7 +2,7 @@
 import random
 import system { FakeDisk }
 import ../splice { Volume }
-import ./samples { folder, open }
+import ./samples { folder, open, size_of_new_file, with_text }
 
 with Fs, Disk, FileInfo, FileControl = FakeDisk.new()
 
@@ -14,13 +14,6 @@ fn tape_of(size: Int, block_size: Int = 4096) -> Volume {
 }
 
 fn bytes_of(volume: Volume) -> List<u8> { volume.read("tape", 0, volume.size("tape")) }
-
-fn size_of_new_file(volume: Volume) -> Int {
-  var other = copy volume
-  size = other.save(folder(), "new")
-  expect Fs.files.swap_remove("new")?.size == size
-  size
-}
 
 test "a save writes about as much as the edits since did, however long the recording is" {
   var volume = tape_of(each(100_000, 3_000_000), 512)
@@ -66,9 +59,7 @@ test "a save returns how many bytes it wrote" {
 }
 
 test "a save with no edits writes a page and three copies of the header" {
-  var volume = Volume.new(10_000)
-  volume.create("a")
-  volume.append("a", "tweet")
+  var volume = with_text("tweet")
   expect volume.save(folder(), "day") == 12_288
   expect volume.save(folder(), "day") == 4312 and Fs.files["day"].size == 16_384
 }
