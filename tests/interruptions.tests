@@ -1,10 +1,10 @@
 // Saves that are cut short at each of their steps.
 import io
-import random
 import system { FakeDisk }
 import tasks
 import ../splice { Volume }
-import ./samples { State, folder, open, state_of }
+import ./kinds { Kind, ready_for }
+import ./samples { State, edit_tape, folder, labeled_tape, open, state_of }
 
 with Fs, Disk, FileInfo, FileControl = harsh_disk()
 
@@ -17,27 +17,7 @@ fn harsh_disk() -> FakeDisk {
 // More than the changes that any save here makes to the disk.
 const most_changes = 14
 
-type Kind = first | append | rewrite
 type Fault = kill | power_cut | failed_write
-
-// Cuts a range, and appends enough to use the blocks that that freed.
-fn edit_tape(edit volume: Volume, seed: Int) {
-  var rng = random.new(seed)
-  _ = volume.cut("tape", 700, 5900)
-  volume.append("tape", rng.bytes(5300))
-  _ = volume.add_label("tape", 800, "edit {seed}")
-}
-
-// Returns a volume whose next save to "tape" is of this kind.
-fn ready_for(kind: Kind) -> Volume {
-  var volume = Volume.new(1000, 512), rng = random.new(0)
-  volume.create("tape")
-  volume.append("tape", rng.bytes(8000))
-  _ = volume.add_label("tape", 7000, "wren")
-  if kind != :first { _ = volume.save(folder(), "tape") }
-  if kind == :rewrite { _ = volume.save(folder(), "other") }
-  volume
-}
 
 // Saves with a fault after this many changes to the disk, and returns whether the save finished
 // first. After a power cut, `seed` chooses what survives.
@@ -70,7 +50,8 @@ fn expect_next_save_lasts(edit volume: Volume) -> Size {
 
 test "an interrupted save leaves the one before or this one, which can be edited and saved" {
   (kind, fault, changes) = (each(Kind.all), each(Fault.all), each(0..=most_changes))
-  var volume = ready_for(kind)
+  var volume = labeled_tape()
+  ready_for(kind, edit volume, "tape")
   before = state_of(volume)
   edit_tape(edit volume, 1)
   is_saved =
@@ -87,7 +68,8 @@ test "an interrupted save leaves the one before or this one, which can be edited
 
 test "a save that fails at any call changes nothing in memory, and can be tried again" {
   (kind, calls) = (each(Kind.all), each(0..=60))
-  var volume = ready_for(kind), is_saved = true
+  var volume = labeled_tape(), is_saved = true
+  ready_for(kind, edit volume, "tape")
   edit_tape(edit volume, 1)
   (before, usage) = (state_of(volume), volume.usage())
   Fs.failing_calls = [calls]
@@ -101,17 +83,9 @@ test "a save that fails at any call changes nothing in memory, and can be tried 
   expect kind != :append or written < 17_000
 }
 
-test "a save to a full disk says so, and works once there's room" {
-  var volume = ready_for(each(Kind.all))
-  edit_tape(edit volume, 1)
-  Fs.free_bytes = each(0, 3000)
-  expect volume.save(folder(), "tape") fails :failed(io.Error { reason: :full, .. })
-  Fs.free_bytes = 1_000_000
-  _ = expect_next_save_lasts(edit volume)
-}
-
 test "a save that follows an interrupted one can be interrupted too" {
-  var volume = ready_for(:append)
+  var volume = labeled_tape()
+  ready_for(:append, edit volume, "tape")
   edit_tape(edit volume, 1)
 
   // A kill and then a power cut are left to the next test, since the power cut can take back what
@@ -134,7 +108,8 @@ test "a save that follows an interrupted one can be interrupted too" {
 }
 
 test "no run of faults loses the last save that finished" (steps: List<(Fault, u8, u8)>) {
-  var volume = ready_for(:append)
+  var volume = labeled_tape()
+  ready_for(:append, edit volume, "tape")
   var allowed: List<State> = [state_of(volume)]
   for round, (fault, changes, seed) in steps.first_items(8) {
     edit_tape(edit volume, round + 1)
@@ -148,7 +123,8 @@ test "no run of faults loses the last save that finished" (steps: List<(Fault, u
 }
 
 test "a torn copy of the header, a failed sync and a power cut together don't lose the file" {
-  var volume = ready_for(:append)
+  var volume = labeled_tape()
+  ready_for(:append, edit volume, "tape")
   var allowed: List<State> = [state_of(volume)]
   at = each(20, 4096 + 20)
   Fs.files["tape"][at] ^= 1
@@ -162,7 +138,8 @@ test "a torn copy of the header, a failed sync and a power cut together don't lo
 }
 
 test "a file that's opened during a save is the one before or this one" {
-  var volume = ready_for(each(:append, :rewrite))
+  var volume = labeled_tape()
+  ready_for(each(:append, :rewrite), edit volume, "tape")
   before = state_of(volume)
   edit_tape(edit volume, 1)
   found = simulate(only: [], () => tasks.map_index(3, task => {

@@ -3,6 +3,7 @@ import file_details
 import io
 import system { FakeDisk }
 import ../splice { Volume }
+import ./kinds { Kind, ready_for }
 import ./samples {
   before_call, folder, most_calls, open, record, save_text, size_of_new_file, state_of, try_save,
   with_text,
@@ -25,18 +26,12 @@ test "a save to a file that's renamed meanwhile fails, or is in a file that open
   expect outcome != :saved or found.has(state_of(volume))
 }
 
-type Kind = first | append | rewrite
-
 // Returns a volume whose next save to day is of this kind. Two other files wait beside it.
-fn ready_for(kind: Kind) -> Volume {
+fn among_intruders(kind: Kind) -> Volume {
   _ = save_text("theirs", "other")
   io.save("text", "notes")
-  var volume = if kind == :first { Volume.new(10_000) } else { save_text("tweet", "day") }
-  if kind == :rewrite {
-    _ = volume.save(folder(), "spare")
-    io.remove("spare")
-  }
-
+  var volume = if kind == :first { Volume.new(10_000) } else { with_text("tweet") }
+  ready_for(kind, edit volume, "day")
   record(edit volume, "b", 2_500_000)
   volume
 }
@@ -49,7 +44,7 @@ type Chore = rename | remove | replace_by_copy
 
 test "a save whose file is moved, removed or copied keeps its work or fails, and damages nothing" {
   set_time_limit(120s)
-  var volume = ready_for(each(Kind.all))
+  var volume = among_intruders(each(Kind.all))
   (chore, n) = (each(Chore.all), each(1..=most_calls))
   for name in ["other", "text"] { io.remove("./{name}") }
   (outcome, was_saved) = before_call(
@@ -77,7 +72,7 @@ test "a save whose file is moved, removed or copied keeps its work or fails, and
 test "a file that's moved to the name during a save is left alone, until a rewrite is all written" {
   set_time_limit(120s)
   kind = each(Kind.all)
-  var volume = ready_for(kind)
+  var volume = among_intruders(kind)
   (arrival, keeps_ours, n) = (each("other", "text"), each(true, false), each(1..=most_calls))
   theirs = copy Fs.files[arrival]
   size = size_of_new_file(volume)
@@ -105,7 +100,7 @@ test "a file that's moved to the name during a save is left alone, until a rewri
 }
 
 test "a save stops within one write of its file being written over in place" {
-  volume = ready_for(:append)
+  volume = among_intruders(:append)
   (outcome, (was_saved, changes)) = before_call(
     each(1..=most_calls),
     () => save_to_day(volume),
@@ -124,7 +119,7 @@ test "a save stops within one write of its file being written over in place" {
 fn changes_made() -> Int { Disk.write_at.calls.size + Disk.resize.calls.size }
 
 test "a rewrite keeps the file's permissions" {
-  var volume = ready_for(:rewrite)
+  var volume = among_intruders(:rewrite)
   file_details.chmod("day", 0o640)
   _ = volume.save(folder(), "day")
   expect file_details.metadata("day", false)?.mode == 0o640

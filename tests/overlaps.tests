@@ -3,6 +3,7 @@ import sim
 import system { FakeDisk }
 import tasks
 import ../splice { Volume }
+import ./kinds { Kind }
 import ./samples {
   Outcome, before_call, folder, most_calls, open, record, save_text, state_of, try_save,
 }
@@ -37,9 +38,8 @@ test "of two volumes that each add a recording and save together, just one succe
   expect_one_saves(first, second, each(1..=most_calls))
 }
 
-type Kind = first | append | rewrite
-
 // Returns a volume for each kind, whose next save to day is of that kind. They all differ.
+// For a rewrite, it cuts so much that the file would be too large for what's left.
 fn rivals(kinds: [Kind], size: Size) -> List<Volume> {
   if kinds[0] != :first {
     var earlier = Volume.new(10_000)

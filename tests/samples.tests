@@ -1,6 +1,7 @@
 // Volumes and helpers that the tests share.
 import grants
 import io
+import random
 import sim
 import ../splice { Mark, Volume }
 
@@ -48,6 +49,23 @@ pub fn save_text(text: Str, name: Str) -> Volume {
   var volume = with_text(text)
   _ = volume.save(folder(), name)
   volume
+}
+
+// A volume whose one recording, tape, has 8000 random bytes and a label.
+pub fn labeled_tape() -> Volume {
+  var volume = Volume.new(1000, 512), rng = random.new(0)
+  volume.create("tape")
+  volume.append("tape", rng.bytes(8000))
+  _ = volume.add_label("tape", 7000, "wren")
+  volume
+}
+
+// Cuts a range of that tape, and appends enough to use the blocks that that freed.
+pub fn edit_tape(edit volume: Volume, seed: Int) {
+  var rng = random.new(seed)
+  _ = volume.cut("tape", 700, 5900)
+  volume.append("tape", rng.bytes(5300))
+  _ = volume.add_label("tape", 800, "edit {seed}")
 }
 
 // Each recording's name, bytes and labels.

@@ -1,4 +1,4 @@
-// Saves among files that are copied, moved, linked and removed.
+// Which files a volume may save over, while they're copied, moved, linked and removed at random.
 import file_details
 import grants
 import io
