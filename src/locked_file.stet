@@ -5,6 +5,7 @@
 import grants
 import io
 import ./header { Header }
+import ./records { Fill }
 
 // How much is gathered for each write.
 const buffer_size = 1 << 20
@@ -94,8 +95,7 @@ pub fn LockedFile.has_end(self) -> Bool fails io.Error { @file.size() >= @previo
 // Only `save_with` can give the new file this one's permissions, and it allows no check between its
 // sync and its rename. So the last bytes are held back until they can be written at once, which
 // leaves just those two steps after the check.
-pub fn LockedFile.rewrite(self, size: Size, fill: fn(fn([u8]) fails io.Error) fails io.Error)
-    fails io.Error {
+pub fn LockedFile.rewrite(self, size: Size, fill: Fill) fails io.Error {
   // A killed save may have left this file holding the room that the new one needs.
   cut_off_unfinished(@file, @previous)
 
@@ -115,11 +115,7 @@ pub fn LockedFile.rewrite(self, size: Size, fill: fn(fn([u8]) fails io.Error) fa
 
 // Adds a save, and returns how many bytes that wrote. `fill` adds everything from the end of the
 // previous one on.
-pub fn LockedFile.append(
-  self,
-  next: Header,
-  fill: fn(fn([u8]) fails io.Error) fails io.Error,
-) -> Size fails io.Error {
+pub fn LockedFile.append(self, next: Header, fill: Fill) -> Size fails io.Error {
   // An interrupted save may not have made the file's name durable.
   @folder.sync_parent(@name)
 
@@ -150,7 +146,7 @@ pub fn LockedFile.append(
   next.end - @previous.end + copies.size * header.copy_size
 }
 
-fn LockedFile.write_records(self, fill: fn(fn([u8]) fails io.Error) fails io.Error) fails io.Error {
+fn LockedFile.write_records(self, fill: Fill) fails io.Error {
   var at = @previous.end, buffer = List<u8>()
   fill(bytes => {
     if buffer.size >= buffer_size {

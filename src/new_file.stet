@@ -5,18 +5,15 @@ import xxh
 import ./address
 import ./header { Header }
 import ./known_files { SaveError }
+import ./records { Fill }
 
 // `fill` adds all of the file, whose header is `planned`.
 //
 // It's written under a hidden name, and then renamed. All saves of one name share the hidden one,
 // so that each clears away what a killed one left. One of them may thus rename or remove another's
 // file, and it's the header that says which has won.
-pub fn create(
-  folder: grants.Writable,
-  name: Str,
-  planned: Header,
-  fill: fn(fn([u8]) fails io.Error) fails io.Error,
-) fails SaveError | io.Error {
+pub fn create(folder: grants.Writable, name: Str, planned: Header, fill: Fill)
+    fails SaveError | io.Error {
   hidden = hidden_name(name)
   folder.remove(hidden, durable: false) catch io.Error(cause) {
     if cause.reason is :denied { return create_from_memory(folder, name, fill) }
@@ -61,11 +58,7 @@ fn discard(folder: grants.Writable, hidden: Str, planned: Header) {
 
 // This is for a handle that doesn't allow the hidden name. Its one call that won't replace a file
 // takes all of the bytes at once.
-fn create_from_memory(
-  folder: grants.Writable,
-  name: Str,
-  fill: fn(fn([u8]) fails io.Error) fails io.Error,
-) fails SaveError | io.Error {
+fn create_from_memory(folder: grants.Writable, name: Str, fill: Fill) fails SaveError | io.Error {
   var bytes = List<u8>()
   fill(piece => bytes.extend(piece))
   folder.save_new(name, bytes) catch io.Error { reason: :exists, .. } { fail SaveError.not_ours }

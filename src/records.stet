@@ -44,8 +44,14 @@ pub fn next_u64(edit input: Cursor) -> u64 fails OpenError {
   input.le64() catch _ { fail :damaged }
 }
 
+// Adds some bytes to a file, after those that it was last given.
+pub type Put = fn([u8]) fails io.Error
+
+// Passes all of a save's bytes to a Put, in order and in pieces, so they needn't be held at once.
+pub type Fill = fn(Put) fails io.Error
+
 // Passes a record to `put`, whose bytes go in the file at `end`.
-pub fn add(record: [u8], edit end: Size, put: fn([u8]) fails io.Error) -> Location fails io.Error {
+pub fn add(record: [u8], edit end: Size, put: Put) -> Location fails io.Error {
   offset = end
   put(record)
   end += record.size

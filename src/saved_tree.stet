@@ -6,7 +6,7 @@
 import cursor { Cursor }
 import io
 import ./disk { Block, Disk }
-import ./records { Location, OpenError, Reader }
+import ./records { Location, OpenError, Put, Reader }
 import ./runs { Run }
 import ./tree { Entry, Tree }
 import ./proofs/seams
@@ -53,20 +53,14 @@ pub data Writer {
 }
 
 // Passes a tree's records to `put`, and returns the link to its root.
-pub fn Writer.add_tree(edit self, recording: Tree, disk: Disk, put: fn([u8]) fails io.Error) -> Link
-    fails io.Error {
+pub fn Writer.add_tree(edit self, recording: Tree, disk: Disk, put: Put) -> Link fails io.Error {
   root = recording.root else return no_root
   Link { location: @add_subtree(root, recording.height, disk, put), size: root.size }
 }
 
 // allow(deep-input): Each level at least doubles the blocks, so the height is at most 32.
-fn Writer.add_subtree(
-  edit self,
-  top: Entry,
-  height: Size,
-  disk: Disk,
-  put: fn([u8]) fails io.Error,
-) -> Location fails io.Error {
+fn Writer.add_subtree(edit self, top: Entry, height: Size, disk: Disk, put: Put) -> Location
+    fails io.Error {
   decreases height
 
   // An edit rewrites every node above a block that it changes, so if this one is as it was saved,

@@ -9,7 +9,7 @@ import ./known_files { KnownFiles, SaveError }
 import ./labels { Labels }
 import ./locked_file { LockedFile }
 import ./new_file
-import ./records
+import ./records { Put }
 import ./saved_tree { Placed, Writer }
 import ./tree { Tree }
 
@@ -114,14 +114,13 @@ fn Save.size_of_new_file(self) -> Size {
   header.padded(end)
 }
 
-fn Save.write_whole(self, planned: Header, edit writer: Writer, put: fn([u8]) fails io.Error)
-    fails io.Error {
+fn Save.write_whole(self, planned: Header, edit writer: Writer, put: Put) fails io.Error {
   put(planned.pages())
   _ = @write(edit writer, put)
 }
 
 // Passes the trees' records to `put`, then the catalog, and then zeros to the end of the page.
-fn Save.write(self, edit writer: Writer, put: fn([u8]) fails io.Error) -> Header fails io.Error {
+fn Save.write(self, edit writer: Writer, put: Put) -> Header fails io.Error {
   var record = copy @listing
   for _, recording in @trees {
     writer.add_tree(recording, @disk, put).encode_to(edit record)
