@@ -8,8 +8,6 @@
 // an interruption leaves at least one copy whole, and after a save that has finished, damage to
 // either copy can't bring back an older one.
 import cursor
-import grants
-import io
 import xxh
 import ./records { Location, OpenError }
 
@@ -53,17 +51,17 @@ pub fn Header.encoded(self) -> List<u8> {
 // Reads the copy in one of the two pages.
 fn decode_copy(start: [u8], offset: Size) -> Header fails OpenError {
   if start.size < offset { fail :not_a_volume }
-  page = start[offset..]
-  var input = cursor.new(page.strip_prefix(signature) else fail :not_a_volume)
+  var input = cursor.new(start[offset..].strip_prefix(signature) else fail :not_a_volume)
   turn = records.next_u64(edit input)
   stamp = Stamp(records.next_u64(edit input))
   end = records.next_size(edit input)
   header = Header { turn, stamp, end, catalog: records.next_location(edit input) }
-  if not page.starts_with(header.encoded()) or header.offset() != offset { fail :damaged }
+  if header.offset() != offset or not header.is_copy_in(start) { fail :damaged }
   header
 }
 
-// Returns the newer of the copies that are whole, given the start of a file.
+// Returns the newer of the copies that are whole. Here and below, `start` is a file's bytes up to
+// `records_start`, or all of them if it's shorter.
 pub fn decode(start: [u8]) -> Header fails OpenError {
   var newest: Header? = none, problem = OpenError.not_a_volume
   for offset in [0, page_size] {
@@ -80,6 +78,11 @@ pub fn decode(start: [u8]) -> Header fails OpenError {
 
 pub fn Header.is_latest_in(self, start: [u8]) -> Bool {
   decode(start).is_same_save(self) catch _ { false }
+}
+
+// Whether this very copy is in its page.
+pub fn Header.is_copy_in(self, start: [u8]) -> Bool {
+  start.size >= @offset() and start[@offset()..].starts_with(@encoded())
 }
 
 // Returns the size of a file whose records end here.
@@ -107,20 +110,4 @@ pub fn copies_to_write(previous: Header, next: Header) -> [(Header, Header); 3] 
   first = Header { ..next, turn: previous.turn +% 1 }
   second = Header { ..next, turn: previous.turn +% 2 }
   [(mended, previous), (first, previous), (second, first)]
-}
-
-// Returns a file's bytes up to `records_start`, with zeros for any that it lacks.
-pub fn start_of(file: grants.File) -> List<u8> fails io.Error {
-  var start = List.filled(records_start, u8(0))
-  _ = file.read_at(0, edit start)
-  start
-}
-
-// Whether there's a file with this name, whose latest save is this one.
-pub fn is_at(folder: grants.Readable, name: Str, expected: Header) -> Bool fails io.Error {
-  start = folder.read_bytes_at(name, 0, records_start) catch io.Error { reason: :missing, .. } {
-    return false
-  }
-
-  expected.is_latest_in(start)
 }

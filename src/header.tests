@@ -1,3 +1,4 @@
+import io
 import system { FakeDisk }
 import ./records { Reader }
 
@@ -40,6 +41,13 @@ test "either copy of the header is enough" {
   } else {
     expect read_catalog() fails OpenError.damaged
   }
+}
+
+test "a copy isn't in a file that ends before the copy does" {
+  write_sample()
+  second = decode(Fs.files["tape"])
+  size = each(0, page_size - 1, page_size, page_size + copy_size - 1, page_size + copy_size)
+  expect second.is_copy_in(Fs.files["tape"][..size]) == (size == page_size + copy_size)
 }
 
 test "a record is refused if it's changed, out of bounds or read more than the file could hold" {

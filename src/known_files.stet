@@ -2,6 +2,7 @@
 import grants
 import io
 import ./address { Address }
+import ./file_start
 import ./header { Header, Stamp }
 
 pub type SaveError = not_ours | failed(io.Error)
@@ -54,7 +55,7 @@ pub fn KnownFiles.header_at(self, folder: grants.Readable, address: Address) -> 
   found = folder.stat(address.name) else return none
   if found.kind is not :file | :link { fail SaveError.not_ours }
 
-  start = folder.read_bytes_at(address.name, 0, header.records_start)
+  start = file_start.by_name(folder, address.name)
   latest = header.decode(start) catch _ { fail SaveError.not_ours }
   known = @saves.get(latest.stamp) else fail SaveError.not_ours
   if not (known.header.is_same_save(latest) and known.address.is_same(address)) {

@@ -4,6 +4,7 @@
 // a save checks that the name still leads to its file.
 import grants
 import io
+import ./file_start
 import ./header { Header }
 import ./records { Fill }
 
@@ -61,7 +62,10 @@ fn with_existing<T: Owned>(
 
 // Returns what has this name, which has to hold the expected save.
 fn find(folder: grants.Readable, name: Str, expected: Header) -> io.Stat fails io.Error {
-  if header.is_at(folder, name, expected) and folder.stat(name) is some(found) { return found }
+  if file_start.has_save(folder, name, expected) and folder.stat(name) is some(found) {
+    return found
+  }
+
   fail io.Error { path: name, reason: :busy }
 }
 
@@ -81,10 +85,14 @@ fn LockedFile.give_room_back(self) fails io.Error {
 
 // Cuts off what follows a save, unless the header has moved on to a later one.
 fn cut_off_unfinished(file: grants.File, saved: Header) fails io.Error {
-  if file.size() > saved.end and saved.is_latest_in(header.start_of(file)) {
+  if file.size() > saved.end and saved.is_latest_in(start_of(file)) {
     file.resize(saved.end)
     file.sync()
   }
+}
+
+fn start_of(file: grants.File) -> List<u8> fails io.Error {
+  file_start.by_handle((at, edit into) => file.read_at(at, edit into))
 }
 
 // Whether the file still reaches to the end of its save.
@@ -136,9 +144,7 @@ pub fn LockedFile.append(self, next: Header, fill: Fill) -> Size fails io.Error 
     @file.sync()
 
     // If the file was written over just now, the copy that we've put in it could pass the check.
-    if not header.start_of(@file)[other.offset()..].starts_with(other.encoded()) {
-      fail @file.error(:busy)
-    }
+    if not other.is_copy_in(start_of(@file)) { fail @file.error(:busy) }
 
     @check(written)
   }

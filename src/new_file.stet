@@ -3,6 +3,7 @@ import grants
 import io
 import xxh
 import ./address
+import ./file_start
 import ./header { Header }
 import ./known_files { SaveError }
 import ./records { Fill }
@@ -29,7 +30,7 @@ pub fn create(folder: grants.Writable, name: Str, planned: Header, fill: Fill)
   }
 
   if not is_renamed { discard(folder, hidden, planned) }
-  if header.is_at(folder.readable, name, planned) {
+  if file_start.has_save(folder.readable, name, planned) {
     if not is_renamed { folder.sync_parent(name) }
   } else if not is_renamed and folder.readable.exists(name) {
     fail SaveError.not_ours
@@ -51,7 +52,7 @@ fn rename_if_free(folder: grants.Writable, hidden: Str, name: Str) -> Bool fails
 
 // If this fails too, the file stays as a killed save's would.
 fn discard(folder: grants.Writable, hidden: Str, planned: Header) {
-  as_cleanup(() => if header.is_at(folder.readable, hidden, planned) {
+  as_cleanup(() => if file_start.has_save(folder.readable, hidden, planned) {
     folder.remove(hidden)
   }) catch _ {}
 }

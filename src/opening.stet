@@ -4,6 +4,7 @@ import io
 import ./address { Address }
 import ./catalog { Catalog }
 import ./disk { Cell, Disk }
+import ./file_start
 import ./header
 import ./known_files { KnownFiles }
 import ./labels { Label, Labels }
@@ -23,9 +24,7 @@ pub fn load(take folder: grants.Readable, name: Str) -> Loaded fails OpenError |
 
   file = folder.open(name)
   address = Address.of(folder, name)
-  var start = List.filled(header.records_start, u8(0))
-  start.truncate(file.read_at(0, edit start))
-  latest = header.decode(start)
+  latest = header.decode(file_start.by_handle((at, edit into) => file.read_at(at, edit into)))
   if file.size() < latest.end { fail OpenError.damaged }
   var reader = Reader.new(file, header.records_start, latest.end)
   (listing, roots) = catalog.decode(reader.read(latest.catalog))
