@@ -4,9 +4,7 @@
 // whole page. A copy is the signature, the fields of a Header in order, and the XXH64 of all that.
 // Its numbers are little-endian u64s.
 //
-// A later save only adds records. Once they're durable it changes one copy, and then the other. So
-// an interruption leaves at least one copy whole, and after a save that has finished, damage to
-// either copy can't bring back an older one.
+// src/file_start.stet reads the copies, and src/appending.stet has the order in which they change.
 import cursor
 import xxh
 import ./records { Location, OpenError }
@@ -97,17 +95,4 @@ pub fn Header.pages(self) -> List<u8> {
   }
 
   out
-}
-
-// Returns the copies that take a file from one save to the next, each with the copy that's in the
-// other page meanwhile. Each has to be durable before the one after it is written.
-//
-// The older copy is mended first. If it were torn, and the sync of its new contents failed, it
-// would read back as the newest and yet be garbage on the disk. A later save would then overwrite
-// the only good one.
-pub fn copies_to_write(previous: Header, next: Header) -> [(Header, Header); 3] {
-  mended = Header { ..previous, turn: previous.turn -% 1 }
-  first = Header { ..next, turn: previous.turn +% 1 }
-  second = Header { ..next, turn: previous.turn +% 2 }
-  [(mended, previous), (first, previous), (second, first)]
 }

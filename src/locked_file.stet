@@ -121,38 +121,17 @@ pub fn LockedFile.rewrite(self, size: Size, fill: Fill) fails io.Error {
   })
 }
 
-// Adds a save, and returns how many bytes that wrote. `fill` adds everything from the end of the
-// previous one on.
-pub fn LockedFile.append(self, next: Header, fill: Fill) -> Size fails io.Error {
-  // An interrupted save may not have made the file's name durable.
-  @folder.sync_parent(@name)
+// The rest are the steps of an append, which src/appending.stet puts in order.
 
-  // Writing over an unfinished save wouldn't do. A page whose sync failed can stay lost until it's
-  // cut off.
+pub fn LockedFile.sync_name(self) fails io.Error { @folder.sync_parent(@name) }
+
+pub fn LockedFile.resize(self, size: Size) fails io.Error {
   @check(@previous)
-  @file.resize(@previous.end)
-  @write_records(fill)
-
-  // This also syncs a copy of the header that a killed save had just written, before the other is
-  // touched.
-  @file.sync()
-
-  copies = header.copies_to_write(@previous, next)
-  @check(@previous)
-  for (written, other) in copies {
-    @file.write_at(written.offset(), written.encoded())
-    @file.sync()
-
-    // If the file was written over just now, the copy that we've put in it could pass the check.
-    if not other.is_copy_in(start_of(@file)) { fail @file.error(:busy) }
-
-    @check(written)
-  }
-
-  next.end - @previous.end + copies.size * header.copy_size
+  @file.resize(size)
 }
 
-fn LockedFile.write_records(self, fill: Fill) fails io.Error {
+// Writes what `fill` adds, from the end of the previous save on.
+pub fn LockedFile.write_records_and_sync(self, fill: Fill) fails io.Error {
   var at = @previous.end, buffer = List<u8>()
   fill(bytes => {
     if buffer.size >= buffer_size {
@@ -167,4 +146,17 @@ fn LockedFile.write_records(self, fill: Fill) fails io.Error {
 
   @check(@previous)
   @file.write_at(at, buffer)
+  @file.sync()
+  @check(@previous)
+}
+
+// Writes a copy of the header, while the other page has to go on holding `other`. The step before
+// this one has just checked the file.
+pub fn LockedFile.write_copy_and_sync(self, written: Header, other: Header) fails io.Error {
+  @file.write_at(written.offset(), written.encoded())
+  @file.sync()
+
+  // If the file was written over just now, the copy that we've put in it could pass the check.
+  if not other.is_copy_in(start_of(@file)) { fail @file.error(:busy) }
+  @check(written)
 }

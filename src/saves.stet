@@ -2,6 +2,7 @@
 import grants
 import io
 import ./address { Address }
+import ./appending
 import ./catalog { Catalog }
 import ./disk { Disk }
 import ./header { Header, Stamp }
@@ -87,8 +88,8 @@ fn Save.append(self, file: LockedFile, planned: Header, edit files: KnownFiles) 
     fails io.Error {
   var writer = Writer { end: file.previous.end, is_appending: true }
   files.add_after(planned, file.previous.stamp)
-  written = file.append(planned, put => { _ = @write(edit writer, put) })
-  (written, writer.placed)
+  appending.append(file, planned, put => { _ = @write(edit writer, put) })
+  (appending.bytes_written(file.previous, planned), writer.placed)
 }
 
 // Returns the header for appending this save, or none if that would make the file too large.
