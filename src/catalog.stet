@@ -61,7 +61,7 @@ pub fn Catalog.of(disk: Disk, trees: Map<Text, Tree>, labels: Labels) -> Catalog
 // Returns the record's start. The links go after it.
 pub fn Catalog.encoded(self) -> List<u8> { bytes.encode(self) }
 
-pub fn decode(record: [u8]) -> (Catalog, List<Link>) fails OpenError {
+pub fn Catalog.decode(record: [u8]) -> (Catalog, List<Link>) fails OpenError {
   var at = 0
   catalog = bytes.try_decode_at<Catalog>(record, edit at) else fail :damaged
   roots = saved_tree.decode_links(record[at..])

@@ -28,22 +28,46 @@ pub type KnownFiles {
 
 type KnownSave { header: Header, address: Address }
 
+// How a save reaches its file. The last two hold the header that the file has beforehand.
+pub type Way = create | rewrite(Header) | append(Header)
+
+// A save that's under way. Only `begin` makes one, and `finish` needs it.
+pub type Attempt { way: Way, stamp: Stamp }
+
 pub fn KnownFiles.new() -> KnownFiles { KnownFiles {} }
 
-pub fn KnownFiles.add(edit self, saved: Header, take address: Address) {
-  @saves[saved.stamp] = KnownSave { header: saved, address }
+// Knows just the file that a volume has been loaded from.
+pub fn KnownFiles.of_opened(opened: Header, take address: Address) -> KnownFiles {
+  var files = KnownFiles { latest: [opened.stamp] }
+  files.saves[opened.stamp] = KnownSave { header: opened, address }
+  files
 }
 
-// Notes a save that's about to be appended to the latest one.
-pub fn KnownFiles.add_after(edit self, next: Header, previous: Stamp) {
-  @add(next, @saves[previous].address)
-  @latest.push(next.stamp)
+// Notes a save before any of it is written. One that fails may still have reached the file, which
+// mustn't stop it being tried again.
+pub fn KnownFiles.begin(edit self, way: Way, planned: Header, address: Address) -> Attempt {
+  if way is :append(previous) {
+    @saves[planned.stamp] = KnownSave { ..@saves[previous.stamp], header: planned }
+    @latest.push(planned.stamp)
+  } else {
+    @saves[planned.stamp] = KnownSave { header: planned, address }
+  }
+
+  Attempt { way, stamp: planned.stamp }
 }
 
-// Notes that the disk's locations are now those of this save, which took the place of `previous`.
-pub fn KnownFiles.set_latest(edit self, stamp: Stamp, previous: Stamp?) {
-  if previous is some(replaced) { _ = @saves.swap_remove(replaced) }
-  @latest = [stamp]
+// Notes that a save is in its file, and is the one that the disk's locations will now be from.
+pub fn KnownFiles.finish(edit self, attempt: Attempt, folder: grants.Readable) fails io.Error {
+  match attempt.way {
+    :create => {
+      // The folder behind a link can only be found once the file is in it.
+      edit known = @saves[attempt.stamp]
+      known.address = Address.of(folder, known.address.name)
+    }
+    :rewrite(previous) | :append(previous) => { _ = @saves.swap_remove(previous.stamp) }
+  }
+
+  @latest = [attempt.stamp]
 }
 
 pub fn KnownFiles.is_latest(self, stamp: Stamp) -> Bool { @latest.has(stamp) }

@@ -25,12 +25,12 @@ pub type LockedFile {
 
 // Passes a file to `change`, unless it's being saved to or has been since `previous`. The system
 // drops the lock when the file is closed, so a killed save doesn't keep it.
-pub fn with_lock<T: Owned>(
+pub fn with_lock<T: Owned, E>(
   folder: grants.Writable,
   name: Str,
   previous: Header,
-  change: fn(LockedFile) -> T fails io.Error,
-) -> T fails io.Error {
+  change: fn(LockedFile) -> T fails E | io.Error,
+) -> T fails E | io.Error {
   found = find(folder.readable, name, previous)
   with_existing(folder, name, file => {
     file.lock(:exclusive)
@@ -45,11 +45,11 @@ pub fn with_lock<T: Owned>(
 
 // A handle can't open a file to write without making it if it's missing. So if one that had a save
 // a moment ago is empty, it has been moved, and this has made another.
-fn with_existing<T: Owned>(
+fn with_existing<T: Owned, E>(
   folder: grants.Writable,
   name: Str,
-  use: fn(grants.File) -> T fails io.Error,
-) -> T fails io.Error {
+  use: fn(grants.File) -> T fails E | io.Error,
+) -> T fails E | io.Error {
   folder.with_open(name, durable: false, file => {
     if file.size() == 0 {
       if folder.readable.stat(name)?.size == 0 { as_cleanup(() => folder.remove(name)) }

@@ -27,39 +27,36 @@ pub fn load(take folder: grants.Readable, name: Str) -> Loaded fails OpenError |
   latest = header.decode(file_start.by_handle((at, edit into) => file.read_at(at, edit into)))
   if file.size() < latest.end { fail OpenError.damaged }
   var reader = Reader.new(file, header.records_start, latest.end)
-  (listing, roots) = catalog.decode(reader.read(latest.catalog))
+  (catalog, roots) = Catalog.decode(reader.read(latest.catalog))
 
-  var disk = Disk.new(listing.block_count, listing.block_size), trees = Map<Text, Tree>()
-  for index, recording in listing.recordings {
+  var disk = Disk.new(catalog.block_count, catalog.block_size), trees = Map<Text, Tree>()
+  for index, recording in catalog.recordings {
     invariant are_all_of(trees, disk)
 
     if trees.has(recording.name) { fail OpenError.damaged }
     trees[recording.name] = saved_tree.load(roots[index], recording.height, edit reader, edit disk)
   }
 
-  labels = labels_of(listing, trees)
-  var files = KnownFiles.new()
-  files.add(latest, address)
-  files.set_latest(latest.stamp, none)
-  Loaded { disk, trees, labels, files }
+  labels = labels_of(catalog, trees)
+  Loaded { disk, trees, labels, files: KnownFiles.of_opened(latest, address) }
 }
 
 // Adds the labels in order of number, as they were first added.
-fn labels_of(listing: Catalog, trees: Map<Text, Tree>) -> Labels fails OpenError {
+fn labels_of(catalog: Catalog, trees: Map<Text, Tree>) -> Labels fails OpenError {
   claim if succeeds { result.is_valid() and are_on_bytes(result, trees) }
 
   var labels = Labels.new()
-  for saved in listing.labels {
+  for saved in catalog.labels {
     invariant labels.is_valid() and are_on_bytes(labels, trees)
 
-    recording = listing.recordings.get(saved.recording) else fail :damaged
+    recording = catalog.recordings.get(saved.recording) else fail :damaged
     if saved.position >= trees[recording.name].size() { fail :damaged }
-    if not labels.issued < saved.number <= listing.labels_made { fail :damaged }
+    if not labels.issued < saved.number <= catalog.labels_made { fail :damaged }
     labels.skip_through(saved.number - 1)
     _ = labels.add(recording.name, saved.position, saved.text)
   }
 
-  labels.skip_through(listing.labels_made)
+  labels.skip_through(catalog.labels_made)
   labels
 }
 

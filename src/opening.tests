@@ -23,8 +23,8 @@ fn sample() -> Catalog {
 }
 
 // Opens a file with this catalog, whose record `change` can alter before its checksum is taken.
-fn open_forged(listing: Catalog, change: fn(edit List<u8>)) -> Volume fails OpenError | io.Error {
-  var end: Size = header.records_start, body = List<u8>(), record = listing.encoded()
+fn open_forged(forged: Catalog, change: fn(edit List<u8>)) -> Volume fails OpenError | io.Error {
+  var end: Size = header.records_start, body = List<u8>(), record = forged.encoded()
   for _ in 0..2 {
     location = records.add("song", edit end, bytes => body.extend(bytes))
     Link { location, size: 4 }.encode_to(edit record)

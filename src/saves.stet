@@ -6,7 +6,7 @@ import ./appending
 import ./catalog { Catalog }
 import ./disk { Disk }
 import ./header { Header, Stamp }
-import ./known_files { KnownFiles, SaveError }
+import ./known_files { Attempt, KnownFiles, SaveError, Way }
 import ./labels { Labels }
 import ./locked_file { LockedFile }
 import ./new_file
@@ -17,8 +17,14 @@ import ./tree { Tree }
 // How much larger than twice a new file's size a file may grow.
 const slack = 1_000_000
 
-// What a save writes. `listing` is its encoded Catalog.
-type Save { stamp: Stamp, disk: read Disk, trees: read Map<Text, Tree>, listing: List<u8> }
+// What a save writes.
+type Save { stamp: Stamp, disk: read Disk, trees: read Map<Text, Tree>, encoded_catalog: List<u8> }
+
+// How a save will reach its file, and the header that it will have there.
+type SavePlan { way: Way, header: Header }
+
+// A save that has reached its file: how many bytes that took, and where each block was put.
+type Written { attempt: Attempt, size: Size, placed: Placed }
 
 // Returns how many bytes it wrote.
 pub fn save(
@@ -33,96 +39,100 @@ pub fn save(
   claim disk.has_blocks_of(old disk)
 
   address = Address.of(folder.readable, name)
-  previous = files.header_at(folder.readable, address)
-  listing = Catalog.of(disk, trees, labels) else fail io.Error { path: name, reason: :too_large }
+  found = files.header_at(folder.readable, address)
+  catalog = Catalog.of(disk, trees, labels) else fail io.Error { path: name, reason: :too_large }
   stamp = Stamp(Random.bytes(8).load_le64(0))
-  next = Save { stamp, disk, trees, listing: listing.encoded() }
+  next = Save { stamp, disk, trees, encoded_catalog: catalog.encoded() }
 
-  (written, placed) = if previous is some(last) {
-    locked_file.with_lock(folder, name, last, file => {
-      if files.is_latest(last.stamp) and file.has_end() and next.plan_after(last) is some(planned) {
-        next.append(file, planned, edit files)
-      } else {
-        next.rewrite(file, address, edit files)
-      }
+  written = if found is some(previous) {
+    locked_file.with_lock(folder, name, previous, file => {
+      next.carry_out(folder, address, file, edit files)
     })
   } else {
-    next.create(folder, address, edit files)
+    next.carry_out(folder, address, none, edit files)
   }
 
-  files.set_latest(stamp, previous?.stamp)
-  disk.set_locations(placed)
-  written
+  // Even closing the file can fail, so these wait until that's done, and then change together.
+  files.finish(written.attempt, folder.readable)
+  disk.set_locations(written.placed)
+  written.size
 }
 
-// These three return how many bytes they wrote, and where they put each block that they wrote. Each
-// notes its header first. A save that fails may still have reached the file, which mustn't stop it
-// being tried again.
-
-fn Save.create(
+// Writes the save to the file that's at the address, or makes one if `existing` is none.
+fn Save.carry_out(
   self,
   folder: grants.Writable,
   address: Address,
+  existing: read LockedFile?,
   edit files: KnownFiles,
-) -> (Size, Placed) fails SaveError | io.Error {
-  var writer = Writer { end: header.records_start }
-  planned = @plan(writer)
-  files.add(planned, address)
-  new_file.create(folder, address.name, planned, put => @write_whole(planned, edit writer, put))
+) -> Written fails SaveError | io.Error {
+  plan = if existing is some(file) { @plan_over(file, files) } else { @plan(:create) }
+  attempt = files.begin(plan.way, plan.header, address)
+  var writer = writer_for(plan.way)
+  match existing {
+    none => new_file.create(folder, address.name, plan.header, put => @fill(plan, edit writer, put))
+    some(file) if plan.way is :append(_) =>
+      appending.append(file, plan.header, put => @fill(plan, edit writer, put))
+    some(file) => file.rewrite(plan.header.end, put => @fill(plan, edit writer, put))
+  }
 
-  // The folder behind a link can only be found once the file is in it.
-  files.add(planned, Address.of(folder.readable, address.name))
-  (planned.end, writer.placed)
+  Written { attempt, size: plan.bytes_written(), placed: writer.placed }
 }
 
-fn Save.rewrite(self, file: LockedFile, address: Address, edit files: KnownFiles) -> (Size, Placed)
-    fails io.Error {
-  var writer = Writer { end: header.records_start }
-  planned = @plan(writer)
-  files.add(planned, address)
-  file.rewrite(planned.end, put => @write_whole(planned, edit writer, put))
-  (planned.end, writer.placed)
+// Chooses between appending to a file and rewriting it.
+fn Save.plan_over(self, file: LockedFile, files: KnownFiles) -> SavePlan fails io.Error {
+  can_append = files.is_latest(file.previous.stamp) and file.has_end()
+  if can_append and @plan_append(file.previous) is some(plan) { return plan }
+  @plan(:rewrite(file.previous))
 }
 
-fn Save.append(self, file: LockedFile, planned: Header, edit files: KnownFiles) -> (Size, Placed)
-    fails io.Error {
-  var writer = Writer { end: file.previous.end, is_appending: true }
-  files.add_after(planned, file.previous.stamp)
-  appending.append(file, planned, put => { _ = @write(edit writer, put) })
-  (appending.bytes_written(file.previous, planned), writer.placed)
-}
-
-// Returns the header for appending this save, or none if that would make the file too large.
-fn Save.plan_after(self, previous: Header) -> Header? fails io.Error {
+// Returns none if appending would make the file too large.
+fn Save.plan_append(self, previous: Header) -> SavePlan? fails io.Error {
   limit = 2 * @size_of_new_file() + slack
 
   // A forged file can open, and yet be so long that adding to its length would overflow.
   if previous.end > limit { return none }
-  planned = @plan(Writer { end: previous.end, is_appending: true })
-  if planned.end <= limit { planned } else { none }
+  plan = @plan(:append(previous))
+  if plan.header.end <= limit { plan } else { none }
 }
 
 // A header covers all of the records, so it takes a trial run to work one out.
-fn Save.plan(self, take writer: Writer) -> Header fails io.Error {
-  @write(edit writer, _ => {})
+fn Save.plan(self, way: Way) -> SavePlan fails io.Error {
+  var writer = writer_for(way)
+  SavePlan { way, header: @write_records(edit writer, _ => {}) }
+}
+
+fn writer_for(way: Way) -> Writer {
+  match way {
+    :create | :rewrite(_) => Writer { end: header.records_start }
+    :append(previous) => Writer { end: previous.end, is_appending: true }
+  }
+}
+
+fn SavePlan.bytes_written(self) -> Size {
+  match @way {
+    :create | :rewrite(_) => @header.end
+    :append(previous) => appending.bytes_written(previous, @header)
+  }
 }
 
 // Each block has one link to it, and so does each empty recording.
 fn Save.size_of_new_file(self) -> Size {
   links = @disk.used_blocks() + @trees.count((_, recording) => recording.root is none)
-  var end = header.records_start + @listing.size + links * saved_tree.link_size
+  var end = header.records_start + @encoded_catalog.size + links * saved_tree.link_size
   for _, recording in @trees { end += recording.size() }
   header.padded(end)
 }
 
-fn Save.write_whole(self, planned: Header, edit writer: Writer, put: Put) fails io.Error {
-  put(planned.pages())
-  _ = @write(edit writer, put)
+// Passes the save's records to `put`, after the header's pages if it writes the whole file.
+fn Save.fill(self, plan: SavePlan, edit writer: Writer, put: Put) fails io.Error {
+  if plan.way is not :append(_) { put(plan.header.pages()) }
+  _ = @write_records(edit writer, put)
 }
 
 // Passes the trees' records to `put`, then the catalog, and then zeros to the end of the page.
-fn Save.write(self, edit writer: Writer, put: Put) -> Header fails io.Error {
-  var record = copy @listing
+fn Save.write_records(self, edit writer: Writer, put: Put) -> Header fails io.Error {
+  var record = copy @encoded_catalog
   for _, recording in @trees {
     writer.add_tree(recording, @disk, put).encode_to(edit record)
   }
