@@ -6,7 +6,8 @@ import grants
 import io
 
 // `name` leads from the handle's folder, `top`, to the file, and `parent` is the last folder on the
-// way, if that can be told.
+// way. That's none if it's missing, if the handle may not look at it, or if it's behind a link that
+// `parent_of` can't follow.
 pub type Address { top: io.Stat?, pub readonly name: Text, parent: io.Stat? }
 
 pub fn Address.of(folder: grants.Readable, name: Str) -> Address fails io.Error {
@@ -20,10 +21,12 @@ pub fn Address.of(folder: grants.Readable, name: Str) -> Address fails io.Error 
 }
 
 pub fn Address.is_same(self, other: Address) -> Bool {
-  (are_same(@parent, other.parent) and split(@name).1 == split(other.name).1)
-    or ((@parent is none or other.parent is none)
-      and are_same(@top, other.top)
-      and @name == other.name)
+  if @parent is not none and other.parent is not none {
+    return are_same(@parent, other.parent) and split(@name).1 == split(other.name).1
+  }
+
+  // One of the folders can't be told, so only the same name from the same handle's folder will do.
+  are_same(@top, other.top) and @name == other.name
 }
 
 // Returns a name's folder, and its name in that folder.

@@ -11,7 +11,9 @@ import ./records { Fill }
 // How much is gathered for each write.
 const buffer_size = 1 << 20
 
-// `save_with` writes out all that it has gathered when it's given this much at once.
+// `save_with` writes out all that it has gathered when it's given this much at once. std doesn't
+// document that, and `rewrite` rests on it. The test that guards it is in tests/intruders.tests:
+// "a file that's moved to the name during a save is left alone, until a rewrite is all written".
 const flush_size = 1 << 18
 
 // An open file whose latest save is `previous`. `found` is what had its name when it was opened.

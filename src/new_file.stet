@@ -29,12 +29,26 @@ pub fn create(folder: grants.Writable, name: Str, planned: Header, fill: Fill)
     fail io.Error { ..cause, path: name }
   }
 
-  if not is_renamed { discard(folder, hidden, planned) }
+  if not is_renamed { return settle_without_rename(folder, hidden, name, planned) }
+
+  // The file that we renamed may have been another save's, or have been moved since.
+  if not file_start.has_save(folder.readable, name, planned) {
+    fail io.Error { path: name, reason: :busy }
+  }
+}
+
+// Ends a save whose rename found that the name was taken, or that the hidden file had gone.
+fn settle_without_rename(folder: grants.Writable, hidden: Str, name: Str, planned: Header)
+    fails SaveError | io.Error {
+  discard(folder, hidden, planned)
   if file_start.has_save(folder.readable, name, planned) {
-    if not is_renamed { folder.sync_parent(name) }
-  } else if not is_renamed and folder.readable.exists(name) {
+    // Another save renamed our file for us, but may not have made the name durable yet.
+    folder.sync_parent(name)
+  } else if folder.readable.exists(name) {
+    // Somebody else got the name first.
     fail SaveError.not_ours
   } else {
+    // Another save cleared our file away, and hasn't taken the name yet.
     fail io.Error { path: name, reason: :busy }
   }
 }
