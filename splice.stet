@@ -2,7 +2,8 @@
 //
 // A Volume keeps named recordings on a simulated disk. An edit rewrites a few blocks, however long
 // the recording is. Positions count bytes from 0, and a range runs from `start` up to but not
-// including `end`. A call that fails has changed nothing.
+// including `end`. An edit that's refused has changed nothing. A save that fails leaves the
+// recordings and labels as they were, but its file may open as the save before or as this one.
 
 pub module
 
@@ -684,7 +685,8 @@ pub spec fn Volume.blocks_in_use(self) -> Int { total_blocks(@trees) }
 
 pub spec fn Volume.free_blocks(self) -> Int { @disk.free() }
 
-// A tree is never tall, so the free blocks that an edit may need are always few.
+// A tree is never tall, so the free blocks that an edit may need are always few. A recording has at
+// most 2^56 bytes, which makes this 56 levels. src/tree.stet says why there are really at most 32.
 pub proof fn levels_are_few(volume: Volume, name: Str) {
   claim 1 << volume.levels(name) <= max(volume.bytes(name).size, 1)
 

@@ -22,7 +22,7 @@ pub type Forest { nodes: List<Node> = [], places: ProofOnly<Places> = proof_only
   claim @places.positions.size == @nodes.size and @places.ranks.size == @nodes.size
 
 // One tree of a forest, and for proofs, its slots in order.
-pub type Tree {
+pub type LabelTree {
   pub readonly root: Slot? = none,
   height: Size = 0,
   pub readonly slots: ProofOnly<List<Slot>> = proof_only([]),
@@ -32,12 +32,12 @@ pub data Found { slot: Slot, position: Int }
 
 pub fn Forest.new() -> Forest { Forest {} }
 
-pub fn Tree.empty() -> Tree { Tree {} }
+pub fn LabelTree.empty() -> LabelTree { LabelTree {} }
 
 pub fn Forest.size(self) -> Size { @nodes.size }
 
 // Makes a tree of one node, in a slot that no tree has, or in the next new one.
-pub fn Forest.plant(edit self, slot: Slot, position: Int, rank: ProofOnly<Int>) -> Tree {
+pub fn Forest.plant(edit self, slot: Slot, position: Int, rank: ProofOnly<Int>) -> LabelTree {
   require slot <= @nodes.size
   claim @has(result) and result.slots == [slot]
   claim @position(slot) == position and @rank(slot) == rank
@@ -59,11 +59,11 @@ pub fn Forest.plant(edit self, slot: Slot, position: Int, rank: ProofOnly<Int>) 
     )
   }
 
-  Tree { root: slot, height: 1, slots: proof_only([slot]) }
+  LabelTree { root: slot, height: 1, slots: proof_only([slot]) }
 }
 
 // Returns the root above a slot, and the slot's position.
-pub fn Forest.locate(self, slot: Slot, tree: ProofOnly<Tree>) -> (Slot, Int) {
+pub fn Forest.locate(self, slot: Slot, tree: ProofOnly<LabelTree>) -> (Slot, Int) {
   proved require @has(tree) and tree.slots.has(slot)
   claim terminates
   claim tree.root == result.0 and result.1 == @position(slot)
@@ -83,7 +83,7 @@ pub fn Forest.locate(self, slot: Slot, tree: ProofOnly<Tree>) -> (Slot, Int) {
 }
 
 // Returns the nodes on a range, in order.
-pub fn Forest.within(self, tree: Tree, start: Int, end: Int) -> List<Found> {
+pub fn Forest.within(self, tree: LabelTree, start: Int, end: Int) -> List<Found> {
   proved require @has(tree)
   claim every found in result { tree.slots.has(found.slot) and start <= found.position < end }
   claim every slot: Slot {
@@ -106,7 +106,7 @@ pub fn Forest.within(self, tree: Tree, start: Int, end: Int) -> List<Found> {
 
 // `base` is the position of the subtree's parent.
 // allow(deep-input): Each call goes a level down, and a tree is shallow.
-fn Forest.collect(self, tree: Tree, base: Int, start: Int, end: Int, edit out: List<Found>) {
+fn Forest.collect(self, tree: LabelTree, base: Int, start: Int, end: Int, edit out: List<Found>) {
   proved require @has_subtree(tree) and (tree.root is not some(top) or @base(top) == base)
   proved require every found in out { found.position == @position(found.slot) }
   decreases tree.height
@@ -124,7 +124,7 @@ fn Forest.collect(self, tree: Tree, base: Int, start: Int, end: Int, edit out: L
   if position < end { @collect(right, position, start, end, edit out) }
 }
 
-pub fn Forest.shift(edit self, tree: Tree, distance: Int) {
+pub fn Forest.shift(edit self, tree: LabelTree, distance: Int) {
   proved require @has(tree)
   claim @has(tree) and @differs_in(old self, tree.slots) and @size() == (old self).size()
   claim @keeps_ranks(old self)
@@ -141,7 +141,7 @@ pub fn Forest.shift(edit self, tree: Tree, distance: Int) {
 
 // Splits a tree into the nodes before `at`, and the rest.
 // allow(deep-input): Each call goes a level down, and a tree is shallow.
-pub fn Forest.split(edit self, tree: Tree, at: Int) -> (Tree, Tree) {
+pub fn Forest.split(edit self, tree: LabelTree, at: Int) -> (LabelTree, LabelTree) {
   proved require @has(tree)
   decreases tree.height
   claim terminates
@@ -164,7 +164,7 @@ pub fn Forest.split(edit self, tree: Tree, at: Int) -> (Tree, Tree) {
 }
 
 // Merges two trees, where no node of the first is past any of the second.
-pub fn Forest.merge(edit self, first: Tree, second: Tree) -> Tree {
+pub fn Forest.merge(edit self, first: LabelTree, second: LabelTree) -> LabelTree {
   proved require @has(first) and @has(second) and @precedes(first.slots, second.slots)
   claim @has(result) and result.slots == first.slots + second.slots
   claim @is_relinked(old self, result.slots)
@@ -176,7 +176,13 @@ pub fn Forest.merge(edit self, first: Tree, second: Tree) -> Tree {
 }
 
 // Swaps the nodes from `start` up to `middle` with those from `middle` up to `end`.
-pub fn Forest.swap_ranges(edit self, tree: Tree, start: Int, middle: Int, end: Int) -> Tree {
+pub fn Forest.swap_ranges(
+  edit self,
+  tree: LabelTree,
+  start: Int,
+  middle: Int,
+  end: Int,
+) -> LabelTree {
   proved require @has(tree) and start <= middle <= end
   claim @has(result) and @differs_in(old self, tree.slots) and @size() == (old self).size()
   claim @keeps_ranks(old self)
@@ -207,7 +213,7 @@ pub fn Forest.swap_ranges(edit self, tree: Tree, start: Int, middle: Int, end: I
 
 // Takes one node out of a tree, and leaves the rest in the order that they were in.
 // allow(deep-input): Each call goes a level down, and a tree is shallow.
-pub fn Forest.remove(edit self, tree: Tree, slot: Slot) -> Tree {
+pub fn Forest.remove(edit self, tree: LabelTree, slot: Slot) -> LabelTree {
   proved require @has(tree) and tree.slots.has(slot)
   decreases tree.height
   claim terminates
@@ -234,11 +240,11 @@ pub fn Forest.remove(edit self, tree: Tree, slot: Slot) -> Tree {
 
 // Returns a tree's first node, now loose, and a tree of the rest.
 // allow(deep-input): Each call goes a level down, and a tree is shallow.
-fn Forest.take_first(edit self, tree: Tree) -> (Slot, Tree) {
+fn Forest.take_first(edit self, tree: LabelTree) -> (Slot, LabelTree) {
   proved require @has(tree) and tree.root is not none
   decreases tree.height
   claim terminates
-  claim @can_link(Tree {}, result.0, result.1) and [result.0] + result.1.slots == tree.slots
+  claim @can_link(LabelTree {}, result.0, result.1) and [result.0] + result.1.slots == tree.slots
   claim @is_relinked(old self, tree.slots)
 
   (left, top, right) = @unlink(tree)
@@ -249,7 +255,7 @@ fn Forest.take_first(edit self, tree: Tree) -> (Slot, Tree) {
 
 // Makes one tree of a loose node and the trees on each side of it, which can be of any heights.
 // allow(deep-input): Each call goes a level down, and a tree is shallow.
-fn Forest.merge_around(edit self, left: Tree, middle: Slot, right: Tree) -> Tree {
+fn Forest.merge_around(edit self, left: LabelTree, middle: Slot, right: LabelTree) -> LabelTree {
   proved require @can_link(left, middle, right)
   decreases left.height + right.height
   claim terminates
@@ -271,7 +277,7 @@ fn Forest.merge_around(edit self, left: Tree, middle: Slot, right: Tree) -> Tree
 }
 
 // The same, for trees whose heights differ by at most two.
-fn Forest.rebalance(edit self, left: Tree, middle: Slot, right: Tree) -> Tree {
+fn Forest.rebalance(edit self, left: LabelTree, middle: Slot, right: LabelTree) -> LabelTree {
   proved require @can_link(left, middle, right) and -2 <= left.height - right.height <= 2
   claim @has(result) and result.slots == left.slots + [middle] + right.slots
   claim @is_relinked(old self, result.slots)
@@ -284,7 +290,7 @@ fn Forest.rebalance(edit self, left: Tree, middle: Slot, right: Tree) -> Tree {
   @link(left, middle, right)
 }
 
-fn Forest.rotate_right(edit self, left: Tree, middle: Slot, right: Tree) -> Tree {
+fn Forest.rotate_right(edit self, left: LabelTree, middle: Slot, right: LabelTree) -> LabelTree {
   proved require @can_link(left, middle, right) and left.height == right.height + 2
   claim @has(result) and result.slots == left.slots + [middle] + right.slots
   claim @is_relinked(old self, result.slots) and 0 <= result.height - left.height <= 1
@@ -305,7 +311,7 @@ fn Forest.rotate_right(edit self, left: Tree, middle: Slot, right: Tree) -> Tree
   @link(head, pivot, tail)
 }
 
-fn Forest.rotate_left(edit self, left: Tree, middle: Slot, right: Tree) -> Tree {
+fn Forest.rotate_left(edit self, left: LabelTree, middle: Slot, right: LabelTree) -> LabelTree {
   proved require @can_link(left, middle, right) and right.height == left.height + 2
   claim @has(result) and result.slots == left.slots + [middle] + right.slots
   claim @is_relinked(old self, result.slots) and 0 <= result.height - right.height <= 1
@@ -327,7 +333,7 @@ fn Forest.rotate_left(edit self, left: Tree, middle: Slot, right: Tree) -> Tree 
 }
 
 // Takes a tree apart into its root, now loose, and the two trees that were beneath it.
-fn Forest.unlink(edit self, tree: Tree) -> (Tree, Slot, Tree) {
+fn Forest.unlink(edit self, tree: LabelTree) -> (LabelTree, Slot, LabelTree) {
   proved require @has(tree) and tree.root is not none
   claim @can_link(result.0, result.1, result.2) and @is_relinked(old self, tree.slots)
   claim result.0.slots + [result.1] + result.2.slots == tree.slots
@@ -347,7 +353,7 @@ fn Forest.unlink(edit self, tree: Tree) -> (Tree, Slot, Tree) {
 }
 
 // Puts two trees, whose heights differ by at most one, beneath a loose node.
-fn Forest.link(edit self, left: Tree, top: Slot, right: Tree) -> Tree {
+fn Forest.link(edit self, left: LabelTree, top: Slot, right: LabelTree) -> LabelTree {
   proved require @can_link(left, top, right) and -1 <= left.height - right.height <= 1
   claim @has(result) and result.slots == left.slots + [top] + right.slots
   claim @is_relinked(old self, result.slots) and result.height == max(left.height, right.height) + 1
@@ -363,27 +369,27 @@ fn Forest.link(edit self, left: Tree, top: Slot, right: Tree) -> Tree {
     assembling(self, left.slots, top, right.slots)
   }
 
-  Tree { root: top, height, slots: proof_only(left.slots + [top] + right.slots) }
+  LabelTree { root: top, height, slots: proof_only(left.slots + [top] + right.slots) }
 }
 
-fn Forest.left_of(self, tree: Tree, top: Slot) -> Tree {
+fn Forest.left_of(self, tree: LabelTree, top: Slot) -> LabelTree {
   proved require @has_subtree(tree) and tree.root == top
   claim @holds(result.root, top, @position(top), result.slots) and @has_subtree(result)
   claim result.root == @nodes[top].left and result.slots == slots_before(tree.slots, top)
   claim result.height < tree.height
 
   root = @nodes[top].left
-  Tree { root, height: @height(root), slots: proof_only(slots_before(tree.slots, top)) }
+  LabelTree { root, height: @height(root), slots: proof_only(slots_before(tree.slots, top)) }
 }
 
-fn Forest.right_of(self, tree: Tree, top: Slot) -> Tree {
+fn Forest.right_of(self, tree: LabelTree, top: Slot) -> LabelTree {
   proved require @has_subtree(tree) and tree.root == top
   claim @holds(result.root, top, @position(top), result.slots) and @has_subtree(result)
   claim result.root == @nodes[top].right and result.slots == slots_after(tree.slots, top)
   claim result.height < tree.height
 
   root = @nodes[top].right
-  Tree { root, height: @height(root), slots: proof_only(slots_after(tree.slots, top)) }
+  LabelTree { root, height: @height(root), slots: proof_only(slots_after(tree.slots, top)) }
 }
 
 fn Forest.height(self, root: Slot?) -> Size {
@@ -391,13 +397,13 @@ fn Forest.height(self, root: Slot?) -> Size {
 }
 
 // Makes a child a root, at the same position. The parent's link to it is left stale.
-fn Forest.detach(edit self, parent: Slot, child: Tree) {
+fn Forest.detach(edit self, parent: Slot, child: LabelTree) {
   slot = child.root else return
   @nodes[slot].offset += @nodes[parent].offset
   @nodes[slot].parent = none
 }
 
-fn Forest.attach(edit self, parent: Slot, child: Tree) {
+fn Forest.attach(edit self, parent: Slot, child: LabelTree) {
   slot = child.root else return
   @nodes[slot].offset -= @nodes[parent].offset
   @nodes[slot].parent = parent

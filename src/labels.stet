@@ -2,7 +2,7 @@
 
 part proofs/labels
 
-import ./avl { Forest, Slot, Tree }
+import ./avl { Forest, Slot, LabelTree }
 
 // Refers to one label of one volume. They're numbered from 1, as they're made.
 pub type Label { pub readonly number: Int }
@@ -31,7 +31,7 @@ pub type Labels {
   displaced: Map<Int, Slot> = Map(),
 
   // Each recording's tree, and each root's recording. A recording that has no labels is in neither.
-  trees: Map<Text, Tree> = Map(),
+  trees: Map<Text, LabelTree> = Map(),
   recordings: Map<Slot, Text> = Map(),
 
   // The recording that each slot's tree belongs to.
@@ -386,7 +386,7 @@ fn Labels.vacate_all(edit self, marks: [Mark]) {
 }
 
 // Takes a recording's tree from it, which is empty if it has no labels.
-fn Labels.take_tree(edit self, recording: Str) -> Tree {
+fn Labels.take_tree(edit self, recording: Str) -> LabelTree {
   proved require @is_linked()
   claim @is_linked() and @forest.has(result) and not @trees.has(recording)
   claim every slot: Slot {
@@ -398,14 +398,14 @@ fn Labels.take_tree(edit self, recording: Str) -> Tree {
     if @trees.has(name) { (old @trees).has(name) }
   }
 
-  tree = @trees.swap_remove(recording) else return Tree.empty()
+  tree = @trees.swap_remove(recording) else return LabelTree.empty()
   if tree.root is some(root) { _ = @recordings.swap_remove(root) }
   @homes = proof_only(rehomed(@homes, tree.slots, none))
   tree
 }
 
 // Gives a tree to a recording that has none.
-fn Labels.put_tree(edit self, recording: Str, take tree: Tree) {
+fn Labels.put_tree(edit self, recording: Str, take tree: LabelTree) {
   proved require @is_linked() and @forest.has(tree) and not @trees.has(recording)
   proved require every slot: Slot {
     if tree.slots.has(slot) { @home(slot) is none }

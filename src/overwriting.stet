@@ -13,7 +13,7 @@ import ./proofs/stretches { are_overwritten, overwritten_joined }
 
 // Returns the run with these bytes from `at` on. Any that fall outside it are left out, so `at` is
 // negative if they start in an earlier run.
-// allow(deep-input): Each level at least doubles the blocks, so the height is at most 32.
+// allow(deep-input): A tree has at most 32 levels, as the top of src/tree.stet explains.
 pub fn overwritten(run: Run, at: Int, bytes: [u8], disk: Disk, edit batch: Batch) -> Run
     fails DiskFull {
   proved require are_on(run.shapes, disk) and are_kept(run.shapes, batch, disk)

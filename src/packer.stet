@@ -20,10 +20,10 @@ import ./proofs/writes {
 }
 
 pub type Packer {
-  // Everything before the latest stretch of data blocks.
+  // Everything before the latest run of data blocks.
   runs: List<Run> = [],
 
-  // That stretch. Its last block can still be added to, unless there are unwritten bytes after it.
+  // That run. Its last block can still be added to, unless there are unwritten bytes after it.
   blocks: Run = Run.empty(0),
 
   // The start of a block that hasn't been written yet.
@@ -80,7 +80,7 @@ pub fn Packer.add_run(edit self, take run: Run, disk: Disk, edit batch: Batch) {
   proof joined(@given, given)
   proof new_blocks_joined(leaves(@given), leaves(given), disk.block_size)
   if run.height > 0 {
-    @end_stretch(disk, edit batch)
+    @end_data_run(disk, edit batch)
     spec before = @stored()
     @runs.push(run)
     prove identical(@stored(), before + given)
@@ -312,7 +312,7 @@ pub fn Packer.finish(take self, disk: Disk, edit batch: Batch) -> List<Run> {
     batch.free(disk) >= spare and is_repacked(shapes_of(result), @given)
   }
 
-  @end_stretch(disk, edit batch)
+  @end_data_run(disk, edit batch)
   @runs
 }
 
@@ -385,7 +385,7 @@ fn Packer.flush(edit self, disk: Disk, edit batch: Batch) {
   }
 }
 
-fn Packer.end_stretch(edit self, disk: Disk, edit batch: Batch) {
+fn Packer.end_data_run(edit self, disk: Disk, edit batch: Batch) {
   proved require @is_ready(disk) and batch.is_for(disk)
   proved require @has_kept_nodes()
   claim if succeeds {
@@ -406,19 +406,18 @@ fn Packer.end_stretch(edit self, disk: Disk, edit batch: Batch) {
 
   @flush(disk, edit batch)
   spec before = @stored()
-  spec (nodes, stretch) = (shapes_of(@runs), @blocks.shapes)
-  prove nodes_in(stretch).is_empty()
+  spec (nodes, data) = (shapes_of(@runs), @blocks.shapes)
+  prove nodes_in(data).is_empty()
   prove every level: Size {
     every after: Bool {
-      dips(nodes + stretch, level, true, after)
-        == dips(nodes, level, true, after and stretch.is_empty())
+      dips(nodes + data, level, true, after) == dips(nodes, level, true, after and data.is_empty())
     }
   } by {
-    dips_joined(nodes, stretch, level, true, after)
-    if stretch.size > 0 { dips_of_run(stretch, 0, level, false, after) }
+    dips_joined(nodes, data, level, true, after)
+    if data.size > 0 { dips_of_run(data, 0, level, false, after) }
   }
 
   if not @blocks.entries.is_empty() { @runs.push(replace(edit @blocks, Run.empty(0))) }
   prove identical(@stored(), before)
-  prove identical(shapes_of(@runs), nodes + stretch)
+  prove identical(shapes_of(@runs), nodes + data)
 }

@@ -21,7 +21,7 @@ pub const link_size = records.location_size + 8
 // An empty recording's link is all zeros.
 const no_root = Link { location: Location { offset: 0, length: 0, checksum: 0 }, size: 0 }
 
-// Each level at least doubles the blocks, and a disk has at most 2^32.
+// This is the bound by a disk's blocks, and not the looser one by bytes. src/tree.stet has both.
 pub type Height = Int where 0 <= it <= 32
 
 pub fn Link.encode_to(self, edit out: List<u8>) {
@@ -58,7 +58,7 @@ pub fn Writer.add_tree(edit self, recording: Tree, disk: Disk, put: Put) -> Link
   Link { location: @add_subtree(root, recording.height, disk, put), size: root.size }
 }
 
-// allow(deep-input): Each level at least doubles the blocks, so the height is at most 32.
+// allow(deep-input): A tree has at most 32 levels, as the top of src/tree.stet explains.
 fn Writer.add_subtree(edit self, top: Entry, height: Size, disk: Disk, put: Put) -> Location
     fails io.Error {
   decreases height

@@ -6,6 +6,11 @@
 //     child count: u32, then for each child, block: u32, bytes beneath: u64   (all little-endian)
 //
 // All data blocks are at the same depth. Every node but the root is at least half full.
+//
+// There are two bounds on the levels of nodes. Each level at least doubles the data blocks, and a
+// disk has at most 2^32, so no tree has more than 32. The code relies on that, but it isn't proved.
+// `levels_are_few` in splice.stet counts bytes and not blocks, and a recording has at most 2^56. So
+// the bound that's proved is the looser one, of 56.
 import ./disk { Batch, Block, BlockSize, Cell, Disk }
 import ./proofs/seams
 import ./proofs/shapes {
@@ -122,7 +127,7 @@ pub fn Tree.bytes(self, disk: Disk, start: Int, end: Int) -> List<u8> {
   out
 }
 
-// allow(deep-input): Each level at least doubles the blocks, so the height is at most 32.
+// allow(deep-input): A tree has at most 32 levels, as the top of this file explains.
 fn copy_range(
   disk: Disk,
   block: Block,
@@ -176,7 +181,7 @@ pub fn Tree.block_sizes(self, disk: Disk) -> List<Size> {
   sizes
 }
 
-// allow(deep-input): Each level at least doubles the blocks, so the height is at most 32.
+// allow(deep-input): A tree has at most 32 levels, as the top of this file explains.
 fn list_sizes(
   disk: Disk,
   top: Entry,
@@ -207,7 +212,7 @@ fn list_sizes(
 }
 
 // Releases every block of a subtree. It reads no data block.
-// allow(deep-input): Each level at least doubles the blocks, so the height is at most 32.
+// allow(deep-input): A tree has at most 32 levels, as the top of this file explains.
 pub fn release(disk: Disk, block: Block, height: Size, edit batch: Batch, shape: ProofOnly<Shape>) {
   proved require shape.block == block and shape.height == height and shape.is_on(disk)
   proved require are_kept([shape], batch, disk)

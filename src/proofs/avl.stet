@@ -83,7 +83,7 @@ spec fn Forest.levels(self, root: Slot?, slots: [Slot]) -> Int {
 }
 
 // Whether a tree has at most about twice the fewest levels that could hold its nodes.
-pub spec fn Forest.is_shallow(self, tree: Tree) -> Bool {
+pub spec fn Forest.is_shallow(self, tree: LabelTree) -> Bool {
   1 << (@levels(tree.root, tree.slots) / 2) <= tree.slots.size + 1
 }
 
@@ -103,13 +103,13 @@ pub spec fn Forest.precedes(self, first: [Slot], second: [Slot]) -> Bool {
 }
 
 // Whether this is a whole search tree.
-pub spec fn Forest.has(self, tree: Tree) -> Bool {
+pub spec fn Forest.has(self, tree: LabelTree) -> Bool {
   @has_subtree(tree) and (tree.root is not some(top) or (@parent(top) is none and @base(top) == 0))
 }
 
 // Whether these are two whole trees, and a loose node that belongs between them. A loose node is in
 // no tree, and has its whole position.
-spec fn Forest.can_link(self, left: Tree, middle: Slot, right: Tree) -> Bool {
+spec fn Forest.can_link(self, left: LabelTree, middle: Slot, right: LabelTree) -> Bool {
   @has(left)
     and @has(right)
     and middle < @nodes.size
@@ -124,7 +124,7 @@ spec fn Forest.separates(self, left: [Slot], middle: Slot, right: [Slot]) -> Boo
   }
 }
 
-spec fn Forest.has_subtree(self, tree: Tree) -> Bool {
+spec fn Forest.has_subtree(self, tree: LabelTree) -> Bool {
   opaque
 
   claim if result {
@@ -243,7 +243,7 @@ proof fn moving(
 }
 
 // The same, if its root has a new parent or offset.
-proof fn rerooting(forest: Forest, was: Forest, tree: Tree, distance: Int) {
+proof fn rerooting(forest: Forest, was: Forest, tree: LabelTree, distance: Int) {
   require was.has_subtree(tree)
   require tree.root is some(top)
     and forest.nodes.get(top) is some(node)
@@ -281,7 +281,7 @@ proof fn rerooting(forest: Forest, was: Forest, tree: Tree, distance: Int) {
 }
 
 // A change to some slots leaves alone any tree that has none of them.
-proof fn leaving_alone(forest: Forest, was: Forest, changed: [Slot], tree: Tree) {
+proof fn leaving_alone(forest: Forest, was: Forest, changed: [Slot], tree: LabelTree) {
   about forest.differs_in(was, changed), was.has_subtree(tree)
 
   require forest.differs_in(was, changed) and was.has_subtree(tree)
@@ -380,14 +380,14 @@ proof fn growing(forest: Forest, root: Slot?, parent: Slot?, base: Int, slots: [
   }
 }
 
-pub proof fn trees_are_shallow(forest: Forest, tree: Tree) {
+pub proof fn trees_are_shallow(forest: Forest, tree: LabelTree) {
   require forest.has(tree)
   claim forest.is_shallow(tree)
 
   growing(forest, tree.root, none, 0, tree.slots)
 }
 
-pub proof fn slots_exist(forest: Forest, tree: Tree) {
+pub proof fn slots_exist(forest: Forest, tree: LabelTree) {
   require forest.has(tree)
   claim every slot: Slot {
     if tree.slots.has(slot) { slot < forest.size() }

@@ -14,8 +14,12 @@ spec fn Labels.slots_of(self, recording: Str) -> [Slot] {
   if @trees.get(recording) is some(tree) { tree.slots } else { [] }
 }
 
-spec fn Labels.tree_with(self, slot: Slot) -> Tree {
-  if @home(slot) is some(home) and @trees.get(home) is some(tree) { tree } else { Tree.empty() }
+spec fn Labels.tree_with(self, slot: Slot) -> LabelTree {
+  if @home(slot) is some(home) and @trees.get(home) is some(tree) {
+    tree
+  } else {
+    LabelTree.empty()
+  }
 }
 
 spec fn rehomed(homes: [Text?], slots: [Slot], home: Text?) -> [Text?] {

@@ -58,7 +58,7 @@ pub spec fn describes(shapes: [Shape], entries: [Entry], height: Int) -> Bool {
 
 pub spec fn total_size(shapes: [Shape]) -> Int { shapes.sum(shape => shape.size) }
 
-// The part of a recording that's in one data block, or one stretch of loose bytes.
+// The part of a recording that's in one data block, or some loose bytes that have no block yet.
 pub spec data Leaf { bytes: List<u8>, is_loose: Bool }
 
 pub spec fn Shape.leaves(self) -> [Leaf] {
