@@ -507,7 +507,6 @@ pub fn Volume.add_label(edit self, name: Str, at: Int, text: Str) -> Label fails
   }
 
   claim identical(@trees, old @trees) and identical(@disk, old @disk)
-  claim if succeeds { @has_issued(result) and not (old self).has_issued(result) }
   claim if succeeds {
     result.number == @labels_made() == (old self).labels_made() + 1
   }

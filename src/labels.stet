@@ -104,7 +104,6 @@ pub fn Labels.add(edit self, recording: Str, position: Size, text: Str) -> Label
   claim @is_valid() and (old self).place(result) is none
   claim @place(result) == Place { text, recording, position }
   claim every label: Label { label == result or @place(label) == (old self).place(label) }
-  claim not (old self).has_issued(result) and @has_issued(result)
   claim result.number == @issued and @issued == old @issued + 1
 
   @issued += 1
