@@ -16,23 +16,15 @@
 
 ## Other rules
 - A label is on a byte, so there can't be one at the very end of a recording, or in an empty one.
-- Bytes that are inserted at a labeled byte go before it, and the label moves along.
-- Several labels on one byte are listed oldest first.
-- Labels are numbered from 1 as they're made. A number is given out again only if its label was abandoned unsaved.
-- A `Label` is only for the volume that made it, and for those opened from its later saves. In another, or in a copy or a save that's older than the label, it finds or removes whichever label has its number.
+- A label's number is given out again only if its label was abandoned unsaved.
 - A move stays within one recording. To move a range to another, split and join.
-- Moving a range to its own start or end, or an empty cut, insert, move or overwrite, is allowed and writes nothing.
 - An overwrite writes every block of its stretch, even one whose bytes it leaves the same.
 - A split at either end leaves an empty recording. That, or a join with an empty one, may still rewrite nodes.
 - Any text is a name. A wrong name is reported before a wrong position, apart from a split's new name.
-- An insert, a split or a join is refused as `disk_full` only if it would leave more blocks in use than the disk has. A full disk isn't repacked. A move may need one free block more than its result keeps.
 - A block has from 40 bytes to 16 MiB, and a disk has up to 2^32 blocks. `Volume.new` panics on other sizes.
 - Freed blocks aren't wiped, and keep their memory for reuse. No call shows what was cut.
-- Bytes that were cut or overwritten can stay in a file until a save rewrites it whole.
-- A copy of a `Volume` value counts as somebody else once either of the two has saved.
 - A save with no edits still counts as a save, so others who had opened that file are refused.
 - A save to a file that has been deleted makes it again, and one to a file that has lost its end rewrites it whole.
 - A file whose header was changed since this volume opened or wrote it, checksums and all, counts as somebody else's.
 - The 1 MB is 1,000,000 bytes.
 - A file can count at most 2^62 labels as made. Only a forged one gets near that, and a save past it fails as `too_large`.
-- A rewrite keeps the file's permissions.
